@@ -4,8 +4,12 @@ import net
 import server/auth_throttle
 import server/config
 import server/listener
+import ./client_session
 import ./freelancer_session
+import ./refusal { Dismissal }
 import ./requests
+import ./state { database }
+import ./tokens
 
 const max_login_size = 512
 
@@ -20,27 +24,32 @@ pub fn handle_connection(edit connection: listener.Connection, her_tokens: confi
   token = requests.parse_login(connection.read_line(max_login_size))
     else return connection.send("BYE begin with LOGIN and your token\n")
 
-  admit(edit connection, token, her_tokens) catch error.Error(failure) {
-    Log.line("the store failed: {failure}")
-    connection.send("BYE the disk failed, so your last request may not have been saved\n")
+  // A chat may be quiet for hours. TCP keepalive drops a dead connection.
+  connection.idle_timeout = forever
+  admit(edit connection, token, her_tokens) catch e {
+    match e {
+      Dismissal(dismissal) => connection.send("BYE {dismissal.why}\n")
+      error.Error(failure) => {
+        Log.line("the store failed: {failure}")
+        connection.send("BYE storage failed, so your last request may not have been saved\n")
+      }
+      listener.EndReason(reason) => fail reason
+    }
   }
 }
 
 fn admit(edit connection: listener.Connection, token: Str, her_tokens: config.Tokens) {
+  // A client's token is 16 random bytes, so guesses at it needn't be throttled.
+  digest = tokens.digest(token)
+  if database.state().owner_of(digest) is some(name) {
+    return client_session.serve(edit connection, name, digest)
+  }
+
   match auth_throttle.verify_token_text(connection.socket, token, her_tokens) {
-    :valid(name) => {
-      welcome(edit connection, "freelancer {name}")
-      freelancer_session.serve(edit connection)
-    }
+    :valid(her_name) => freelancer_session.serve(edit connection, her_name)
     :invalid => connection.send("BYE wrong token\n")
     :try_later => connection.send("BYE too many wrong tokens, try later\n")
   }
-}
-
-fn welcome(edit connection: listener.Connection, who: Str) {
-  // A chat may be quiet for hours. TCP keepalive drops a dead one.
-  connection.idle_timeout = forever
-  connection.send("OK {who}\n")
 }
 
 pub fn send_goodbye(socket: net.Conn, reason: listener.EndReason) {

@@ -31,6 +31,13 @@ fn add_client(name: Str) -> Text {
   send("her", "ADD {name}")[0].strip_prefix("OK ") else panic("the client wasn't added")
 }
 
+// Adds a client, and signs them in on a connection of the same name. Returns their token.
+fn connect_client(name: Str) -> Text {
+  token = add_client(name)
+  expect send(name, "LOGIN {token}")[0] == "OK client {name}"
+  token
+}
+
 // ## Signing in
 
 test "a stranger is turned away, and their later lines aren't run" {
@@ -62,5 +69,45 @@ test "a shutdown says goodbye" {
     sign_her_in()
     send_sigterm()
     expect receive("her") == ["BYE the switchboard is shutting down"]
+  })
+}
+
+test "a client can't use her commands" {
+  with_server(() => {
+    sign_her_in()
+    _ = connect_client("acme")
+    for request in ["ADD bolt", "REKEY acme"] {
+      expect send("acme", request) == ["ERR unknown that isn't a command, try HELP"]
+    }
+
+    expect send("acme", "quit") == ["BYE goodbye"]
+  })
+}
+
+test "a new token hangs up on whoever has the old one" {
+  with_server(() => {
+    sign_her_in()
+    old_token = connect_client("acme")
+    new_token = send("her", "REKEY acme")[0].trim_prefix("OK ")
+    expect receive("acme") == ["BYE your token has been replaced"]
+    expect send("old", "LOGIN {old_token}") == ["BYE wrong token"]
+    expect send("new", "LOGIN {new_token}")[0] == "OK client acme"
+    expect send("her", "REKEY bolt") == ["ERR missing no client has that name"]
+  })
+}
+
+test "she has a single connection, which is the latest" {
+  with_server(() => {
+    sign_her_in()
+    expect send("phone", "LOGIN {her_token}") == ["OK freelancer maya"]
+    expect receive("her") == ["BYE you signed in somewhere else"]
+  })
+}
+
+test "no part of a line that's too long is run" {
+  with_server(() => {
+    sign_her_in()
+    expect send("her", " ".repeat(8_192) + "ADD acme") == ["ERR too_long that line is too long"]
+    expect add_client("acme").size == 32
   })
 }

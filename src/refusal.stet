@@ -4,6 +4,15 @@ pub table Refusal | advice: Str {
   bad_name        | "a name is 1 to 32 lower-case letters, digits or dashes"
   exists          | "a client already has that name"
   full            | "there's no room for another client"
+  missing         | "no client has that name"
+  too_long        | "that line is too long"
 }
 
 pub fn Refusal.reply(self) -> Text { "ERR {@name} {@advice}\n" }
+
+// Why a connection that had signed in is being closed.
+pub table Dismissal | why: Str {
+  quit              | "goodbye"
+  rekeyed           | "your token has been replaced"
+  replaced          | "you signed in somewhere else"
+}
