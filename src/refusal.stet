@@ -6,6 +6,7 @@ pub table Refusal | advice: Str {
   full            | "there's no room for another client"
   missing         | "no client has that name"
   too_long        | "that line is too long"
+  backlog         | "too many of your lines are waiting for an answer"
 }
 
 pub fn Refusal.reply(self) -> Text { "ERR {@name} {@advice}\n" }

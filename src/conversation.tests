@@ -1,0 +1,89 @@
+const timeout = 10m
+
+fn Conversation.read_at(edit self, uptime: Uptime) {
+  @read(Now { uptime, date: Moment.epoch() + uptime }, timeout)
+}
+
+// The client has asked a question, and she read it at this time.
+fn question_read_at(uptime: Uptime) -> Conversation {
+  var conversation = Conversation()
+  _ = conversation.hear()
+  conversation.read_at(uptime)
+  conversation
+}
+
+test "a stretch runs from reading to replying, and names the lines" {
+  var conversation = Conversation()
+  expect conversation.hear() == 1 and conversation.hear() == 2
+  conversation.read_at(100s)
+  expect conversation.reply(160s) == Stretch {
+    span: Span { start: 100, end: 160 },
+    evidence: Evidence { first: 1, last: 2, read_at: Moment.epoch() + 100s, reply: 3 },
+  }
+}
+
+test "only whole seconds count" {
+  var slow = question_read_at(1.1s), quick = question_read_at(1.9s)
+  expect slow.reply(3.9s)?.span == Span { start: 2, end: 3 }
+  expect quick.reply(2.1s) is none
+}
+
+test "chasing a silent client is free" {
+  var conversation = question_read_at(0s)
+  _ = conversation.reply(10s)
+  conversation.read_at(20s)
+  expect conversation.reply(60s) is none
+}
+
+test "a reply to a line that she hasn't read is free, and leaves it unread" {
+  var conversation = Conversation()
+  _ = conversation.hear()
+  expect conversation.reply(60s) is none
+  expect conversation.unread == [1]
+}
+
+test "reading a new line starts the clock over" {
+  var conversation = question_read_at(0s)
+  _ = conversation.hear()
+  conversation.read_at(300s)
+  stretch = conversation.reply(320s) else panic("no stretch")
+  expect stretch.span == Span { start: 300, end: 320 }
+  expect stretch.evidence.first == 1 and stretch.evidence.last == 2
+}
+
+test "a line that she hasn't read doesn't disturb the clock" {
+  var conversation = question_read_at(0s)
+  _ = conversation.hear()
+  stretch = conversation.reply(320s) else panic("no stretch")
+  expect stretch.span == Span { start: 0, end: 320 } and stretch.evidence.last == 1
+}
+
+test "a reply counts up to the timeout, and no later" {
+  var in_time = question_read_at(0s), late = question_read_at(0s)
+  expect in_time.reply(timeout)?.span == Span { start: 0, end: 600 }
+  expect late.reply(timeout + 1us) is none
+}
+
+test "reading again keeps a clock going, but doesn't bring back one that expired" {
+  var kept = question_read_at(0s), expired = question_read_at(0s)
+  kept.read_at(9m)
+  expired.read_at(11m)
+  expect kept.reply(15m)?.span == Span { start: 0, end: 900 }
+  expect expired.reply(15m)?.span == Span { start: 660, end: 900 }
+}
+
+test "a line that she skipped is never charged" {
+  var conversation = question_read_at(0s)
+  conversation.skip()
+  conversation.read_at(10s)
+  expect conversation.reply(60s) is none
+}
+
+test "a full backlog opens up when she answers" {
+  var conversation = Conversation()
+  for _ in 0..max_backlog { _ = conversation.hear() }
+  conversation.read_at(0s)
+  expect conversation.hear() fails :backlog
+  _ = conversation.reply(1s)
+  expect conversation.hear() == max_backlog + 2
+}
