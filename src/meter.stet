@@ -1,0 +1,94 @@
+// Shares out the seconds in which stretches overlap. The meter passes over each second once, and
+// gives it to one stretch.
+import server/store
+import ./conversation { Stretch }
+import ./values { Name }
+
+// A stretch, and how many of its seconds its client pays for.
+pub data Charge { client: Name, stretch: Stretch, seconds: Size = 0 }
+
+fn Charge.covers(self, second: Int) -> Bool { @stretch.span.start <= second < @stretch.span.end }
+
+pub type Meter {
+  pub readonly position: Size = 0,  // Every second of uptime before this one has been given out.
+  pub readonly billed: Size = 0,    // The total of all the charges that `advance` has returned.
+  pub readonly pending: List<Charge> = [],
+}
+  // **No moment is billed twice.** All charges together never exceed the time that has passed.
+  claim @billed + @pending.sum(charge => charge.seconds) <= @position
+
+  // Nobody pays for more of their own stretch than the meter has passed over.
+  claim every charge in @pending {
+    charge.seconds <= max(min(charge.stretch.span.end, @position) - charge.stretch.span.start, 0)
+  }
+
+pub Meter is store.Row
+
+pub fn Meter.new() -> Meter { Meter {} }
+
+pub fn Meter.add(edit self, client: Name, stretch: Stretch) {
+  require stretch.span.start >= @position
+
+  @pending.push(Charge { client, stretch })
+}
+
+// Gives out the seconds before `until`, and returns the charges that are now complete. Every
+// stretch that covers one of those seconds must have been added.
+pub fn Meter.advance(edit self, until: Size) -> List<Charge> {
+  require until >= @position
+
+  claim @position == until
+  claim @billed == old @billed + result.sum(charge => charge.seconds)
+  claim every charge in result {
+    charge.seconds <= charge.stretch.span.end - charge.stretch.span.start
+  }
+
+  // Nights and weekends go by in one step.
+  if not @pending.is_empty() { share_out(edit @pending, @position, until) }
+  @position = until
+
+  complete = @pending.filter(charge => charge.stretch.span.end <= until)
+  @pending.retain(charge => charge.stretch.span.end > until)
+  @billed += complete.sum(charge => charge.seconds)
+  complete
+}
+
+fn share_out(edit charges: [Charge], start: Size, end: Size) {
+  require start <= end
+
+  claim charges.sum(charge => charge.seconds)
+    <= (old charges).sum(charge => charge.seconds) + end - start
+  claim every i, charge in charges {
+    spec span = charge.stretch.span
+    span == (old charges)[i].stretch.span
+      and charge.seconds - (old charges)[i].seconds
+        <= max(min(span.end, end) - max(span.start, start), 0)
+  }
+
+  for second in start..end {
+    invariant charges.sum(charge => charge.seconds)
+      <= (old charges).sum(charge => charge.seconds) + second - start
+    invariant every i, charge in charges {
+      spec span = charge.stretch.span
+      span == (old charges)[i].stretch.span
+        and charge.seconds - (old charges)[i].seconds
+          <= max(min(span.end, second) - max(span.start, start), 0)
+    }
+
+    if payer_of(charges, second) is some(payer) { charges[payer].seconds += 1 }
+  }
+}
+
+// The position of the charge that gets this second. Those that overlap take turns, a second each.
+fn payer_of(charges: [Charge], second: Size) -> Size? {
+  // A second is billed exactly when it's in a stretch, and then to a stretch that it's in.
+  claim (result is not none) == charges.any(charge => charge.covers(second))
+  claim if result is some(payer) { payer < charges.size and charges[payer].covers(second) }
+
+  var sharers = List<Size>()
+  for i, charge in charges {
+    if charge.covers(second) { sharers.push(i) }
+  }
+
+  if sharers.is_empty() { none } else { sharers[second % sharers.size] }
+}

@@ -1,0 +1,45 @@
+fn Meter.add_span(edit self, number: Int, start: Size, end: Size) {
+  evidence = conversation.Evidence { first: 1, last: 1, read_at: Moment.epoch(), reply: 2 }
+  @add(number.zero_pad(4), Stretch { span: conversation.Span { start, end }, evidence })
+}
+
+// What each of these spans is billed, if the meter advances by `step` at a time.
+fn shares(spans: [(Int, Int)], step: Int = 1_000) -> List<Int> {
+  var meter = Meter(), charges = List<Charge>()
+  for i, (start, end) in spans { meter.add_span(i, start, end) }
+  while not meter.pending.is_empty() { charges.append(meter.advance(meter.position + step)) }
+
+  charges.sorted_by(charge => charge.client[..]).map(charge => Int(charge.seconds))
+}
+
+expect shares([(10, 70)]) == [60]
+expect shares([(0, 60), (60, 90), (200, 201)]) == [60, 30, 1]
+expect shares([(0, 120), (60, 180)]) == [90, 90]
+expect shares([(60, 120), (0, 300), (60, 120)]) == [20, 260, 20]
+expect shares([(0, 1), (0, 1), (0, 1)]) == [1, 0, 0]
+
+test "a charge waits until the meter has passed the end of its stretch" {
+  var meter = Meter()
+  meter.add_span(0, 10, 70)
+  expect meter.advance(69).is_empty()
+  expect meter.advance(70).map(charge => charge.seconds) == [60]
+}
+
+test "clients who share the same time pay the same, to within a second" (start: u8, extra: u8) {
+  seconds = shares(List.filled(each(1..=6), (Int(start), Int(start) + extra + 1)))
+  expect seconds.all(mine => seconds.all(theirs => mine <= theirs + 1))
+}
+
+test "each attended second is billed once, however the meter advances" (
+  drawn: List<(u8, u8)>,
+  step: u8,
+) {
+  spans = drawn.map(((start, extra)) => (Int(start), Int(start) + extra + 1))
+  var attended = Set<Int>()
+  for (start, end) in spans {
+    for second in start..end { attended.add(second) }
+  }
+
+  expect shares(spans).sum() == attended.size
+  expect shares(spans, Int(step) + 1) == shares(spans)
+}
