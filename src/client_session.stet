@@ -1,9 +1,12 @@
 // A client's connection, once they have signed in.
 import server/listener
+import server/rules
+import ./conversation { LineNumber }
 import ./refusal { Dismissal, Refusal }
+import ./replies
 import ./requests { ClientRequest }
 import ./session
-import ./state { database }
+import ./state { Client, database }
 import ./tokens { Digest }
 import ./values { Name }
 
@@ -16,9 +19,21 @@ pub fn serve(edit connection: listener.Connection, name: Name, token: Digest) {
 }
 
 fn ClientSession.run(self, edit connection: listener.Connection) {
+  // Begin with what she has said since the client last wrote, which they may have missed.
+  var delivered = @account().last_heard
   loop {
-    database.state().check_token(@name, @token)
-    news = database.watch(state => state.owner_of(@token) != @name)
+    client = @account()
+    session.send_lines(
+      edit connection,
+      @name,
+      delivered + 1,
+      client.conversation.last_line,
+      (_, author) => author is :freelancer,
+      prefix: replies.notice,
+    )
+    delivered = client.conversation.last_line
+
+    news = database.watch(state => state.clients.get(@name) != client)
     line = session.next_line(edit connection, news) else continue
     @respond(edit connection, requests.parse_client(line)) catch Refusal(refusal) {
       connection.send(refusal.reply())
@@ -26,9 +41,19 @@ fn ClientSession.run(self, edit connection: listener.Connection) {
   }
 }
 
+fn ClientSession.account(self) -> Client { database.state().check_token(@name, @token) }
+
 fn ClientSession.respond(self, edit connection: listener.Connection, request: ClientRequest) {
   match request {
     :help => connection.send("{requests.client_help}\nOK\n")
     :quit => fail Dismissal.quit
+    :say(text) => {
+      number = database.change(rules.no_caller(), (state, tx) => {
+        _ = state.check_token(@name, @token)
+        state.hear(@name, text, tx.now)
+      })
+
+      connection.send("OK {number}\n")
+    }
   }
 }

@@ -9,6 +9,7 @@ import ./freelancer_session
 import ./refusal { Dismissal }
 import ./requests
 import ./state { database }
+import ./timing { Timing }
 import ./tokens
 
 const max_login_size = 512
@@ -19,14 +20,18 @@ pub const options: listener.Options = listener.Options {
   files_per_connection: 0,
 }
 
-pub fn handle_connection(edit connection: listener.Connection, her_tokens: config.Tokens) {
+pub fn handle_connection(
+  edit connection: listener.Connection,
+  her_tokens: config.Tokens,
+  timing: Timing,
+) {
   connection.mark_idle()
   token = requests.parse_login(connection.read_line(max_login_size))
     else return connection.send("BYE begin with LOGIN and your token\n")
 
   // A chat may be quiet for hours. TCP keepalive drops a dead connection.
   connection.idle_timeout = forever
-  admit(edit connection, token, her_tokens) catch e {
+  admit(edit connection, token, her_tokens, timing) catch e {
     match e {
       Dismissal(dismissal) => connection.send("BYE {dismissal.why}\n")
       error.Error(failure) => {
@@ -38,7 +43,12 @@ pub fn handle_connection(edit connection: listener.Connection, her_tokens: confi
   }
 }
 
-fn admit(edit connection: listener.Connection, token: Str, her_tokens: config.Tokens) {
+fn admit(
+  edit connection: listener.Connection,
+  token: Str,
+  her_tokens: config.Tokens,
+  timing: Timing,
+) {
   // A client's token is 16 random bytes, so guesses at it needn't be throttled.
   digest = tokens.digest(token)
   if database.state().owner_of(digest) is some(name) {
@@ -46,7 +56,7 @@ fn admit(edit connection: listener.Connection, token: Str, her_tokens: config.To
   }
 
   match auth_throttle.verify_token_text(connection.socket, token, her_tokens) {
-    :valid(her_name) => freelancer_session.serve(edit connection, her_name)
+    :valid(her_name) => freelancer_session.serve(edit connection, her_name, timing)
     :invalid => connection.send("BYE wrong token\n")
     :try_later => connection.send("BYE too many wrong tokens, try later\n")
   }

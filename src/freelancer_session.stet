@@ -1,23 +1,25 @@
 // The freelancer's connection, once she has signed in.
 import server/listener
+import server/marks
 import server/rules
-import server/saved_state
+import ./conversation { Now }
 import ./refusal { Dismissal, Refusal }
 import ./requests { FreelancerRequest }
 import ./session
 import ./state { database, Seat, State }
+import ./timing { Timing }
 import ./tokens
 
-type FreelancerSession { seat: Seat }
+type FreelancerSession { seat: Seat, timing: Timing }
 
-pub fn serve(edit connection: listener.Connection, her_name: Str) {
+pub fn serve(edit connection: listener.Connection, her_name: Str, timing: Timing) {
   seat = database.change(rules.no_caller(), (state, tx) => {
     tx.allow_when_full()
     state.take_seat()
   })
 
   connection.send("OK freelancer {her_name}\n")
-  FreelancerSession { seat }.run(edit connection)
+  FreelancerSession { seat, timing }.run(edit connection)
 }
 
 fn FreelancerSession.run(self, edit connection: listener.Connection) {
@@ -39,6 +41,22 @@ fn FreelancerSession.respond(
   match request {
     :help => connection.send("{requests.freelancer_help}\nOK\n")
     :quit => fail Dismissal.quit
+    :read(name) => {
+      in_hand = @change((state, now) => state.read(name, now, @timing.attention))
+      if in_hand.first() is some(first) and in_hand.last() is some(last) {
+        session.send_lines(edit connection, name, first, last, (_, author) => author is :client)
+      }
+
+      connection.send("OK\n")
+    }
+    :say(name, text) => {
+      number = @change((state, now) => state.reply(name, text, now))
+      connection.send("OK {number}\n")
+    }
+    :skip(name) => {
+      @change((state, _) => state.skip(name))
+      connection.send("OK\n")
+    }
     :add(name) => {
       token = tokens.new()
       @change((state, _) => state.add_client(name, tokens.digest(token)))
@@ -46,11 +64,7 @@ fn FreelancerSession.respond(
     }
     :rekey(name) => {
       token = tokens.new()
-      @change((state, tx) => {
-        tx.allow_when_full()
-        state.rekey(name, tokens.digest(token))
-      })
-
+      @change((state, _) => state.rekey(name, tokens.digest(token)))
       connection.send("OK {token}\n")
     }
   }
@@ -59,10 +73,14 @@ fn FreelancerSession.respond(
 // Makes a change and waits until it's on disk, unless she has since signed in elsewhere.
 fn FreelancerSession.change<T: Copy + Owned>(
   self,
-  apply: saved_state.Edit<State, T, Refusal>,
+  apply: pure fn(edit State, Now) -> T fails Refusal allowing marks.InTx,
 ) -> T {
   database.change(rules.no_caller(), (state, tx) => {
     state.check_seat(@seat)
-    apply(edit state, edit tx)
+    tx.allow_when_full()  // Clients who fill the disk mustn't lock her out.
+    now = @timing.now()
+    outcome = apply(edit state, now)
+    state.settle(now.uptime)
+    outcome
   })
 }

@@ -1,4 +1,4 @@
-// switchboard --listen HOST:PORT
+// switchboard --listen HOST:PORT [--attention 30m]
 //
 // Relays chat between one freelancer and her clients, and bills her attention to them. FREELANCER
 // holds her `name:token`, and DATA names the folder for the store.
@@ -9,29 +9,35 @@ import tasks
 import server/config
 import server/listener
 import server/saved_state
+import server/saved_state_disk
 import ./door
 import ./state { database }
+import ./timing { Timing }
+
+type Timeout = Duration where it > 0s
 
 data Options is cli.Cli {
-  listen: net.Address,  // where the freelancer and her clients connect
+  listen: net.Address,       // where the freelancer and her clients connect
+  attention: Timeout = 30m,  // how long after reading a line she may reply and still bill it
 }
 
 fn main() {
   system.private_file_modes()  // This machine's other users mustn't read the conversations.
   options = cli.read<Options>("switchboard")
   her_tokens = config.tokens_from_env("FREELANCER")
-  with saved_state.Store = database.open() {
+  with saved_state.Store = saved_state_disk.open(database) {
     database.upkeep().run(() => listen(options, her_tokens))
   }
 }
 
 fn listen(options: Options, her_tokens: config.Tokens) {
+  timing = Timing.start(database.state().uptime, options.attention)
   has_listened = listener.serve(
     options.listen.host,
     options.listen.port,
     door.options,
     port => Console.line("listening on {options.listen.line_with_port(port)}"),
-    connection => door.handle_connection(edit connection, her_tokens),
+    connection => door.handle_connection(edit connection, her_tokens, timing),
     door.send_goodbye,
   )
   if not has_listened { tasks.quit(1) }

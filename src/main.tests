@@ -1,5 +1,7 @@
 // These tests run the real main on a simulated network, disk and clock.
-import server/scenarios { power_loss, send_sigterm, start, write_bytes }
+import tasks
+import time
+import server/scenarios { close, power_loss, send_sigterm, start, write_bytes }
 
 with scenarios
 
@@ -19,7 +21,11 @@ fn send(connection: Str, line: Str) -> List<Text> { exchange(connection, "{line}
 fn receive(connection: Str) -> List<Text> { exchange(connection, "") }
 
 fn exchange(connection: Str, text: Str) -> List<Text> {
-  write_bytes(connection, text, 1s).bytes().utf8_lossy().lines().map(line => "{line}")
+  write_bytes(connection, text, 1s).bytes().utf8_lossy().lines().map(mask_times)
+}
+
+fn mask_times(line: Str) -> Text {
+  line.split(' ').map(word => if time.parse(word) is none { "{word}" } else { "TIME" }).join(" ")
 }
 
 fn sign_her_in() {
@@ -36,6 +42,20 @@ fn connect_client(name: Str) -> Text {
   token = add_client(name)
   expect send(name, "LOGIN {token}")[0] == "OK client {name}"
   token
+}
+
+// Runs a scenario in which she, acme and bolt have signed in.
+fn with_two_clients(scenario: fn()) {
+  with_server(() => {
+    sign_her_in()
+    for name in ["acme", "bolt"] { _ = connect_client(name) }
+    scenario()
+  })
+}
+
+// Like `send`, but leaves out the notices.
+fn ask(connection: Str, line: Str) -> List<Text> {
+  send(connection, line).filter(row => not row.starts_with("* "))
 }
 
 // ## Signing in
@@ -76,7 +96,7 @@ test "a client can't use her commands" {
   with_server(() => {
     sign_her_in()
     _ = connect_client("acme")
-    for request in ["ADD bolt", "REKEY acme"] {
+    for request in ["ADD bolt", "REKEY acme", "READ acme", "SKIP acme"] {
       expect send("acme", request) == ["ERR unknown that isn't a command, try HELP"]
     }
 
@@ -109,5 +129,61 @@ test "no part of a line that's too long is run" {
     sign_her_in()
     expect send("her", " ".repeat(8_192) + "ADD acme") == ["ERR too_long that line is too long"]
     expect add_client("acme").size == 32
+  })
+}
+
+// ## Talking
+
+test "a line goes to the one person that it's meant for" {
+  with_two_clients(() => {
+    _ = connect_client("acme-2")
+    expect send("acme", "SAY the build is red") == ["OK 1"]
+    expect send("acme-2", "SAY bolt are you there?") == ["OK 1"]
+    expect ask("her", "READ acme") == ["LINE acme 1 TIME client the build is red", "OK"]
+    expect ask("her", "SAY acme which branch?") == ["OK 2"]
+    expect receive("acme") == ["* LINE acme 2 TIME freelancer which branch?"]
+    expect receive("bolt").is_empty() and receive("acme-2").is_empty()
+  })
+}
+
+test "she can read a line again until she answers or skips it" {
+  with_two_clients(() => {
+    _ = send("acme", "SAY thanks")
+    for _ in 0..2 {
+      expect ask("her", "READ acme") == ["LINE acme 1 TIME client thanks", "OK"]
+    }
+
+    _ = send("her", each("SKIP acme", "SAY acme any time"))
+    expect ask("her", "READ acme") == ["OK"]
+  })
+}
+
+test "a client who was away gets what she said since they last wrote" {
+  with_server(() => {
+    sign_her_in()
+    token = connect_client("acme")
+    _ = send("her", "SAY acme welcome")
+    _ = send("acme", "SAY back soon")
+    close("acme")
+    _ = send("her", "SAY acme it's done")
+    expect send("acme", "LOGIN {token}")
+      == ["OK client acme", "* LINE acme 3 TIME freelancer it's done"]
+  })
+}
+
+test "when everyone talks at once, each conversation keeps its own lines" {
+  with_two_clients(() => {
+    lines = [
+      ("acme", "SAY from acme"),
+      ("bolt", "SAY from bolt"),
+      ("her", "SAY acme to acme\nSAY bolt to bolt"),
+    ]
+    seen =
+      simulate(only: [], () => tasks.map(lines, ((who, line)) => send(who, line) + receive(who)))
+    for i, name in ["acme", "bolt"] {
+      (theirs, hers) = if seen[i].has("OK 1") { (1, 2) } else { (2, 1) }
+      expect seen[i].sorted() == ["* LINE {name} {hers} TIME freelancer to {name}", "OK {theirs}"]
+      expect ask("her", "READ {name}") == ["LINE {name} {theirs} TIME client from {name}", "OK"]
+    }
   })
 }

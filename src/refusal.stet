@@ -7,6 +7,7 @@ pub table Refusal | advice: Str {
   missing         | "no client has that name"
   too_long        | "that line is too long"
   backlog         | "too many of your lines are waiting for an answer"
+  bad_text        | "a message is 1 to 4096 bytes of UTF-8, with no control characters"
 }
 
 pub fn Refusal.reply(self) -> Text { "ERR {@name} {@advice}\n" }

@@ -1,21 +1,32 @@
 // Parses a line into a request. README.md describes the commands.
 import ./refusal { Refusal }
-import ./values { Name }
+import ./values { Message, Name }
 
 pub const max_size = 8_192
 
-pub type FreelancerRequest = help | quit | add(Name) | rekey(Name)
+pub type FreelancerRequest =
+  | help
+  | quit
+  | add(Name)
+  | rekey(Name)
+  | read(Name)
+  | say(Name, Message)
+  | skip(Name)
 
 // None of these names a client, so a client has no way to ask about another.
-pub type ClientRequest = help | quit
+pub type ClientRequest = help | quit | say(Message)
 
 pub const freelancer_help = """
+  HELP READ client: shows their unanswered lines, and starts their clock
+  HELP SAY client text: sends them a line, and stops their clock
+  HELP SKIP client: stops their clock with no charge, if what you read needs no answer
   HELP ADD client: adds a client, and shows their token
   HELP REKEY client: replaces their token, and hangs up on them
   HELP QUIT
   """
 
 pub const client_help = """
+  HELP SAY text: sends a line to the freelancer
   HELP QUIT
   """
 
@@ -26,10 +37,16 @@ pub fn parse_login(line: [u8]) -> Text? {
 }
 
 pub fn parse_freelancer(line: [u8]) -> FreelancerRequest {
-  (command, rest) = split_command(line.utf8() else fail Refusal.unknown)
+  (command, rest) = split_command(line.utf8() else fail Refusal.bad_text)
   match (command[..], rest.words().list()[..]) {
     ("HELP", []) => :help
     ("QUIT", []) => :quit
+    ("READ", [name]) => :read(parse_name(name))
+    ("SAY", _) => {
+      (name, text) = rest.cut(' ')
+      :say(parse_name(name), parse_message(text else ""))
+    }
+    ("SKIP", [name]) => :skip(parse_name(name))
     ("ADD", [name]) => :add(parse_name(name))
     ("REKEY", [name]) => :rekey(parse_name(name))
     else => fail Refusal.unknown
@@ -37,10 +54,11 @@ pub fn parse_freelancer(line: [u8]) -> FreelancerRequest {
 }
 
 pub fn parse_client(line: [u8]) -> ClientRequest {
-  (command, rest) = split_command(line.utf8() else fail Refusal.unknown)
+  (command, rest) = split_command(line.utf8() else fail Refusal.bad_text)
   match (command[..], rest.words().list()[..]) {
     ("HELP", []) => :help
     ("QUIT", []) => :quit
+    ("SAY", _) => :say(parse_message(rest))
     else => fail Refusal.unknown
   }
 }
@@ -51,3 +69,5 @@ fn split_command(line: Str) -> (Text, Str) {
 }
 
 fn parse_name(word: Str) -> Name { Name.of(word) else fail Refusal.bad_name }
+
+fn parse_message(text: Str) -> Message { Message.of(text) else fail Refusal.bad_text }

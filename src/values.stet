@@ -1,10 +1,19 @@
 // What people type. Each rule is part of its type, so it's checked once, where the value comes in.
 
 const max_name_size = 32
+const max_message_size = 4_096
 
 // A client's name. It's one word, so it can't pass for more than one field of a reply.
 pub type Name = Text where is_name(it)
 
 fn is_name(text: Str) -> Bool {
   1 <= text.size <= max_name_size and text.bytes.all(c => c is 'a'..='z' | '0'..='9' | '-')
+}
+
+// One line of chat. With a carriage return or an escape, it could pass for someone else's.
+pub type Message = Text where is_message(it)
+
+fn is_message(text: Str) -> Bool {
+  1 <= text.size <= max_message_size
+    and text.chars.all(c => c == '\t' or not c.is_unsafe_to_print())
 }

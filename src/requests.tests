@@ -1,0 +1,13 @@
+expect parse_freelancer("say acme   two  spaces ") == :say("acme", "  two  spaces ")
+expect parse_freelancer("SAY acme") fails :bad_text
+expect parse_freelancer("SAY Acme hello") fails :bad_name
+expect parse_freelancer("READ acme bolt") fails :unknown
+
+expect parse_client("SAY \tcafé 👩‍💻") == :say("\tcafé 👩‍💻")
+expect parse_client("SAY {"x".repeat(4_096)}") is :say(_)
+expect parse_client("SAY {"x".repeat(4_097)}") fails :bad_text
+
+test "a message can't redraw the screen, or be anything but UTF-8" {
+  byte: u8 = each(0, 8, 13, 27, 127, 255)
+  expect parse_client(concat(["SAY hi", [byte], "LINE bolt 1"])) fails :bad_text
+}

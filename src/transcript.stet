@@ -1,0 +1,38 @@
+// Everything that has been said. Lines can only be read one conversation at a time.
+import server/store
+import ./conversation { LineNumber }
+import ./values { Message, Name }
+
+const page_size = 100
+
+pub type Author = client | freelancer
+pub data Line { author: Author, at: Moment, text: Message }
+pub type LineKey = (Name, LineNumber)
+
+pub type Transcript { lines: store.Table<LineKey, Line, store.OnDisk> = store.Table() }
+
+pub Transcript is store.Tables
+
+pub fn Transcript.new() -> Transcript { Transcript {} }
+
+pub fn Transcript.add(edit self, client: Name, number: LineNumber, line: Line) {
+  @lines.insert((client, number), line)
+}
+
+// The first page of a conversation's lines from `first` through `last`.
+pub fn Transcript.page(
+  self,
+  client: Name,
+  first: LineNumber,
+  last: LineNumber,
+) -> List<(LineKey, Line)> {
+  // Each line was saved in the conversation that was asked for.
+  claim every row in result { row.0.0 == client and @lines.row(row.0) == row.1 }
+
+  @lines.all()
+    .under(client)
+    .from((client, first))
+    .through((client, last))
+    .limit(page_size)
+    .to_list()
+}
