@@ -47,6 +47,7 @@ fn ClientSession.respond(self, edit connection: listener.Connection, request: Cl
   match request {
     :help => connection.send("{requests.client_help}\nOK\n")
     :quit => fail Dismissal.quit
+    :balance => connection.send("OK {replies.hours(@account().balance())}\n")
     :say(text) => {
       number = database.change(rules.no_caller(), (state, tx) => {
         _ = state.check_token(@name, @token)

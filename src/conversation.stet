@@ -30,6 +30,8 @@ pub data Attention { since: Now, expires: Uptime }
 // Part of a second is never billed.
 pub fn Attention.first_second(self) -> Size { @since.uptime.micros().ceil_div(1_000_000) }
 
+pub fn Attention.has_expired(self, now: Uptime) -> Bool { now > @expires }
+
 pub type Conversation {
   pub readonly last_line: LineNumber = 0,
   pub readonly unread: List<LineNumber> = [],
@@ -134,7 +136,7 @@ pub fn Conversation.skip(edit self) {
 pub fn Conversation.look_away(edit self) { @attention = none }
 
 pub fn Conversation.expire(edit self, now: Uptime) {
-  if @attention is some(attention) and now > attention.expires { @look_away() }
+  if @attention is some(attention) and attention.has_expired(now) { @look_away() }
 }
 
 // Everything that can happen in a conversation while the client says nothing.

@@ -4,6 +4,7 @@ import server/marks
 import server/rules
 import ./conversation { Now }
 import ./refusal { Dismissal, Refusal }
+import ./replies
 import ./requests { FreelancerRequest }
 import ./session
 import ./state { database, Seat, State }
@@ -15,7 +16,7 @@ type FreelancerSession { seat: Seat, timing: Timing }
 pub fn serve(edit connection: listener.Connection, her_name: Str, timing: Timing) {
   seat = database.change(rules.no_caller(), (state, tx) => {
     tx.allow_when_full()
-    state.take_seat()
+    state.take_seat(timing.now().uptime)
   })
 
   connection.send("OK freelancer {her_name}\n")
@@ -57,6 +58,14 @@ fn FreelancerSession.respond(
       @change((state, _) => state.skip(name))
       connection.send("OK\n")
     }
+    :credit(name, seconds) => {
+      balance = @change((state, _) => state.credit(name, seconds))
+      connection.send("OK {replies.hours(balance)}\n")
+    }
+    :clients => {
+      rows = @state().clients.all().map(row => replies.account(row.key(), row.value()))
+      connection.send("{rows.join("")}OK\n")
+    }
     :add(name) => {
       token = tokens.new()
       @change((state, _) => state.add_client(name, tokens.digest(token)))
@@ -68,6 +77,12 @@ fn FreelancerSession.respond(
       connection.send("OK {token}\n")
     }
   }
+}
+
+fn FreelancerSession.state(self) -> Frozen<State> {
+  state = database.state()
+  state.check_seat(@seat)
+  state
 }
 
 // Makes a change and waits until it's on disk, unless she has since signed in elsewhere.

@@ -8,6 +8,7 @@ import system
 import tasks
 import server/config
 import server/listener
+import server/rules
 import server/saved_state
 import server/saved_state_disk
 import ./door
@@ -39,6 +40,19 @@ fn listen(options: Options, her_tokens: config.Tokens) {
     port => Console.line("listening on {options.listen.line_with_port(port)}"),
     connection => door.handle_connection(edit connection, her_tokens, timing),
     door.send_goodbye,
+    background: () => expire_clocks(timing),
   )
   if not has_listened { tasks.quit(1) }
+}
+
+// A clock that she left running holds up the charges that overlap it, until it expires.
+fn expire_clocks(timing: Timing) {
+  while tasks.sleep(5s) is :woke {
+    now = timing.now().uptime
+    if not database.state().running_clocks().any(clock => clock.has_expired(now)) { continue }
+
+    database.change(rules.no_caller(), (state, _) => state.settle(timing.now().uptime)) catch e {
+      Log.line("couldn't settle the charges, and will try again: {e}")
+    }
+  }
 }

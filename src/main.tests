@@ -1,7 +1,9 @@
 // These tests run the real main on a simulated network, disk and clock.
 import tasks
 import time
-import server/scenarios { close, power_loss, send_sigterm, start, write_bytes }
+import server/scenarios {
+  checkpoint, close, move_clock, power_loss, send_sigterm, start, wait, write_bytes,
+}
 
 with scenarios
 
@@ -96,7 +98,9 @@ test "a client can't use her commands" {
   with_server(() => {
     sign_her_in()
     _ = connect_client("acme")
-    for request in ["ADD bolt", "REKEY acme", "READ acme", "SKIP acme"] {
+    for request in [
+      "ADD bolt", "REKEY acme", "READ acme", "SKIP acme", "CREDIT acme 1h", "CLIENTS",
+    ] {
       expect send("acme", request) == ["ERR unknown that isn't a command, try HELP"]
     }
 
@@ -185,5 +189,91 @@ test "when everyone talks at once, each conversation keeps its own lines" {
       expect seen[i].sorted() == ["* LINE {name} {hers} TIME freelancer to {name}", "OK {theirs}"]
       expect ask("her", "READ {name}") == ["LINE {name} {theirs} TIME client from {name}", "OK"]
     }
+  })
+}
+
+// ## Billing
+
+// Sends her request half a second after this much time has passed on the server's clock. A stretch
+// between two such requests loses one second to rounding.
+fn ask_at(elapsed: Duration, request: Str) {
+  wait(elapsed + 500ms - Duration.from_ms(checkpoint().since))
+  expect ask("her", request).last()?.starts_with("OK") == true
+}
+
+// Runs a scenario in which acme and bolt have each paid for an hour, and asked a question.
+fn with_two_questions(scenario: fn()) {
+  with_two_clients(() => {
+    for name in ["acme", "bolt"] {
+      expect ask("her", "CREDIT {name} 1h") == ["OK 1:00:00"]
+      expect ask(name, "SAY question from {name}") == ["OK 1"]
+    }
+
+    scenario()
+  })
+}
+
+fn balances() -> List<Text> { ask("acme", "BALANCE") + ask("bolt", "BALANCE") }
+
+test "overlapping minutes are split, and waiting is free" {
+  with_two_questions(() => {
+    ask_at(59s, "READ acme")
+    ask_at(119s, "READ bolt")
+    ask_at(4m, "SAY acme which branch?")
+    ask_at(7m, "SAY bolt done")
+    ask_at(8m, "READ acme")
+    ask_at(9m, "SAY acme are you there?")
+    expect balances() == ["OK 0:58:00", "OK 0:56:00"]
+  })
+}
+
+test "a line that she never answers is free, and the other client pays for the overlap" {
+  with_two_questions(() => {
+    ask_at(30s, "READ acme")
+    ask_at(59s, "READ bolt")
+    ask_at(3m, "SAY bolt done")
+    expect balances() == ["OK 1:00:00", "OK 1:00:00"]
+    wait(30m)
+    expect balances() == ["OK 1:00:00", "OK 0:58:00"]
+  })
+}
+
+test "setting the date doesn't change a bill" {
+  with_two_questions(() => {
+    ask_at(59s, "READ acme")
+    move_clock(each(-1h, 10m, 24h * 365 * 80))
+    wait(60s)
+    _ = ask("her", "SAY acme done")
+    expect balances() == ["OK 0:59:01", "OK 1:00:00"]
+  })
+}
+
+test "an outage is free, and a stretch that was finished before it is still billed" {
+  with_two_questions(() => {
+    ask_at(30s, "READ acme")
+    ask_at(59s, "READ bolt")
+    ask_at(2m, "SAY bolt done")
+    power_loss()
+    close("her")
+    wait(5m)
+    start([])
+    sign_her_in()
+    wait(1m)
+    expect ask("her", "SAY acme sorry\nCLIENTS") == [
+      "OK 2",
+      "CLIENT acme prepaid=1:00:00 billed=0:00:00 left=1:00:00 unread=0 in-hand=0 clock=stopped",
+      "CLIENT bolt prepaid=1:00:00 billed=0:01:00 left=0:59:00 unread=0 in-hand=0 clock=stopped",
+      "OK",
+    ]
+  })
+}
+
+test "a client can go into debt and still talk" {
+  with_two_questions(() => {
+    expect ask("her", "CREDIT acme -61m")[0].starts_with("ERR range ")
+    expect ask("her", "CREDIT acme -59m") == ["OK 0:01:00"]
+    ask_at(59s, "READ acme")
+    ask_at(4m, "SAY acme done")
+    expect ask("acme", "BALANCE\nSAY I'll top up") == ["OK -0:02:00", "OK 3"]
   })
 }

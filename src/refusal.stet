@@ -8,6 +8,8 @@ pub table Refusal | advice: Str {
   too_long        | "that line is too long"
   backlog         | "too many of your lines are waiting for an answer"
   bad_text        | "a message is 1 to 4096 bytes of UTF-8, with no control characters"
+  bad_amount      | "write whole seconds, as in 10h, 1h30m or -45s"
+  range           | "prepaid time has to stay between 0 and a million hours"
 }
 
 pub fn Refusal.reply(self) -> Text { "ERR {@name} {@advice}\n" }

@@ -1,6 +1,7 @@
 // The rows that the server sends.
 import time
 import ./conversation { LineNumber }
+import ./state { Client }
 import ./transcript { Line }
 import ./values { Name }
 
@@ -10,5 +11,22 @@ pub const notice = "* "
 pub fn line(client: Name, number: LineNumber, said: Line) -> Text {
   "LINE {client} {number} {timestamp(said.at)} {said.author.name} {said.text}\n"
 }
+
+pub fn account(name: Name, client: Client) -> Text {
+  conversation = client.conversation
+  clock = if conversation.attention is none { "stopped" } else { "running" }
+  "CLIENT {name} prepaid={hours(client.prepaid)} billed={hours(client.billed)}"
+    + " left={hours(client.balance())} unread={conversation.unread.size}"
+    + " in-hand={conversation.in_hand.size} clock={clock}\n"
+}
+
+pub fn hours(seconds: Int) -> Text {
+  sign = if seconds < 0 { "-" } else { "" }
+  size = seconds.abs()
+  "{sign}{size / 3_600}:{(size / 60 % 60).zero_pad(2)}:{(size % 60).zero_pad(2)}"
+}
+
+expect hours(-59) == "-0:00:59"
+expect hours(360_061) == "100:01:01"
 
 fn timestamp(at: Moment) -> Text { time.Timestamp.of(at).format_fixed(0) }

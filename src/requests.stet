@@ -1,6 +1,7 @@
 // Parses a line into a request. README.md describes the commands.
+import time
 import ./refusal { Refusal }
-import ./values { Message, Name }
+import ./values { Credit, Message, Name }
 
 pub const max_size = 8_192
 
@@ -12,14 +13,18 @@ pub type FreelancerRequest =
   | read(Name)
   | say(Name, Message)
   | skip(Name)
+  | credit(Name, Credit)
+  | clients
 
 // None of these names a client, so a client has no way to ask about another.
-pub type ClientRequest = help | quit | say(Message)
+pub type ClientRequest = help | quit | say(Message) | balance
 
 pub const freelancer_help = """
   HELP READ client: shows their unanswered lines, and starts their clock
   HELP SAY client text: sends them a line, and stops their clock
   HELP SKIP client: stops their clock with no charge, if what you read needs no answer
+  HELP CLIENTS: lists each client's hours and lines
+  HELP CREDIT client 1h30m: adds prepaid time, or takes it back if it's negative
   HELP ADD client: adds a client, and shows their token
   HELP REKEY client: replaces their token, and hangs up on them
   HELP QUIT
@@ -27,6 +32,7 @@ pub const freelancer_help = """
 
 pub const client_help = """
   HELP SAY text: sends a line to the freelancer
+  HELP BALANCE: shows the prepaid time that you have left
   HELP QUIT
   """
 
@@ -47,6 +53,8 @@ pub fn parse_freelancer(line: [u8]) -> FreelancerRequest {
       :say(parse_name(name), parse_message(text else ""))
     }
     ("SKIP", [name]) => :skip(parse_name(name))
+    ("CREDIT", [name, amount]) => :credit(parse_name(name), parse_credit(amount))
+    ("CLIENTS", []) => :clients
     ("ADD", [name]) => :add(parse_name(name))
     ("REKEY", [name]) => :rekey(parse_name(name))
     else => fail Refusal.unknown
@@ -59,6 +67,7 @@ pub fn parse_client(line: [u8]) -> ClientRequest {
     ("HELP", []) => :help
     ("QUIT", []) => :quit
     ("SAY", _) => :say(parse_message(rest))
+    ("BALANCE", []) => :balance
     else => fail Refusal.unknown
   }
 }
@@ -71,3 +80,9 @@ fn split_command(line: Str) -> (Text, Str) {
 fn parse_name(word: Str) -> Name { Name.of(word) else fail Refusal.bad_name }
 
 fn parse_message(text: Str) -> Message { Message.of(text) else fail Refusal.bad_text }
+
+fn parse_credit(word: Str) -> Credit {
+  amount = time.parse_duration(word) else fail Refusal.bad_amount
+  if amount != amount.round_down(1s) { fail Refusal.bad_amount }
+  Credit.of(amount.seconds()) else fail Refusal.range
+}

@@ -3,6 +3,12 @@ expect parse_freelancer("SAY acme") fails :bad_text
 expect parse_freelancer("SAY Acme hello") fails :bad_name
 expect parse_freelancer("READ acme bolt") fails :unknown
 
+expect parse_freelancer("CREDIT acme 1h30m") == :credit("acme", 5_400)
+expect parse_freelancer("CREDIT acme -45s") == :credit("acme", -45)
+expect parse_freelancer("CREDIT acme 10") fails :bad_amount
+expect parse_freelancer("CREDIT acme 1500ms") fails :bad_amount
+expect parse_freelancer("CREDIT acme 1000001h") fails :range
+
 expect parse_client("SAY \tcafé 👩‍💻") == :say("\tcafé 👩‍💻")
 expect parse_client("SAY {"x".repeat(4_096)}") is :say(_)
 expect parse_client("SAY {"x".repeat(4_097)}") fails :bad_text

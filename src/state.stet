@@ -1,12 +1,14 @@
 // The stored data, and the changes to it. Nothing here waits. A change edits a draft, which is
 // discarded if it fails.
+import time
 import server/saved_state
 import server/store
-import ./conversation { Conversation, LineNumber, Now, Uptime }
+import ./conversation { Attention, Conversation, LineNumber, Now, Uptime }
+import ./meter { Charge, Meter }
 import ./refusal { Dismissal, Refusal }
 import ./tokens { Digest }
 import ./transcript { Line, Transcript }
-import ./values { Message, Name }
+import ./values { Credit, Message, Name, Prepaid }
 
 const max_clients = 1_000
 
@@ -14,16 +16,29 @@ pub data Client {
   token: Digest,
   conversation: Conversation = Conversation(),
   last_heard: LineNumber = 0,  // The latest line that the client wrote.
+  prepaid: Prepaid = 0,
+  billed: Size = 0,
 }
 
-pub data ClientIndexes { token: store.Index<Digest> }
+// The seconds that are left, which are negative if the client owes some.
+pub fn Client.balance(self) -> Int { @prepaid - @billed }
+
+pub data ClientIndexes { token: store.Index<Digest>, attended_since: store.Index<Int> }
 
 pub ClientIndexes is store.Indexes<Name, Client> {
-  fn add_keys(edit self, _name: Name, client: Client) { @token.add_unique(client.token) }
+  fn add_keys(edit self, _name: Name, client: Client) {
+    @token.add_unique(client.token)
+    if client.conversation.attention is some(attention) {
+      @attended_since.add(attention.first_second())
+    }
+  }
 }
 
 // The freelancer's sign-ins are numbered, and only the latest one may act.
 pub type Seat = distinct Int
+
+// A charge is filed under the day that its stretch began, and then the reply that ended it.
+pub type ChargeKey = (Name, time.Date, LineNumber)
 
 pub type State {
   seat: Seat = Seat(0),
@@ -31,6 +46,8 @@ pub type State {
     store.Table(max_rows: max_clients),
   pub readonly transcript: Transcript = Transcript(),
   pub readonly uptime: Uptime = 0s,
+  meter: Meter = Meter(),
+  timesheet: store.Table<ChargeKey, Charge, store.OnDisk> = store.Table(),
 }
 
 pub State is store.Tables
@@ -38,12 +55,41 @@ pub State is store.Tables
 pub const database = saved_state.Database<State>.new()
 
 pub State is saved_state.Stored {
-  fn rules(_before: State, _after: State, edit _tx: saved_state.Tx) {}
+  // Nothing is saved if a change breaks one of these.
+  fn rules(before: State, after: State, edit tx: saved_state.Tx) {
+    tx.guard_rule(
+      "the meter never runs ahead of the clock",
+      after.meter.position <= after.uptime.seconds(),
+    )
+
+    is_fixed = after.timesheet.all_old_rows(before.timesheet, _ => false)
+      and after.transcript.extends(before.transcript)
+    tx.guard_rule("a charge or a line is never changed or removed", is_fixed)
+
+    charged = after.timesheet.total_change(before.timesheet, charge => charge.seconds)
+    tx.guard_rule(
+      "the timesheet has what the meter gave out",
+      charged == after.meter.billed - before.meter.billed,
+    )
+
+    bills_match = after.timesheet.totals_match(
+      before.timesheet,
+      key: charge => charge.client,
+      amount: charge => charge.seconds,
+      totals: after.clients,
+      totals_before: before.clients,
+      total: client => client.billed,
+    )
+    tx.guard_rule("each client is billed the sum of their charges", bills_match)
+  }
 }
 
 // ## Signing in
 
-pub fn State.take_seat(edit self) -> Seat {
+// She has been away for who knows how long, so any clock that she left running is dropped.
+pub fn State.take_seat(edit self, now: Uptime) -> Seat {
+  @edit_attended(conversation => conversation.look_away())
+  @settle(now)
   @seat = Seat(Int(@seat) + 1)
   @seat
 }
@@ -111,7 +157,8 @@ pub fn State.read(edit self, name: Name, now: Now, timeout: Uptime) -> List<Line
 }
 
 pub fn State.reply(edit self, name: Name, text: Message, now: Now) -> LineNumber {
-  _ = @edit_client(name, client => client.conversation.reply(now.uptime))
+  ended = @edit_client(name, client => client.conversation.reply(now.uptime))
+  if ended is some(stretch) { @meter.add(name, stretch) }
   number = @client(name).conversation.last_line
   @transcript.add(name, number, Line { author: :freelancer, at: now.date, text })
   number
@@ -123,5 +170,47 @@ pub fn State.skip(edit self, name: Name) {
 
 // ## Billing
 
-// Ends each of her changes.
-pub fn State.settle(edit self, now: Uptime) { @uptime = now }
+// Returns the new balance.
+pub fn State.credit(edit self, name: Name, seconds: Credit) -> Int {
+  @edit_client(name, client => {
+    client.prepaid = Prepaid.of(client.prepaid + seconds) else fail Refusal.range
+    client.balance()
+  })
+}
+
+// Takes every charge that's now certain from its client's hours. This ends each of her changes.
+pub fn State.settle(edit self, now: Uptime) {
+  @uptime = now
+  @edit_attended(conversation => conversation.expire(now))
+
+  // A running clock may yet become a stretch, and take a share of the seconds since it started.
+  var certain_until = now.seconds()
+  for attention in @running_clocks() {
+    certain_until = min(certain_until, attention.first_second())
+  }
+
+  for charge in @meter.advance(certain_until) {
+    if not @clients.update(charge.client, client => { client.billed += charge.seconds }) {
+      panic("a client is never removed")
+    }
+
+    evidence = charge.stretch.evidence
+    @timesheet.insert((charge.client, time.date(evidence.read_at), evidence.reply), charge)
+  }
+}
+
+pub fn State.running_clocks(self) -> List<Attention> {
+  @clients
+    .all_by(it => it.attended_since)
+    .values()
+    .filter_map(client => client.conversation.attention)
+}
+
+// Edits each conversation whose clock is running, and writes only those that changed.
+fn State.edit_attended(edit self, apply: fn(edit Conversation)) {
+  for (name, client) in @clients.all_by(it => it.attended_since).to_list() {
+    var edited = copy client
+    apply(edit edited.conversation)
+    if edited != client { @clients.put(name, edited) }
+  }
+}

@@ -19,6 +19,10 @@ pub fn Transcript.add(edit self, client: Name, number: LineNumber, line: Line) {
   @lines.insert((client, number), line)
 }
 
+pub fn Transcript.extends(self, earlier: Transcript) -> Bool {
+  @lines.all_old_rows(earlier.lines, _ => false)
+}
+
 // The first page of a conversation's lines from `first` through `last`.
 pub fn Transcript.page(
   self,
