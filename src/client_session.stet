@@ -21,6 +21,7 @@ pub fn serve(edit connection: listener.Connection, name: Name, token: Digest) {
 fn ClientSession.run(self, edit connection: listener.Connection) {
   // Begin with what she has said since the client last wrote, which they may have missed.
   var delivered = @account().last_heard
+  var balance = @account().balance()
   loop {
     client = @account()
     session.send_lines(
@@ -32,6 +33,11 @@ fn ClientSession.run(self, edit connection: listener.Connection) {
       prefix: replies.notice,
     )
     delivered = client.conversation.last_line
+
+    if client.balance() != balance {
+      balance = client.balance()
+      connection.send(replies.balance_notice(@name, balance))
+    }
 
     news = database.watch(state => state.clients.get(@name) != client)
     line = session.next_line(edit connection, news) else continue

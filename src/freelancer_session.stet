@@ -2,7 +2,7 @@
 import server/listener
 import server/marks
 import server/rules
-import ./conversation { Now }
+import ./conversation { LineNumber, Now }
 import ./refusal { Dismissal, Refusal }
 import ./replies
 import ./requests { FreelancerRequest }
@@ -10,6 +10,7 @@ import ./session
 import ./state { database, Seat, State }
 import ./timing { Timing }
 import ./tokens
+import ./values { Name }
 
 type FreelancerSession { seat: Seat, timing: Timing }
 
@@ -24,9 +25,13 @@ pub fn serve(edit connection: listener.Connection, her_name: Str, timing: Timing
 }
 
 fn FreelancerSession.run(self, edit connection: listener.Connection) {
+  var shown = Map<Name, Lamp>()
   loop {
-    database.state().check_seat(@seat)
-    news = database.watch(state => not state.is_seated(@seat))
+    lit = lamps(@state())
+    connection.send(notices(shown, lit))
+    shown = lit
+
+    news = database.watch(state => not state.is_seated(@seat) or lamps(state) != shown)
     line = session.next_line(edit connection, news) else continue
     @respond(edit connection, requests.parse_freelancer(line)) catch Refusal(refusal) {
       connection.send(refusal.reply())
@@ -98,4 +103,36 @@ fn FreelancerSession.change<T: Copy + Owned>(
     state.settle(now.uptime)
     outcome
   })
+}
+
+// What she's told about a client without asking. It has none of their words, since asking for those
+// is how the relay knows that she has read them.
+data Lamp { unread: Size = 0, last_heard: LineNumber = 0, billed: Size = 0, balance: Int = 0 }
+
+fn lamps(state: State) -> Map<Name, Lamp> {
+  var lit = Map<Name, Lamp>()
+  for row in state.clients.all() {
+    client = row.value()
+    lit[row.key()] = Lamp {
+      unread: client.conversation.unread.size,
+      last_heard: client.last_heard,
+      billed: client.billed,
+      balance: client.balance(),
+    }
+  }
+
+  lit
+}
+
+fn notices(shown: Map<Name, Lamp>, lit: Map<Name, Lamp>) -> Text {
+  var text = ""
+  for name, lamp in lit {
+    earlier = shown.get(name) else Lamp { billed: lamp.billed }
+    if lamp.billed != earlier.billed { text.add(replies.balance_notice(name, lamp.balance)) }
+    if lamp.unread > 0 and lamp.last_heard != earlier.last_heard {
+      text.add(replies.waiting_notice(name, lamp.unread))
+    }
+  }
+
+  text
 }

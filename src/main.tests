@@ -277,3 +277,26 @@ test "a client can go into debt and still talk" {
     expect ask("acme", "BALANCE\nSAY I'll top up") == ["OK -0:02:00", "OK 3"]
   })
 }
+
+// ## Notices
+
+test "she's told who is waiting, but not what they said, and again when she comes back" {
+  with_two_clients(() => {
+    _ = send("acme", "SAY one")
+    _ = send("bolt", "SAY two")
+    _ = send("acme", "SAY three")
+    expect receive("her") == ["* WAITING acme 1", "* WAITING bolt 1", "* WAITING acme 2"]
+    expect send("her", "READ bolt") == ["LINE bolt 1 TIME client two", "OK"]
+    expect send("phone", "LOGIN {her_token}") == ["OK freelancer maya", "* WAITING acme 2"]
+  })
+}
+
+test "a charge is announced to her and to its client, and to nobody else" {
+  with_two_questions(() => {
+    ask_at(59s, "READ acme")
+    wait(61s)
+    expect send("her", "SAY acme done") == ["OK 2", "* BALANCE acme 0:59:00"]
+    expect receive("acme") == ["* LINE acme 2 TIME freelancer done", "* BALANCE acme 0:59:00"]
+    expect receive("bolt").is_empty()
+  })
+}
