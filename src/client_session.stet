@@ -6,14 +6,23 @@ import ./refusal { Dismissal, Refusal }
 import ./replies
 import ./requests { ClientRequest }
 import ./session
-import ./state { Client, database }
+import ./state { Client, database, State }
 import ./tokens { Digest }
+import ./transcript { Transcript }
 import ./values { Name }
 
 // A connection can outlive its token, so every read and change checks that again.
 type ClientSession { name: Name, token: Digest }
 
 pub fn serve(edit connection: listener.Connection, name: Name, token: Digest) {
+  // **Nobody sees a line meant for somebody else.** Whatever a client sends, their connection only
+  // reads their own lines and their own charges.
+  claim before Transcript.page(_, client, _, _) { client == name }
+  claim before State.charges(_, client, _, _) { client == name }
+
+  // Nor can they put words in another client's mouth.
+  claim before Transcript.add(_, client, _, line) { client == name and line.author is :client }
+
   connection.send("OK client {name}\n")
   ClientSession { name, token }.run(edit connection)
 }
@@ -54,6 +63,16 @@ fn ClientSession.respond(self, edit connection: listener.Connection, request: Cl
     :help => connection.send("{requests.client_help}\nOK\n")
     :quit => fail Dismissal.quit
     :balance => connection.send("OK {replies.hours(@account().balance())}\n")
+    :history(lines) => {
+      last = min(lines.last, @account().conversation.last_line)
+      session.send_lines(edit connection, @name, lines.first, last, (_, _) => true)
+      connection.send("OK\n")
+    }
+    :timesheet(period) => {
+      _ = @account()
+      total = session.send_charges(edit connection, @name, period)
+      connection.send("OK {replies.hours(total)}\n")
+    }
     :say(text) => {
       number = database.change(rules.no_caller(), (state, tx) => {
         _ = state.check_token(@name, @token)

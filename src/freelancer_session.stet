@@ -10,7 +10,7 @@ import ./session
 import ./state { database, Seat, State }
 import ./timing { Timing }
 import ./tokens
-import ./values { Name }
+import ./values { LineRange, Name, Period }
 
 type FreelancerSession { seat: Seat, timing: Timing }
 
@@ -71,6 +71,8 @@ fn FreelancerSession.respond(
       rows = @state().clients.all().map(row => replies.account(row.key(), row.value()))
       connection.send("{rows.join("")}OK\n")
     }
+    :history(name, lines) => @send_history(edit connection, name, lines)
+    :timesheet(period, only) => @send_timesheet(edit connection, period, only)
     :add(name) => {
       token = tokens.new()
       @change((state, _) => state.add_client(name, tokens.digest(token)))
@@ -82,6 +84,46 @@ fn FreelancerSession.respond(
       connection.send("OK {token}\n")
     }
   }
+}
+
+// Leaves out unread lines. If she answered one from here, it would still seem to need an answer,
+// and the time that she then spent waiting could be billed.
+fn FreelancerSession.send_history(
+  self,
+  edit connection: listener.Connection,
+  name: Name,
+  lines: LineRange,
+) {
+  conversation = @state().client(name).conversation
+  unread = Set.of(conversation.unread)
+  last = min(lines.last, conversation.last_line)
+  session.send_lines(
+    edit connection,
+    name,
+    lines.first,
+    last,
+    (number, _) => not unread.has(number),
+  )
+  connection.send("OK\n")
+}
+
+fn FreelancerSession.send_timesheet(
+  self,
+  edit connection: listener.Connection,
+  period: Period,
+  only: Name?,
+) {
+  names = @state().clients.all().keys().filter(name => only is none or only == name)
+  if only is not none and names.is_empty() { fail Refusal.missing }
+
+  var total = 0
+  for name in names {
+    subtotal = session.send_charges(edit connection, name, period)
+    connection.send("TOTAL {name} {replies.hours(subtotal)}\n")
+    total += subtotal
+  }
+
+  connection.send("OK {replies.hours(total)}\n")
 }
 
 fn FreelancerSession.state(self) -> Frozen<State> {

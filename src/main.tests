@@ -300,3 +300,55 @@ test "a charge is announced to her and to its client, and to nobody else" {
     expect receive("bolt").is_empty()
   })
 }
+
+// ## The timesheet
+
+const all_days = "0000-01-01 9999-12-31"
+
+test "the timesheet points to the lines behind each charge, and a client sees only their own" {
+  with_two_questions(() => {
+    _ = send("acme", "SAY it's urgent")
+    ask_at(59s, "READ acme")
+    ask_at(119s, "READ bolt")
+    ask_at(4m, "SAY acme which branch?")
+    ask_at(7m, "SAY bolt done")
+
+    acme = "CHARGE acme TIME attended=0:03:00 billed=0:02:00 read=1-2 reply=3"
+    bolt = "CHARGE bolt TIME attended=0:05:00 billed=0:04:00 read=1-1 reply=2"
+    expect ask("her", "TIMESHEET {all_days}")
+      == [acme, "TOTAL acme 0:02:00", bolt, "TOTAL bolt 0:04:00", "OK 0:06:00"]
+    expect ask("her", "TIMESHEET {all_days} bolt") == [bolt, "TOTAL bolt 0:04:00", "OK 0:04:00"]
+    expect ask("her", "TIMESHEET {all_days} cove") == ["ERR missing no client has that name"]
+    expect ask("acme", "TIMESHEET {all_days}") == [acme, "OK 0:02:00"]
+
+    lines: List<Text> = [
+      "LINE bolt 1 TIME client question from bolt",
+      "LINE bolt 2 TIME freelancer done",
+      "OK",
+    ]
+    expect ask("her", "HISTORY bolt 1 2") == lines
+    expect ask("bolt", "HISTORY 1 99") == lines
+    expect ask("bolt", "HISTORY 3 99") == ["OK"]
+  })
+}
+
+test "a stretch over midnight belongs to the day that it began" {
+  with_two_questions(() => {
+    started = Moment.from_ms(checkpoint().at)
+    today = time.date(started)
+    tomorrow = time.date(started + 24h)
+    move_clock(tomorrow.start_of_day() - 2m - started)
+    ask_at(59s, "READ acme")
+    ask_at(4m, "SAY acme done")
+    expect ask("acme", "TIMESHEET {today} {today}").last() == "OK 0:03:00"
+    expect ask("acme", "TIMESHEET {tomorrow} 9999-12-31") == ["OK 0:00:00"]
+    expect ask("acme", "TIMESHEET 0000-01-01 {time.date(started - 24h)}") == ["OK 0:00:00"]
+  })
+}
+
+test "her history leaves out what she hasn't read" {
+  with_two_questions(() => {
+    _ = send("her", "SAY acme good morning")
+    expect ask("her", "HISTORY acme 1 2") == ["LINE acme 2 TIME freelancer good morning", "OK"]
+  })
+}

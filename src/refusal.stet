@@ -10,6 +10,8 @@ pub table Refusal | advice: Str {
   bad_text        | "a message is 1 to 4096 bytes of UTF-8, with no control characters"
   bad_amount      | "write whole seconds, as in 10h, 1h30m or -45s"
   range           | "prepaid time has to stay between 0 and a million hours"
+  bad_lines       | "give the first line's number and then the last's, as in 3 7"
+  bad_days        | "give the first day and then the last, as in 2027-01-01 2027-01-31"
 }
 
 pub fn Refusal.reply(self) -> Text { "ERR {@name} {@advice}\n" }

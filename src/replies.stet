@@ -1,6 +1,7 @@
 // The rows that the server sends.
 import time
-import ./conversation { LineNumber }
+import ./conversation { LineNumber, Stretch }
+import ./meter { Charge }
 import ./state { Client }
 import ./transcript { Line }
 import ./values { Name }
@@ -24,6 +25,12 @@ pub fn account(name: Name, client: Client) -> Text {
   "CLIENT {name} prepaid={hours(client.prepaid)} billed={hours(client.billed)}"
     + " left={hours(client.balance())} unread={conversation.unread.size}"
     + " in-hand={conversation.in_hand.size} clock={clock}\n"
+}
+
+pub fn charge(entry: Charge) -> Text {
+  Stretch { span, evidence } = entry.stretch
+  "CHARGE {entry.client} {timestamp(evidence.read_at)} attended={hours(span.end - span.start)}"
+    + " billed={hours(entry.seconds)} read={evidence.first}-{evidence.last} reply={evidence.reply}\n"
 }
 
 pub fn hours(seconds: Int) -> Text {

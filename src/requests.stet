@@ -1,7 +1,7 @@
 // Parses a line into a request. README.md describes the commands.
 import time
 import ./refusal { Refusal }
-import ./values { Credit, Message, Name }
+import ./values { Credit, LineRange, Message, Name, Period }
 
 pub const max_size = 8_192
 
@@ -15,14 +15,24 @@ pub type FreelancerRequest =
   | skip(Name)
   | credit(Name, Credit)
   | clients
+  | history(Name, LineRange)
+  | timesheet(Period, only: Name?)
 
 // None of these names a client, so a client has no way to ask about another.
-pub type ClientRequest = help | quit | say(Message) | balance
+pub type ClientRequest =
+  | help
+  | quit
+  | say(Message)
+  | balance
+  | history(LineRange)
+  | timesheet(Period)
 
 pub const freelancer_help = """
   HELP READ client: shows their unanswered lines, and starts their clock
   HELP SAY client text: sends them a line, and stops their clock
   HELP SKIP client: stops their clock with no charge, if what you read needs no answer
+  HELP HISTORY client first last: shows those lines of their conversation, at no charge
+  HELP TIMESHEET first-day last-day [client]: lists the charges, and the lines behind each
   HELP CLIENTS: lists each client's hours and lines
   HELP CREDIT client 1h30m: adds prepaid time, or takes it back if it's negative
   HELP ADD client: adds a client, and shows their token
@@ -33,6 +43,8 @@ pub const freelancer_help = """
 pub const client_help = """
   HELP SAY text: sends a line to the freelancer
   HELP BALANCE: shows the prepaid time that you have left
+  HELP HISTORY first last: shows those lines of your conversation
+  HELP TIMESHEET first-day last-day: lists your charges, and the lines behind each
   HELP QUIT
   """
 
@@ -55,6 +67,9 @@ pub fn parse_freelancer(line: [u8]) -> FreelancerRequest {
     ("SKIP", [name]) => :skip(parse_name(name))
     ("CREDIT", [name, amount]) => :credit(parse_name(name), parse_credit(amount))
     ("CLIENTS", []) => :clients
+    ("HISTORY", [name, first, last]) => :history(parse_name(name), parse_lines(first, last))
+    ("TIMESHEET", [first, last]) => :timesheet(parse_period(first, last), none)
+    ("TIMESHEET", [first, last, name]) => :timesheet(parse_period(first, last), parse_name(name))
     ("ADD", [name]) => :add(parse_name(name))
     ("REKEY", [name]) => :rekey(parse_name(name))
     else => fail Refusal.unknown
@@ -68,6 +83,8 @@ pub fn parse_client(line: [u8]) -> ClientRequest {
     ("QUIT", []) => :quit
     ("SAY", _) => :say(parse_message(rest))
     ("BALANCE", []) => :balance
+    ("HISTORY", [first, last]) => :history(parse_lines(first, last))
+    ("TIMESHEET", [first, last]) => :timesheet(parse_period(first, last))
     else => fail Refusal.unknown
   }
 }
@@ -85,4 +102,23 @@ fn parse_credit(word: Str) -> Credit {
   amount = time.parse_duration(word) else fail Refusal.bad_amount
   if amount != amount.round_down(1s) { fail Refusal.bad_amount }
   Credit.of(amount.seconds()) else fail Refusal.range
+}
+
+fn parse_lines(first_word: Str, last_word: Str) -> LineRange {
+  first = parse_line_number(first_word)
+  last = parse_line_number(last_word)
+  if not 1 <= first <= last { fail Refusal.bad_lines }
+  LineRange { first, last }
+}
+
+fn parse_line_number(word: Str) -> Size {
+  number = word.parse_digits(10) else fail Refusal.bad_lines
+  Size.of(number) else fail Refusal.bad_lines
+}
+
+fn parse_period(first_word: Str, last_word: Str) -> Period {
+  first = time.Date.parse(first_word) else fail Refusal.bad_days
+  last = time.Date.parse(last_word) else fail Refusal.bad_days
+  if first > last { fail Refusal.bad_days }
+  Period { first, last }
 }

@@ -13,6 +13,15 @@ expect parse_client("SAY \tcafé 👩‍💻") == :say("\tcafé 👩‍💻")
 expect parse_client("SAY {"x".repeat(4_096)}") is :say(_)
 expect parse_client("SAY {"x".repeat(4_097)}") fails :bad_text
 
+expect parse_client("HISTORY 3 3") == :history(LineRange { first: 3, last: 3 })
+expect parse_client("HISTORY 0 3") fails :bad_lines
+expect parse_client("HISTORY 4 3") fails :bad_lines
+expect parse_client("HISTORY 1 9223372036854775807") fails :bad_lines
+expect parse_client("HISTORY bolt 1 3") fails :unknown
+expect parse_client("TIMESHEET 2027-02-01 2027-02-29") fails :bad_days
+expect parse_client("TIMESHEET 2027-02-02 2027-02-01") fails :bad_days
+expect parse_client("TIMESHEET 2027-02-01 2027-02-28 bolt") fails :unknown
+
 test "a message can't redraw the screen, or be anything but UTF-8" {
   byte: u8 = each(0, 8, 13, 27, 127, 255)
   expect parse_client(concat(["SAY hi", [byte], "LINE bolt 1"])) fails :bad_text

@@ -6,9 +6,9 @@ import ./conversation { LineNumber }
 import ./refusal { Refusal }
 import ./replies
 import ./requests
-import ./state { database }
+import ./state { ChargeKey, database }
 import ./transcript { Author }
-import ./values { Name }
+import ./values { Name, Period }
 
 // Waits for a line. Returns none if there's news to send first, or if the line was too long.
 pub fn next_line(edit connection: listener.Connection, news: saved_state.Watch) -> List<u8>? {
@@ -41,5 +41,18 @@ pub fn send_lines(
     }
 
     connection.send(text)
+  }
+}
+
+// Sends one client's charges, and returns their total.
+pub fn send_charges(edit connection: listener.Connection, client: Name, period: Period) -> Int {
+  var total = 0
+  var last_sent: ChargeKey? = none
+  loop {
+    page = store.read_state(database.state(), state => state.charges(client, period, last_sent))
+    (last_key, _) = page.last() else return total
+    connection.send(page.map(((_, charge)) => replies.charge(charge)).join(""))
+    total += page.sum(((_, charge)) => charge.seconds)
+    last_sent = last_key
   }
 }

@@ -8,9 +8,10 @@ import ./meter { Charge, Meter }
 import ./refusal { Dismissal, Refusal }
 import ./tokens { Digest }
 import ./transcript { Line, Transcript }
-import ./values { Credit, Message, Name, Prepaid }
+import ./values { Credit, Message, Name, Period, Prepaid }
 
 const max_clients = 1_000
+const charges_per_page = 500
 
 pub data Client {
   token: Digest,
@@ -197,6 +198,24 @@ pub fn State.settle(edit self, now: Uptime) {
     evidence = charge.stretch.evidence
     @timesheet.insert((charge.client, time.date(evidence.read_at), evidence.reply), charge)
   }
+}
+
+// A page of one client's charges. To get the next, pass its last key as `after`.
+pub fn State.charges(
+  self,
+  client: Name,
+  period: Period,
+  after: ChargeKey?,
+) -> List<(ChargeKey, Charge)> {
+  claim every row in result { row.0.0 == client and @timesheet.row(row.0) == row.1 }
+
+  start: ChargeKey = after else (client, period.first, 0)
+  @timesheet.all()
+    .under(client)
+    .after(start)
+    .through((client, period.last))
+    .limit(charges_per_page)
+    .to_list()
 }
 
 pub fn State.running_clocks(self) -> List<Attention> {

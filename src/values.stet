@@ -1,4 +1,5 @@
 // What people type. Each rule is part of its type, so it's checked once, where the value comes in.
+import time
 
 const max_name_size = 32
 const max_message_size = 4_096
@@ -22,3 +23,7 @@ fn is_message(text: Str) -> Bool {
   1 <= text.size <= max_message_size
     and text.chars.all(c => c == '\t' or not c.is_unsafe_to_print())
 }
+
+// Both ends are included.
+pub data LineRange { first: Size, last: Size } where 1 <= first <= last
+pub data Period { first: time.Date, last: time.Date } where first <= last
