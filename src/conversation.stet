@@ -48,6 +48,9 @@ pub fn Conversation.new() -> Conversation { Conversation {} }
 // She has answered everything that the client has written.
 pub spec fn Conversation.awaits_client(self) -> Bool { @unread.is_empty() and @in_hand.is_empty() }
 
+// How many of the client's lines she has yet to answer.
+pub fn Conversation.backlog(self) -> Int { @unread.size + @in_hand.size }
+
 // Takes a line from the client, and returns its number.
 pub fn Conversation.hear(edit self) -> LineNumber {
   claim succeeds == (old @unread.size + old @in_hand.size < max_backlog)
@@ -58,7 +61,7 @@ pub fn Conversation.hear(edit self) -> LineNumber {
   // A client can neither start their clock nor stop it.
   claim @attention == old @attention
 
-  if @unread.size + @in_hand.size >= max_backlog { fail Refusal.backlog }
+  if @backlog() >= max_backlog { fail Refusal.backlog }
   @last_line += 1
   @unread.push(@last_line)
   @last_line

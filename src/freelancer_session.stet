@@ -149,14 +149,14 @@ fn FreelancerSession.change<T: Copy + Owned>(
 
 // What she's told about a client without asking. It has none of their words, since asking for those
 // is how the relay knows that she has read them.
-data Lamp { unread: Size = 0, last_heard: LineNumber = 0, billed: Size = 0, balance: Int = 0 }
+data Lamp { backlog: Size = 0, last_heard: LineNumber = 0, billed: Size = 0, balance: Int = 0 }
 
 fn lamps(state: State) -> Map<Name, Lamp> {
   var lit = Map<Name, Lamp>()
   for row in state.clients.all() {
     client = row.value()
     lit[row.key()] = Lamp {
-      unread: client.conversation.unread.size,
+      backlog: client.conversation.backlog(),
       last_heard: client.last_heard,
       billed: client.billed,
       balance: client.balance(),
@@ -171,8 +171,8 @@ fn notices(shown: Map<Name, Lamp>, lit: Map<Name, Lamp>) -> Text {
   for name, lamp in lit {
     earlier = shown.get(name) else Lamp { billed: lamp.billed }
     if lamp.billed != earlier.billed { text.add(replies.balance_notice(name, lamp.balance)) }
-    if lamp.unread > 0 and lamp.last_heard != earlier.last_heard {
-      text.add(replies.waiting_notice(name, lamp.unread))
+    if lamp.backlog > 0 and lamp.last_heard != earlier.last_heard {
+      text.add(replies.waiting_notice(name, lamp.backlog))
     }
   }
 

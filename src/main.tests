@@ -287,7 +287,10 @@ test "she's told who is waiting, but not what they said, and again when she come
     _ = send("acme", "SAY three")
     expect receive("her") == ["* WAITING acme 1", "* WAITING bolt 1", "* WAITING acme 2"]
     expect send("her", "READ bolt") == ["LINE bolt 1 TIME client two", "OK"]
-    expect send("phone", "LOGIN {her_token}") == ["OK freelancer maya", "* WAITING acme 2"]
+
+    // That reply may never have reached her, so bolt is still waiting.
+    expect send("phone", "LOGIN {her_token}")
+      == ["OK freelancer maya", "* WAITING acme 2", "* WAITING bolt 1"]
   })
 }
 

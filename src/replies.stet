@@ -13,7 +13,7 @@ pub fn line(client: Name, number: LineNumber, said: Line) -> Text {
   "LINE {client} {number} {timestamp(said.at)} {said.author.name} {said.text}\n"
 }
 
-pub fn waiting_notice(client: Name, unread: Size) -> Text { "{notice}WAITING {client} {unread}\n" }
+pub fn waiting_notice(client: Name, lines: Int) -> Text { "{notice}WAITING {client} {lines}\n" }
 
 pub fn balance_notice(client: Name, seconds: Int) -> Text {
   "{notice}BALANCE {client} {hours(seconds)}\n"
