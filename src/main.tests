@@ -2,7 +2,7 @@
 import tasks
 import time
 import server/scenarios {
-  checkpoint, close, move_clock, power_loss, send_sigterm, start, wait, write_bytes,
+  checkpoint, close, move_clock, power_loss, send_sigterm, set_disk_fault, start, wait, write_bytes,
 }
 
 with scenarios
@@ -353,5 +353,77 @@ test "her history leaves out what she hasn't read" {
   with_two_questions(() => {
     _ = send("her", "SAY acme good morning")
     expect ask("her", "HISTORY acme 1 2") == ["LINE acme 2 TIME freelancer good morning", "OK"]
+  })
+}
+
+test "a long timesheet and a long history are sent whole" {
+  set_time_limit(120s)
+  with_two_clients(() => {
+    for _ in 0..120 {
+      _ = send("acme", "SAY question")
+      _ = send("her", "READ acme")
+      wait(2s)
+      _ = send("her", "SAY acme answer")
+    }
+
+    rows = ask("acme", "TIMESHEET {all_days}")
+    expect rows.size == 121
+    for i in 0..120 { expect rows[i].ends_with(" reply={2 * i + 2}") }
+    expect ask("acme", "BALANCE") == [rows[120].replace("OK ", "OK -")]
+
+    lines = ask("acme", "HISTORY 1 999")
+    expect lines.size == 241
+    for i in 0..240 { expect lines[i].starts_with("LINE acme {i + 1} ") }
+  })
+}
+
+// ## Failures
+
+test "whatever fails, a reply and its charge are saved together, and a confirmed one is kept" {
+  set_time_limit(120s)
+  with_two_questions(() => {
+    ask_at(9s, "READ acme")
+    wait(10s)
+    reply = simulate(() => ask("her", "SAY acme done"))
+
+    _ = send("later", "LOGIN {her_token}")
+    was_saved = ask("later", "HISTORY acme 2 2") == ["LINE acme 2 TIME freelancer done", "OK"]
+    expect was_saved or reply != ["OK 2"]
+
+    rows = ask("later", "TIMESHEET {all_days} acme")
+    expect rows.count(row => row.starts_with("CHARGE ")) == if was_saved { 1 } else { 0 }
+    total = rows[rows.size - 1].trim_prefix("OK ")
+    expect ask("later", "CLIENTS")[0].starts_with("CLIENT acme prepaid=1:00:00 billed={total} ")
+  })
+}
+
+test "a line that can't be saved is neither confirmed nor relayed" {
+  with_two_clients(() => {
+    set_disk_fault(:full)
+    expect send("acme", "SAY hello")
+      == ["BYE storage failed, so your last request may not have been saved"]
+    set_disk_fault(:ok)
+    expect send("her", "READ acme") == ["OK"]
+  })
+}
+
+test "a client who stops reading holds nobody up, and loses nothing" {
+  with_two_clients(() => {
+    for number in 1..=40 {
+      expect ask("her", "SAY acme {"x".repeat(4_096)}") == ["OK {number}"]
+    }
+
+    _ = send("her", "SAY bolt hello")
+    expect receive("bolt") == ["* LINE bolt 1 TIME freelancer hello"]
+    expect receive("acme").size == 40
+  })
+}
+
+test "a line that's cut off isn't relayed" {
+  with_two_clients(() => {
+    _ = exchange("acme", "SAY delete everything")
+    close("acme")
+    wait(1s)
+    expect send("her", "READ acme") == ["OK"]
   })
 }

@@ -11,7 +11,7 @@ import ./transcript { Line, Transcript }
 import ./values { Credit, Message, Name, Period, Prepaid }
 
 const max_clients = 1_000
-const charges_per_page = 500
+const charges_per_page = 100
 
 pub data Client {
   token: Digest,
