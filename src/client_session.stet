@@ -29,7 +29,7 @@ pub fn serve(edit connection: listener.Connection, name: Name, token: Digest) {
 
 fn ClientSession.run(self, edit connection: listener.Connection) {
   // Begin with what she has said since the client last wrote, which they may have missed.
-  var delivered = @account().last_heard
+  var delivered = @account().conversation.last_heard
   var balance = @account().balance()
   loop {
     client = @account()

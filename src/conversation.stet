@@ -1,7 +1,8 @@
 // Whose turn it is in one conversation, and the stretches of attention that follow from that.
 //
 // A client's line is first unread, then in hand once she has read it, and then answered. A stretch
-// runs from her reading the latest of the lines in hand to her reply.
+// runs from her reading the latest of the lines in hand to her reply. While the last word is hers,
+// she may be waiting for the client, so no clock runs.
 import server/store
 import ./refusal { Refusal }
 
@@ -34,6 +35,7 @@ pub fn Attention.has_expired(self, now: Uptime) -> Bool { now > @expires }
 
 pub type Conversation {
   pub readonly last_line: LineNumber = 0,
+  pub readonly last_heard: LineNumber = 0,  // The latest line that the client wrote.
   pub readonly unread: List<LineNumber> = [],
   pub readonly in_hand: List<LineNumber> = [],
   pub readonly attention: Attention? = none,
@@ -41,12 +43,14 @@ pub type Conversation {
   // No clock runs unless she has read something that she has yet to answer.
   claim @attention is none or not @in_hand.is_empty()
 
+  // Nor does one run unless the client had the last word.
+  claim @last_heard <= @last_line and (@attention is none or @last_heard == @last_line)
+
 pub Conversation is store.Row
 
 pub fn Conversation.new() -> Conversation { Conversation {} }
 
-// She has answered everything that the client has written.
-pub spec fn Conversation.awaits_client(self) -> Bool { @unread.is_empty() and @in_hand.is_empty() }
+fn Conversation.awaits_client(self) -> Bool { @last_heard < @last_line }
 
 // How many of the client's lines she has yet to answer.
 pub fn Conversation.backlog(self) -> Int { @unread.size + @in_hand.size }
@@ -54,6 +58,7 @@ pub fn Conversation.backlog(self) -> Int { @unread.size + @in_hand.size }
 // Takes a line from the client, and returns its number.
 pub fn Conversation.hear(edit self) -> LineNumber {
   claim succeeds == (old @unread.size + old @in_hand.size < max_backlog)
+  claim if succeeds { @last_heard == result and @last_line == result }
   claim if succeeds {
     result == old @last_line + 1 and @unread == old @unread + [result]
   }
@@ -63,6 +68,7 @@ pub fn Conversation.hear(edit self) -> LineNumber {
 
   if @backlog() >= max_backlog { fail Refusal.backlog }
   @last_line += 1
+  @last_heard = @last_line
   @unread.push(@last_line)
   @last_line
 }
@@ -72,16 +78,16 @@ pub fn Conversation.read(edit self, now: Now, timeout: Uptime) {
   claim @unread.is_empty() and @in_hand == old @in_hand + old @unread
 
   // The silence before a line that she reads is never charged, since she may have been waiting.
-  claim if not (old @unread).is_empty() { @attention?.since == now }
+  claim if not (old @unread).is_empty() and @last_heard == @last_line { @attention?.since == now }
   claim if @attention is some(running) {
     running.since == now or (old @attention)?.since == running.since
   }
 
-  if @unread.is_empty() and @in_hand.is_empty() { return }
-
   @expire(now.uptime)
   since = if @unread.is_empty() { @attention?.since else now } else { now }
   @in_hand.append(replace(edit @unread, []))
+  if @in_hand.is_empty() or @awaits_client() { return }
+
   @attention = Attention { since, expires: now.uptime + timeout }
 }
 
@@ -108,13 +114,13 @@ pub fn Conversation.reply(edit self, now: Uptime) -> Stretch? {
   }
 
   @expire(now)
-  @last_line += 1
-  stretch = @stretch_until(now)
+  stretch = @stretch_until(now, reply: @last_line + 1)
   @skip()
+  @last_line += 1
   stretch
 }
 
-fn Conversation.stretch_until(self, now: Uptime) -> Stretch? {
+fn Conversation.stretch_until(self, now: Uptime, reply: LineNumber) -> Stretch? {
   attention = try @attention
   if attention.first_second() >= now.seconds() { return none }
 
@@ -124,7 +130,7 @@ fn Conversation.stretch_until(self, now: Uptime) -> Stretch? {
       first: @in_hand[0],
       last: @in_hand[@in_hand.size - 1],
       read_at: attention.since.date,
-      reply: @last_line,
+      reply,
     },
   }
 }
@@ -157,19 +163,11 @@ fn Conversation.make_move(edit self, move: Move) -> Stretch? {
   none
 }
 
-// **Waiting is free.** Once she has read a client's lines and replied, nothing that she does, at
-// any time or in any order, makes another stretch until the client writes. This is only here to be
-// proved.
-pub fn is_waiting_free(
-  take conversation: Conversation,
-  read_at: Now,
-  timeout: Uptime,
-  replied_at: Uptime,
-  later: [Move],
-) -> Bool {
+// **Waiting is free.** Once she has sent a line, nothing that she does, at any time or in any
+// order, makes another stretch until the client writes. This is only here to be proved.
+pub fn is_waiting_free(take conversation: Conversation, replied_at: Uptime, later: [Move]) -> Bool {
   claim result
 
-  conversation.read(read_at, timeout)
   _ = conversation.reply(replied_at)
   for move in later {
     invariant conversation.awaits_client()

@@ -35,6 +35,15 @@ test "chasing a silent client is free" {
   expect conversation.reply(60s) is none
 }
 
+test "a line that crossed with her question doesn't make her wait billable" {
+  var conversation = question_read_at(0s)
+  _ = conversation.hear()
+  _ = conversation.reply(10s)
+  conversation.read_at(20s)
+  expect conversation.in_hand == [2]
+  expect conversation.reply(5m) is none
+}
+
 test "a reply to a line that she hasn't read is free, and leaves it unread" {
   var conversation = Conversation()
   _ = conversation.hear()

@@ -86,8 +86,7 @@ fn FreelancerSession.respond(
   }
 }
 
-// Leaves out unread lines. If she answered one from here, it would still seem to need an answer,
-// and the time that she then spent waiting could be billed.
+// Leaves out unread lines, so that the relay always knows when she first saw one.
 fn FreelancerSession.send_history(
   self,
   edit connection: listener.Connection,
@@ -157,7 +156,7 @@ fn lamps(state: State) -> Map<Name, Lamp> {
     client = row.value()
     lit[row.key()] = Lamp {
       backlog: client.conversation.backlog(),
-      last_heard: client.last_heard,
+      last_heard: client.conversation.last_heard,
       billed: client.billed,
       balance: client.balance(),
     }

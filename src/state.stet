@@ -16,7 +16,6 @@ const charges_per_page = 100
 pub data Client {
   token: Digest,
   conversation: Conversation = Conversation(),
-  last_heard: LineNumber = 0,  // The latest line that the client wrote.
   prepaid: Prepaid = 0,
   billed: Size = 0,
 }
@@ -140,11 +139,7 @@ pub fn State.rekey(edit self, name: Name, token: Digest) {
 // ## Talking
 
 pub fn State.hear(edit self, name: Name, text: Message, at: Moment) -> LineNumber {
-  number = @edit_client(name, client => {
-    client.last_heard = client.conversation.hear()
-    client.last_heard
-  })
-
+  number = @edit_client(name, client => client.conversation.hear())
   @transcript.add(name, number, Line { author: :client, at, text })
   number
 }

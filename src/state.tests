@@ -47,7 +47,9 @@ data Event { ms: Int, action: Action }
 // The whole seconds between her reading a client's question and her answering it.
 fn attended_seconds(events: [Event]) -> Set<Int> {
   var seconds = Set<Int>(), reads = List<Int>(), has_news = false, owes_answer = false
+  var client_spoke_last = false
   for event in events {
+    if event.action is :write | :reply { client_spoke_last = event.action is :write }
     if reads.last() is some(ms) and event.ms - ms > timeout.ms() { reads.clear() }
     match event.action {
       :write => has_news = true
@@ -56,7 +58,7 @@ fn attended_seconds(events: [Event]) -> Set<Int> {
         if has_news { reads.clear() }
         owes_answer = owes_answer or has_news
         has_news = false
-        if owes_answer { reads.push(event.ms) }
+        if owes_answer and client_spoke_last { reads.push(event.ms) }
       }
       :reply | :skip => {
         if event.action is :reply and reads.first() is some(ms) {
