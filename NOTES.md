@@ -3,7 +3,8 @@
 ## Open questions about the spec
 The relay can't see into anyone's head. Wherever it can't tell work from waiting, it doesn't charge.
 - **Is work after "I'll look into it" billable?** Not today. Any reply may be a question, so it stops
-  the clock until the client has written again. That also makes the second line of a reply free.
+  the clock until the client has written again. That also makes the second line of a reply free,
+  and her answer to a line that crossed with one of hers.
 - **What if she reads a new line before she has answered the last one?** The clock starts over, since
   the earlier line may have been "hold on, I'll get the log". To keep her time, she replies first.
 - **What if she reads a line and replies hours later, or never?** Nothing is charged.
@@ -17,3 +18,19 @@ The relay can't see into anyone's head. Wherever it can't tell work from waiting
 3. Nobody sees a line meant for somebody else.
 4. Every second taken from a client's hours is on the timesheet, beside the messages behind it.
 5. A message, a payment or a charge that was confirmed is never lost or rewritten.
+
+## Other rules
+- She has one connection. Signing in again hangs up the earlier one. A client may have several.
+- `REKEY` hangs up on everyone who used the old token. A client is never removed.
+- A client who signs in is sent all that she has said since they last wrote, even if they've seen it.
+- When she signs in, she's told of every client with unanswered lines.
+- Her `HISTORY` leaves out the lines that she has yet to `READ`.
+- A client's timesheet shows that a stretch was shared, but never with whom.
+- Times and days are in UTC, and a charge belongs to the day on which its stretch began.
+- Setting the machine's date changes timestamps, but never a bill. An outage is never billed.
+- A stretch without a whole second in it isn't on the timesheet.
+- `CREDIT` can't take back more than was paid in all, or take that total past a million hours.
+- A name is 1 to 32 lower-case letters, digits or dashes. Commands may be in either case.
+- A message is 1 to 4,096 bytes, with no marks of text direction and no control characters but tabs.
+- There's room for 1,000 clients, each with 1,000 unanswered lines. The spec's six isn't a limit.
+- A bad line closes a connection that hasn't signed in. After that, it's only refused.
