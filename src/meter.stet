@@ -53,27 +53,25 @@ pub fn Meter.advance(edit self, until: Size) -> List<Charge> {
   complete
 }
 
+// Together the charges have gained no more than the seconds from `start` to `end`, and each has
+// gained no more than its own stretch has of those.
+spec fn gained_within(charges: [Charge], earlier: [Charge], start: Int, end: Int) -> Bool {
+  charges.sum(charge => charge.seconds) <= earlier.sum(charge => charge.seconds) + end - start
+    and charges.size == earlier.size
+    and every i, charge in charges {
+      span = charge.stretch.span
+      overlap = max(min(span.end, end) - max(span.start, start), 0)
+      span == earlier[i].stretch.span and charge.seconds <= earlier[i].seconds + overlap
+    }
+}
+
 fn share_out(edit charges: [Charge], start: Size, end: Size) {
   require start <= end
 
-  claim charges.sum(charge => charge.seconds)
-    <= (old charges).sum(charge => charge.seconds) + end - start
-  claim every i, charge in charges {
-    spec span = charge.stretch.span
-    span == (old charges)[i].stretch.span
-      and charge.seconds - (old charges)[i].seconds
-        <= max(min(span.end, end) - max(span.start, start), 0)
-  }
+  claim gained_within(charges, old charges, start, end)
 
   for second in start..end {
-    invariant charges.sum(charge => charge.seconds)
-      <= (old charges).sum(charge => charge.seconds) + second - start
-    invariant every i, charge in charges {
-      spec span = charge.stretch.span
-      span == (old charges)[i].stretch.span
-        and charge.seconds - (old charges)[i].seconds
-          <= max(min(span.end, second) - max(span.start, start), 0)
-    }
+    invariant gained_within(charges, old charges, start, second)
 
     if payer_of(charges, second) is some(payer) { charges[payer].seconds += 1 }
   }
