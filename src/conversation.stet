@@ -170,6 +170,7 @@ pub fn is_waiting_free(take conversation: Conversation, replied_at: Uptime, late
 
   _ = conversation.reply(replied_at)
   for move in later {
+    // Only a line from the client can take the last word from her.
     invariant conversation.awaits_client()
 
     if conversation.make_move(move) is not none { return false }
