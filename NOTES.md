@@ -1,7 +1,11 @@
 # Notes
 
 ## Open questions about the spec
-The relay can't see into anyone's head. Wherever it can't tell work from waiting, it doesn't charge.
+The relay can't see into anyone's head, and doesn't interpret words. It takes her to be waiting
+whenever the last word is hers, and working from her `READ` of a client's last word to her reply.
+- **What if a client asks her to wait?** If she reads "hold on, fetching the log", waits, and sends
+  "any luck?", the whole wait is billed, since it looks just like a question and its answer. That
+  falls short of rule 2, unless she sends `SKIP` before her line. Should she confirm each charge?
 - **Is work after "I'll look into it" billable?** Not today. Any reply may be a question, so it stops
   the clock until the client has written again. That also makes the second line of a reply free,
   and her answer to a line that crossed with one of hers.
@@ -14,7 +18,8 @@ The relay can't see into anyone's head. Wherever it can't tell work from waiting
 ## Rules that must always hold
 1. No moment is billed twice: the seconds billed to all clients never add up to more than the time
    that passed.
-2. A client is never charged for time spent waiting for their reply.
+2. A client is never charged for time spent waiting for their reply. (The first question above has
+   the wait that the relay can't see.)
 3. Nobody sees a line meant for somebody else.
 4. Every second taken from a client's hours is on the timesheet, beside the messages behind it.
 5. A message, a payment or a charge that was confirmed is never lost or rewritten.

@@ -59,6 +59,10 @@ Here is her side of a morning, with `>` before what she types. She gives each cl
 - Stretches that overlap take turns, a second each. So a charge appears only once every clock that
   overlaps it has stopped. Above, acme and bolt shared a minute, and each paid for half of it.
 
+**A wait is billed if the client had the last word.** Say that they write "hold on, fetching the
+log", and she sends `READ`, waits, and then sends "any luck?". The relay can't tell that from a
+question and its answer, so it bills the whole wait. To keep it free, she sends `SKIP` first.
+
 ## Commands
 
 | Hers | A client's | |

@@ -227,6 +227,17 @@ test "overlapping minutes are split, and waiting is free" {
   })
 }
 
+test "a wait that the client asked for is billed, unless she skips their line" {
+  with_two_clients(() => {
+    _ = send("acme", "SAY hold on, fetching the log")
+    ask_at(59s, "READ acme")
+    skips = each(false, true)
+    if skips { ask_at(5m, "SKIP acme") }
+    ask_at(6m, "SAY acme any luck?")
+    expect ask("acme", "BALANCE") == [if skips { "OK 0:00:00" } else { "OK -0:05:00" }]
+  })
+}
+
 test "a line that she never answers is free, and the other client pays for the overlap" {
   with_two_questions(() => {
     ask_at(30s, "READ acme")
