@@ -65,6 +65,15 @@ pub fn Meter.advance(edit self, until: Size) -> List<Charge> {
   claim @billed + total(@pending)
     == old @billed + total(old @pending) + attended(old @pending, old @position, until)
 
+  // Each charge gains just the seconds on which it's that charge's turn.
+  claim every i, earlier in old @pending {
+    any charge in result + @pending {
+      charge.client == earlier.client
+        and charge.stretch == earlier.stretch
+        and charge.seconds == earlier.seconds + turns(old @pending, i, old @position, until)
+    }
+  }
+
   // Nights and weekends go by in one step.
   if not @pending.is_empty() { share_out(edit @pending, @position, until) }
   @position = until
@@ -96,7 +105,7 @@ spec fn attended(charges: [Charge], start: Size, end: Size) -> Int {
 }
 
 // Together the charges have gained the attended seconds from `start` to `end`, and each has gained
-// no more than its own stretch has of those.
+// its own turns, which are no more than its stretch has of those seconds.
 spec fn gained_within(charges: [Charge], earlier: [Charge], start: Size, end: Size) -> Bool {
   total(charges) == total(earlier) + attended(earlier, start, end)
     and charges.size == earlier.size
@@ -105,7 +114,8 @@ spec fn gained_within(charges: [Charge], earlier: [Charge], start: Size, end: Si
       overlap = max(min(span.end, end) - max(span.start, start), 0)
       charge.client == earlier[i].client
         and charge.stretch == earlier[i].stretch
-        and earlier[i].seconds <= charge.seconds <= earlier[i].seconds + overlap
+        and charge.seconds == earlier[i].seconds + turns(earlier, i, start, end)
+        and charge.seconds <= earlier[i].seconds + overlap
     }
 }
 
@@ -126,11 +136,94 @@ fn payer_of(charges: [Charge], second: Size) -> Size? {
   // A second is billed exactly when it's in a stretch, and then to a stretch that it's in.
   claim (result is not none) == charges.any(charge => charge.covers(second))
   claim if result is some(payer) { payer < charges.size and charges[payer].covers(second) }
+  claim every i in 0..charges.size { (result == i) == has_turn(charges, i, second) }
 
   var sharers = List<Size>()
   for i, charge in charges {
+    invariant sharers.size == sharing(charges[..i], second)
+    invariant every rank, at in sharers {
+      at < i and charges[at].covers(second) and sharing(charges[..at], second) == rank
+    }
+
+    invariant every at in 0..i {
+      if charges[at].covers(second) { sharers.get(sharing(charges[..at], second)) == at }
+    }
+
     if charge.covers(second) { sharers.push(i) }
   }
 
   if sharers.is_empty() { none } else { sharers[second % sharers.size] }
+}
+
+// ## Even shares
+
+// How many of the stretches this second is in.
+spec fn sharing(charges: [Charge], second: Size) -> Int {
+  charges.count(charge => charge.covers(second))
+}
+
+spec fn has_turn(charges: [Charge], i: Int, second: Size) -> Bool {
+  0 <= i < charges.size
+    and charges[i].covers(second)
+    and second % sharing(charges, second) == sharing(charges[..i], second)
+}
+
+// How many of the seconds from `start` to `end` go to the charge at `i`.
+spec fn turns(charges: [Charge], i: Int, start: Size, end: Size) -> Int {
+  claim result >= 0
+
+  if end <= start { return 0 }
+  turns(charges, i, start, end - 1) + Int(has_turn(charges, i, end - 1))
+}
+
+// Whether no stretch begins or ends partway from `start` to `end`.
+spec fn is_steady(charges: [Charge], start: Size, end: Size) -> Bool {
+  every charge in charges {
+    span = charge.stretch.span
+    not start < span.start < end and not start < span.end < end
+  }
+}
+
+// **Shares are even.** Take any part of a stretch in which no other begins or ends. However they're
+// staggered around it, the stretch gets an equal share of that part, to within less than a second.
+pub proof fn shares_are_even(charges: [Charge], i: Size, start: Size, end: Size) {
+  require i < charges.size
+  require charges[i].stretch.span.start <= start < end <= charges[i].stretch.span.end
+  require is_steady(charges, start, end)
+
+  spec sharers = sharing(charges, start)
+  spec share = turns(charges, i, start, end)
+  claim (share - 1) * sharers < end - start < (share + 1) * sharers
+
+  turns_come_round(charges, i, start, end)
+}
+
+// In such a part, a turn comes once in each round, so only a part of one round is left over.
+proof fn turns_come_round(charges: [Charge], i: Size, start: Size, end: Size) {
+  require i < charges.size and charges[i].covers(start)
+  require start <= end <= charges[i].stretch.span.end
+  require is_steady(charges, start, end)
+
+  spec sharers = sharing(charges, start)
+  spec rank = sharing(charges[..i], start)
+  claim 0 <= rank < sharers
+  claim turns(charges, i, start, end) * sharers
+    == end - start + wait(end, rank, sharers) - wait(start, rank, sharers)
+
+  decreases end
+
+  prove charges == charges[..i] + charges[i..]
+  prove 0 <= rank < sharers
+  if start < end {
+    turns_come_round(charges, i, start, end - 1)
+    prove sharing(charges, end - 1) == sharers
+    prove end % sharers
+      == if (end - 1) % sharers == sharers - 1 { 0 } else { (end - 1) % sharers + 1 }
+  }
+}
+
+// How long it is from this second until the next turn of the sharer with this rank.
+spec fn wait(second: Int, rank: Int, sharers: Int) -> Int {
+  if sharers <= 0 { return 0 }
+  if second % sharers <= rank { rank - second % sharers } else { rank - second % sharers + sharers }
 }

@@ -43,3 +43,43 @@ test "each attended second is billed once, however the meter advances" (
   expect shares(spans).sum() == attended.size
   expect shares(spans, Int(step) + 1) == shares(spans)
 }
+
+// What each span would be billed if a second could be cut up, in 60ths of one, since that divides
+// among any six clients or fewer.
+fn exact_shares(spans: [(Int, Int)]) -> List<Int> {
+  spans.map(((start, end)) => {
+    var parts = 0
+    for second in start..end {
+      parts += 60 / spans.count(other => other.0 <= second < other.1)
+    }
+
+    parts
+  })
+}
+
+type SixOrFewer = List<(u8, u8)> where it.size <= 6
+
+test "staggered stretches of whole minutes are shared exactly" (drawn: SixOrFewer) {
+  spans = drawn.map(((start, extra)) => {
+    minute = Int(start) % 8
+    (minute * 60, (minute + extra % 8 + 1) * 60)
+  })
+
+  expect shares(spans).map(seconds => seconds * 60) == exact_shares(spans)
+}
+
+test "a share is off by under a second for each set of clients that it's shared with" (
+  drawn: SixOrFewer,
+) {
+  spans = drawn.map(((start, extra)) => (Int(start), Int(start) + extra + 1))
+  billed = shares(spans)
+  exact = exact_shares(spans)
+  edges = Set.of(spans.map(span => span.0) + spans.map(span => span.1))
+  for i, (start, end) in spans {
+    shared_parts = edges.count(edge => {
+      start <= edge < end and spans.count(other => other.0 <= edge < other.1) > 1
+    })
+
+    expect (billed[i] * 60 - exact[i]).abs() <= shared_parts * 59
+  }
+}
