@@ -44,31 +44,48 @@ type ClientNumber = Int where 0 <= it < 3
 data Step { pause_ms: u16, client: ClientNumber, action: Action }
 data Event { ms: Int, action: Action }
 
-// The whole seconds between her reading a client's question and her answering it.
-fn attended_seconds(events: [Event]) -> Set<Int> {
-  var seconds = Set<Int>(), reads = List<Int>(), has_news = false, owes_answer = false
-  var client_spoke_last = false
+// The whole seconds between her reading a client's question and her answering it, and the numbers
+// of those lines.
+data Answer { start: Int, end: Int, question: List<Int>, reply: Int }
+
+fn answers_in(events: [Event]) -> List<Answer> {
+  var answers = List<Answer>(), reads = List<Int>(), news = List<Int>(), question = List<Int>()
+  var lines = 0, client_spoke_last = false
   for event in events {
-    if event.action is :write | :reply { client_spoke_last = event.action is :write }
+    if event.action is :write | :reply {
+      lines += 1
+      client_spoke_last = event.action is :write
+    }
+
     if reads.last() is some(ms) and event.ms - ms > timeout.ms() { reads.clear() }
     match event.action {
-      :write => has_news = true
+      :write => news.push(lines)
       :sign_in => reads.clear()
       :read => {
-        if has_news { reads.clear() }
-        owes_answer = owes_answer or has_news
-        has_news = false
-        if owes_answer and client_spoke_last { reads.push(event.ms) }
+        if not news.is_empty() { reads.clear() }
+        question.extend(news)
+        news.clear()
+        if not question.is_empty() and client_spoke_last { reads.push(event.ms) }
       }
       :reply | :skip => {
         if event.action is :reply and reads.first() is some(ms) {
-          for second in ms.ceil_div(1_000)..event.ms / 1_000 { seconds.add(second) }
+          (start, end) = (ms.ceil_div(1_000), event.ms / 1_000)
+          if start < end { answers.push(Answer { start, end, question, reply: lines }) }
         }
 
         reads.clear()
-        owes_answer = false
+        question.clear()
       }
     }
+  }
+
+  answers
+}
+
+fn seconds_in(answers: [Answer]) -> Set<Int> {
+  var seconds = Set<Int>()
+  for answer in answers {
+    for second in answer.start..answer.end { seconds.add(second) }
   }
 
   seconds
@@ -82,7 +99,23 @@ test "any day is billed as the model says" (steps: List<Step>) {
     day.push(Step { pause_ms: 4_300, client, action: :read })
   }
 
-  day.extend(steps)
+  expect_billed_as_modeled(day + steps)
+}
+
+// Random actions seldom make a stretch, so here every step begins one or ends one.
+test "a day of staggered questions is billed as the model says" (turns: List<(u16, ClientNumber)>) {
+  var day = List<Step>(), is_open = [false; 3]
+  for (extra_ms, client) in turns {
+    pause_ms = extra_ms % 30_000 + 5_000
+    if not is_open[client] { day.push(Step { pause_ms: 0, client, action: :write }) }
+    day.push(Step { pause_ms, client, action: if is_open[client] { :reply } else { :read } })
+    is_open[client] = not is_open[client]
+  }
+
+  expect_billed_as_modeled(day)
+}
+
+fn expect_billed_as_modeled(take day: List<Step>) {
   for client in 0..3 { day.push(Step { pause_ms: 2_500, client, action: :reply }) }
 
   var state = with_clients(), events = List.filled(3, List<Event>()), ms = 0
@@ -109,11 +142,36 @@ test "any day is billed as the model says" (steps: List<Step>) {
     expect follows_rules(before, state)
   }
 
-  attended = events.map(history => attended_seconds(history))
+  answers = events.map(history => answers_in(history))
+  attended = answers.map(own => seconds_in(own))
   billed = names.map(name => Int(state.client(name).billed))
   expect billed.sum() == attended[0].union(attended[1]).union(attended[2]).size
   for i, own in attended {
     alone = own.difference(attended[(i + 1) % 3]).difference(attended[(i + 2) % 3])
     expect alone.size <= billed[i] <= own.size
+
+    charges = state.timesheet.all().under(names[i]).values()
+    expect charges.size == answers[i].size
+    for at, answer in answers[i] { expect_charge_for(answer, charges[at], answers.join([])) }
   }
+}
+
+// Expects the answer's lines, and an even share of its seconds. Whole seconds can't always be
+// shared evenly, so each run of them with the same company may be off by less than one.
+fn expect_charge_for(answer: Answer, charge: Charge, everyones: [Answer]) {
+  conversation.Stretch { span, evidence } = charge.stretch
+  expect span.start == answer.start and span.end == answer.end
+  expect evidence.first == answer.question.first() and evidence.last == answer.question.last()
+  expect evidence.reply == answer.reply
+
+  var sixths = 0, shared_runs = 0
+  for second in answer.start..answer.end {
+    sharers = everyones.count(other => other.start <= second < other.end)
+    sixths += 6 / sharers
+    if sharers > 1 and everyones.any(other => second == other.start or second == other.end) {
+      shared_runs += 1
+    }
+  }
+
+  expect (charge.seconds * 6 - sixths).abs() <= shared_runs * 4
 }
