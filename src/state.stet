@@ -3,7 +3,7 @@
 import time
 import server/saved_state
 import server/store
-import ./conversation { Attention, Conversation, LineNumber, Now, Uptime }
+import ./conversation { Attention, Conversation, LineNumber, max_backlog, Now, Stretch, Uptime }
 import ./meter { Charge, Meter }
 import ./refusal { Dismissal, Refusal }
 import ./tokens { Digest }
@@ -138,7 +138,27 @@ pub fn State.rekey(edit self, name: Name, token: Digest) {
 
 // ## Talking
 
+// Whether everyone but this client has the clock, the unanswered lines and the hours that they had.
+spec fn State.leaves_others_alone(self, earlier: State, name: Name) -> Bool {
+  every other: Name {
+    other == name or @clients.row(other) == earlier.clients.row(other)
+  }
+}
+
+spec fn State.clock_of(self, name: Name) -> Attention? {
+  @clients.row(name)?.conversation.attention
+}
+
 pub fn State.hear(edit self, name: Name, text: Message, at: Moment) -> LineNumber {
+  claim succeeds
+    == ((old @clients).row(name) is some(client) and client.conversation.backlog() < max_backlog)
+  claim if succeeds {
+    @transcript.adds_just(old @transcript, (name, result), Line { author: :client, at, text })
+  }
+
+  claim @leaves_others_alone(old self, name)
+  claim @clock_of(name) == (old self).clock_of(name) and @meter == old @meter
+
   number = @edit_client(name, client => client.conversation.hear())
   @transcript.add(name, number, Line { author: :client, at, text })
   number
@@ -146,6 +166,13 @@ pub fn State.hear(edit self, name: Name, text: Message, at: Moment) -> LineNumbe
 
 // Returns the lines that she now has in hand.
 pub fn State.read(edit self, name: Name, now: Now, timeout: Uptime) -> List<LineNumber> {
+  claim succeeds == ((old @clients).row(name) is not none)
+  claim if succeeds and (old @clients).row(name) is some(client) {
+    result == client.conversation.in_hand + client.conversation.unread
+  }
+
+  claim @leaves_others_alone(old self, name) and @meter == old @meter
+
   @edit_client(name, client => {
     client.conversation.read(now, timeout)
     client.conversation.in_hand
@@ -153,6 +180,22 @@ pub fn State.read(edit self, name: Name, now: Now, timeout: Uptime) -> List<Line
 }
 
 pub fn State.reply(edit self, name: Name, text: Message, now: Now) -> LineNumber {
+  claim succeeds == ((old @clients).row(name) is not none)
+  claim if succeeds {
+    line = Line { author: :freelancer, at: now.date, text }
+    @transcript.adds_just(old @transcript, (name, result), line)
+  }
+
+  claim @leaves_others_alone(old self, name) and @clock_of(name) is none
+
+  // The meter gets the stretch that this client's conversation ended, as theirs, and nothing else.
+  claim if (old @clients).row(name) is some(client) {
+    @meter.pending == match stretch_ended(client.conversation, now.uptime) {
+      some(stretch) => old @meter.pending + [Charge { client: name, stretch }]
+      none => old @meter.pending
+    }
+  }
+
   ended = @edit_client(name, client => client.conversation.reply(now.uptime))
   if ended is some(stretch) { @meter.add(name, stretch) }
   number = @client(name).conversation.last_line
@@ -160,7 +203,16 @@ pub fn State.reply(edit self, name: Name, text: Message, now: Now) -> LineNumber
   number
 }
 
+// A claim can't call `reply` itself, since that edits the conversation.
+fn stretch_ended(take conversation: Conversation, now: Uptime) -> Stretch? {
+  conversation.reply(now)
+}
+
 pub fn State.skip(edit self, name: Name) {
+  claim succeeds == ((old @clients).row(name) is not none)
+  claim @leaves_others_alone(old self, name)
+  claim @clock_of(name) is none and @meter == old @meter
+
   @edit_client(name, client => client.conversation.skip())
 }
 

@@ -16,7 +16,16 @@ pub Transcript is store.Tables
 pub fn Transcript.new() -> Transcript { Transcript {} }
 
 pub fn Transcript.add(edit self, client: Name, number: LineNumber, line: Line) {
+  claim @adds_just(old self, (client, number), line)
+
   @lines.insert((client, number), line)
+}
+
+// Whether this is `earlier` with one more line, and no other change.
+pub spec fn Transcript.adds_just(self, earlier: Transcript, key: LineKey, line: Line) -> Bool {
+  earlier.lines.row(key) is none
+    and @lines.row(key) == line
+    and @lines.differs_only_at(earlier.lines, key)
 }
 
 pub fn Transcript.extends(self, earlier: Transcript) -> Bool {
