@@ -88,7 +88,10 @@ pub State is saved_state.Stored {
 
 // She has been away for who knows how long, so any clock that she left running is dropped.
 pub fn State.take_seat(edit self, now: Uptime) -> Seat {
-  @edit_attended(conversation => conversation.look_away())
+  claim every name: Name { @clock_of(name) is none }
+  claim @is_seated(result) and Int(result) > Int(old @seat)
+
+  @drop_clocks(_ => true)
   @settle(now)
   @seat = Seat(Int(@seat) + 1)
   @seat
@@ -228,16 +231,52 @@ pub fn State.credit(edit self, name: Name, seconds: Credit) -> Int {
 
 // Takes every charge that's now certain from its client's hours. This ends each of her changes.
 pub fn State.settle(edit self, now: Uptime) {
-  @uptime = now
-  @edit_attended(conversation => conversation.expire(now))
-
-  // A running clock may yet become a stretch, and take a share of the seconds since it started.
-  var certain_until = now.seconds()
-  for attention in @running_clocks() {
-    certain_until = min(certain_until, attention.first_second())
+  // It stops the clocks that have run out, and no others.
+  claim every name: Name {
+    spec clock = (old self).clock_of(name)
+    @clock_of(name) == if clock is some(running) and now <= running.expires { clock } else { none }
   }
 
-  for charge in @meter.advance(certain_until) {
+  // A new row of the timesheet is a stretch from the meter, filed under the client that it came
+  // with.
+  claim every key: ChargeKey {
+    if @timesheet.row(key) is some(charge) and (old @timesheet).row(key) is none {
+      key.0 == charge.client and any earlier in old @meter.pending {
+        earlier.client == charge.client and earlier.stretch == charge.stretch
+      }
+    }
+  }
+
+  // The meter passes neither the present nor the start of a clock that's still running.
+  claim @uptime == now and @meter.position <= now.seconds()
+  claim every name: Name {
+    if @clock_of(name) is some(clock) { @meter.position <= clock.first_second() }
+  }
+
+  @uptime = now
+  @drop_clocks(clock => clock.has_expired(now))
+  @bill(@meter.advance(@certain_until(now)))
+}
+
+// A running clock may yet become a stretch, and take a share of the seconds since it started.
+fn State.certain_until(self, now: Uptime) -> Size {
+  claim result <= now.seconds()
+  claim every name: Name {
+    if @clock_of(name) is some(clock) { result <= clock.first_second() }
+  }
+
+  var until = now.seconds()
+  for attention in @running_clocks() { until = min(until, attention.first_second()) }
+  until
+}
+
+fn State.bill(edit self, charges: [Charge]) {
+  claim identical(self, State { ..old self, clients: @clients, timesheet: @timesheet })
+  claim @has_billed(old self, charges)
+
+  for done, charge in charges {
+    invariant @has_billed(old self, charges[..done])
+
     if not @clients.update(charge.client, client => { client.billed += charge.seconds }) {
       panic("a client is never removed")
     }
@@ -245,6 +284,29 @@ pub fn State.settle(edit self, now: Uptime) {
     evidence = charge.stretch.evidence
     @timesheet.insert((charge.client, time.date(evidence.read_at), evidence.reply), charge)
   }
+}
+
+// Whether each client's bill has grown by just their own charges, and each new row of the timesheet
+// is one of the charges, filed under its client.
+spec fn State.has_billed(self, earlier: State, charges: [Charge]) -> Bool {
+  every name: Name {
+    if earlier.clients.row(name) is some(was) {
+      @clients.row(name) is some(client)
+        and client == Client { ..was, billed: client.billed }
+        and client.billed
+          == was.billed
+            + charges.sum(charge => if charge.client == name { charge.seconds } else { 0 })
+    } else {
+      @clients.row(name) is none
+    }
+  }
+    and every key: ChargeKey {
+      if earlier.timesheet.row(key) is none and @timesheet.row(key) is some(charge) {
+        key.0 == charge.client and charges.has(charge)
+      } else {
+        @timesheet.row(key) == earlier.timesheet.row(key)
+      }
+    }
 }
 
 // A page of one client's charges. To get the next, pass its last key as `after`.
@@ -266,17 +328,52 @@ pub fn State.charges(
 }
 
 pub fn State.running_clocks(self) -> List<Attention> {
+  claim every name: Name {
+    if @clock_of(name) is some(clock) { result.has(clock) }
+  }
+
   @clients
     .all_by(it => it.attended_since)
     .values()
     .filter_map(client => client.conversation.attention)
 }
 
-// Edits each conversation whose clock is running, and writes only those that changed.
-fn State.edit_attended(edit self, apply: fn(edit Conversation)) {
-  for (name, client) in @clients.all_by(it => it.attended_since).to_list() {
-    var edited = copy client
-    apply(edit edited.conversation)
-    if edited != client { @clients.put(name, edited) }
+// Stops each running clock that `is_dropped` picks, with no charge.
+fn State.drop_clocks(edit self, is_dropped: fn(Attention) -> Bool) {
+  claim identical(self, State { ..old self, clients: @clients })
+  claim every name: Name {
+    @clients.row(name)
+      == if (old self).clock_of(name) is some(clock) and is_dropped(clock) {
+        (old @clients).row(name).map(client => client.without_clock())
+      } else {
+        (old @clients).row(name)
+      }
   }
+
+  attended = @clients.all_by(it => it.attended_since).to_list()
+  prove every name: Name {
+    @clock_of(name) is none or any row in attended { row.0 == name }
+  }
+
+  for done, (name, client) in attended {
+    invariant every other: Name {
+      @clients.row(other)
+        == if (any i in 0..done { attended[i].0 == other })
+            and (old self).clock_of(other) is some(clock)
+            and is_dropped(clock) {
+              (old @clients).row(other).map(was => was.without_clock())
+            } else {
+              (old @clients).row(other)
+            }
+    }
+
+    if client.conversation.attention is some(clock) and is_dropped(clock) {
+      @clients.put(name, client.without_clock())
+    }
+  }
+}
+
+fn Client.without_clock(take self) -> Client {
+  @conversation.look_away()
+  self
 }
