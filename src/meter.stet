@@ -74,6 +74,11 @@ pub fn Meter.advance(edit self, until: Size) -> List<Charge> {
     }
   }
 
+  // A client is billed no more than the length of their own stretches that came out.
+  claim every name: Name {
+    total_for(result, name) + at_stake(@pending, name) <= at_stake(old @pending, name)
+  }
+
   // Nights and weekends go by in one step.
   if not @pending.is_empty() { share_out(edit @pending, @position, until) }
   @position = until
@@ -94,6 +99,17 @@ proof fn split_keeps_subjects(charges: [Charge], until: Size) {
 }
 
 spec fn total(charges: [Charge]) -> Int { charges.sum(charge => charge.seconds) }
+
+pub spec fn total_for(charges: [Charge], name: Name) -> Int {
+  charges.sum(charge => if charge.client == name { charge.seconds } else { 0 })
+}
+
+// The whole length of this client's stretches.
+pub spec fn at_stake(charges: [Charge], name: Name) -> Int {
+  charges.sum(charge => {
+    if charge.client == name { charge.stretch.span.end - charge.stretch.span.start } else { 0 }
+  })
+}
 
 // How many of the seconds from `start` to `end` are in at least one stretch.
 spec fn attended(charges: [Charge], start: Size, end: Size) -> Int {

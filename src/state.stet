@@ -81,7 +81,34 @@ pub State is saved_state.Stored {
       total: client => client.billed,
     )
     tx.guard_rule("each client is billed the sum of their charges", bills_match)
+
+    // These never run. They're proved of every change, including any that's added later.
+    if not tx.skips_proof {
+      // **Waiting is free.** The most that a client can owe grows only when their own clock stops,
+      // and by no more than the seconds that it ran.
+      proved require every name: Name {
+        after.most_owed(name) <= before.most_owed(name) + after.seconds_clocked(before, name)
+      }
+
+      // A clock is never backdated.
+      proved require every name: Name {
+        if after.clock_of(name) is some(clock) {
+          clock.since.uptime == after.uptime or clock.since == before.clock_of(name)?.since
+        }
+      }
+    }
   }
+}
+
+// What the client will have been billed if they pay for the whole of each stretch in the meter.
+spec fn State.most_owed(self, name: Name) -> Int {
+  (@clients.row(name)?.billed else 0) + meter.at_stake(@meter.pending, name)
+}
+
+// How long the client's clock had run, if it has stopped since `earlier`.
+spec fn State.seconds_clocked(self, earlier: State, name: Name) -> Int {
+  clock = earlier.clock_of(name) else return 0
+  if @clock_of(name) is none { max(@uptime.seconds() - clock.first_second(), 0) } else { 0 }
 }
 
 // ## Signing in
@@ -247,6 +274,8 @@ pub fn State.settle(edit self, now: Uptime) {
     }
   }
 
+  claim every name: Name { @most_owed(name) <= (old self).most_owed(name) }
+
   // The meter passes neither the present nor the start of a clock that's still running.
   claim @uptime == now and @meter.position <= now.seconds()
   claim every name: Name {
@@ -293,9 +322,7 @@ spec fn State.has_billed(self, earlier: State, charges: [Charge]) -> Bool {
     if earlier.clients.row(name) is some(was) {
       @clients.row(name) is some(client)
         and client == Client { ..was, billed: client.billed }
-        and client.billed
-          == was.billed
-            + charges.sum(charge => if charge.client == name { charge.seconds } else { 0 })
+        and client.billed == was.billed + meter.total_for(charges, name)
     } else {
       @clients.row(name) is none
     }
