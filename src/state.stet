@@ -221,6 +221,12 @@ pub fn State.settle(edit self, now: Uptime) {
 
   claim every name: Name { @most_owed(name) <= (old self).most_owed(name) }
 
+  // The timesheet gains what the meter gives out, and each bill follows the timesheet.
+  claim @charged_since(old self) == @meter.billed - old @meter.billed
+  claim every name: Name {
+    @charged_to(name, since: old self) == @billed_to(name) - (old self).billed_to(name)
+  }
+
   // The meter passes neither the present nor the start of a clock that's still running.
   claim @uptime == now and @meter.position <= now.seconds()
   claim every name: Name {
@@ -247,9 +253,11 @@ fn State.certain_until(self, now: Uptime) -> Size {
 fn State.bill(edit self, charges: [Charge]) {
   claim identical(self, State { ..old self, clients: @clients, timesheet: @timesheet })
   claim @has_billed(old self, charges)
+  claim @timesheet_grew_by(old self, charges)
 
   for done, charge in charges {
     invariant @has_billed(old self, charges[..done])
+    invariant @timesheet_grew_by(old self, charges[..done])
 
     if not @clients.update(charge.client, client => { client.billed += charge.seconds }) {
       panic("a client is never removed")
@@ -279,6 +287,13 @@ spec fn State.has_billed(self, earlier: State, charges: [Charge]) -> Bool {
         @timesheet.row(key) == earlier.timesheet.row(key)
       }
     }
+}
+
+// Whether the timesheet's total, and each client's part of it, have grown by just these charges.
+spec fn State.timesheet_grew_by(self, earlier: State, charges: [Charge]) -> Bool {
+  @charged_since(earlier) == charges.sum(charge => charge.seconds) and every name: Name {
+    @charged_to(name, since: earlier) == meter.total_for(charges, name)
+  }
 }
 
 // A page of one client's charges. To get the next, pass its last key as `after`.

@@ -4,14 +4,13 @@ part of state
 pub State is saved_state.Stored {
   // Nothing is saved if a change breaks one of these.
   fn rules(before: State, after: State, edit tx: saved_state.Tx) {
-    tx.guard_rule(
-      "the meter never runs ahead of the clock",
-      after.meter.position <= after.uptime.seconds(),
-    )
+    is_meter_behind = after.meter.position <= after.uptime.seconds()
+    tx.guard_rule("the meter never runs ahead of the clock", is_meter_behind)
 
     is_fixed = after.timesheet.all_old_rows(before.timesheet, _ => false)
       and after.transcript.extends(before.transcript)
-    tx.guard_rule("a charge or a line is never changed or removed", is_fixed)
+    kept_fixed = tx.keeps_rule("a charge or a line is never changed or removed", is_fixed)
+    proved require kept_fixed
 
     charged = after.timesheet.total_change(before.timesheet, charge => charge.seconds)
     tx.guard_rule(
@@ -31,6 +30,12 @@ pub State is saved_state.Stored {
 
     // These never run. They're proved of every change, including any that's added later.
     if not tx.skips_proof {
+      proved require if before.meter.position <= before.uptime.seconds() { is_meter_behind }
+      proved require after.charged_since(before) == after.meter.billed - before.meter.billed
+      proved require every name: Name {
+        after.charged_to(name, since: before) == after.billed_to(name) - before.billed_to(name)
+      }
+
       // **Waiting is free.** The most that a client can owe grows only when their own clock stops,
       // and by no more than the seconds that it ran.
       proved require every name: Name {
@@ -47,9 +52,24 @@ pub State is saved_state.Stored {
   }
 }
 
+// How many seconds the timesheet has gained, in all and in one client's rows.
+spec fn State.charged_since(self, earlier: State) -> Int? {
+  @timesheet.sum_change(earlier.timesheet, charge => charge.seconds)
+}
+
+spec fn State.charged_to(self, name: Name, since: State) -> Int? {
+  @timesheet.sum_change(since.timesheet, charge => if charge.client == name {
+    charge.seconds
+  } else {
+    0
+  })
+}
+
+spec fn State.billed_to(self, name: Name) -> Int { @clients.row(name)?.billed else 0 }
+
 // What the client will have been billed if they pay for the whole of each stretch in the meter.
 spec fn State.most_owed(self, name: Name) -> Int {
-  (@clients.row(name)?.billed else 0) + meter.at_stake(@meter.pending, name)
+  @billed_to(name) + meter.at_stake(@meter.pending, name)
 }
 
 // How long the client's clock had run, if it has stopped since `earlier`.
