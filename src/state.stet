@@ -60,6 +60,7 @@ pub const database = saved_state.Database<State>.new()
 
 // She has been away for who knows how long, so any clock that she left running is dropped.
 pub fn State.take_seat(edit self, now: Uptime) -> Seat {
+  claim if (old self).is_valid() { @is_valid() }
   claim every name: Name { @clock_of(name) is none }
   claim @is_seated(result) and Int(result) > Int(old @seat)
 
@@ -125,6 +126,7 @@ spec fn State.clock_of(self, name: Name) -> Attention? {
 }
 
 pub fn State.hear(edit self, name: Name, text: Message, at: Moment) -> LineNumber {
+  claim if (old self).is_valid() { @is_valid() }
   claim succeeds
     == ((old @clients).row(name) is some(client) and client.conversation.backlog() < max_backlog)
   claim if succeeds {
@@ -141,6 +143,7 @@ pub fn State.hear(edit self, name: Name, text: Message, at: Moment) -> LineNumbe
 
 // Returns the lines that she now has in hand.
 pub fn State.read(edit self, name: Name, now: Now, timeout: Uptime) -> List<LineNumber> {
+  claim if (old self).is_valid() { @is_valid() }
   claim succeeds == ((old @clients).row(name) is not none)
   claim if succeeds and (old @clients).row(name) is some(client) {
     result == client.conversation.in_hand + client.conversation.unread
@@ -155,6 +158,7 @@ pub fn State.read(edit self, name: Name, now: Now, timeout: Uptime) -> List<Line
 }
 
 pub fn State.reply(edit self, name: Name, text: Message, now: Now) -> LineNumber {
+  claim if (old self).is_valid() { @is_valid() }
   claim succeeds == ((old @clients).row(name) is not none)
   claim if succeeds {
     line = Line { author: :freelancer, at: now.date, text }
@@ -184,6 +188,7 @@ fn stretch_ended(take conversation: Conversation, now: Uptime) -> Stretch? {
 }
 
 pub fn State.skip(edit self, name: Name) {
+  claim if (old self).is_valid() { @is_valid() }
   claim succeeds == ((old @clients).row(name) is not none)
   claim @leaves_others_alone(old self, name)
   claim @clock_of(name) is none and @meter == old @meter
@@ -203,6 +208,8 @@ pub fn State.credit(edit self, name: Name, seconds: Credit) -> Int {
 
 // Takes every charge that's now certain from its client's hours. This ends each of her changes.
 pub fn State.settle(edit self, now: Uptime) {
+  claim if (old self).is_valid() { @is_valid() }
+
   // It stops the clocks that have run out, and no others.
   claim every name: Name {
     spec clock = (old self).clock_of(name)
@@ -219,6 +226,10 @@ pub fn State.settle(edit self, now: Uptime) {
     }
   }
 
+  claim every key: ChargeKey {
+    if (old @timesheet).row(key) is some(charge) { @timesheet.row(key) == charge }
+  }
+
   claim every name: Name { @most_owed(name) <= (old self).most_owed(name) }
 
   // The timesheet gains what the meter gives out, and each bill follows the timesheet.
@@ -233,9 +244,16 @@ pub fn State.settle(edit self, now: Uptime) {
     if @clock_of(name) is some(clock) { @meter.position <= clock.first_second() }
   }
 
-  @uptime = now
   @drop_clocks(clock => clock.has_expired(now))
-  @bill(@meter.advance(@certain_until(now)))
+  prove every name: Name { @billed_to(name) == (old self).billed_to(name) }
+
+  @uptime = now
+  complete = @meter.advance(@certain_until(now))
+  prove if (old self).is_valid() {
+    @is_valid() and every charge in complete { is_backed(charge, @transcript) }
+  }
+
+  @bill(complete)
 }
 
 // A running clock may yet become a stretch, and take a share of the seconds since it started.
@@ -252,12 +270,17 @@ fn State.certain_until(self, now: Uptime) -> Size {
 
 fn State.bill(edit self, charges: [Charge]) {
   claim identical(self, State { ..old self, clients: @clients, timesheet: @timesheet })
-  claim @has_billed(old self, charges)
-  claim @timesheet_grew_by(old self, charges)
+  claim @changes_only_bills(old self)
+  claim @has_filed(old self, charges)
+  claim @has_added_up(old self, charges)
+  claim if (old self).is_valid() and every charge in charges { is_backed(charge, @transcript) } {
+    @is_valid()
+  }
 
   for done, charge in charges {
-    invariant @has_billed(old self, charges[..done])
-    invariant @timesheet_grew_by(old self, charges[..done])
+    invariant @changes_only_bills(old self)
+    invariant @has_filed(old self, charges[..done])
+    invariant @has_added_up(old self, charges[..done])
 
     if not @clients.update(charge.client, client => { client.billed += charge.seconds }) {
       panic("a client is never removed")
@@ -268,31 +291,34 @@ fn State.bill(edit self, charges: [Charge]) {
   }
 }
 
-// Whether each client's bill has grown by just their own charges, and each new row of the timesheet
-// is one of the charges, filed under its client.
-spec fn State.has_billed(self, earlier: State, charges: [Charge]) -> Bool {
+spec fn State.changes_only_bills(self, earlier: State) -> Bool {
   every name: Name {
     if earlier.clients.row(name) is some(was) {
-      @clients.row(name) is some(client)
-        and client == Client { ..was, billed: client.billed }
-        and client.billed == was.billed + meter.total_for(charges, name)
+      @clients.row(name) is some(client) and client == Client { ..was, billed: client.billed }
     } else {
       @clients.row(name) is none
     }
   }
-    and every key: ChargeKey {
-      if earlier.timesheet.row(key) is none and @timesheet.row(key) is some(charge) {
-        key.0 == charge.client and charges.has(charge)
-      } else {
-        @timesheet.row(key) == earlier.timesheet.row(key)
-      }
-    }
 }
 
-// Whether the timesheet's total, and each client's part of it, have grown by just these charges.
-spec fn State.timesheet_grew_by(self, earlier: State, charges: [Charge]) -> Bool {
+// Whether each new row of the timesheet is one of the charges, filed under its client.
+spec fn State.has_filed(self, earlier: State, charges: [Charge]) -> Bool {
+  opaque
+  every key: ChargeKey {
+    if earlier.timesheet.row(key) is none and @timesheet.row(key) is some(charge) {
+      key.0 == charge.client and charges.has(charge)
+    } else {
+      @timesheet.row(key) == earlier.timesheet.row(key)
+    }
+  }
+}
+
+// Whether the timesheet has grown by just these charges, and each client's rows and bill by theirs.
+spec fn State.has_added_up(self, earlier: State, charges: [Charge]) -> Bool {
   @charged_since(earlier) == charges.sum(charge => charge.seconds) and every name: Name {
-    @charged_to(name, since: earlier) == meter.total_for(charges, name)
+    theirs = meter.total_for(charges, name)
+    @charged_to(name, since: earlier) == theirs
+      and @billed_to(name) == earlier.billed_to(name) + theirs
   }
 }
 
@@ -327,6 +353,7 @@ pub fn State.running_clocks(self) -> List<Attention> {
 
 // Stops each running clock that `is_dropped` picks, with no charge.
 fn State.drop_clocks(edit self, is_dropped: fn(Attention) -> Bool) {
+  claim if (old self).is_valid() { @is_valid() }
   claim identical(self, State { ..old self, clients: @clients })
   claim every name: Name {
     @clients.row(name)

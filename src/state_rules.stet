@@ -30,7 +30,7 @@ pub State is saved_state.Stored {
 
     // These never run. They're proved of every change, including any that's added later.
     if not tx.skips_proof {
-      proved require if before.meter.position <= before.uptime.seconds() { is_meter_behind }
+      proved require if before.is_valid() { after.is_valid() and is_meter_behind }
       proved require after.charged_since(before) == after.meter.billed - before.meter.billed
       proved require every name: Name {
         after.charged_to(name, since: before) == after.billed_to(name) - before.billed_to(name)
@@ -50,6 +50,62 @@ pub State is saved_state.Stored {
       }
     }
   }
+}
+
+// What's true of a new store, and stays true through every change.
+spec fn State.is_valid(self) -> Bool {
+  opaque
+  @meter.position <= @uptime.seconds()
+    and @matches_transcript()
+    and are_all_backed(@meter.pending, @timesheet, @transcript)
+}
+
+pub proof fn new_state_is_valid() { claim State {}.is_valid() }
+
+// Each conversation has all of its lines and no others, and is right about who wrote them.
+spec fn State.matches_transcript(self) -> Bool {
+  opaque
+  every name: Name {
+    conversation = @clients.row(name)?.conversation
+    every number: LineNumber {
+      (@transcript.author(name, number) is not none)
+        == (1 <= number <= (conversation?.last_line else 0))
+    }
+      and if conversation is some(it) {
+        every number in it.in_hand { @transcript.author(name, number) == :client }
+          and every number in it.unread { @transcript.author(name, number) == :client }
+          and (it.last_heard == 0 or @transcript.author(name, it.last_heard) == :client)
+      }
+  }
+}
+
+spec fn are_all_backed(
+  pending: [Charge],
+  timesheet: store.Table<ChargeKey, Charge, store.OnDisk>,
+  lines: Transcript,
+) -> Bool {
+  opaque
+  every charge in pending { is_backed(charge, lines) } and every key: ChargeKey {
+    if timesheet.row(key) is some(charge) { key.0 == charge.client and is_backed(charge, lines) }
+  }
+}
+
+// Whether the charge points to lines that its own client wrote, and to one that she sent them.
+spec fn is_backed(charge: Charge, lines: Transcript) -> Bool {
+  evidence = charge.stretch.evidence
+  lines.author(charge.client, evidence.first) == :client
+    and lines.author(charge.client, evidence.last) == :client
+    and lines.author(charge.client, evidence.reply) == :freelancer
+}
+
+// **Waiting is free.** A client has no clock while the last line of their transcript is hers.
+pub proof fn no_clock_after_her_line(state: State, name: Name, last: LineNumber) {
+  require state.is_valid() and state.transcript.author(name, last) == :freelancer
+  require every later: LineNumber {
+    later <= last or state.transcript.author(name, later) is none
+  }
+
+  claim state.clock_of(name) is none
 }
 
 // How many seconds the timesheet has gained, in all and in one client's rows.

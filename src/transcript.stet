@@ -28,6 +28,10 @@ pub spec fn Transcript.adds_just(self, earlier: Transcript, key: LineKey, line: 
     and @lines.differs_only_at(earlier.lines, key)
 }
 
+pub spec fn Transcript.author(self, client: Name, number: LineNumber) -> Author? {
+  @lines.row((client, number))?.author
+}
+
 pub fn Transcript.extends(self, earlier: Transcript) -> Bool {
   @lines.all_old_rows(earlier.lines, _ => false)
 }
