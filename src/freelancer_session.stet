@@ -10,6 +10,7 @@ import ./session
 import ./state { database, Seat, State }
 import ./timing { Timing }
 import ./tokens
+import ./transcript { Transcript }
 import ./values { LineRange, Name, Period }
 
 type FreelancerSession { seat: Seat, timing: Timing }
@@ -25,6 +26,10 @@ pub fn serve(edit connection: listener.Connection, her_name: Str, timing: Timing
 }
 
 fn FreelancerSession.run(self, edit connection: listener.Connection) {
+  claim before FreelancerSession.respond(_, _, request) {
+    last requests.parse_freelancer returned parsed and parsed == request
+  }
+
   var shown = Map<Name, Lamp>()
   loop {
     lit = lamps(@state())
@@ -44,6 +49,19 @@ fn FreelancerSession.respond(
   edit connection: listener.Connection,
   request: FreelancerRequest,
 ) {
+  // **Her line goes to the client she named.** Only a `SAY` saves one, and it saves just her words.
+  claim before Transcript.add(_, client, _, line) {
+    request == :say(client, line.text) and line.author is :freelancer
+  }
+
+  // A clock or a payment is only touched for the client she named, by the command for that.
+  claim before State.read(_, client, _, timeout) {
+    request == :read(client) and timeout == @timing.attention
+  }
+
+  claim before State.skip(_, client) { request == :skip(client) }
+  claim before State.credit(_, client, seconds) { request == :credit(client, seconds) }
+
   match request {
     :help => connection.send("{requests.freelancer_help}\nOK\n")
     :quit => fail Dismissal.quit

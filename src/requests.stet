@@ -55,6 +55,11 @@ pub fn parse_login(line: [u8]) -> Text? {
 }
 
 pub fn parse_freelancer(line: [u8]) -> FreelancerRequest {
+  // The client is the whole word after `SAY`, and the message is all the rest.
+  claim if succeeds and result is :say(name, text) {
+    line.size > 3 and line[3..] == [' '] + name.bytes + [' '] + text.bytes
+  }
+
   (command, rest) = split_command(line.utf8() else fail Refusal.bad_text)
   match (command[..], rest.words().list()[..]) {
     ("HELP", []) => :help
