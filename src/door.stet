@@ -8,7 +8,7 @@ import ./client_session
 import ./freelancer_session
 import ./refusal { Dismissal }
 import ./requests
-import ./state { database }
+import ./state { database, State }
 import ./timing { Timing }
 import ./tokens
 
@@ -49,6 +49,15 @@ fn admit(
   her_tokens: config.Tokens,
   timing: Timing,
 ) {
+  // **A token signs in as its own client,** and only her own token signs in as her.
+  claim before client_session.serve(_, name, held) {
+    held == tokens.digest(token) and State.owner_of(token: held) returned some(name)
+  }
+
+  claim before freelancer_session.serve {
+    auth_throttle.verify_token_text(token: token) returned :valid(_)
+  }
+
   // A client's token is 16 random bytes, so guesses at it needn't be throttled.
   digest = tokens.digest(token)
   if database.state().owner_of(digest) is some(name) {

@@ -54,13 +54,16 @@ fn FreelancerSession.respond(
     request == :say(client, line.text) and line.author is :freelancer
   }
 
-  // A clock or a payment is only touched for the client she named, by the command for that.
+  // A clock, a payment or a token is only touched for the client she named, by the command for
+  // that.
   claim before State.read(_, client, _, timeout) {
     request == :read(client) and timeout == @timing.attention
   }
 
   claim before State.skip(_, client) { request == :skip(client) }
   claim before State.credit(_, client, seconds) { request == :credit(client, seconds) }
+  claim before State.add_client(_, client, _) { request == :add(client) }
+  claim before State.rekey(_, client, _) { request == :rekey(client) }
 
   match request {
     :help => connection.send("{requests.freelancer_help}\nOK\n")

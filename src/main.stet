@@ -11,9 +11,12 @@ import server/listener
 import server/rules
 import server/saved_state
 import server/saved_state_disk
+import ./client_session
 import ./door
-import ./state { database }
+import ./freelancer_session
+import ./state { database, State }
 import ./timing { Timing }
+import ./transcript { Transcript }
 
 type Timeout = Duration where it > 0s
 
@@ -21,6 +24,18 @@ data Options is cli.Cli {
   listen: net.Address,       // where the freelancer and her clients connect
   attention: Timeout = 30m,  // how long after reading a line she may reply and still bill it
 }
+
+// Nothing reads or saves a line, or starts a session, without going through the check of a token.
+claim never uses Transcript.page except [client_session.serve, freelancer_session.serve]
+claim never uses State.charges except [client_session.serve, freelancer_session.serve]
+
+claim never uses Transcript.add except [
+  client_session.serve,
+  freelancer_session.FreelancerSession.respond,
+]
+
+claim never uses client_session.serve except [door.admit]
+claim never uses freelancer_session.serve except [door.admit]
 
 fn main() {
   system.private_file_modes()  // This machine's other users mustn't read the conversations.

@@ -76,12 +76,19 @@ pub fn State.check_seat(self, seat: Seat) {
   if not @is_seated(seat) { fail Dismissal.replaced }
 }
 
+spec fn State.token_of(self, name: Name) -> Digest? { @clients.row(name)?.token }
+
 pub fn State.owner_of(self, token: Digest) -> Name? {
+  claim every name: Name { (result == name) == (@token_of(name) == token) }
+
   (name, _) = try @clients.find(it => it.token, token)
   name
 }
 
 pub fn State.check_token(self, name: Name, token: Digest) -> Client {
+  claim succeeds == (@token_of(name) == token)
+  claim if succeeds { @clients.row(name) == result }
+
   client = @clients.get(name) else panic("a client is never removed")
   if client.token != token { fail Dismissal.rekeyed }
   client
@@ -103,12 +110,20 @@ fn State.edit_client<T: Owned>(
 }
 
 pub fn State.add_client(edit self, name: Name, token: Digest) {
+  // A name is never given out again, so nobody inherits another client's lines.
+  claim succeeds == ((old @clients).row(name) is none and (old @clients).size() < max_clients)
+  claim if succeeds { @token_of(name) == token }
+  claim @leaves_others_alone(old self, name)
+
   if @clients.has(name) { fail Refusal.exists }
   if @clients.size() >= max_clients { fail Refusal.full }
   @clients.insert(name, Client { token })
 }
 
 pub fn State.rekey(edit self, name: Name, token: Digest) {
+  claim if (old @clients).row(name) is some(was) { @clients.row(name) == Client { ..was, token } }
+  claim @leaves_others_alone(old self, name)
+
   @edit_client(name, client => { client.token = token })
 }
 
