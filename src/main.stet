@@ -14,6 +14,8 @@ import server/saved_state_disk
 import ./client_session
 import ./door
 import ./freelancer_session
+import ./privacy
+import ./session
 import ./state { database, State }
 import ./timing { Timing }
 import ./transcript { Transcript }
@@ -36,6 +38,9 @@ claim never uses Transcript.add except [
 
 claim never uses client_session.serve except [door.admit]
 claim never uses freelancer_session.serve except [door.admit]
+
+// Lines are only read to be sent, so no change can copy their words anywhere else.
+claim never uses Transcript.page except [session.send_lines]
 
 fn main() {
   system.private_file_modes()  // This machine's other users mustn't read the conversations.

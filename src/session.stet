@@ -3,10 +3,11 @@ import server/listener
 import server/saved_state
 import server/store
 import ./conversation { LineNumber }
+import ./meter { Charge }
 import ./refusal { Refusal }
 import ./replies
 import ./requests
-import ./state { ChargeKey, database }
+import ./state { database }
 import ./transcript { Author }
 import ./values { Name, Period }
 
@@ -47,12 +48,12 @@ pub fn send_lines(
 // Sends one client's charges, and returns their total.
 pub fn send_charges(edit connection: listener.Connection, client: Name, period: Period) -> Int {
   var total = 0
-  var last_sent: ChargeKey? = none
+  var last_sent: Charge? = none
   loop {
     page = store.read_state(database.state(), state => state.charges(client, period, last_sent))
-    (last_key, _) = page.last() else return total
-    connection.send(page.map(((_, charge)) => replies.charge(charge)).join(""))
-    total += page.sum(((_, charge)) => charge.seconds)
-    last_sent = last_key
+    if page.is_empty() { return total }
+    connection.send(page.map(replies.charge).join(""))
+    total += page.sum(charge => charge.seconds)
+    last_sent = page.last()
   }
 }

@@ -42,6 +42,11 @@ pub type Seat = distinct Int
 // A charge is filed under the day that its stretch began, and then the reply that ended it.
 pub type ChargeKey = (Name, time.Date, LineNumber)
 
+fn key_of(charge: Charge) -> ChargeKey {
+  evidence = charge.stretch.evidence
+  (charge.client, time.date(evidence.read_at), evidence.reply)
+}
+
 pub type State {
   seat: Seat = Seat(0),
   pub readonly clients: store.Table<Name, Client, store.InMemory, ClientIndexes> =
@@ -134,6 +139,10 @@ spec fn State.leaves_others_alone(self, earlier: State, name: Name) -> Bool {
   every other: Name {
     other == name or @clients.row(other) == earlier.clients.row(other)
   }
+}
+
+pub spec fn State.is_same_but_for_lines(self, other: State) -> Bool {
+  identical(self, State { ..other, transcript: @transcript })
 }
 
 spec fn State.clock_of(self, name: Name) -> Attention? {
@@ -301,8 +310,7 @@ fn State.bill(edit self, charges: [Charge]) {
       panic("a client is never removed")
     }
 
-    evidence = charge.stretch.evidence
-    @timesheet.insert((charge.client, time.date(evidence.read_at), evidence.reply), charge)
+    @timesheet.insert(key_of(charge), charge)
   }
 }
 
@@ -337,22 +345,19 @@ spec fn State.has_added_up(self, earlier: State, charges: [Charge]) -> Bool {
   }
 }
 
-// A page of one client's charges. To get the next, pass its last key as `after`.
-pub fn State.charges(
-  self,
-  client: Name,
-  period: Period,
-  after: ChargeKey?,
-) -> List<(ChargeKey, Charge)> {
-  claim every row in result { row.0.0 == client and @timesheet.row(row.0) == row.1 }
+// A page of one client's charges. To get the next, pass its last one as `after`.
+pub fn State.charges(self, client: Name, period: Period, after: Charge?) -> List<Charge> {
+  claim every charge in result {
+    any key: ChargeKey { key.0 == client and @timesheet.row(key) == charge }
+  }
 
-  start: ChargeKey = after else (client, period.first, 0)
+  start: ChargeKey = after.map(key_of) else (client, period.first, 0)
   @timesheet.all()
     .under(client)
     .after(start)
     .through((client, period.last))
     .limit(charges_per_page)
-    .to_list()
+    .values()
 }
 
 pub fn State.running_clocks(self) -> List<Attention> {

@@ -32,6 +32,13 @@ pub spec fn Transcript.author(self, client: Name, number: LineNumber) -> Author?
   @lines.row((client, number))?.author
 }
 
+// Whether the two have the same lines in this client's conversation.
+pub spec fn Transcript.agrees_on(self, client: Name, other: Transcript) -> Bool {
+  every number: LineNumber {
+    @lines.row((client, number)) == other.lines.row((client, number))
+  }
+}
+
 pub fn Transcript.extends(self, earlier: Transcript) -> Bool {
   @lines.all_old_rows(earlier.lines, _ => false)
 }
@@ -46,10 +53,21 @@ pub fn Transcript.page(
   // Each line was saved in the conversation that was asked for.
   claim every row in result { row.0.0 == client and @lines.row(row.0) == row.1 }
 
+  // A page has just the lines with its numbers, in order.
+  claim every row in result { first <= row.0.1 <= last and row.0.1 < first + page_size }
+  claim every number: LineNumber {
+    if first <= number <= last
+        and number < first + page_size
+        and @lines.row((client, number)) is some(line) {
+      result.has(((client, number), line))
+    }
+  }
+
+  claim result.strictly_sorted((a, b) => a.0.1 < b.0.1)
+
   @lines.all()
     .under(client)
     .from((client, first))
-    .through((client, last))
-    .limit(page_size)
+    .through((client, min(last, first + page_size - 1)))
     .to_list()
 }

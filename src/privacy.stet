@@ -1,0 +1,85 @@
+// Proves that what a client gets from the store doesn't depend on another conversation's words.
+// Nothing calls this code.
+import ./conversation { LineNumber, Now }
+import ./meter { Charge }
+import ./refusal { Dismissal, Refusal }
+import ./state { Client, State }
+import ./tokens { Digest }
+import ./transcript { Author, Line, LineKey }
+import ./values { Message, Name, Period }
+
+// All that a client's connection asks of the store. Add a case for each new call.
+pub type Query =
+  | account(Digest)
+  | lines(first: LineNumber, last: LineNumber)
+  | charges(Period, after: Charge?)
+  | say(Message, Moment)
+
+type Answer =
+  | account(Client)
+  | lines(List<(LineKey, Line)>)
+  | charges(List<Charge>)
+  | numbered(LineNumber)
+  | refused(Refusal)
+  | dismissed(Dismissal)
+
+fn answer(edit state: State, viewer: Name, query: Query) -> Answer fails nothing {
+  match query {
+    :account(token) =>
+      :account(state.check_token(viewer, token) catch why { return :dismissed(why) })
+    :lines(first, last) => :lines(state.transcript.page(viewer, first, last))
+    :charges(period, after) => :charges(state.charges(viewer, period, after))
+    :say(text, at) => :numbered(state.hear(viewer, text, at) catch why { return :refused(why) })
+  }
+}
+
+spec fn look_alike(one: State, another: State, viewer: Name) -> Bool {
+  one.is_same_but_for_lines(another) and one.transcript.agrees_on(viewer, another.transcript)
+}
+
+// Two stores that differ only in other people's lines give a client the same answers and refusals.
+pub fn other_lines_change_no_answer(
+  edit one: State,
+  edit another: State,
+  viewer: Name,
+  query: Query,
+) -> Bool fails nothing {
+  claim if look_alike(old one, old another, viewer) { result }
+
+  first = answer(edit one, viewer, query)
+  second = answer(edit another, viewer, query)
+  if first is :lines(a) and second is :lines(b) {
+    prove if look_alike(old one, old another, viewer) { a == b } by {
+      prove every row in a { b.has(row) }
+      prove every row in b { a.has(row) }
+      same_members_sorted(a, b, (x, y) => x.0.1 < y.0.1)
+    }
+  }
+
+  first == second
+}
+
+fn say(edit state: State, author: Author, client: Name, words: Message, now: Now) {
+  _ = match author {
+    :client => state.hear(client, words, now.date)
+    :freelancer => state.reply(client, words, now)
+  }
+}
+
+// And that's all the difference that other words make, whether a client writes them or she does.
+pub fn other_words_keep_them_alike(
+  edit one: State,
+  edit another: State,
+  viewer: Name,
+  author: Author,
+  client: Name,
+  words: (Message, Message),
+  now: Now,
+) fails nothing {
+  claim if client != viewer and look_alike(old one, old another, viewer) {
+    look_alike(one, another, viewer)
+  }
+
+  say(edit one, author, client, words.0, now) catch _ {}
+  say(edit another, author, client, words.1, now) catch _ {}
+}
