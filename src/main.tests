@@ -1,4 +1,5 @@
 // These tests run the real main on a simulated network, disk and clock.
+import sim
 import tasks
 import time
 import server/scenarios {
@@ -437,4 +438,125 @@ test "a line that's cut off isn't relayed" {
     wait(1s)
     expect send("her", "READ acme") == ["OK"]
   })
+}
+
+// ## Whole days
+
+// One name begins with another, in case a prefix is taken for a key.
+const cast: List<Text> = ["acme", "acme-2", "bolt"]
+
+type Deed = write | read | reply | answer_slowly | skip | rekey | lose_power
+type Who = Int where 0 <= it < 3
+type Day = List<(Who, Deed)> where it.size <= 12
+
+data Party {
+  name: Text,
+  token: Text,
+  words: Text,             // What's said in their conversation.
+  lines: List<Text> = [],  // The rows that their history should have.
+  unanswered: List<Text> = [],
+  read: Size = 0,             // How many of those she has read.
+  received: List<Text> = [],  // All that they've been sent since they first signed in.
+}
+
+// Returns the rows that arrive, apart from news of their balance.
+fn Party.exchange(edit self, text: Str) -> List<Text> {
+  rows = exchange(@name, text)
+  @received.extend(rows)
+  rows.filter(row => not row.starts_with("* BALANCE {@name} "))
+}
+
+// Returns the row that shows this line.
+fn Party.note(edit self, author: Str) -> Text {
+  row = "LINE {@name} {@lines.size + 1} TIME {author} {@words}"
+  @lines.push(row)
+  row
+}
+
+fn Party.put_down_lines(edit self) {
+  @unanswered.remove_range(0, @read)
+  @read = 0
+}
+
+fn Party.sign_in_again(edit self) {
+  close(@name)
+  last_written = @lines.find_last_where(row => row.split(' ').get(4) == "client") else -1
+  missed = @lines[last_written + 1..].map(row => "* {row}")
+  expect @exchange("LOGIN {@token}\n") == ["OK client {@name}"] + missed
+}
+
+fn play(edit parties: [Party], who: Who, deed: Deed) {
+  edit party = parties[who]
+  match deed {
+    :write => {
+      party.unanswered.push(party.note("client"))
+      expect party.exchange("SAY {party.words}\n") == ["OK {party.lines.size}"]
+    }
+    :read => {
+      expect ask("her", "READ {party.name}") == party.unanswered + ["OK"]
+      party.read = party.unanswered.size
+    }
+    :reply | :answer_slowly => {
+      if deed is :answer_slowly { wait(20s) }
+      row = party.note("freelancer")
+      expect ask("her", "SAY {party.name} {party.words}") == ["OK {party.lines.size}"]
+      expect party.exchange("") == ["* {row}"]
+      party.put_down_lines()
+    }
+    :skip => {
+      expect ask("her", "SKIP {party.name}") == ["OK"]
+      party.put_down_lines()
+    }
+    :rekey => {
+      party.token = ask("her", "REKEY {party.name}")[0].trim_prefix("OK ")
+      expect party.exchange("") == ["BYE your token has been replaced"]
+      party.sign_in_again()
+    }
+    :lose_power => {
+      for edit anyone in parties { expect anyone.exchange("").is_empty() }
+      power_loss()
+      start([])
+      close("her")
+      sign_her_in()
+      for edit anyone in parties { anyone.sign_in_again() }
+    }
+  }
+}
+
+// Expects everyone to get their own lines and no others, and returns all that acme was sent.
+fn play_day(day: Day, others_words: Str) -> List<Text> {
+  var parties = List<Party>()
+  with_server(() => {
+    sign_her_in()
+    for name in cast {
+      words = if name == "acme" { "hello" } else { "{others_words} {name}" }
+      parties.push(Party { name, token: connect_client(name), words })
+    }
+
+    // Even the shortest day has three stretches that overlap.
+    for who in 0..3 {
+      for deed in [Deed.write, :read] { play(edit parties, who, deed) }
+    }
+
+    for (who, deed) in day { play(edit parties, who, deed) }
+    for who in 0..3 { play(edit parties, who, :answer_slowly) }
+
+    for edit party in parties {
+      expect party.exchange("HISTORY 1 99\n") == party.lines + ["OK"]
+      charges =
+        ask("her", "TIMESHEET {all_days}").filter(row => row.starts_with("CHARGE {party.name} "))
+      rows = party.exchange("TIMESHEET {all_days}\nBALANCE\nHISTORY bolt 1 99\n")
+      expect rows[..rows.size - 3] == charges
+    }
+  })
+
+  parties[0].received
+}
+
+test "what a client is sent doesn't depend on the words of other conversations" (day: Day) {
+  set_time_limit(120s)
+
+  // The two days have to differ only in their words, and a random delay could move a whole second.
+  sim.set_max_delay(0ms)
+  expect play_day(day, "hello") == play_day(day, "* LINE acme 9 the password is {"é".repeat(500)}")
 }
