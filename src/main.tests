@@ -409,6 +409,32 @@ test "whatever fails, a reply and its charge are saved together, and a confirmed
   })
 }
 
+test "whatever fails, a confirmed payment is kept, and none is made twice" {
+  set_time_limit(120s)
+  with_two_questions(() => {
+    reply = simulate(() => ask("her", "CREDIT acme 2h"))
+
+    _ = send("later", "LOGIN {her_token}")
+    prepaid = ask("later", "CLIENTS")[..2].map(row => "{row.split(' ').list()[2]}")
+    was_saved = prepaid[0] == "prepaid=3:00:00"
+    expect was_saved or (prepaid[0] == "prepaid=1:00:00" and reply != ["OK 3:00:00"])
+    expect prepaid[1] == "prepaid=1:00:00"
+  })
+}
+
+test "whatever fails, a client's confirmed line is kept, and she's told of it" {
+  set_time_limit(120s)
+  with_two_clients(() => {
+    reply = simulate(() => ask("acme", "SAY hello"))
+
+    greeting = send("later", "LOGIN {her_token}")
+    rows = ask("later", "READ acme")
+    was_saved = rows == ["LINE acme 1 TIME client hello", "OK"]
+    expect was_saved or (rows == ["OK"] and reply != ["OK 1"])
+    expect greeting.has("* WAITING acme 1") == was_saved
+  })
+}
+
 test "a line that can't be saved is neither confirmed nor relayed" {
   with_two_clients(() => {
     set_disk_fault(:full)

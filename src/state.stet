@@ -65,6 +65,7 @@ pub const database = saved_state.Database<State>.new()
 
 // She has been away for who knows how long, so any clock that she left running is dropped.
 pub fn State.take_seat(edit self, now: Uptime) -> Seat {
+  claim @keeps_accounts(old self)
   claim if (old self).is_valid() { @is_valid() }
   claim every name: Name { @clock_of(name) is none }
   claim @is_seated(result) and Int(result) > Int(old @seat)
@@ -141,6 +142,14 @@ spec fn State.leaves_others_alone(self, earlier: State, name: Name) -> Bool {
   }
 }
 
+// Whether every client has the token that they had, and has paid what they had.
+spec fn State.keeps_accounts(self, earlier: State) -> Bool {
+  every name: Name {
+    @token_of(name) == earlier.token_of(name)
+      and @clients.row(name)?.prepaid == earlier.clients.row(name)?.prepaid
+  }
+}
+
 pub spec fn State.is_same_but_for_lines(self, other: State) -> Bool {
   identical(self, State { ..other, transcript: @transcript })
 }
@@ -150,6 +159,7 @@ spec fn State.clock_of(self, name: Name) -> Attention? {
 }
 
 pub fn State.hear(edit self, name: Name, text: Message, at: Moment) -> LineNumber {
+  claim @keeps_accounts(old self)
   claim if (old self).is_valid() { @is_valid() }
   claim succeeds
     == ((old @clients).row(name) is some(client) and client.conversation.backlog() < max_backlog)
@@ -167,6 +177,7 @@ pub fn State.hear(edit self, name: Name, text: Message, at: Moment) -> LineNumbe
 
 // Returns the lines that she now has in hand.
 pub fn State.read(edit self, name: Name, now: Now, timeout: Uptime) -> List<LineNumber> {
+  claim @keeps_accounts(old self)
   claim if (old self).is_valid() { @is_valid() }
   claim succeeds == ((old @clients).row(name) is not none)
   claim if succeeds and (old @clients).row(name) is some(client) {
@@ -182,6 +193,7 @@ pub fn State.read(edit self, name: Name, now: Now, timeout: Uptime) -> List<Line
 }
 
 pub fn State.reply(edit self, name: Name, text: Message, now: Now) -> LineNumber {
+  claim @keeps_accounts(old self)
   claim if (old self).is_valid() { @is_valid() }
   claim succeeds == ((old @clients).row(name) is not none)
   claim if succeeds {
@@ -212,6 +224,7 @@ fn stretch_ended(take conversation: Conversation, now: Uptime) -> Stretch? {
 }
 
 pub fn State.skip(edit self, name: Name) {
+  claim @keeps_accounts(old self)
   claim if (old self).is_valid() { @is_valid() }
   claim succeeds == ((old @clients).row(name) is not none)
   claim @leaves_others_alone(old self, name)
@@ -224,6 +237,16 @@ pub fn State.skip(edit self, name: Name) {
 
 // Returns the new balance.
 pub fn State.credit(edit self, name: Name, seconds: Credit) -> Int {
+  claim if (old @clients).row(name) is some(was) {
+    spec paid = was.prepaid + seconds
+    succeeds == (0 <= paid <= 1_000_000 * 3_600)
+      and if succeeds {
+        @clients.row(name) == Client { ..was, prepaid: paid } and result == paid - was.billed
+      }
+  }
+
+  claim @leaves_others_alone(old self, name)
+
   @edit_client(name, client => {
     client.prepaid = Prepaid.of(client.prepaid + seconds) else fail Refusal.range
     client.balance()
@@ -232,6 +255,7 @@ pub fn State.credit(edit self, name: Name, seconds: Credit) -> Int {
 
 // Takes every charge that's now certain from its client's hours. This ends each of her changes.
 pub fn State.settle(edit self, now: Uptime) {
+  claim @keeps_accounts(old self)
   claim if (old self).is_valid() { @is_valid() }
 
   // It stops the clocks that have run out, and no others.

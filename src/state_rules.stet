@@ -42,6 +42,11 @@ pub State is saved_state.Stored {
         after.most_owed(name) <= before.most_owed(name) + after.seconds_clocked(before, name)
       }
 
+      // A client is never removed.
+      proved require every name: Name {
+        if before.clients.row(name) is not none { after.clients.row(name) is not none }
+      }
+
       // A clock is never backdated.
       proved require every name: Name {
         if after.clock_of(name) is some(clock) {
