@@ -16,7 +16,8 @@ type ClientSession { name: Name, token: Digest }
 
 pub fn serve(edit connection: listener.Connection, name: Name, token: Digest) {
   // **Nobody sees a line meant for somebody else.** Whatever a client sends, their connection only
-  // reads their own lines and their own charges.
+  // reads their own account, their own lines and their own charges.
+  claim before State.check_token(_, client, held) { client == name and held == token }
   claim before Transcript.page(_, client, _, _) { client == name }
   claim before State.charges(_, client, _, _) { client == name }
 
@@ -58,7 +59,21 @@ fn ClientSession.run(self, edit connection: listener.Connection) {
 
 fn ClientSession.account(self) -> Client { database.state().check_token(@name, @token) }
 
+spec fn ClientSession.was_token_checked(self) -> Bool {
+  State.check_token(name: @name, token: @token) returned _
+}
+
 fn ClientSession.respond(self, edit connection: listener.Connection, request: ClientRequest) {
+  // Each request checks the token again, before it reads or saves anything.
+  claim before Transcript.page { @was_token_checked() }
+  claim before State.charges { @was_token_checked() }
+  claim before Transcript.add(_, client, _, line) {
+    @was_token_checked()
+      and request == :say(line.text)
+      and client == @name
+      and line.author is :client
+  }
+
   match request {
     :help => connection.send("{requests.client_help}\nOK\n")
     :quit => fail Dismissal.quit
