@@ -83,6 +83,12 @@ pub fn Conversation.read(edit self, now: Now, timeout: Uptime) {
     running.since == now or (old @attention)?.since == running.since
   }
 
+  // A clock lasts for the timeout and no longer, and one that has run out isn't brought back.
+  claim if @attention is some(running) {
+    running.expires == now.uptime + timeout
+      and (running.since == now or (old @attention is some(was) and now.uptime <= was.expires))
+  }
+
   @expire(now.uptime)
   since = if @unread.is_empty() { @attention?.since else now } else { now }
   @in_hand.append(replace(edit @unread, []))

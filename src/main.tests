@@ -10,10 +10,12 @@ with scenarios
 
 const her_token = "a-token-for-tests-only"
 
-fn with_server(scenario: fn()) {
+fn with_server(scenario: fn()) { with_flags([], scenario) }
+
+fn with_flags(flags: [Str], scenario: fn()) {
   scenarios.run(
     main,
-    settings: ["--listen", "127.0.0.1:8090", "FREELANCER=maya:{her_token}"],
+    settings: ["--listen", "127.0.0.1:8090", "FREELANCER=maya:{her_token}"] + flags,
     scenario,
   )
 }
@@ -247,6 +249,37 @@ test "a line that she never answers is free, and the other client pays for the o
     expect balances() == ["OK 1:00:00", "OK 1:00:00"]
     wait(30m)
     expect balances() == ["OK 1:00:00", "OK 0:58:00"]
+  })
+}
+
+test "a reply is billed for 30 minutes after a read, or for as long as --attention says" {
+  (flags, limit): (List<Str>, Duration) = each(([], 30m), (["--attention", "5m"], 5m))
+  is_late = each(false, true)
+  with_flags(flags, () => {
+    sign_her_in()
+    _ = connect_client("acme")
+    _ = send("acme", "SAY question")
+    ask_at(10s, "READ acme")
+    ask_at(10s + limit + if is_late { 1s } else { -59s }, "SAY acme done")
+    minutes = (limit.seconds() / 60 - 1).zero_pad(2)
+    expect ask("acme", "BALANCE") == [if is_late { "OK 0:00:00" } else { "OK -0:{minutes}:00" }]
+  })
+}
+
+test "the meter carries on after a restart, and bills no second again" {
+  with_two_questions(() => {
+    ask_at(59s, "READ acme")
+    ask_at(3m, "SAY acme done")
+    power_loss()
+    close("her")
+    move_clock(each(-1h, 1h))
+    start([])
+    sign_her_in()
+    _ = ask("her", "READ bolt")
+    wait(61s)
+    _ = ask("her", "SAY bolt done")
+    expect ask("her", "TIMESHEET {all_days}").filter(row => not row.starts_with("CHARGE "))
+      == ["TOTAL acme 0:02:00", "TOTAL bolt 0:01:00", "OK 0:03:00"]
   })
 }
 
