@@ -228,8 +228,6 @@ proof fn turns_come_round(charges: [Charge], i: Size, start: Size, end: Size) {
 
   decreases end
 
-  prove charges == charges[..i] + charges[i..]
-  prove 0 <= rank < sharers
   if start < end {
     turns_come_round(charges, i, start, end - 1)
     prove sharing(charges, end - 1) == sharers

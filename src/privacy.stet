@@ -50,8 +50,8 @@ pub fn other_lines_change_no_answer(
   second = answer(edit another, viewer, query)
   if first is :lines(a) and second is :lines(b) {
     prove if look_alike(old one, old another, viewer) { a == b } by {
-      prove every row in a { b.has(row) }
-      prove every row in b { a.has(row) }
+      // Both pages have the same rows, in the order of their numbers.
+      prove every row in a { b.has(row) } and every row in b { a.has(row) }
       same_members_sorted(a, b, (x, y) => x.0.1 < y.0.1)
     }
   }
@@ -82,4 +82,9 @@ pub fn other_words_keep_them_alike(
 
   say(edit one, author, client, words.0, now) catch _ {}
   say(edit another, author, client, words.1, now) catch _ {}
+
+  // Each run added a line to the other conversation at most. This step keeps the search short.
+  prove client == viewer
+    or (one.transcript.agrees_on(viewer, old one.transcript)
+      and another.transcript.agrees_on(viewer, old another.transcript))
 }
