@@ -1,6 +1,6 @@
 // The stored data, and the changes to it. Nothing here waits. A change edits a draft, which is
 // discarded if it fails.
-part state_rules
+part state_rules, state_terms
 
 import time
 import server/saved_state
@@ -82,8 +82,6 @@ pub fn State.check_seat(self, seat: Seat) {
   if not @is_seated(seat) { fail Dismissal.replaced }
 }
 
-spec fn State.token_of(self, name: Name) -> Digest? { @clients.row(name)?.token }
-
 pub fn State.owner_of(self, token: Digest) -> Name? {
   claim every name: Name { (result == name) == (@token_of(name) == token) }
 
@@ -134,29 +132,6 @@ pub fn State.rekey(edit self, name: Name, token: Digest) {
 }
 
 // ## Talking
-
-// Whether everyone but this client has the clock, the unanswered lines and the hours that they had.
-spec fn State.leaves_others_alone(self, earlier: State, name: Name) -> Bool {
-  every other: Name {
-    other == name or @clients.row(other) == earlier.clients.row(other)
-  }
-}
-
-// Whether every client has the token that they had, and has paid what they had.
-spec fn State.keeps_accounts(self, earlier: State) -> Bool {
-  every name: Name {
-    @token_of(name) == earlier.token_of(name)
-      and @clients.row(name)?.prepaid == earlier.clients.row(name)?.prepaid
-  }
-}
-
-pub spec fn State.is_same_but_for_lines(self, other: State) -> Bool {
-  identical(self, State { ..other, transcript: @transcript })
-}
-
-spec fn State.clock_of(self, name: Name) -> Attention? {
-  @clients.row(name)?.conversation.attention
-}
 
 pub fn State.hear(edit self, name: Name, text: Message, at: Moment) -> LineNumber {
   claim @keeps_accounts(old self)
@@ -293,6 +268,8 @@ pub fn State.settle(edit self, now: Uptime) {
   }
 
   @drop_clocks(clock => clock.has_expired(now))
+
+  // The two steps here keep the proof's search short.
   prove every name: Name { @billed_to(name) == (old self).billed_to(name) }
 
   @uptime = now
@@ -335,37 +312,6 @@ fn State.bill(edit self, charges: [Charge]) {
     }
 
     @timesheet.insert(key_of(charge), charge)
-  }
-}
-
-spec fn State.changes_only_bills(self, earlier: State) -> Bool {
-  every name: Name {
-    if earlier.clients.row(name) is some(was) {
-      @clients.row(name) is some(client) and client == Client { ..was, billed: client.billed }
-    } else {
-      @clients.row(name) is none
-    }
-  }
-}
-
-// Whether each new row of the timesheet is one of the charges, filed under its client.
-spec fn State.has_filed(self, earlier: State, charges: [Charge]) -> Bool {
-  opaque
-  every key: ChargeKey {
-    if earlier.timesheet.row(key) is none and @timesheet.row(key) is some(charge) {
-      key.0 == charge.client and charges.has(charge)
-    } else {
-      @timesheet.row(key) == earlier.timesheet.row(key)
-    }
-  }
-}
-
-// Whether the timesheet has grown by just these charges, and each client's rows and bill by theirs.
-spec fn State.has_added_up(self, earlier: State, charges: [Charge]) -> Bool {
-  @charged_since(earlier) == charges.sum(charge => charge.seconds) and every name: Name {
-    theirs = meter.total_for(charges, name)
-    @charged_to(name, since: earlier) == theirs
-      and @billed_to(name) == earlier.billed_to(name) + theirs
   }
 }
 

@@ -112,29 +112,3 @@ pub proof fn no_clock_after_her_line(state: State, name: Name, last: LineNumber)
 
   claim state.clock_of(name) is none
 }
-
-// How many seconds the timesheet has gained, in all and in one client's rows.
-spec fn State.charged_since(self, earlier: State) -> Int? {
-  @timesheet.sum_change(earlier.timesheet, charge => charge.seconds)
-}
-
-spec fn State.charged_to(self, name: Name, since: State) -> Int? {
-  @timesheet.sum_change(since.timesheet, charge => if charge.client == name {
-    charge.seconds
-  } else {
-    0
-  })
-}
-
-spec fn State.billed_to(self, name: Name) -> Int { @clients.row(name)?.billed else 0 }
-
-// What the client will have been billed if they pay for the whole of each stretch in the meter.
-spec fn State.most_owed(self, name: Name) -> Int {
-  @billed_to(name) + meter.at_stake(@meter.pending, name)
-}
-
-// How long the client's clock had run, if it has stopped since `earlier`.
-spec fn State.seconds_clocked(self, earlier: State, name: Name) -> Int {
-  clock = earlier.clock_of(name) else return 0
-  if @clock_of(name) is none { max(@uptime.seconds() - clock.first_second(), 0) } else { 0 }
-}

@@ -1,0 +1,90 @@
+// The terms that claims about the stored data use. None of this runs.
+part of state
+
+// ## One client
+
+spec fn State.token_of(self, name: Name) -> Digest? { @clients.row(name)?.token }
+
+spec fn State.clock_of(self, name: Name) -> Attention? {
+  @clients.row(name)?.conversation.attention
+}
+
+spec fn State.billed_to(self, name: Name) -> Int { @clients.row(name)?.billed else 0 }
+
+// What the client will have been billed if they pay for the whole of each stretch in the meter.
+spec fn State.most_owed(self, name: Name) -> Int {
+  @billed_to(name) + meter.at_stake(@meter.pending, name)
+}
+
+// ## What a change leaves alone
+
+// Whether everyone but this client has the clock, the unanswered lines and the hours that they had.
+spec fn State.leaves_others_alone(self, earlier: State, name: Name) -> Bool {
+  every other: Name {
+    other == name or @clients.row(other) == earlier.clients.row(other)
+  }
+}
+
+// Whether every client has the token that they had, and has paid what they had.
+spec fn State.keeps_accounts(self, earlier: State) -> Bool {
+  every name: Name {
+    @token_of(name) == earlier.token_of(name)
+      and @clients.row(name)?.prepaid == earlier.clients.row(name)?.prepaid
+  }
+}
+
+spec fn State.changes_only_bills(self, earlier: State) -> Bool {
+  every name: Name {
+    if earlier.clients.row(name) is some(was) {
+      @clients.row(name) is some(client) and client == Client { ..was, billed: client.billed }
+    } else {
+      @clients.row(name) is none
+    }
+  }
+}
+
+pub spec fn State.is_same_but_for_lines(self, other: State) -> Bool {
+  identical(self, State { ..other, transcript: @transcript })
+}
+
+// ## What a change bills
+
+// How long the client's clock had run, if it has stopped since `earlier`.
+spec fn State.seconds_clocked(self, earlier: State, name: Name) -> Int {
+  clock = earlier.clock_of(name) else return 0
+  if @clock_of(name) is none { max(@uptime.seconds() - clock.first_second(), 0) } else { 0 }
+}
+
+// How many seconds the timesheet has gained, in all and in one client's rows.
+spec fn State.charged_since(self, earlier: State) -> Int? {
+  @timesheet.sum_change(earlier.timesheet, charge => charge.seconds)
+}
+
+spec fn State.charged_to(self, name: Name, since: State) -> Int? {
+  @timesheet.sum_change(since.timesheet, charge => if charge.client == name {
+    charge.seconds
+  } else {
+    0
+  })
+}
+
+// Whether each new row of the timesheet is one of the charges, filed under its client.
+spec fn State.has_filed(self, earlier: State, charges: [Charge]) -> Bool {
+  opaque
+  every key: ChargeKey {
+    if earlier.timesheet.row(key) is none and @timesheet.row(key) is some(charge) {
+      key.0 == charge.client and charges.has(charge)
+    } else {
+      @timesheet.row(key) == earlier.timesheet.row(key)
+    }
+  }
+}
+
+// Whether the timesheet has grown by just these charges, and each client's rows and bill by theirs.
+spec fn State.has_added_up(self, earlier: State, charges: [Charge]) -> Bool {
+  @charged_since(earlier) == charges.sum(charge => charge.seconds) and every name: Name {
+    theirs = meter.total_for(charges, name)
+    @charged_to(name, since: earlier) == theirs
+      and @billed_to(name) == earlier.billed_to(name) + theirs
+  }
+}
