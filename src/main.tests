@@ -600,6 +600,9 @@ fn play_day(day: Day, others_words: Str) -> List<Text> {
     for (who, deed) in day { play(edit parties, who, deed) }
     for who in 0..3 { play(edit parties, who, :answer_slowly) }
 
+    // Each writes once more, now that the others have words that a reply could give away.
+    for who in 0..3 { play(edit parties, who, :write) }
+
     for edit party in parties {
       expect party.exchange("HISTORY 1 99\n") == party.lines + ["OK"]
       charges =
