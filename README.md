@@ -85,18 +85,51 @@ saved, so look at `HISTORY` or `CLIENTS` before you repeat it.
 
 ## What's proved
 
-- **No moment is billed twice** (src/meter.stet). All the charges that the meter gives out never add
-  up to more seconds than it has passed over, and no charge is longer than its own stretch.
-- **Waiting is free** (src/conversation.stet). After she sends a client a line, nothing she does makes
-  a stretch for them until they write again. A stretch lies between a read and a reply, and names
-  the lines that she read and the one that she sent.
-- **A client's connection reads only that client's lines and charges** (src/client_session.stet), and
-  saves lines only as that client.
+The proofs take the store's own code on trust, and all that they say of time is about the server's
+count of how long it has run. src/state_rules.stet has the rules that every saved change keeps,
+including any change that's added later.
 
-These are checked on every change, which isn't saved if one fails: the meter isn't ahead of the
+**No moment is billed twice** (src/meter.stet). All the bills together never add up to more than the
+server has run. The meter bills a second once as it passes, if and only if it's in a stretch.
+- That the count follows real time, through restarts and changes of date, is only tested. So is that
+  the meter keeps up, so that every charge does appear.
+
+**Shares are even** (src/meter.stet). In any part of a stretch where no other begins or ends, it gets
+an equal share, to within less than a second.
+- Those odd seconds aren't evened out afterward, so they can add up over many parts.
+- That the shares don't depend on how often the meter is settled is only tested.
+
+**Waiting is free while the last word is hers** (src/conversation.stet, src/state.stet). A client has
+no clock then, and a clock is never backdated. A client is only billed for seconds on their own
+clock, between a read and a reply. A line, a read, a reply or a skip leaves every other client's
+clock alone, unless it has run out.
+- This stops when the client writes. Their line may be "hold on", and then a wait is billed, as above.
+
+**Nobody sees a line meant for somebody else.** A client's token signs in as that client alone, and
+only hers signs in as her (src/door.stet). Her `SAY` is saved under the client she named, and a
+client's under their own name. A client's connection reads only the lines and charges that are filed
+under that name, and checks the token again for each request for them. The account, lines, charges,
+line numbers and refusals that it gets from the store are the same whatever words were said in
+other conversations (src/privacy.stet).
+- The last proof covers the calls that its type `Query` lists. That the text which is sent on the
+  connection doesn't depend on others' words is only tested.
+- A token is known by its SHA-256 digest. That `ADD` and `REKEY` show the right token is only tested,
+  and so is that a good `LOGIN` or `SAY` is accepted, and the line delivered.
+- A client can tell from their own bill that time was shared. Nothing is proved or tested about what
+  they could learn from a slow reply or a full disk.
+
+**The timesheet explains every bill** (src/state.stet). A client's bill is the sum of their rows. A
+charge keeps the client and the lines that its stretch had, and those are saved lines of that
+client's conversation: the first and last that she read, and her reply.
+- Choosing rows by day, paging through them and the text of replies are only tested.
+
+**Nothing is rewritten.** No change edits or removes a line or a charge, or removes a client. `CREDIT`
+moves just the named client's prepaid time, by the amount that was parsed. Talking, signing in and
+billing don't change what anyone has paid.
+- That a confirmed line, payment or charge survives a crash is only tested.
+
+These are also checked on every change, which isn't saved if one fails: the meter isn't ahead of the
 server's running time, each client's bill is the sum of their rows in the timesheet, those rows add
 up to what the meter gave out, and no line or charge is changed or removed.
 
-The rest is only tested. That includes signing in as the right person, filing her replies and their
-stretches under the client she named, measuring the time, that shares are even and no attended
-second is lost, the text of replies, and that what was confirmed survives a crash.
+The rest is only tested, such as notices, her single connection and most of the parsing.
