@@ -63,6 +63,14 @@ fn ask(connection: Str, line: Str) -> List<Text> {
   send(connection, line).filter(row => not row.starts_with("* "))
 }
 
+// Leaves the reply unread. A scene always listens for a moment, so a slow save goes first.
+fn send_without_reading(client: Str, line: Str) {
+  set_disk_fault(:slow(2s))
+  expect send(client, "SAY one moment\n{line}").is_empty()
+  set_disk_fault(:ok)
+  wait(5s)
+}
+
 // ## Signing in
 
 test "a stranger is turned away, and their later lines aren't run" {
@@ -120,6 +128,19 @@ test "a new token hangs up on whoever has the old one" {
     expect send("old", "LOGIN {old_token}") == ["BYE wrong token"]
     expect send("new", "LOGIN {new_token}")[0] == "OK client acme"
     expect send("her", "REKEY bolt") == ["ERR missing no client has that name"]
+  })
+}
+
+test "a new token cuts off a history that the old one is still downloading" {
+  with_two_clients(() => {
+    for _ in 0..101 { _ = send("acme", "SAY {"x".repeat(2_000)}") }
+    send_without_reading("acme", "HISTORY 1 101")
+    _ = send("her", "REKEY acme")
+
+    // The first page was already on its way.
+    rows = receive("acme")
+    expect rows.count(row => row.starts_with("LINE ")) == 100
+    expect rows.last() == "BYE your token has been replaced"
   })
 }
 
