@@ -41,6 +41,7 @@ claim never uses freelancer_session.serve except [door.admit]
 
 // Lines are only read to be sent, so no change can copy their words anywhere else.
 claim never uses Transcript.page except [session.send_lines]
+claim never uses State.charges except [session.send_charges]
 
 fn main() {
   system.private_file_modes()  // This machine's other users mustn't read the conversations.

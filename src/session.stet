@@ -7,8 +7,8 @@ import ./meter { Charge }
 import ./refusal { Refusal }
 import ./replies
 import ./requests
-import ./state { database }
-import ./transcript { Author }
+import ./state { database, State }
+import ./transcript { Author, Transcript }
 import ./values { Name, Period }
 
 // Waits for a line. Returns none if there's news to send first, or if the line was too long.
@@ -21,6 +21,15 @@ pub fn next_line(edit connection: listener.Connection, news: saved_state.Watch) 
   }
 }
 
+// A reader can drag a send out for as long as they like, so no check from before it counts.
+spec fn is_freshly_allowed(client: Name) -> Bool {
+  was_allowed(client) and after listener.Connection.send returned _ { was_allowed(client) }
+}
+
+spec fn was_allowed(client: Name) -> Bool {
+  State.check_token(name: client) returned _ or State.check_seat returned _
+}
+
 // Sends the lines of one conversation, from `first` through `last`, that `is_shown` accepts. It
 // goes a page at a time, so a long history takes little memory.
 pub fn send_lines(
@@ -31,6 +40,9 @@ pub fn send_lines(
   is_shown: fn(LineNumber, Author) -> Bool,
   prefix: Str = "",
 ) {
+  // **Whoever has lost access reads nothing more,** even partway through a reply.
+  claim before Transcript.page { is_freshly_allowed(client) }
+
   var next = first
   while next <= last {
     page = store.read_state(database.state(), state => state.transcript.page(client, next, last))
@@ -47,6 +59,8 @@ pub fn send_lines(
 
 // Sends one client's charges, and returns their total.
 pub fn send_charges(edit connection: listener.Connection, client: Name, period: Period) -> Int {
+  claim before State.charges { is_freshly_allowed(client) }
+
   var total = 0
   var last_sent: Charge? = none
   loop {
