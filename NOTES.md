@@ -26,7 +26,8 @@ whenever the last word is hers, and working from her `READ` of a client's last w
 
 ## Other rules
 - She has one connection. Signing in again hangs up the earlier one. A client may have several.
-- `REKEY` hangs up on everyone who used the old token, after any reply that's already being sent.
+- `REKEY` hangs up on everyone who used the old token. A long reply stops after the page of 100
+  rows that's already being sent. So does one to a connection of hers that has been replaced.
 - A client is never removed.
 - A client who signs in is sent all that she has said since they last wrote, even if they've seen it.
 - When she signs in, she's told of every client with unanswered lines.

@@ -108,7 +108,7 @@ clock alone, unless it has run out.
 **Nobody sees a line meant for somebody else.** A client's token signs in as that client alone, and
 only hers signs in as her (src/door.stet). Her `SAY` is saved under the client she named, and a
 client's under their own name. A client's connection reads only the lines and charges that are filed
-under that name, and checks the token again for each request for them. The account, lines, charges,
+under that name, and checks the token again for each page of them. The account, lines, charges,
 line numbers and refusals that it gets from the store are the same whatever words were said in
 other conversations (src/privacy.stet).
 - The last proof covers the calls that its type `Query` lists. That the text which is sent on the

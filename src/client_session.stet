@@ -24,6 +24,9 @@ pub fn serve(edit connection: listener.Connection, name: Name, token: Digest) {
   // Nor can they put words in another client's mouth.
   claim before Transcript.add(_, client, _, line) { client == name and line.author is :client }
 
+  // They never read as her, in place of showing their token.
+  claim State.check_seat never called
+
   connection.send("OK client {name}\n")
   ClientSession { name, token }.run(edit connection)
 }
@@ -36,6 +39,7 @@ fn ClientSession.run(self, edit connection: listener.Connection) {
     client = @account()
     session.send_lines(
       edit connection,
+      :client(@token),
       @name,
       delivered + 1,
       client.conversation.last_line,
@@ -80,12 +84,11 @@ fn ClientSession.respond(self, edit connection: listener.Connection, request: Cl
     :balance => connection.send("OK {replies.hours(@account().balance())}\n")
     :history(lines) => {
       last = min(lines.last, @account().conversation.last_line)
-      session.send_lines(edit connection, @name, lines.first, last, (_, _) => true)
+      session.send_lines(edit connection, :client(@token), @name, lines.first, last, (_, _) => true)
       connection.send("OK\n")
     }
     :timesheet(period) => {
-      _ = @account()
-      total = session.send_charges(edit connection, @name, period)
+      total = session.send_charges(edit connection, :client(@token), @name, period)
       connection.send("OK {replies.hours(total)}\n")
     }
     :say(text) => {

@@ -71,7 +71,14 @@ fn FreelancerSession.respond(
     :read(name) => {
       in_hand = @change((state, now) => state.read(name, now, @timing.attention))
       if in_hand.first() is some(first) and in_hand.last() is some(last) {
-        session.send_lines(edit connection, name, first, last, (_, author) => author is :client)
+        session.send_lines(
+          edit connection,
+          :freelancer(@seat),
+          name,
+          first,
+          last,
+          (_, author) => author is :client,
+        )
       }
 
       connection.send("OK\n")
@@ -119,6 +126,7 @@ fn FreelancerSession.send_history(
   last = min(lines.last, conversation.last_line)
   session.send_lines(
     edit connection,
+    :freelancer(@seat),
     name,
     lines.first,
     last,
@@ -138,7 +146,7 @@ fn FreelancerSession.send_timesheet(
 
   var total = 0
   for name in names {
-    subtotal = session.send_charges(edit connection, name, period)
+    subtotal = session.send_charges(edit connection, :freelancer(@seat), name, period)
     connection.send("TOTAL {name} {replies.hours(subtotal)}\n")
     total += subtotal
   }

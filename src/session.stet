@@ -7,7 +7,8 @@ import ./meter { Charge }
 import ./refusal { Refusal }
 import ./replies
 import ./requests
-import ./state { database, State }
+import ./state { database, Seat, State }
+import ./tokens { Digest }
 import ./transcript { Author, Transcript }
 import ./values { Name, Period }
 
@@ -19,6 +20,20 @@ pub fn next_line(edit connection: listener.Connection, news: saved_state.Watch) 
     connection.send(Refusal.too_long.reply())
     none
   }
+}
+
+// Who is reading, and what they signed in with.
+pub type Reader = client(Digest) | freelancer(Seat)
+
+// The latest state, if the reader may still see this client's part of it.
+fn Reader.state(self, client: Name) -> Frozen<State> {
+  state = database.state()
+  match self {
+    :client(token) => _ = state.check_token(client, token)
+    :freelancer(seat) => state.check_seat(seat)
+  }
+
+  state
 }
 
 // A reader can drag a send out for as long as they like, so no check from before it counts.
@@ -34,6 +49,7 @@ spec fn was_allowed(client: Name) -> Bool {
 // goes a page at a time, so a long history takes little memory.
 pub fn send_lines(
   edit connection: listener.Connection,
+  reader: Reader,
   client: Name,
   first: LineNumber,
   last: LineNumber,
@@ -45,7 +61,8 @@ pub fn send_lines(
 
   var next = first
   while next <= last {
-    page = store.read_state(database.state(), state => state.transcript.page(client, next, last))
+    page =
+      store.read_state(reader.state(client), state => state.transcript.page(client, next, last))
     if page.is_empty() { panic("a conversation has no gaps") }
     var text = ""
     for ((_, number), line) in page {
@@ -58,13 +75,18 @@ pub fn send_lines(
 }
 
 // Sends one client's charges, and returns their total.
-pub fn send_charges(edit connection: listener.Connection, client: Name, period: Period) -> Int {
+pub fn send_charges(
+  edit connection: listener.Connection,
+  reader: Reader,
+  client: Name,
+  period: Period,
+) -> Int {
   claim before State.charges { is_freshly_allowed(client) }
 
   var total = 0
   var last_sent: Charge? = none
   loop {
-    page = store.read_state(database.state(), state => state.charges(client, period, last_sent))
+    page = store.read_state(reader.state(client), state => state.charges(client, period, last_sent))
     if page.is_empty() { return total }
     connection.send(page.map(replies.charge).join(""))
     total += page.sum(charge => charge.seconds)
