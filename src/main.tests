@@ -160,6 +160,14 @@ test "no part of a line that's too long is run" {
   })
 }
 
+test "a new token hangs up on someone who is partway through a line that's too long" {
+  with_two_clients(() => {
+    _ = exchange("acme", "x".repeat(9_000))
+    _ = send("her", "REKEY acme")
+    expect receive("acme") == ["BYE your token has been replaced"]
+  })
+}
+
 // ## Talking
 
 test "a line goes to the one person that it's meant for" {
