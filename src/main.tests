@@ -224,6 +224,34 @@ test "when everyone talks at once, each conversation keeps its own lines" {
   })
 }
 
+type LineSize = Int where 5 <= it <= 30_000
+
+test "news arrives partway through any line, which then gets one reply" (size: LineSize, cut: u16) {
+  expect_news_during_line(size, cut % (size + 1))
+}
+
+test "news arrives just before the end of a line at each limit" {
+  size = each(4_100, 8_192, 16_384) + each(0, 1)
+  expect_news_during_line(size, cut: size)
+}
+
+fn expect_news_during_line(size: LineSize, cut: Size) {
+  line = "SAY ".repeat(size)[..size]  // Its tail would pass for a request, too.
+  expected = match size {
+    5..=4_100 => "OK 2"
+    4_101..=8_192 =>
+      "ERR bad_text a message is 1 to 4096 bytes of UTF-8, with no control characters"
+    else => "ERR too_long that line is too long"
+  }
+
+  with_two_clients(() => {
+    expect exchange("acme", line[..cut]).is_empty()
+    _ = send("her", "SAY acme hello")
+    expect receive("acme") == ["* LINE acme 1 TIME freelancer hello"]
+    expect send("acme", "{line[cut..]}\nBALANCE") == [expected, "OK 0:00:00"]
+  })
+}
+
 // ## Billing
 
 // Sends her request half a second after this much time has passed on the server's clock. A stretch
