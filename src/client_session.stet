@@ -35,6 +35,7 @@ fn ClientSession.run(self, edit connection: listener.Connection) {
   // Begin with what she has said since the client last wrote, which they may have missed.
   var delivered = @account().conversation.last_heard
   var balance = @account().balance()
+  var inbox = session.Inbox()
   loop {
     client = @account()
     session.send_lines(
@@ -54,7 +55,7 @@ fn ClientSession.run(self, edit connection: listener.Connection) {
     }
 
     news = database.watch(state => state.clients.get(@name) != client)
-    line = session.next_line(edit connection, news) else continue
+    line = inbox.next_line(edit connection, news) else continue
     @respond(edit connection, requests.parse_client(line)) catch Refusal(refusal) {
       connection.send(refusal.reply())
     }

@@ -31,13 +31,14 @@ fn FreelancerSession.run(self, edit connection: listener.Connection) {
   }
 
   var shown = Map<Name, Lamp>()
+  var inbox = session.Inbox()
   loop {
     lit = lamps(@state())
     connection.send(notices(shown, lit))
     shown = lit
 
     news = database.watch(state => not state.is_seated(@seat) or lamps(state) != shown)
-    line = session.next_line(edit connection, news) else continue
+    line = inbox.next_line(edit connection, news) else continue
     @respond(edit connection, requests.parse_freelancer(line)) catch Refusal(refusal) {
       connection.send(refusal.reply())
     }

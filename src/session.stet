@@ -12,14 +12,29 @@ import ./tokens { Digest }
 import ./transcript { Author, Transcript }
 import ./values { Name, Period }
 
-// Waits for a line. Returns none if there's news to send first, or if the line was too long.
-pub fn next_line(edit connection: listener.Connection, news: saved_state.Watch) -> List<u8>? {
+// The lines that arrive on one connection.
+pub type Inbox { is_line_too_long: Bool = false }
+
+pub fn Inbox.new() -> Inbox { Inbox {} }
+
+// Waits for a line. Returns none if there's news to send first, or if the line is too long. Such a
+// line is dropped a piece at a time, so that it can't hold up the news.
+pub fn Inbox.next_line(
+  edit self,
+  edit connection: listener.Connection,
+  news: saved_state.Watch,
+) -> List<u8>? {
   connection.mark_idle()
-  connection.read_line_or(requests.max_size, news.key, () => news.is_due()) catch :too_long {
-    connection.skip_line()
-    connection.send(Refusal.too_long.reply())
-    none
+  line = connection.read_line_or(requests.max_size, news.key, () => news.is_due()) catch :too_long {
+    connection.skip(requests.max_size)
+    @is_line_too_long = true
+    return none
   }
+
+  if line is none or not @is_line_too_long { return line }
+  @is_line_too_long = false
+  connection.send(Refusal.too_long.reply())
+  none
 }
 
 // Who is reading, and what they signed in with.
