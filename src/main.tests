@@ -152,6 +152,17 @@ test "she has a single connection, which is the latest" {
   })
 }
 
+test "a client who opens all the connections that they can doesn't lock her out" {
+  set_time_limit(120s)
+  with_server(() => {
+    sign_her_in()
+    token = add_client("acme")
+    var opened = 0
+    while send("acme {opened}", "LOGIN {token}") == ["OK client acme"] { opened += 1 }
+    expect send("phone", "LOGIN {her_token}") == ["OK freelancer maya"]
+  })
+}
+
 test "no part of a line that's too long is run" {
   with_server(() => {
     sign_her_in()
