@@ -163,6 +163,52 @@ test "a client who opens all the connections that they can doesn't lock her out"
   })
 }
 
+type Leaving = quit | hang_up | time_out | hit_full_disk | rekey
+type Leavings = List<Leaving> where it.size <= 4
+
+// Signs acme in on each connection, and expects that to leave no room for another.
+fn take_last_places(connections: [Text], token: Str) {
+  for connection in connections {
+    expect ask(connection, "LOGIN {token}") == ["OK client acme"]
+  }
+
+  expect send("extra", "LOGIN {token}") == ["BYE you have too many connections"]
+}
+
+test "a client has room for 16 connections, however earlier ones ended" (leavings: Leavings) {
+  set_time_limit(120s)
+  with_server(() => {
+    sign_her_in()
+    var token = add_client("acme")
+    connections = List.filled_by(16, i => "acme {i}")
+    take_last_places(connections, token)
+    for leaving in leavings {
+      match leaving {
+        :quit => _ = send("acme 0", "QUIT")
+        :hang_up => {}
+        :time_out => _ = write_bytes("acme 0", "SAY half a li", 2m)
+        :hit_full_disk => {
+          set_disk_fault(:full)
+          _ = send("acme 0", "SAY hello")
+          set_disk_fault(:ok)
+        }
+        :rekey => token = ask("her", "REKEY acme")[0].trim_prefix("OK ")
+      }
+
+      ended = connections.first_items(if leaving is :rekey { 16 } else { 1 })
+      for connection in ended { close(connection) }
+      wait(1s)
+      take_last_places(ended, token)
+    }
+
+    _ = connect_client("bolt")
+    _ = send("her", "SAY acme hello")
+    for connection in connections {
+      expect receive(connection) == ["* LINE acme 1 TIME freelancer hello"]
+    }
+  })
+}
+
 test "no part of a line that's too long is run" {
   with_server(() => {
     sign_her_in()
