@@ -25,7 +25,8 @@ whenever the last word is hers, and working from her `READ` of a client's last w
 5. A message, a payment or a charge that was confirmed is never lost or rewritten.
 
 ## Other rules
-- She has one connection. Signing in again hangs up the earlier one. A client may have several.
+- She has one connection. Signing in again hangs up the earlier one. A client may have 16, and
+  another is refused until one of those ends.
 - `REKEY` hangs up on everyone who used the old token. A long reply stops after the page of 100
   rows that's already being sent. So does one to a connection of hers that has been replaced.
 - A client is never removed.

@@ -1,9 +1,11 @@
 // Signs a connection in, and hands it to the right kind of session.
+import codec
 import error
 import net
 import server/auth_throttle
 import server/config
 import server/listener
+import server/slots
 import ./client_session
 import ./freelancer_session
 import ./refusal { Dismissal }
@@ -13,6 +15,10 @@ import ./timing { Timing }
 import ./tokens
 
 const max_login_size = 512
+
+// So that one client can't fill the switchboard. It's counted by token, so that connections that
+// are slow to end after a `REKEY` don't keep the client out.
+const connections_per_token = slots.Limit { name: "connections", max_per_key: 16 }
 
 pub const options: listener.Options = listener.Options {
   read_timeout: 60s,
@@ -61,7 +67,12 @@ fn admit(
   // A client's token is 16 random bytes, so guesses at it needn't be throttled.
   digest = tokens.digest(token)
   if database.state().owner_of(digest) is some(name) {
-    return client_session.serve(edit connection, name, digest)
+    served = slots.try_run(connections_per_token, codec.hex(digest), () => {
+      client_session.serve(edit connection, name, digest)
+    })
+
+    if served is none { connection.send("BYE you have too many connections\n") }
+    return
   }
 
   match auth_throttle.verify_token_text(connection.socket, token, her_tokens) {

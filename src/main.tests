@@ -153,7 +153,6 @@ test "she has a single connection, which is the latest" {
 }
 
 test "a client who opens all the connections that they can doesn't lock her out" {
-  set_time_limit(120s)
   with_server(() => {
     sign_her_in()
     token = add_client("acme")
