@@ -25,6 +25,18 @@ test "a charge waits until the meter has passed the end of its stretch" {
   expect meter.advance(70).map(charge => charge.seconds) == [60]
 }
 
+test "two months of charges that one clock held up are settled quickly" {
+  var meter = Meter()
+  for day in 0..60 {
+    for i in 0..50 {
+      start = day * 86_400 + i * 300
+      meter.add_span(i % 6, start, start + 400)
+    }
+  }
+
+  expect meter.advance(60 * 86_400).sum(charge => charge.seconds) == 60 * (49 * 300 + 400)
+}
+
 test "clients who share the same time pay the same, to within a second" (start: u8, extra: u8) {
   seconds = shares(List.filled(each(1..=6), (Int(start), Int(start) + extra + 1)))
   expect seconds.all(mine => seconds.all(theirs => mine <= theirs + 1))
