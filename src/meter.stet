@@ -1,5 +1,6 @@
 // Shares out the seconds in which stretches overlap. The meter passes over each second once, and
 // gives it to one stretch.
+import cost
 import server/store
 import ./conversation { Stretch }
 import ./values { Name }
@@ -139,6 +140,9 @@ fn share_out(edit charges: [Charge], start: Size, end: Size) {
   require start <= end
 
   claim gained_within(charges, old charges, start, end)
+
+  // The charges are only looked through when a stretch begins or ends, and not for each second.
+  claim cost.steps() <= end - start + charges.size * (2 * charges.size + 1)
 
   for second in start..end {
     invariant gained_within(charges, old charges, start, second)
