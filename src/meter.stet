@@ -144,22 +144,49 @@ fn share_out(edit charges: [Charge], start: Size, end: Size) {
   // The charges are only looked through when a stretch begins or ends, and not for each second.
   claim cost.steps() <= end - start + charges.size * (2 * charges.size + 1)
 
+  var rota = Rota { sharers: [], until: start }
   for second in start..end {
     invariant gained_within(charges, old charges, start, second)
+    invariant second <= rota.until
+    invariant every later in second..rota.until { rota.fits(old charges, later) }
+    invariant cost.steps() + charges.size * rotas_left(old charges, rota.until, end)
+      <= second - start + charges.size * (2 * charges.size + 1)
 
-    if payer_of(charges, second) is some(payer) { charges[payer].seconds += 1 }
+    if second == rota.until { rota = rota_from(charges, second, end) }
+    if rota.payer_of(second) is some(payer) { charges[payer].seconds += 1 }
   }
 }
 
-// The position of the charge that gets this second. Those that overlap take turns, a second each.
-fn payer_of(charges: [Charge], second: Size) -> Size? {
-  // A second is billed exactly when it's in a stretch, and then to a stretch that it's in.
-  claim (result is not none) == charges.any(charge => charge.covers(second))
-  claim if result is some(payer) { payer < charges.size and charges[payer].covers(second) }
-  claim every i in 0..charges.size { (result == i) == has_turn(charges, i, second) }
+// The positions of the charges that share each second, until a stretch next begins or ends.
+data Rota { sharers: List<Size>, until: Size }
 
-  var sharers = List<Size>()
+// They take turns, a second each.
+fn Rota.payer_of(self, second: Size) -> Size? {
+  if @sharers.is_empty() { none } else { @sharers[second % @sharers.size] }
+}
+
+// Whether the second is billed exactly if it's in a stretch, and then to the one whose turn it is.
+spec fn Rota.fits(self, charges: [Charge], second: Size) -> Bool {
+  payer = @payer_of(second)
+  (payer is not none) == charges.any(charge => charge.covers(second))
+    and every i: Size { (payer == i) == has_turn(charges, i, second) }
+}
+
+fn rota_from(charges: [Charge], second: Size, end: Size) -> Rota {
+  require second < end
+
+  claim second < result.until <= end
+  claim every later in second..result.until { result.fits(charges, later) }
+  claim rotas_left(charges, result.until, end) < rotas_left(charges, second, end)
+  claim cost.steps() <= charges.size
+
+  var sharers = List<Size>(), until = end
   for i, charge in charges {
+    invariant second < until <= end and is_steady(charges[..i], second, until)
+    invariant until == end or any earlier in charges[..i] {
+      until == earlier.stretch.span.start or until == earlier.stretch.span.end
+    }
+
     invariant sharers.size == sharing(charges[..i], second)
     invariant every rank, at in sharers {
       at < i and charges[at].covers(second) and sharing(charges[..at], second) == rank
@@ -170,9 +197,20 @@ fn payer_of(charges: [Charge], second: Size) -> Size? {
     }
 
     if charge.covers(second) { sharers.push(i) }
+    span = charge.stretch.span
+    if span.start > second { until = min(until, span.start) }
+    if span.end > second { until = min(until, span.end) }
   }
 
-  if sharers.is_empty() { none } else { sharers[second % sharers.size] }
+  Rota { sharers, until }
+}
+
+// The most rotas that are needed from this second on: one now, and one for each start or end.
+spec fn rotas_left(charges: [Charge], second: Size, end: Size) -> Int {
+  if second >= end { return 0 }
+  1
+    + charges.count(charge => charge.stretch.span.start > second)
+    + charges.count(charge => charge.stretch.span.end > second)
 }
 
 // ## Even shares
