@@ -39,6 +39,14 @@ claim never uses Transcript.add except [
 claim never uses client_session.serve except [door.admit]
 claim never uses freelancer_session.serve except [door.admit]
 
+// Only her commands move a payment, give out a token, or start or skip a clock.
+claim never uses State.credit except [freelancer_session.FreelancerSession.respond]
+claim never uses State.add_client except [freelancer_session.FreelancerSession.respond]
+claim never uses State.rekey except [freelancer_session.FreelancerSession.respond]
+claim never uses State.read except [freelancer_session.FreelancerSession.respond]
+claim never uses State.skip except [freelancer_session.FreelancerSession.respond]
+claim never uses State.take_seat except [freelancer_session.serve]
+
 // Lines are only read to be sent, so no change can copy their words anywhere else.
 claim never uses Transcript.page except [session.send_lines]
 claim never uses State.charges except [session.send_charges]
