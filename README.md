@@ -91,8 +91,11 @@ including any change that's added later.
 
 **No moment is billed twice** (src/meter.stet). All the bills together never add up to more than the
 server has run. The meter bills a second once as it passes, if and only if it's in a stretch.
-- That the count follows real time, through restarts and changes of date, is only tested. So is that
-  the meter keeps up, so that every charge does appear.
+- That the count follows real time, through restarts and changes of date, is only tested.
+
+**Every charge appears** (src/state.stet). Settling puts each finished stretch on the timesheet, unless
+a clock that's still running began before it ended.
+- That the server settles after each of her changes, and when a clock runs out, is only tested.
 
 **Shares are even** (src/meter.stet). In any part of a stretch where no other begins or ends, it gets
 an equal share, to within less than a second.

@@ -267,6 +267,16 @@ pub fn State.settle(edit self, now: Uptime) {
     if @clock_of(name) is some(clock) { @meter.position <= clock.first_second() }
   }
 
+  // **Every charge appears,** unless a clock that's still running began before its stretch ended.
+  claim every earlier in old @meter.pending {
+    spec end = earlier.stretch.span.end
+    end > now.seconds()
+      or @timesheet.row(key_of(earlier))?.stretch == earlier.stretch
+      or any name: Name {
+        @clock_of(name) is some(clock) and clock.first_second() < end
+      }
+  }
+
   @drop_clocks(clock => clock.has_expired(now))
 
   // The two steps here keep the proof's search short.
@@ -288,6 +298,10 @@ fn State.certain_until(self, now: Uptime) -> Size {
     if @clock_of(name) is some(clock) { result <= clock.first_second() }
   }
 
+  claim result == now.seconds() or any name: Name {
+    @clock_of(name) is some(clock) and result == clock.first_second()
+  }
+
   var until = now.seconds()
   for attention in @running_clocks() { until = min(until, attention.first_second()) }
   until
@@ -297,6 +311,7 @@ fn State.bill(edit self, charges: [Charge]) {
   claim identical(self, State { ..old self, clients: @clients, timesheet: @timesheet })
   claim @changes_only_bills(old self)
   claim @has_filed(old self, charges)
+  claim every charge in charges { @timesheet.row(key_of(charge)) == charge }
   claim @has_added_up(old self, charges)
   claim if (old self).is_valid() and every charge in charges { is_backed(charge, @transcript) } {
     @is_valid()
@@ -305,6 +320,7 @@ fn State.bill(edit self, charges: [Charge]) {
   for done, charge in charges {
     invariant @changes_only_bills(old self)
     invariant @has_filed(old self, charges[..done])
+    invariant every charge in charges[..done] { @timesheet.row(key_of(charge)) == charge }
     invariant @has_added_up(old self, charges[..done])
 
     if not @clients.update(charge.client, client => { client.billed += charge.seconds }) {
@@ -333,6 +349,10 @@ pub fn State.charges(self, client: Name, period: Period, after: Charge?) -> List
 pub fn State.running_clocks(self) -> List<Attention> {
   claim every name: Name {
     if @clock_of(name) is some(clock) { result.has(clock) }
+  }
+
+  claim every clock in result {
+    any name: Name { @clock_of(name) == clock }
   }
 
   @clients
