@@ -105,7 +105,7 @@ an equal share, to within less than a second.
 **Waiting is free while the last word is hers** (src/conversation.stet, src/state.stet). A client has
 no clock then, and a clock is never backdated. A client is only billed for seconds on their own
 clock, between a read and a reply. A line, a read, a reply or a skip leaves every other client's
-clock alone, unless it has run out.
+clock alone, unless it has run out. Reading a new line drops the time that was on the clock.
 - This stops when the client writes. Their line may be "hold on", and then a wait is billed, as above.
 
 **Nobody sees a line meant for somebody else.** A client's token signs in as that client alone, and
@@ -123,7 +123,8 @@ other conversations (src/privacy.stet).
 
 **The timesheet explains every bill** (src/state.stet). A client's bill is the sum of their rows. A
 charge keeps the client and the lines that its stretch had, and those are saved lines of that
-client's conversation: the first and last that she read, and her reply.
+client's conversation: the first and last that she read, and her reply. Its date is that of the read
+that started its clock.
 - Choosing rows by day, paging through them and the text of replies are only tested.
 
 **Nothing is rewritten.** No change edits or removes a line or a charge, or removes a client. `CREDIT`

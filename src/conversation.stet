@@ -110,6 +110,7 @@ pub fn Conversation.reply(edit self, now: Uptime) -> Stretch? {
       and now <= ended.expires
       and (old @in_hand).first() == stretch.evidence.first
       and (old @in_hand).last() == stretch.evidence.last
+      and stretch.evidence.read_at == ended.since.date
       and stretch.evidence.reply == @last_line
   }
 

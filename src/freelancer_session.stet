@@ -167,6 +167,8 @@ fn FreelancerSession.change<T: Copy + Owned>(
   apply: pure fn(edit State, Now) -> T fails Refusal allowing marks.InTx,
 ) -> T {
   database.change(rules.no_caller(), (state, tx) => {
+    claim if succeeds { (old state).is_seated(@seat) }
+
     state.check_seat(@seat)
     tx.allow_when_full()  // Clients who fill the disk mustn't lock her out.
     now = @timing.now()

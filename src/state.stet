@@ -161,6 +161,12 @@ pub fn State.read(edit self, name: Name, now: Now, timeout: Uptime) -> List<Line
 
   claim @leaves_others_alone(old self, name) and @meter == old @meter
 
+  // The clock lasts for just the timeout, and never takes in the wait for a line that's new to her.
+  claim if @clock_of(name) is some(clock) and (old @clients).row(name) is some(client) {
+    clock.expires == now.uptime + timeout
+      and (client.conversation.unread.is_empty() or clock.since == now)
+  }
+
   @edit_client(name, client => {
     client.conversation.read(now, timeout)
     client.conversation.in_hand
