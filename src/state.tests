@@ -37,6 +37,43 @@ test "the rules refuse a bill that doesn't match the timesheet" {
   expect not follows_rules(before, after)
 }
 
+type DayNumber = Int where 0 <= it < 4
+type Bursts = List<(DayNumber, u8)> where it.size <= 4
+
+fn start_of(day: DayNumber) -> Moment { Moment.epoch() + 24h * day }
+
+// The days come in any order, as they do if the date is set back.
+test "the pages of a timesheet have each charge of its days once" (
+  bursts: Bursts,
+  a: DayNumber,
+  b: DayNumber,
+) {
+  (first, last) = (min(a, b), max(a, b))
+  var state = with_clients(), expected = List<(Int, Int)>()
+  for (day, count) in bursts {
+    for i in 0..Int(count) {
+      name = if i < 3 { names[i] } else { "bolt" }
+      now = Now { uptime: state.uptime, date: start_of(day) }
+      _ = state.hear(name, "question", now.date)
+      _ = state.read(name, now, timeout)
+      reply = state.reply(name, "answer", Now { ..now, uptime: now.uptime + 1s })
+      state.settle(now.uptime + 1s)
+      if name == "bolt" and first <= day <= last { expected.push((day, reply)) }
+    }
+  }
+
+  period = Period { first: time.date(start_of(first)), last: time.date(start_of(last)) }
+  var listed = List<Charge>()
+  loop {
+    page = state.charges("bolt", period, listed.last())
+    if page.is_empty() { break }
+    listed.append(page)
+  }
+
+  expect listed.map(charge => Int(charge.stretch.evidence.reply))
+    == expected.sorted().map(it => it.1)
+}
+
 // ## A plain model of a working day
 
 type Action = write | read | reply | skip | sign_in
