@@ -136,4 +136,4 @@ These are also checked on every change, which isn't saved if one fails: the mete
 server's running time, each client's bill is the sum of their rows in the timesheet, those rows add
 up to what the meter gave out, and no line or charge is changed or removed.
 
-The rest is only tested, such as notices, her single connection and most of the parsing.
+The rest is only tested, such as notices, the limits on connections and most of the parsing.

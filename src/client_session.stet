@@ -16,7 +16,7 @@ type ClientSession { name: Name, token: Digest }
 
 pub fn serve(edit connection: listener.Connection, name: Name, token: Digest) {
   // **Nobody sees a line meant for somebody else.** Whatever a client sends, their connection only
-  // reads their own account, their own lines and their own charges.
+  // checks their own token, and reads their own lines and their own charges.
   claim before State.check_token(_, client, held) { client == name and held == token }
   claim before Transcript.page(_, client, _, _) { client == name }
   claim before State.charges(_, client, _, _) { client == name }
