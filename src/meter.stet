@@ -152,8 +152,29 @@ fn share_out(edit charges: [Charge], start: Size, end: Size) {
     invariant cost.steps() + charges.size * rotas_left(old charges, rota.until, end)
       <= second - start + charges.size * (2 * charges.size + 1)
 
+    proof only_stretches_matter(charges, old charges)  // This keeps the search short.
     if second == rota.until { rota = rota_from(charges, second, end) }
     if rota.payer_of(second) is some(payer) { charges[payer].seconds += 1 }
+  }
+}
+
+proof fn only_stretches_matter(charges: [Charge], earlier: [Charge]) {
+  require charges.size == earlier.size
+  require every i, charge in charges { charge.stretch == earlier[i].stretch }
+
+  claim every rota: Rota {
+    every second: Size { rota.fits(charges, second) == rota.fits(earlier, second) }
+  }
+
+  // These two steps keep the search short.
+  prove every second: Size {
+    every i in 0..=charges.size {
+      sharing(charges[..i], second) == sharing(earlier[..i], second)
+    }
+  }
+
+  prove every second: Size {
+    every i: Size { has_turn(charges, i, second) == has_turn(earlier, i, second) }
   }
 }
 
