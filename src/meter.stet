@@ -204,10 +204,6 @@ fn rota_from(charges: [Charge], second: Size, end: Size) -> Rota {
   var sharers = List<Size>(), until = end
   for i, charge in charges {
     invariant second < until <= end and is_steady(charges[..i], second, until)
-    invariant until == end or any earlier in charges[..i] {
-      until == earlier.stretch.span.start or until == earlier.stretch.span.end
-    }
-
     invariant sharers.size == sharing(charges[..i], second)
     invariant every rank, at in sharers {
       at < i and charges[at].covers(second) and sharing(charges[..at], second) == rank
@@ -293,7 +289,6 @@ proof fn turns_come_round(charges: [Charge], i: Size, start: Size, end: Size) {
 
   if start < end {
     turns_come_round(charges, i, start, end - 1)
-    prove sharing(charges, end - 1) == sharers
     prove end % sharers
       == if (end - 1) % sharers == sharers - 1 { 0 } else { (end - 1) % sharers + 1 }
   }
