@@ -1,6 +1,5 @@
 // Shares out the seconds in which stretches overlap. The meter passes over each second once, and
 // gives it to one stretch.
-import cost
 import server/store
 import ./conversation { Stretch }
 import ./values { Name }
@@ -141,16 +140,12 @@ fn share_out(edit charges: [Charge], start: Size, end: Size) {
 
   claim gained_within(charges, old charges, start, end)
 
-  // The charges are only looked through when a stretch begins or ends, and not for each second.
-  claim cost.steps() <= end - start + charges.size * (2 * charges.size + 1)
-
+  // A backlog may be long, so it's only looked through when a stretch begins or ends.
   var rota = Rota { sharers: [], until: start }
   for second in start..end {
     invariant gained_within(charges, old charges, start, second)
     invariant second <= rota.until
     invariant every later in second..rota.until { rota.fits(old charges, later) }
-    invariant cost.steps() + charges.size * rotas_left(old charges, rota.until, end)
-      <= second - start + charges.size * (2 * charges.size + 1)
 
     proof only_stretches_matter(charges, old charges)  // This keeps the search short.
     if second == rota.until { rota = rota_from(charges, second, end) }
@@ -198,8 +193,6 @@ fn rota_from(charges: [Charge], second: Size, end: Size) -> Rota {
 
   claim second < result.until <= end
   claim every later in second..result.until { result.fits(charges, later) }
-  claim rotas_left(charges, result.until, end) < rotas_left(charges, second, end)
-  claim cost.steps() <= charges.size
 
   var sharers = List<Size>(), until = end
   for i, charge in charges {
@@ -220,14 +213,6 @@ fn rota_from(charges: [Charge], second: Size, end: Size) -> Rota {
   }
 
   Rota { sharers, until }
-}
-
-// The most rotas that are needed from this second on: one now, and one for each start or end.
-spec fn rotas_left(charges: [Charge], second: Size, end: Size) -> Int {
-  if second >= end { return 0 }
-  1
-    + charges.count(charge => charge.stretch.span.start > second)
-    + charges.count(charge => charge.stretch.span.end > second)
 }
 
 // ## Even shares

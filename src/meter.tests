@@ -25,16 +25,14 @@ test "a charge waits until the meter has passed the end of its stretch" {
   expect meter.advance(70).map(charge => charge.seconds) == [60]
 }
 
+// Code that looks through the charges for each second runs out of steps here, so set no time limit.
 test "two months of charges that one clock held up are settled quickly" {
+  length = each(1, 400, 1_728, 10_000)  // From nearly all gaps to six at once, day and night.
   var meter = Meter()
-  for day in 0..60 {
-    for i in 0..50 {
-      start = day * 86_400 + i * 300
-      meter.add_span(i % 6, start, start + 400)
-    }
-  }
+  for i in 0..3_000 { meter.add_span(i % 6, i * 1_728, i * 1_728 + length) }
 
-  expect meter.advance(60 * 86_400).sum(charge => charge.seconds) == 60 * (49 * 300 + 400)
+  charges = meter.advance(61 * 86_400)
+  expect charges.sum(charge => charge.seconds) == 2_999 * min(length, 1_728) + length
 }
 
 test "clients who share the same time pay the same, to within a second" (start: u8, extra: u8) {
