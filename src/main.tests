@@ -436,6 +436,63 @@ test "a client can go into debt and still talk" {
   })
 }
 
+// ## Mornings
+
+// Waits until this long after 9:00, which is a minute into the server's count.
+fn wait_until(after_nine: Duration) { wait(1m + after_nine - Duration.from_ms(checkpoint().since)) }
+
+// A scene can't aim at an exact second. So she reads this much early and replies this much late,
+// and the date runs a little ahead.
+const margin = 100ms
+
+// Runs a scenario from 9:00 on 2027-01-08. acme and bolt each have 10 hours, and have written a
+// line.
+fn with_morning(scenario: fn()) {
+  sim.set_max_delay(0ms)
+  with_two_clients(() => {
+    for name in ["acme", "bolt"] {
+      expect ask("her", "CREDIT {name} 10h") == ["OK 10:00:00"]
+      expect ask(name, "SAY hold on") == ["OK 1"]
+    }
+
+    _ = receive("her")
+    wait_until(0m - margin * 2)
+    nine = time.parse("2027-01-08T09:00:00Z") else panic("that's a time")
+    move_clock(nine - Moment.from_ms(checkpoint().at))
+    scenario()
+  })
+}
+
+fn read_at(after_nine: Duration, clients: [Str]) {
+  wait_until(after_nine - margin)
+  expect ask("her", clients.map(name => "READ {name}").join("\n"))
+    == clients.flat_map(name => ["LINE {name} 1 TIME client hold on", "OK"])
+}
+
+fn reply_at(after_nine: Duration, clients: [Str]) {
+  wait_until(after_nine + margin)
+  expect ask("her", clients.map(name => "SAY {name} any luck?").join("\n"))
+    == List<Text>.filled(clients.size, "OK 2")
+}
+
+// Like `ask`, but shows the times.
+fn ask_dated(connection: Str, line: Str) -> List<Text> {
+  reply = write_bytes(connection, "{line}\n", 1s).bytes().utf8_lossy()
+  reply.lines().filter(row => not row.starts_with("* ")).map(row => "{row}")
+}
+
+test "looking again lets a clock run out, and then starts another" {
+  with_morning(() => {
+    for after_nine in [0m, 20m, 40m] { read_at(after_nine, ["acme"]) }
+    reply_at(45m, ["acme"])
+    expect ask_dated("her", "TIMESHEET {all_days} acme") == [
+      "CHARGE acme 2027-01-08T09:40:00Z attended=0:05:00 billed=0:05:00 read=1-1 reply=2",
+      "TOTAL acme 0:05:00",
+      "OK 0:05:00",
+    ]
+  })
+}
+
 // ## Notices
 
 test "she's told who is waiting, but not what they said, and again when she comes back" {

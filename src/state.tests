@@ -37,6 +37,16 @@ test "the rules refuse a bill that doesn't match the timesheet" {
   expect not follows_rules(before, after)
 }
 
+test "looking again doesn't extend a clock" {
+  (replied_at, billed) = each((30m, 1_800), (31m, 0))
+  var state = with_clients()
+  _ = state.hear("acme", "hold on", Moment.epoch())
+  for uptime in [0m, 20m] { _ = state.read("acme", at(uptime), 30m) }
+  _ = state.reply("acme", "any luck?", at(replied_at))
+  state.settle(replied_at)
+  expect state.client("acme").billed == billed and state.timesheet.size() == Int(billed > 0)
+}
+
 type DayNumber = Int where 0 <= it < 4
 type Bursts = List<(DayNumber, u8)> where it.size <= 4
 
