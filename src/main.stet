@@ -12,6 +12,7 @@ import server/rules
 import server/saved_state
 import server/saved_state_disk
 import ./client_session
+import ./conversation { Conversation }
 import ./door
 import ./freelancer_session
 import ./privacy
@@ -46,6 +47,7 @@ claim never uses State.rekey except [freelancer_session.FreelancerSession.respon
 claim never uses State.read except [freelancer_session.FreelancerSession.respond]
 claim never uses State.skip except [freelancer_session.FreelancerSession.respond]
 claim never uses State.take_seat except [freelancer_session.serve]
+claim never uses Conversation.read except [State.read]
 
 // Lines are only read to be sent, so no change can copy their words anywhere else.
 claim never uses Transcript.page except [session.send_lines]

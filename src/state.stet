@@ -161,6 +161,11 @@ pub fn State.read(edit self, name: Name, now: Now, timeout: Uptime) -> List<Line
 
   claim @leaves_others_alone(old self, name) and @meter == old @meter
 
+  // **No clock outlasts the attention limit,** counted from its start, however often she reads.
+  claim if @clock_of(name) is some(clock) and (old self).clock_of(name) != clock {
+    clock.expires <= clock.since.uptime + timeout
+  }
+
   // The clock lasts for just the timeout, and never takes in the wait for a line that's new to her.
   claim if @clock_of(name) is some(clock) and (old @clients).row(name) is some(client) {
     clock.expires == now.uptime + timeout

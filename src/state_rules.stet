@@ -47,10 +47,10 @@ pub State is saved_state.Stored {
         if before.clients.row(name) is not none { after.clients.row(name) is not none }
       }
 
-      // A clock is never backdated.
+      // A clock is never backdated, or extended while it runs.
       proved require every name: Name {
         if after.clock_of(name) is some(clock) {
-          clock.since.uptime == after.uptime or clock.since == before.clock_of(name)?.since
+          clock.since.uptime == after.uptime or before.clock_of(name) == clock
         }
       }
     }
