@@ -4,18 +4,15 @@
 The relay can't see into anyone's head, and doesn't interpret words. It takes her to be waiting
 whenever the last word is hers, and working from her `READ` of a client's last word to her reply.
 - **What if a client asks her to wait?** If she reads "hold on, fetching the log", waits, and sends
-  "any luck?", the whole wait is billed, since it looks just like a question and its answer. That
+  "any luck?", up to `--attention` is billed, since it looks just like a question and its answer. That
   falls short of rule 2, unless she sends `SKIP` before her line. The wait is billed too if the log
-  has come and she answers without reading it, and each `READ` while she waits extends the limit of
-  30 minutes. Should she confirm each charge? Or should any new line from a client stop their clock,
-  which would let them make her work free by writing "any news?"
+  has come and she answers without reading it.
 - **Is work after "I'll look into it" billable?** Not today. Any reply may be a question, so it stops
   the clock until the client has written again. That also makes the second line of a reply free,
   and her answer to a line that crossed with one of hers.
 - **What if she reads a new line before she has answered the last one?** The clock starts over, since
   the earlier line may have been "hold on, I'll get the log". To keep her time, she replies first.
-- **What if she reads a line and replies hours later, or never?** Nothing is charged, unless she has
-  kept reading it.
+- **What if she reads a line and replies hours later, or never?** Nothing is charged.
 - **What happens when the prepaid hours run out?** The chat goes on, the balance goes below zero, and
   both sides see it. Cutting a client off would stop them from arranging to pay.
 - **Should odd seconds be evened out?** They aren't, so on a busy day a client's bill can be some
@@ -34,6 +31,7 @@ whenever the last word is hers, and working from her `READ` of a client's last w
 3. Nobody sees a line meant for somebody else, and a token that has been replaced reads no more.
 4. Every second taken from a client's hours is on the timesheet, beside the messages behind it.
 5. A message, a payment or a charge that was confirmed is never lost or rewritten.
+6. No clock that a `READ` starts runs for longer than the attention limit.
 
 ## Other rules
 - She has one connection. Signing in again hangs up the earlier one. A client may have 16, and

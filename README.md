@@ -54,14 +54,16 @@ Here is her side of a morning, with `>` before what she types. She gives each cl
   client's clock, and her next `SAY` to them stops it. The whole seconds between are a *stretch*.
 - No clock runs while the last word in a conversation is hers.
 - Reading a newer line starts the clock over, since she may have been waiting for that line.
-- A clock is dropped with no charge if she sends `SKIP`, signs in again, or lets 30 minutes pass
-  after a `READ`. For longer work, she can `READ` again in time, or run with `--attention 2h`.
+- A clock is dropped with no charge if she sends `SKIP`, signs in again, or lets it run for over 30
+  minutes. For longer work, run with `--attention 2h`.
+- Looking again doesn't extend a clock. Once it has run out, the next `READ` starts another.
 - Stretches that overlap take turns, a second each. So a charge appears only once every clock that
   overlaps it has stopped. Above, acme and bolt shared a minute, and each paid for half of it.
 
-**A wait is billed if the client had the last word.** Say that they write "hold on, fetching the
-log", and she sends `READ`, waits, and then sends "any luck?". The relay can't tell that from a
-question and its answer, so it bills the whole wait. To keep it free, she sends `SKIP` first.
+**Up to `--attention` of a wait is billed if the client had the last word.** Say that they write
+"hold on, fetching the log", and she sends `READ`, waits, and then sends "any luck?". The relay can't
+tell that from a question and its answer, so if a clock is running, it bills the time on it. To keep
+it free, she sends `SKIP` first.
 
 ## Commands
 
@@ -107,6 +109,10 @@ no clock then, and a clock is never backdated. A client is only billed for secon
 clock, between a read and a reply. A line, a read, a reply or a skip leaves every other client's
 clock alone, unless it has run out. Reading a new line drops the time that was on the clock.
 - This stops when the client writes. Their line may be "hold on", and then a wait is billed, as above.
+
+**No clock outlasts `--attention`** (src/conversation.stet, src/state.stet). A clock runs out that
+long after the `READ` that started it, no change extends it, and a later reply makes no stretch.
+- Reading the flag, and its default of 30 minutes, are only tested.
 
 **Nobody sees a line meant for somebody else.** A client's token signs in as that client alone, and
 only hers signs in as her (src/door.stet). Her `SAY` is saved under the client she named, and a

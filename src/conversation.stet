@@ -73,28 +73,27 @@ pub fn Conversation.hear(edit self) -> LineNumber {
   @last_line
 }
 
-// She reads every unanswered line. Her attention then lasts for `timeout`.
+// She reads every unanswered line. A clock that this starts lasts for `timeout`.
 pub fn Conversation.read(edit self, now: Now, timeout: Uptime) {
   claim @unread.is_empty() and @in_hand == old @in_hand + old @unread
 
   // The silence before a line that she reads is never charged, since she may have been waiting.
   claim if not (old @unread).is_empty() and @last_heard == @last_line { @attention?.since == now }
-  claim if @attention is some(running) {
-    running.since == now or (old @attention)?.since == running.since
-  }
 
-  // A clock lasts for the timeout and no longer, and one that has run out isn't brought back.
-  claim if @attention is some(running) {
-    running.expires == now.uptime + timeout
-      and (running.since == now or (old @attention is some(was) and now.uptime <= was.expires))
+  // Looking again leaves a running clock as it was. Any other clock is new.
+  claim if (old @unread).is_empty() and old @attention is some(was) and now.uptime <= was.expires {
+    @attention == was
+  } else {
+    @attention is none or @attention == Attention { since: now, expires: now.uptime + timeout }
   }
 
   @expire(now.uptime)
-  since = if @unread.is_empty() { @attention?.since else now } else { now }
+  if @unread.is_empty() and @attention is not none { return }
+
   @in_hand.append(replace(edit @unread, []))
   if @in_hand.is_empty() or @awaits_client() { return }
 
-  @attention = Attention { since, expires: now.uptime + timeout }
+  @attention = Attention { since: now, expires: now.uptime + timeout }
 }
 
 // She sends a line, which becomes `last_line`. Returns the stretch that it ends, if there's one.

@@ -73,11 +73,11 @@ test "a reply counts up to the timeout, and no later" {
   expect late.reply(timeout + 1us) is none
 }
 
-test "reading again keeps a clock going, but doesn't bring back one that expired" {
+test "reading again leaves a clock as it was, and doesn't bring back one that expired" {
   var kept = question_read_at(0s), expired = question_read_at(0s)
   kept.read_at(9m)
   expired.read_at(11m)
-  expect kept.reply(15m)?.span == Span { start: 0, end: 900 }
+  expect kept == question_read_at(0s)
   expect expired.reply(15m)?.span == Span { start: 660, end: 900 }
 }
 

@@ -166,10 +166,10 @@ pub fn State.read(edit self, name: Name, now: Now, timeout: Uptime) -> List<Line
     clock.expires <= clock.since.uptime + timeout
   }
 
-  // The clock lasts for just the timeout, and never takes in the wait for a line that's new to her.
+  // A new clock lasts for just the timeout, and none takes in the wait for an unread line.
   claim if @clock_of(name) is some(clock) and (old @clients).row(name) is some(client) {
-    clock.expires == now.uptime + timeout
-      and (client.conversation.unread.is_empty() or clock.since == now)
+    clock == Attention { since: now, expires: now.uptime + timeout }
+      or (client.conversation.unread.is_empty() and client.conversation.attention == clock)
   }
 
   @edit_client(name, client => {

@@ -96,31 +96,31 @@ data Event { ms: Int, action: Action }
 data Answer { start: Int, end: Int, question: List<Int>, reply: Int }
 
 fn answers_in(events: [Event]) -> List<Answer> {
-  var answers = List<Answer>(), reads = List<Int>(), news = List<Int>(), question = List<Int>()
-  var lines = 0, client_spoke_last = false
+  var answers = List<Answer>(), news = List<Int>(), question = List<Int>()
+  var lines = 0, client_spoke_last = false, started: Int? = none
   for event in events {
     if event.action is :write | :reply {
       lines += 1
       client_spoke_last = event.action is :write
     }
 
-    if reads.last() is some(ms) and event.ms - ms > timeout.ms() { reads.clear() }
+    if started is some(ms) and event.ms - ms > timeout.ms() { started = none }
     match event.action {
       :write => news.push(lines)
-      :sign_in => reads.clear()
+      :sign_in => started = none
       :read => {
-        if not news.is_empty() { reads.clear() }
+        if not news.is_empty() { started = none }
         question.extend(news)
         news.clear()
-        if not question.is_empty() and client_spoke_last { reads.push(event.ms) }
+        if not question.is_empty() and client_spoke_last { started = started else event.ms }
       }
       :reply | :skip => {
-        if event.action is :reply and reads.first() is some(ms) {
+        if event.action is :reply and started is some(ms) {
           (start, end) = (ms.ceil_div(1_000), event.ms / 1_000)
           if start < end { answers.push(Answer { start, end, question, reply: lines }) }
         }
 
-        reads.clear()
+        started = none
         question.clear()
       }
     }
