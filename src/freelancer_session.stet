@@ -180,7 +180,7 @@ fn FreelancerSession.change<T: Copy + Owned>(
 
 // What she's told about a client without asking. It has none of their words, since asking for those
 // is how the relay knows that she has read them.
-data Lamp { backlog: Size = 0, last_heard: LineNumber = 0, billed: Size = 0, balance: Int = 0 }
+data Lamp { backlog: Size = 0, last_heard: LineNumber = 0, billed: Int = 0, balance: Int = 0 }
 
 fn lamps(state: State) -> Map<Name, Lamp> {
   var lit = Map<Name, Lamp>()
@@ -189,7 +189,7 @@ fn lamps(state: State) -> Map<Name, Lamp> {
     lit[row.key()] = Lamp {
       backlog: client.conversation.backlog(),
       last_heard: client.conversation.last_heard,
-      billed: client.billed,
+      billed: client.net_billed(),
       balance: client.balance(),
     }
   }

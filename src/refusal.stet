@@ -5,6 +5,7 @@ pub table Refusal | advice: Str {
   exists          | "a client already has that name"
   full            | "there's no room for another client"
   missing         | "no client has that name"
+  no_charge       | "no charge on their timesheet has that reply number, but another clock may still be holding it up"
   too_long        | "that line is too long"
   backlog         | "too many of your lines are waiting for an answer"
   bad_text        | "a message is 1 to 4096 bytes of UTF-8, with no control characters"

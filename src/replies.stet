@@ -22,7 +22,7 @@ pub fn balance_notice(client: Name, seconds: Int) -> Text {
 pub fn account(name: Name, client: Client) -> Text {
   conversation = client.conversation
   clock = if conversation.attention is none { "stopped" } else { "running" }
-  "CLIENT {name} prepaid={hours(client.prepaid)} billed={hours(client.billed)}"
+  "CLIENT {name} prepaid={hours(client.prepaid)} billed={hours(client.net_billed())}"
     + " left={hours(client.balance())} unread={conversation.unread.size}"
     + " in-hand={conversation.in_hand.size} clock={clock}\n"
 }

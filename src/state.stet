@@ -19,11 +19,18 @@ pub data Client {
   token: Digest,
   conversation: Conversation = Conversation(),
   prepaid: Prepaid = 0,
-  billed: Size = 0,
+  billed: Size = 0,  // All of their charges, including any that were waived.
+  waived: Size = 0,
 }
 
+pub fn Client.net_billed(self) -> Int { @billed - @waived }
+
 // The seconds that are left, which are negative if the client owes some.
-pub fn Client.balance(self) -> Int { @prepaid - @billed }
+pub fn Client.balance(self) -> Int {
+  claim result == @prepaid - @billed + @waived
+
+  @prepaid - @net_billed()
+}
 
 pub data ClientIndexes { token: store.Index<Digest>, attended_since: store.Index<Int> }
 
@@ -47,6 +54,17 @@ fn key_of(charge: Charge) -> ChargeKey {
   (charge.client, time.date(evidence.read_at), evidence.reply)
 }
 
+data ChargeIndexes { reply: store.Index<(Name, LineNumber)> }
+
+ChargeIndexes is store.Indexes<ChargeKey, Charge> {
+  fn add_keys(edit self, key: ChargeKey, _charge: Charge) { @reply.add_unique((key.0, key.2)) }
+}
+
+type Timesheet = store.Table<ChargeKey, Charge, store.OnDisk, ChargeIndexes>
+
+// A charge that she gave back. It's filed under that charge's key.
+pub data Waiver { client: Name, at: Moment, seconds: Size }
+
 pub type State {
   seat: Seat = Seat(0),
   pub readonly clients: store.Table<Name, Client, store.InMemory, ClientIndexes> =
@@ -54,7 +72,8 @@ pub type State {
   pub readonly transcript: Transcript = Transcript(),
   pub readonly uptime: Uptime = 0s,
   meter: Meter = Meter(),
-  timesheet: store.Table<ChargeKey, Charge, store.OnDisk> = store.Table(),
+  timesheet: Timesheet = store.Table(),
+  waivers: store.Table<ChargeKey, Waiver, store.OnDisk> = store.Table(),
 }
 
 pub State is store.Tables
@@ -227,7 +246,8 @@ pub fn State.credit(edit self, name: Name, seconds: Credit) -> Int {
     spec paid = was.prepaid + seconds
     succeeds == (0 <= paid <= 1_000_000 * 3_600)
       and if succeeds {
-        @clients.row(name) == Client { ..was, prepaid: paid } and result == paid - was.billed
+        @clients.row(name) == Client { ..was, prepaid: paid }
+          and result == paid - was.billed + was.waived
       }
   }
 
@@ -237,6 +257,48 @@ pub fn State.credit(edit self, name: Name, seconds: Credit) -> Int {
     client.prepaid = Prepaid.of(client.prepaid + seconds) else fail Refusal.range
     client.balance()
   })
+}
+
+// Gives back the charge with this reply number, unless she already has. Returns the balance.
+pub fn State.waive(edit self, name: Name, reply: LineNumber?, at: Moment) -> Int {
+  claim identical(self, State { ..old self, clients: @clients, waivers: @waivers })
+  claim if (old self).is_valid() { @is_valid() }
+  claim @leaves_others_alone(old self, name)
+  claim if succeeds {
+    (old @clients).row(name) is some(was)
+      and @clients.row(name) is some(client)
+      and client == Client { ..was, waived: client.waived }
+      and result == client.balance()
+  }
+
+  // Afterward the charge that she named has a waiver, and no other has gained one.
+  claim if succeeds {
+    any key: ChargeKey {
+      key.0 == name and reply == key.2 and @waivers.row(key) is not none
+    }
+  }
+
+  claim every key: ChargeKey {
+    @waivers.row(key) == (old @waivers).row(key)
+      or (key.0 == name and reply == key.2 and @waivers.row(key)?.at == at)
+  }
+
+  var client = @client(name)
+  key = @charge_key(name, reply) else fail Refusal.no_charge
+  if not @waivers.has(key) {
+    charge = @timesheet.get(key) else panic("the index has only saved charges")
+    @waivers.insert(key, Waiver { client: name, at, seconds: charge.seconds })
+    client.waived += charge.seconds
+    @clients.put(name, client)
+  }
+
+  client.balance()
+}
+
+fn State.charge_key(self, name: Name, reply: LineNumber?) -> ChargeKey? {
+  number = try reply
+  ((_, day, _), _) = try @timesheet.find(it => it.reply, (name, number))
+  (name, day, number)
 }
 
 // Takes every charge that's now certain from its client's hours. This ends each of her changes.

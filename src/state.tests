@@ -15,12 +15,19 @@ fn follows_rules(before: State, after: State) -> Bool {
   tx.broken_rule is none
 }
 
+// The client asks, and she takes this long to answer. Returns the number of her reply.
+fn State.answer_question(edit self, name: Name, date: Moment, taking: Duration) -> LineNumber {
+  now = Now { uptime: @uptime, date }
+  _ = @hear(name, "question", date)
+  _ = @read(name, now, timeout)
+  reply = @reply(name, "answer", Now { ..now, uptime: now.uptime + taking })
+  @settle(now.uptime + taking)
+  reply
+}
+
 test "the rules refuse a bill that doesn't match the timesheet" {
   var before = with_clients()
-  _ = before.hear("acme", "question", Moment.epoch())
-  _ = before.read("acme", at(0s), timeout)
-  _ = before.reply("acme", "answer", at(60s))
-  before.settle(60s)
+  _ = before.answer_question("acme", Moment.epoch(), taking: 60s)
   (key, charge) = before.timesheet.all().to_list()[0]
 
   var after = copy before
@@ -35,6 +42,32 @@ test "the rules refuse a bill that doesn't match the timesheet" {
   }
 
   expect not follows_rules(before, after)
+}
+
+test "the rules allow only a whole charge to be given back, once, to its own client" {
+  var before = with_clients()
+  for _ in 0..2 {
+    _ = before.answer_question("acme", Moment.epoch(), taking: 60s)
+  }
+
+  _ = before.waive("acme", 2, Moment.epoch())
+
+  fair = (4, "acme", 60, 60)
+  attempt = each(
+    fair,
+    (4, "acme", 59, 59),
+    (4, "acme", 60, 120),
+    (4, "bolt", 60, 60),
+    (3, "acme", 60, 60),
+    (2, "acme", 60, 0),
+  )
+  (reply, name, seconds, returned) = attempt
+
+  var after = copy before
+  waiver = Waiver { client: name, at: Moment.epoch() + 1h, seconds }
+  after.waivers.put(("acme", time.date(Moment.epoch()), reply), waiver)
+  _ = after.clients.update(name, client => { client.waived += returned })
+  expect follows_rules(before, after) == (attempt == fair)
 }
 
 test "looking again doesn't extend a clock" {
@@ -63,11 +96,7 @@ test "the pages of a timesheet have each charge of its days once" (
   for (day, count) in bursts {
     for i in 0..Int(count) {
       name = if i < 3 { names[i] } else { "bolt" }
-      now = Now { uptime: state.uptime, date: start_of(day) }
-      _ = state.hear(name, "question", now.date)
-      _ = state.read(name, now, timeout)
-      reply = state.reply(name, "answer", Now { ..now, uptime: now.uptime + 1s })
-      state.settle(now.uptime + 1s)
+      reply = state.answer_question(name, start_of(day), taking: 1s)
       if name == "bolt" and first <= day <= last { expected.push((day, reply)) }
     }
   }
@@ -82,6 +111,32 @@ test "the pages of a timesheet have each charge of its days once" (
 
   expect listed.map(charge => Int(charge.stretch.evidence.reply))
     == expected.sorted().map(it => it.1)
+}
+
+type SmallNumber = Int where 0 <= it < 8
+
+test "any waivers leave each client owing just their other charges" (
+  work: List<(ClientNumber, DayNumber)>,
+  waivers: List<(ClientNumber, SmallNumber)>,
+) {
+  var state = with_clients(), owed = List.filled(3, Map<Int, Int>())
+  for i, (who, day) in work {
+    seconds = i % 100 + 1
+    owed[who][state.answer_question(names[who], start_of(day), taking: 1s * seconds)] = seconds
+  }
+
+  for (who, reply) in waivers {
+    before = copy state
+    if owed[who].has(reply) {
+      owed[who][reply] = 0
+      expect state.waive(names[who], reply, Moment.epoch()) == -owed[who].values().sum()
+    } else {
+      expect state.waive(names[who], reply, Moment.epoch()) fails :no_charge
+    }
+
+    expect follows_rules(before, state)
+    expect names.map(name => state.client(name).balance()) == owed.map(own => -own.values().sum())
+  }
 }
 
 // ## A plain model of a working day

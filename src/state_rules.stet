@@ -8,8 +8,9 @@ pub State is saved_state.Stored {
     tx.guard_rule("the meter never runs ahead of the clock", is_meter_behind)
 
     is_fixed = after.timesheet.all_old_rows(before.timesheet, _ => false)
+      and after.waivers.all_old_rows(before.waivers, _ => false)
       and after.transcript.extends(before.transcript)
-    kept_fixed = tx.keeps_rule("a charge or a line is never changed or removed", is_fixed)
+    kept_fixed = tx.keeps_rule("a charge, a waiver or a line is never changed or removed", is_fixed)
     proved require kept_fixed
 
     charged = after.timesheet.total_change(before.timesheet, charge => charge.seconds)
@@ -28,12 +29,36 @@ pub State is saved_state.Stored {
     )
     tx.guard_rule("each client is billed the sum of their charges", bills_match)
 
+    // **A charge is given back at most once,** since its key has room for just one waiver.
+    is_in_full = after.waivers.all_changes(before.waivers, (key, _, added) => {
+      added is some(waiver)
+        and waiver.client == key.0
+        and after.timesheet.get(key)?.seconds == waiver.seconds
+    })
+
+    kept_in_full = tx.keeps_rule("a waiver gives a whole charge back to its client", is_in_full)
+    proved require kept_in_full
+
+    waivers_match = after.waivers.totals_match(
+      before.waivers,
+      key: waiver => waiver.client,
+      amount: waiver => waiver.seconds,
+      totals: after.clients,
+      totals_before: before.clients,
+      total: client => client.waived,
+    )
+    tx.guard_rule("each client gets back the sum of their waivers", waivers_match)
+
     // These never run. They're proved of every change, including any that's added later.
     if not tx.skips_proof {
       proved require if before.is_valid() { after.is_valid() and is_meter_behind }
       proved require after.charged_since(before) == after.meter.billed - before.meter.billed
       proved require every name: Name {
         after.charged_to(name, since: before) == after.billed_to(name) - before.billed_to(name)
+      }
+
+      proved require every name: Name {
+        after.returned_to(name, since: before) == after.waived_for(name) - before.waived_for(name)
       }
 
       // **Waiting is free.** The most that a client can owe grows only when their own clock stops,
@@ -84,11 +109,7 @@ spec fn State.matches_transcript(self) -> Bool {
   }
 }
 
-spec fn are_all_backed(
-  pending: [Charge],
-  timesheet: store.Table<ChargeKey, Charge, store.OnDisk>,
-  lines: Transcript,
-) -> Bool {
+spec fn are_all_backed(pending: [Charge], timesheet: Timesheet, lines: Transcript) -> Bool {
   opaque
   every charge in pending { is_backed(charge, lines) } and every key: ChargeKey {
     if timesheet.row(key) is some(charge) { key.0 == charge.client and is_backed(charge, lines) }

@@ -11,6 +11,8 @@ spec fn State.clock_of(self, name: Name) -> Attention? {
 
 spec fn State.billed_to(self, name: Name) -> Int { @clients.row(name)?.billed else 0 }
 
+spec fn State.waived_for(self, name: Name) -> Int { @clients.row(name)?.waived else 0 }
+
 // What the client will have been billed if they pay for the whole of each stretch in the meter.
 spec fn State.most_owed(self, name: Name) -> Int {
   @billed_to(name) + meter.at_stake(@meter.pending, name)
@@ -25,11 +27,12 @@ spec fn State.leaves_others_alone(self, earlier: State, name: Name) -> Bool {
   }
 }
 
-// Whether every client has the token that they had, and has paid what they had.
+// Whether every client has the token that they had, and has paid and been given back what they had.
 spec fn State.keeps_accounts(self, earlier: State) -> Bool {
   every name: Name {
     @token_of(name) == earlier.token_of(name)
       and @clients.row(name)?.prepaid == earlier.clients.row(name)?.prepaid
+      and @waived_for(name) == earlier.waived_for(name)
   }
 }
 
@@ -66,6 +69,11 @@ spec fn State.charged_to(self, name: Name, since: State) -> Int? {
   } else {
     0
   })
+}
+
+// How many seconds the client's waivers have gained.
+spec fn State.returned_to(self, name: Name, since: State) -> Int? {
+  @waivers.sum_change(since.waivers, it => if it.client == name { it.seconds } else { 0 })
 }
 
 // Whether each new row of the timesheet is one of the charges, filed under its client.
