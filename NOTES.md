@@ -30,14 +30,17 @@ whenever the last word is hers, and working from her `READ` of a client's last w
    the wait that the relay can't see.)
 3. Nobody sees a line meant for somebody else, and a token that has been replaced reads no more.
 4. Every second taken from a client's hours is on the timesheet, beside the messages behind it.
-5. A message, a payment or a charge that was confirmed is never lost or rewritten.
+5. A message, a payment, a charge or a waiver that was confirmed is never lost or rewritten.
 6. No clock that a `READ` starts runs for longer than the attention limit.
+7. A charge is given back at most once, in full, and only to the client who paid it. Nobody else's
+   bill changes.
+8. A client's balance is what they prepaid, less their timesheet's charges, plus its waivers.
 
 ## Other rules
 - She has one connection. Signing in again hangs up the earlier one. A client may have 16, and
   another is refused until one of those ends.
 - `REKEY` hangs up on everyone who used the old token. A long reply stops after the page of 100
-  rows that's already being sent. So does one to a connection of hers that has been replaced.
+  lines or charges that's already being sent. So does one to a replaced connection of hers.
 - A client is never removed.
 - A client who signs in is sent all that she has said since they last wrote, even if they've seen it.
 - When she signs in, she's told of every client with unanswered lines.

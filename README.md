@@ -63,7 +63,15 @@ Here is her side of a morning, with `>` before what she types. She gives each cl
 **Up to `--attention` of a wait is billed if the client had the last word.** Say that they write
 "hold on, fetching the log", and she sends `READ`, waits, and then sends "any luck?". The relay can't
 tell that from a question and its answer, so if a clock is running, it bills the time on it. To keep
-it free, she sends `SKIP` first.
+it free, she sends `SKIP` first, or waives the charge afterward.
+
+**`WAIVE acme 2` gives back the charge with `reply=2`,** and can't be undone. Its seconds go to nobody
+else, and are left out of every total and of `billed=` in `CLIENTS`. Waiving it again changes nothing.
+A charge that another clock holds up can't be waived until it's on the timesheet. The waiver's row
+follows its charge's, whichever day she made it on:
+
+    CHARGE acme 2027-01-08T09:00:00Z attended=0:20:00 billed=0:20:00 read=1-1 reply=2
+    WAIVED acme 2027-01-09T10:00:00Z returned=0:20:00 reply=2
 
 ## Commands
 
@@ -74,9 +82,10 @@ it free, she sends `SKIP` first.
 | `SAY client text` | `SAY text` | Sends a line, and gives its number |
 | `SKIP client` | | Says that what she has read needs no answer |
 | `HISTORY client first last` | `HISTORY first last` | Shows lines by number, at no charge |
-| `TIMESHEET first-day last-day [client]` | `TIMESHEET first-day last-day` | Lists charges, and their total |
+| `TIMESHEET first-day last-day [client]` | `TIMESHEET first-day last-day` | Lists charges and waivers, and their total |
 | `CLIENTS` | `BALANCE` | Shows the prepaid time that's left |
 | `CREDIT client 1h30m` | | Adds prepaid time, or takes it back if it's negative |
+| `WAIVE client number` | | Gives back the charge with that reply number, and shows the balance |
 | `ADD client`, `REKEY client` | | Gives a client a token, which is shown only once |
 | `HELP`, `QUIT` | `HELP`, `QUIT` | |
 

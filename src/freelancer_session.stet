@@ -55,14 +55,15 @@ fn FreelancerSession.respond(
     request == :say(client, line.text) and line.author is :freelancer
   }
 
-  // A clock, a payment or a token is only touched for the client she named, by the command for
-  // that.
+  // A clock, a payment, a charge or a token is only touched for the client she named, by the
+  // command for that.
   claim before State.read(_, client, _, timeout) {
     request == :read(client) and timeout == @timing.attention
   }
 
   claim before State.skip(_, client) { request == :skip(client) }
   claim before State.credit(_, client, seconds) { request == :credit(client, seconds) }
+  claim before State.waive(_, client, reply, _) { request == :waive(client, reply) }
   claim before State.add_client(_, client, _) { request == :add(client) }
   claim before State.rekey(_, client, _) { request == :rekey(client) }
 
@@ -94,6 +95,14 @@ fn FreelancerSession.respond(
     }
     :credit(name, seconds) => {
       balance = @change((state, _) => state.credit(name, seconds))
+      connection.send("OK {replies.hours(balance)}\n")
+    }
+    :waive(name, reply) => {
+      balance = @change((state, now) => {
+        state.settle(now.uptime)  // A clock that has just run out holds up no charge.
+        state.waive(name, reply, now.date)
+      })
+
       connection.send("OK {replies.hours(balance)}\n")
     }
     :clients => {

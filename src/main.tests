@@ -3,7 +3,8 @@ import sim
 import tasks
 import time
 import server/scenarios {
-  checkpoint, close, move_clock, power_loss, send_sigterm, set_disk_fault, start, wait, write_bytes,
+  checkpoint, close, kill, move_clock, power_loss, send_sigterm, set_disk_fault, start, wait,
+  write_bytes,
 }
 
 with scenarios
@@ -111,6 +112,7 @@ test "a client can't use her commands" {
     _ = connect_client("acme")
     for request in [
       "ADD bolt", "REKEY acme", "READ acme", "SKIP acme", "CREDIT acme 1h", "CLIENTS",
+      "WAIVE acme 2",
     ] {
       expect send("acme", request) == ["ERR unknown that isn't a command, try HELP"]
     }
@@ -493,6 +495,101 @@ test "looking again lets a clock run out, and then starts another" {
   })
 }
 
+// ## Waivers
+
+const no_charge = "ERR no_charge no charge on their timesheet has that reply number, but another clock may still be holding it up"
+
+test "a waived charge stays on its own day's timesheet, and is given back once" {
+  with_morning(() => {
+    read_at(0m, ["acme"])
+    reply_at(20m, ["acme"])
+    expect receive("acme").last() == "* BALANCE acme 9:40:00"
+
+    wait_until(21m)
+    move_clock(24h + 39m)
+    expect send("her", "WAIVE acme 2") == ["OK 10:00:00", "* BALANCE acme 10:00:00"]
+    expect receive("acme") == ["* BALANCE acme 10:00:00"]
+    expect ask("her", "CLIENTS")[0]
+      .starts_with("CLIENT acme prepaid=10:00:00 billed=0:00:00 left=10:00:00 ")
+    expect ask("her", "TIMESHEET 2027-01-09 2027-01-09 acme")
+      == ["TOTAL acme 0:00:00", "OK 0:00:00"]
+
+    rows: List<Text> = [
+      "CHARGE acme 2027-01-08T09:00:00Z attended=0:20:00 billed=0:20:00 read=1-1 reply=2",
+      "WAIVED acme 2027-01-09T10:00:00Z returned=0:20:00 reply=2",
+    ]
+    hers = rows + ["TOTAL acme 0:00:00", "OK 0:00:00"]
+    expect ask_dated("acme", "TIMESHEET 2027-01-08 2027-01-08") == rows + ["OK 0:00:00"]
+    expect ask_dated("her", "TIMESHEET 2027-01-08 2027-01-08 acme") == hers
+
+    kill()
+    close("her")
+    start([])
+    sign_her_in()
+    expect send("her", "WAIVE acme 2") == ["OK 10:00:00"]
+    expect ask_dated("her", "TIMESHEET 2027-01-08 2027-01-08 acme") == hers
+  })
+}
+
+test "waived seconds don't go to a client who shared the stretch" {
+  with_morning(() => {
+    read_at(0m, ["acme", "bolt"])
+    reply_at(10m, ["acme", "bolt"])
+    expect balances() == ["OK 9:55:00", "OK 9:55:00"]
+
+    expect ask("her", "WAIVE acme 2") == ["OK 10:00:00"]
+    expect receive("bolt").is_empty()
+    expect balances() == ["OK 10:00:00", "OK 9:55:00"]
+    expect ask("her", "TIMESHEET {all_days}").last() == "OK 0:05:00"
+    expect ask("bolt", "TIMESHEET {all_days}")
+      == ["CHARGE bolt TIME attended=0:10:00 billed=0:05:00 read=1-1 reply=2", "OK 0:05:00"]
+  })
+}
+
+test "only she can waive, and only a charge that's on that client's timesheet" {
+  with_morning(() => {
+    read_at(0m, ["acme", "bolt"])
+    reply_at(10m, ["acme"])
+    expect send("her", "WAIVE acme 2") == [no_charge]
+    expect send("her", "SKIP bolt") == ["OK", "* BALANCE acme 9:50:00"]
+
+    for words in ["acme 0", "acme 1", "acme -2", "acme x", "acme {"9".repeat(30)}", "bolt 2"] {
+      expect send("her", "WAIVE {words}") == [no_charge]
+    }
+
+    for words in ["cove 2", "cove x"] {
+      expect send("her", "WAIVE {words}") == ["ERR missing no client has that name"]
+    }
+
+    expect ask("acme", "WAIVE acme 2") == ["ERR unknown that isn't a command, try HELP"]
+    expect ask("her", "HELP").any(row => row.starts_with("HELP WAIVE client number: "))
+    expect ask("her", "WAIVE acme 2") == ["OK 10:00:00"]
+  })
+}
+
+test "a charge can be waived as soon as the clock that held it up has run out" {
+  with_morning(() => {
+    read_at(1s, ["acme", "bolt"])
+    reply_at(10m, ["acme"])
+    wait_until(30m + 2s)
+    expect ask("her", "WAIVE acme 2") == ["OK 10:00:00"]
+  })
+}
+
+test "waiving a charge of no seconds adds its row, and sends no notice" {
+  with_morning(() => {
+    read_at(0s, ["acme", "bolt"])
+    reply_at(1s, ["acme", "bolt"])
+    expect balances() == ["OK 9:59:59", "OK 10:00:00"]
+    expect send("her", "WAIVE bolt 2") == ["OK 10:00:00"]
+    expect send("bolt", "TIMESHEET {all_days}") == [
+      "CHARGE bolt TIME attended=0:00:01 billed=0:00:00 read=1-1 reply=2",
+      "WAIVED bolt TIME returned=0:00:00 reply=2",
+      "OK 0:00:00",
+    ]
+  })
+}
+
 // ## Notices
 
 test "she's told who is waiting, but not what they said, and again when she comes back" {
@@ -622,6 +719,25 @@ test "whatever fails, a confirmed payment is kept, and none is made twice" {
     was_saved = prepaid[0] == "prepaid=3:00:00"
     expect was_saved or (prepaid[0] == "prepaid=1:00:00" and reply != ["OK 3:00:00"])
     expect prepaid[1] == "prepaid=1:00:00"
+  })
+}
+
+test "whatever fails, a confirmed waiver is kept, and asking again gives back no more" {
+  set_time_limit(120s)
+  with_two_questions(() => {
+    ask_at(9s, "READ acme")
+    ask_at(20s, "SAY acme done")
+    reply = simulate(() => ask("her", "WAIVE acme 2"))
+
+    _ = send("later", "LOGIN {her_token}")
+    waiver = "WAIVED acme TIME returned=0:00:10 reply=2"
+    rows = ask("later", "TIMESHEET {all_days} acme")
+    expect rows.has(waiver) or reply != ["OK 1:00:00"]
+    billed = if rows.has(waiver) { "0:00:00" } else { "0:00:10" }
+    expect ask("later", "CLIENTS")[0].starts_with("CLIENT acme prepaid=1:00:00 billed={billed} ")
+
+    expect ask("later", "WAIVE acme 2\nTIMESHEET {all_days} acme")
+      == ["OK 1:00:00", rows[0], waiver, "TOTAL acme 0:00:00", "OK 0:00:00"]
   })
 }
 

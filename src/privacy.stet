@@ -3,7 +3,7 @@
 import ./conversation { LineNumber, Now }
 import ./meter { Charge }
 import ./refusal { Dismissal, Refusal }
-import ./state { Client, State }
+import ./state { Client, Entry, State }
 import ./tokens { Digest }
 import ./transcript { Author, Line, LineKey }
 import ./values { Message, Name, Period }
@@ -18,7 +18,7 @@ pub type Query =
 type Answer =
   | account(Client)
   | lines(List<(LineKey, Line)>)
-  | charges(List<Charge>)
+  | charges(List<Entry>)
   | numbered(LineNumber)
   | refused(Refusal)
   | dismissed(Dismissal)

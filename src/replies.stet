@@ -1,8 +1,7 @@
 // The rows that the server sends.
 import time
 import ./conversation { LineNumber, Stretch }
-import ./meter { Charge }
-import ./state { Client }
+import ./state { Client, Entry }
 import ./transcript { Line }
 import ./values { Name }
 
@@ -27,10 +26,17 @@ pub fn account(name: Name, client: Client) -> Text {
     + " in-hand={conversation.in_hand.size} clock={clock}\n"
 }
 
-pub fn charge(entry: Charge) -> Text {
-  Stretch { span, evidence } = entry.stretch
-  "CHARGE {entry.client} {timestamp(evidence.read_at)} attended={hours(span.end - span.start)}"
-    + " billed={hours(entry.seconds)} read={evidence.first}-{evidence.last} reply={evidence.reply}\n"
+// A charge's row, and its waiver's if it has one.
+pub fn timesheet_rows(entry: Entry) -> Text {
+  charge = entry.charge
+  Stretch { span, evidence } = charge.stretch
+  row =
+    "CHARGE {charge.client} {timestamp(evidence.read_at)} attended={hours(span.end - span.start)}"
+      + " billed={hours(charge.seconds)} read={evidence.first}-{evidence.last} reply={evidence.reply}\n"
+
+  waiver = entry.waiver else return row
+  "{row}WAIVED {waiver.client} {timestamp(waiver.at)} returned={hours(waiver.seconds)}"
+    + " reply={evidence.reply}\n"
 }
 
 pub fn hours(seconds: Int) -> Text {

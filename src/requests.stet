@@ -14,6 +14,7 @@ pub type FreelancerRequest =
   | say(Name, Message)
   | skip(Name)
   | credit(Name, Credit)
+  | waive(Name, reply: Size?)  // None if the word isn't a number, which no charge has.
   | clients
   | history(Name, LineRange)
   | timesheet(Period, only: Name?)
@@ -35,6 +36,7 @@ pub const freelancer_help = """
   HELP TIMESHEET first-day last-day [client]: lists the charges, and the lines behind each
   HELP CLIENTS: lists each client's hours and lines
   HELP CREDIT client 1h30m: adds prepaid time, or takes it back if it's negative
+  HELP WAIVE client number: gives back the charge with that reply number, for good
   HELP ADD client: adds a client, and shows their token
   HELP REKEY client: replaces their token, and hangs up on them
   HELP QUIT
@@ -71,6 +73,7 @@ pub fn parse_freelancer(line: [u8]) -> FreelancerRequest {
     }
     ("SKIP", [name]) => :skip(parse_name(name))
     ("CREDIT", [name, amount]) => :credit(parse_name(name), parse_credit(amount))
+    ("WAIVE", [name, reply]) => :waive(parse_name(name), parse_line_number(reply))
     ("CLIENTS", []) => :clients
     ("HISTORY", [name, first, last]) => :history(parse_name(name), parse_lines(first, last))
     ("TIMESHEET", [first, last]) => :timesheet(parse_period(first, last), none)
@@ -110,16 +113,13 @@ fn parse_credit(word: Str) -> Credit {
 }
 
 fn parse_lines(first_word: Str, last_word: Str) -> LineRange {
-  first = parse_line_number(first_word)
-  last = parse_line_number(last_word)
+  first = parse_line_number(first_word) else fail Refusal.bad_lines
+  last = parse_line_number(last_word) else fail Refusal.bad_lines
   if not 1 <= first <= last { fail Refusal.bad_lines }
   LineRange { first, last }
 }
 
-fn parse_line_number(word: Str) -> Size {
-  number = word.parse_digits(10) else fail Refusal.bad_lines
-  Size.of(number) else fail Refusal.bad_lines
-}
+fn parse_line_number(word: Str) -> Size? { Size.of(try word.parse_digits(10)) }
 
 fn parse_period(first_word: Str, last_word: Str) -> Period {
   first = time.Date.parse(first_word) else fail Refusal.bad_days

@@ -9,6 +9,9 @@ expect parse_freelancer("CREDIT acme 10") fails :bad_amount
 expect parse_freelancer("CREDIT acme 1500ms") fails :bad_amount
 expect parse_freelancer("CREDIT acme 1000001h") fails :range
 
+expect parse_freelancer("waive acme 2") == :waive("acme", 2)
+expect parse_freelancer("WAIVE acme") fails :unknown
+
 expect parse_client("SAY \tcafé 👩‍💻") == :say("\tcafé 👩‍💻")
 expect parse_client("SAY {"x".repeat(4_096)}") is :say(_)
 expect parse_client("SAY {"x".repeat(4_097)}") fails :bad_text

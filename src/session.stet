@@ -89,7 +89,7 @@ pub fn send_lines(
   }
 }
 
-// Sends one client's charges, and returns their total.
+// Sends one client's charges and waivers, and returns what they come to.
 pub fn send_charges(
   edit connection: listener.Connection,
   reader: Reader,
@@ -103,8 +103,8 @@ pub fn send_charges(
   loop {
     page = store.read_state(reader.state(client), state => state.charges(client, period, last_sent))
     if page.is_empty() { return total }
-    connection.send(page.map(replies.charge).join(""))
-    total += page.sum(charge => charge.seconds)
-    last_sent = page.last()
+    connection.send(page.map(replies.timesheet_rows).join(""))
+    total += page.sum(entry => entry.net_billed())
+    last_sent = page.last()?.charge
   }
 }

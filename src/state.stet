@@ -65,6 +65,11 @@ type Timesheet = store.Table<ChargeKey, Charge, store.OnDisk, ChargeIndexes>
 // A charge that she gave back. It's filed under that charge's key.
 pub data Waiver { client: Name, at: Moment, seconds: Size }
 
+// A charge as a timesheet shows it.
+pub data Entry { charge: Charge, waiver: Waiver? }
+
+pub fn Entry.net_billed(self) -> Int { @charge.seconds - (@waiver?.seconds else 0) }
+
 pub type State {
   seat: Seat = Seat(0),
   pub readonly clients: store.Table<Name, Client, store.InMemory, ClientIndexes> =
@@ -405,9 +410,11 @@ fn State.bill(edit self, charges: [Charge]) {
 }
 
 // A page of one client's charges. To get the next, pass its last one as `after`.
-pub fn State.charges(self, client: Name, period: Period, after: Charge?) -> List<Charge> {
-  claim every charge in result {
-    any key: ChargeKey { key.0 == client and @timesheet.row(key) == charge }
+pub fn State.charges(self, client: Name, period: Period, after: Charge?) -> List<Entry> {
+  claim every entry in result {
+    any key: ChargeKey {
+      key.0 == client and @timesheet.row(key) == entry.charge and @waivers.row(key) == entry.waiver
+    }
   }
 
   start: ChargeKey = after.map(key_of) else (client, period.first, 0)
@@ -416,7 +423,8 @@ pub fn State.charges(self, client: Name, period: Period, after: Charge?) -> List
     .after(start)
     .through((client, period.last))
     .limit(charges_per_page)
-    .values()
+    .to_list()
+    .map(((key, charge)) => Entry { charge, waiver: @waivers.get(key) })
 }
 
 pub fn State.running_clocks(self) -> List<Attention> {

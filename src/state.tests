@@ -106,7 +106,7 @@ test "the pages of a timesheet have each charge of its days once" (
   loop {
     page = state.charges("bolt", period, listed.last())
     if page.is_empty() { break }
-    listed.append(page)
+    listed.append(page.map(entry => entry.charge))
   }
 
   expect listed.map(charge => Int(charge.stretch.evidence.reply))
