@@ -53,6 +53,7 @@ claim never uses Conversation.read except [State.read]
 // Lines are only read to be sent, so no change can copy their words anywhere else.
 claim never uses Transcript.page except [session.send_lines]
 claim never uses State.charges except [session.send_charges]
+claim never uses State.waiver_of except [State.entries]
 
 fn main() {
   system.private_file_modes()  // This machine's other users mustn't read the conversations.

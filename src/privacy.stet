@@ -3,7 +3,7 @@
 import ./conversation { LineNumber, Now }
 import ./meter { Charge }
 import ./refusal { Dismissal, Refusal }
-import ./state { Client, Entry, State }
+import ./state { Client, State, Waiver }
 import ./tokens { Digest }
 import ./transcript { Author, Line, LineKey }
 import ./values { Message, Name, Period }
@@ -13,12 +13,14 @@ pub type Query =
   | account(Digest)
   | lines(first: LineNumber, last: LineNumber)
   | charges(Period, after: Charge?)
+  | waiver(Charge)
   | say(Message, Moment)
 
 type Answer =
   | account(Client)
   | lines(List<(LineKey, Line)>)
-  | charges(List<Entry>)
+  | charges(List<Charge>)
+  | waiver(Waiver?)
   | numbered(LineNumber)
   | refused(Refusal)
   | dismissed(Dismissal)
@@ -29,6 +31,7 @@ fn answer(edit state: State, viewer: Name, query: Query) -> Answer fails nothing
       :account(state.check_token(viewer, token) catch why { return :dismissed(why) })
     :lines(first, last) => :lines(state.transcript.page(viewer, first, last))
     :charges(period, after) => :charges(state.charges(viewer, period, after))
+    :waiver(charge) => :waiver(state.waiver_of(viewer, charge))
     :say(text, at) => :numbered(state.hear(viewer, text, at) catch why { return :refused(why) })
   }
 }

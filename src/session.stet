@@ -101,7 +101,7 @@ pub fn send_charges(
   var total = 0
   var last_sent: Charge? = none
   loop {
-    page = store.read_state(reader.state(client), state => state.charges(client, period, last_sent))
+    page = store.read_state(reader.state(client), state => state.entries(client, period, last_sent))
     if page.is_empty() { return total }
     connection.send(page.map(replies.timesheet_rows).join(""))
     total += page.sum(entry => entry.net_billed())

@@ -410,11 +410,9 @@ fn State.bill(edit self, charges: [Charge]) {
 }
 
 // A page of one client's charges. To get the next, pass its last one as `after`.
-pub fn State.charges(self, client: Name, period: Period, after: Charge?) -> List<Entry> {
-  claim every entry in result {
-    any key: ChargeKey {
-      key.0 == client and @timesheet.row(key) == entry.charge and @waivers.row(key) == entry.waiver
-    }
+pub fn State.charges(self, client: Name, period: Period, after: Charge?) -> List<Charge> {
+  claim every charge in result {
+    any key: ChargeKey { key.0 == client and @timesheet.row(key) == charge }
   }
 
   start: ChargeKey = after.map(key_of) else (client, period.first, 0)
@@ -423,8 +421,23 @@ pub fn State.charges(self, client: Name, period: Period, after: Charge?) -> List
     .after(start)
     .through((client, period.last))
     .limit(charges_per_page)
-    .to_list()
-    .map(((key, charge)) => Entry { charge, waiver: @waivers.get(key) })
+    .values()
+}
+
+pub fn State.waiver_of(self, client: Name, charge: Charge) -> Waiver? {
+  (_, day, reply) = key_of(charge)
+  @waivers.get((client, day, reply))
+}
+
+// The same page as `charges` gives, with their waivers.
+pub fn State.entries(self, client: Name, period: Period, after: Charge?) -> List<Entry> {
+  claim every entry in result {
+    (any key: ChargeKey { key.0 == client and @timesheet.row(key) == entry.charge })
+      and any key: ChargeKey { key.0 == client and @waivers.row(key) == entry.waiver }
+  }
+
+  @charges(client, period, after)
+    .map(charge => Entry { charge, waiver: @waiver_of(client, charge) })
 }
 
 pub fn State.running_clocks(self) -> List<Attention> {

@@ -86,7 +86,7 @@ type Bursts = List<(DayNumber, u8)> where it.size <= 4
 fn start_of(day: DayNumber) -> Moment { Moment.epoch() + 24h * day }
 
 // The days come in any order, as they do if the date is set back.
-test "the pages of a timesheet have each charge of its days once" (
+test "the pages of a timesheet have each charge of its days once, with its waiver" (
   bursts: Bursts,
   a: DayNumber,
   b: DayNumber,
@@ -97,20 +97,21 @@ test "the pages of a timesheet have each charge of its days once" (
     for i in 0..Int(count) {
       name = if i < 3 { names[i] } else { "bolt" }
       reply = state.answer_question(name, start_of(day), taking: 1s)
+      if reply % 3 == 0 { _ = state.waive(name, reply, start_of(3)) }
       if name == "bolt" and first <= day <= last { expected.push((day, reply)) }
     }
   }
 
   period = Period { first: time.date(start_of(first)), last: time.date(start_of(last)) }
-  var listed = List<Charge>()
+  var listed = List<Entry>()
   loop {
-    page = state.charges("bolt", period, listed.last())
+    page = state.entries("bolt", period, listed.last()?.charge)
     if page.is_empty() { break }
-    listed.append(page.map(entry => entry.charge))
+    listed.append(page)
   }
 
-  expect listed.map(charge => Int(charge.stretch.evidence.reply))
-    == expected.sorted().map(it => it.1)
+  expect listed.map(entry => (Int(entry.charge.stretch.evidence.reply), entry.waiver is not none))
+    == expected.sorted().map(((_, reply)) => (reply, reply % 3 == 0))
 }
 
 type SmallNumber = Int where 0 <= it < 8
