@@ -495,6 +495,21 @@ test "looking again lets a clock run out, and then starts another" {
   })
 }
 
+test "a line that she had in hand is unread once she signs in again" {
+  with_morning(() => {
+    read_at(0m, ["acme"])
+    close("her")
+    sign_her_in()
+    expect ask("her", "CLIENTS")[0].ends_with(" unread=1 in-hand=0 clock=stopped")
+    expect ask("her", "HISTORY acme 1 1\nSKIP acme") == ["OK", "OK"]
+
+    reply_at(1m, ["acme"])
+    expect ask("her", "READ acme") == ["LINE acme 1 TIME client hold on", "OK"]
+    expect ask("her", "CLIENTS")[0].ends_with(" left=10:00:00 unread=0 in-hand=1 clock=stopped")
+    expect ask("her", "SKIP acme\nREAD acme") == ["OK", "OK"]
+  })
+}
+
 // ## Waivers
 
 const no_charge = "ERR no_charge no charge on their timesheet has that reply number, but another clock may still be holding it up"
