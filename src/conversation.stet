@@ -143,6 +143,8 @@ fn Conversation.stretch_until(self, now: Uptime, reply: LineNumber) -> Stretch? 
 
 // The lines in hand need no more answer.
 pub fn Conversation.skip(edit self) {
+  claim @unread == old @unread
+
   @attention = none
   @in_hand.clear()
 }

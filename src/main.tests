@@ -805,7 +805,7 @@ test "a line that's cut off isn't relayed" {
 // One name begins with another, in case a prefix is taken for a key.
 const cast: List<Text> = ["acme", "acme-2", "bolt"]
 
-type Deed = write | read | reply | answer_slowly | skip | rekey | lose_power
+type Deed = write | read | reply | answer_slowly | skip | rekey | lose_read | lose_power
 type Who = Int where 0 <= it < 3
 type Day = List<(Who, Deed)> where it.size <= 12
 
@@ -815,7 +815,7 @@ data Party {
   words: Text,             // What's said in their conversation.
   lines: List<Text> = [],  // The rows that their history should have.
   unanswered: List<Text> = [],
-  read: Size = 0,             // How many of those she has read.
+  read: Size = 0,             // How many of those she has read on this connection.
   received: List<Text> = [],  // All that they've been sent since they first signed in.
 }
 
@@ -845,6 +845,12 @@ fn Party.sign_in_again(edit self) {
   expect @exchange("LOGIN {@token}\n") == ["OK client {@name}"] + missed
 }
 
+fn reconnect_her(edit parties: [Party]) {
+  close("her")
+  sign_her_in()
+  for edit party in parties { party.read = 0 }
+}
+
 fn play(edit parties: [Party], who: Who, deed: Deed) {
   edit party = parties[who]
   match deed {
@@ -872,12 +878,15 @@ fn play(edit parties: [Party], who: Who, deed: Deed) {
       expect party.exchange("") == ["BYE your token has been replaced"]
       party.sign_in_again()
     }
+    :lose_read => {
+      _ = send("her", "READ {party.name}")
+      reconnect_her(edit parties)
+    }
     :lose_power => {
       for edit anyone in parties { expect anyone.exchange("").is_empty() }
       power_loss()
       start([])
-      close("her")
-      sign_her_in()
+      reconnect_her(edit parties)
       for edit anyone in parties { anyone.sign_in_again() }
     }
   }

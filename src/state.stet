@@ -94,6 +94,15 @@ pub fn State.take_seat(edit self, now: Uptime) -> Seat {
   claim every name: Name { @clock_of(name) is none }
   claim @is_seated(result) and Int(result) > Int(old @seat)
 
+  // **She misses no line.** Every line that was unanswered is now unread, and in the same order.
+  claim every name: Name {
+    if (old @clients).row(name)?.conversation is some(was) {
+      @clients.row(name)?.conversation is some(it)
+        and it.in_hand.is_empty()
+        and it.unread == was.in_hand + was.unread
+    }
+  }
+
   @drop_clocks(_ => true)
   @settle(now)
   @seat = Seat(Int(@seat) + 1)

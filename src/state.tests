@@ -163,7 +163,11 @@ fn answers_in(events: [Event]) -> List<Answer> {
     if started is some(ms) and event.ms - ms > timeout.ms() { started = none }
     match event.action {
       :write => news.push(lines)
-      :sign_in => started = none
+      :sign_in => {
+        started = none
+        news = question + news
+        question.clear()
+      }
       :read => {
         if not news.is_empty() { started = none }
         question.extend(news)
