@@ -17,9 +17,6 @@ whenever the last word is hers, and working from her `READ` of a client's last w
   both sides see it. Cutting a client off would stop them from arranging to pay.
 - **Should odd seconds be evened out?** They aren't, so on a busy day a client's bill can be some
   seconds above or below an exact share. Evening them out would take a saved remainder for each.
-- **What if the reply to her `READ` is lost with her connection?** She's told again who is waiting,
-  but the lines count as read. If she then writes before she reads, only `HISTORY` shows them. To
-  count them as unread would bring back lines that she had seen, even after she answered them.
 - **Should she be able to look at the books when nothing can be saved?** She can't sign in then,
   since that's a change too.
 

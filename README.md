@@ -94,6 +94,9 @@ Between replies come notices: `* WAITING client lines`, `* BALANCE client left` 
 `* LINE …`. `BYE why` ends the connection. If a request gets no `OK` or `ERR`, it may still have been
 saved, so look at `HISTORY` or `CLIENTS` before you repeat it.
 
+When she signs in, every line that she had read but not answered or skipped is unread again, since
+the reply to her `READ` may have been lost.
+
 ## What's proved
 
 The proofs take the store's own code on trust, and all that they say of time is about the server's

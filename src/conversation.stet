@@ -149,6 +149,12 @@ pub fn Conversation.skip(edit self) {
   @in_hand.clear()
 }
 
+// She may never have seen the lines in hand, so they're unread again.
+pub fn Conversation.put_back(edit self) {
+  @unread = @in_hand + @unread
+  @skip()
+}
+
 // Stops the clock with no charge. The lines stay in hand, so she can read them again.
 pub fn Conversation.look_away(edit self) { @attention = none }
 
@@ -157,13 +163,20 @@ pub fn Conversation.expire(edit self, now: Uptime) {
 }
 
 // Everything that can happen in a conversation while the client says nothing.
-pub type Move = read(Now, timeout: Uptime) | reply(Uptime) | skip | look_away | expire(Uptime)
+pub type Move =
+  | read(Now, timeout: Uptime)
+  | reply(Uptime)
+  | skip
+  | put_back
+  | look_away
+  | expire(Uptime)
 
 fn Conversation.make_move(edit self, move: Move) -> Stretch? {
   match move {
     :reply(now) => return @reply(now)
     :read(now, timeout) => @read(now, timeout)
     :skip => @skip()
+    :put_back => @put_back()
     :look_away => @look_away()
     :expire(now) => @expire(now)
   }

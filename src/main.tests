@@ -421,7 +421,7 @@ test "an outage is free, and a stretch that was finished before it is still bill
     wait(1m)
     expect ask("her", "SAY acme sorry\nCLIENTS") == [
       "OK 2",
-      "CLIENT acme prepaid=1:00:00 billed=0:00:00 left=1:00:00 unread=0 in-hand=0 clock=stopped",
+      "CLIENT acme prepaid=1:00:00 billed=0:00:00 left=1:00:00 unread=1 in-hand=0 clock=stopped",
       "CLIENT bolt prepaid=1:00:00 billed=0:01:00 left=0:59:00 unread=0 in-hand=0 clock=stopped",
       "OK",
     ]

@@ -87,7 +87,8 @@ pub const database = saved_state.Database<State>.new()
 
 // ## Signing in
 
-// She has been away for who knows how long, so any clock that she left running is dropped.
+// She has been away for who knows how long, so any clock that she left running is dropped. And the
+// reply to any `READ` may have been lost with her last connection.
 pub fn State.take_seat(edit self, now: Uptime) -> Seat {
   claim @keeps_accounts(old self)
   claim if (old self).is_valid() { @is_valid() }
@@ -103,10 +104,41 @@ pub fn State.take_seat(edit self, now: Uptime) -> Seat {
     }
   }
 
-  @drop_clocks(_ => true)
+  @put_back_lines()
+  prove every name: Name { @clock_of(name) is none }
   @settle(now)
   @seat = Seat(Int(@seat) + 1)
   @seat
+}
+
+fn State.put_back_lines(edit self) {
+  claim if (old self).is_valid() { @is_valid() }
+  claim identical(self, State { ..old self, clients: @clients })
+  claim every name: Name {
+    @clients.row(name) == (old @clients).row(name).map(client => client.with_none_in_hand())
+  }
+
+  names = @clients.all().keys()
+  for done, name in names {
+    invariant every other: Name {
+      was = (old @clients).row(other)
+      @clients.row(other)
+        == if names[..done].has(other) {
+          was.map(client => client.with_none_in_hand())
+        } else {
+          was
+        }
+    }
+
+    if @clients.get(name) is some(client) and not client.conversation.in_hand.is_empty() {
+      @clients.put(name, client.with_none_in_hand())
+    }
+  }
+}
+
+fn Client.with_none_in_hand(take self) -> Client {
+  @conversation.put_back()
+  self
 }
 
 pub fn State.is_seated(self, seat: Seat) -> Bool { @seat == seat }
@@ -320,6 +352,13 @@ pub fn State.settle(edit self, now: Uptime) {
   claim @keeps_accounts(old self)
   claim if (old self).is_valid() { @is_valid() }
 
+  // It moves no line into her hand or out of it.
+  claim every name: Name {
+    spec was = (old @clients).row(name)?.conversation
+    spec it = @clients.row(name)?.conversation
+    it?.unread == was?.unread and it?.in_hand == was?.in_hand
+  }
+
   // It stops the clocks that have run out, and no others.
   claim every name: Name {
     spec clock = (old self).clock_of(name)
@@ -364,7 +403,7 @@ pub fn State.settle(edit self, now: Uptime) {
       }
   }
 
-  @drop_clocks(clock => clock.has_expired(now))
+  @drop_expired_clocks(now)
 
   // The two steps here keep the proof's search short.
   prove every name: Name { @billed_to(name) == (old self).billed_to(name) }
@@ -464,13 +503,13 @@ pub fn State.running_clocks(self) -> List<Attention> {
     .filter_map(client => client.conversation.attention)
 }
 
-// Stops each running clock that `is_dropped` picks, with no charge.
-fn State.drop_clocks(edit self, is_dropped: fn(Attention) -> Bool) {
+// Stops each clock that has run out, with no charge.
+fn State.drop_expired_clocks(edit self, now: Uptime) {
   claim if (old self).is_valid() { @is_valid() }
   claim identical(self, State { ..old self, clients: @clients })
   claim every name: Name {
     @clients.row(name)
-      == if (old self).clock_of(name) is some(clock) and is_dropped(clock) {
+      == if (old self).clock_of(name) is some(clock) and clock.has_expired(now) {
         (old @clients).row(name).map(client => client.without_clock())
       } else {
         (old @clients).row(name)
@@ -487,14 +526,14 @@ fn State.drop_clocks(edit self, is_dropped: fn(Attention) -> Bool) {
       @clients.row(other)
         == if (any i in 0..done { attended[i].0 == other })
             and (old self).clock_of(other) is some(clock)
-            and is_dropped(clock) {
+            and clock.has_expired(now) {
               (old @clients).row(other).map(was => was.without_clock())
             } else {
               (old @clients).row(other)
             }
     }
 
-    if client.conversation.attention is some(clock) and is_dropped(clock) {
+    if client.conversation.attention is some(clock) and clock.has_expired(now) {
       @clients.put(name, client.without_clock())
     }
   }
