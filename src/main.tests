@@ -704,6 +704,21 @@ test "a long timesheet and a long history are sent whole" {
   })
 }
 
+// ## Other clients' accounts
+
+test "a client's help has their five commands, and nothing else" {
+  with_morning(() => {
+    expect send("acme", "HELP") == [
+      "HELP SAY text: sends a line to the freelancer",
+      "HELP BALANCE: shows the prepaid time that you have left",
+      "HELP HISTORY first last: shows those lines of your conversation",
+      "HELP TIMESHEET first-day last-day: lists your charges, and the lines behind each",
+      "HELP QUIT",
+      "OK",
+    ]
+  })
+}
+
 // ## Failures
 
 test "whatever fails, a reply and its charge are saved together, and a confirmed one is kept" {
