@@ -25,7 +25,8 @@ whenever the last word is hers, and working from her `READ` of a client's last w
    that passed.
 2. A client is never charged for time spent waiting for their reply. (The first question above has
    the wait that the relay can't see.)
-3. Nobody sees a line meant for somebody else, and a token that has been replaced reads no more.
+3. Nobody sees a line meant for somebody else, and a client never sees another's name or hours. A
+   token that has been replaced reads no more.
 4. Every second taken from a client's hours is on the timesheet, beside the messages behind it.
 5. A message, a payment, a charge or a waiver that was confirmed is never lost or rewritten.
 6. No clock that a `READ` starts runs for longer than the attention limit.

@@ -1,6 +1,8 @@
 // A client's connection, once they have signed in.
 import server/listener
 import server/rules
+import server/saved_state
+import server/store
 import ./conversation { LineNumber }
 import ./refusal { Dismissal, Refusal }
 import ./replies
@@ -9,7 +11,7 @@ import ./session
 import ./state { Client, database, State }
 import ./tokens { Digest }
 import ./transcript { Transcript }
-import ./values { Name }
+import ./values { Message, Name }
 
 // A connection can outlive its token, so every read and change checks that again.
 type ClientSession { name: Name, token: Digest }
@@ -20,6 +22,19 @@ pub fn serve(edit connection: listener.Connection, name: Name, token: Digest) {
   claim before State.check_token(_, client, held) { client == name and held == token }
   claim before Transcript.page(_, client, _, _) { client == name }
   claim before State.charges(_, client, _, _) { client == name }
+  claim before State.waiver_of(_, client, _) { client == name }
+
+  // **A client never sees another's name or hours.** Their connection reaches the store only by
+  // these functions. Each claims to send nothing, and to return just what it asked about them.
+  claim never uses saved_state.Store except [
+    ClientSession.account,
+    ClientSession.watch,
+    ClientSession.say,
+    session.Reader.lines,
+    session.Reader.entries,
+  ]
+
+  claim never uses files except [saved_state.Store, store.DiskReads]
 
   // Nor can they put words in another client's mouth.
   claim before Transcript.add(_, client, _, line) { client == name and line.author is :client }
@@ -54,7 +69,7 @@ fn ClientSession.run(self, edit connection: listener.Connection) {
       connection.send(replies.balance_notice(@name, balance))
     }
 
-    news = database.watch(state => state.clients.get(@name) != client)
+    news = @watch(client)
     line = inbox.next_line(edit connection, news) else continue
     @respond(edit connection, requests.parse_client(line)) catch Refusal(refusal) {
       connection.send(refusal.reply())
@@ -62,7 +77,36 @@ fn ClientSession.run(self, edit connection: listener.Connection) {
   }
 }
 
-fn ClientSession.account(self) -> Client { database.state().check_token(@name, @token) }
+fn ClientSession.account(self) -> Client {
+  claim if succeeds {
+    State.check_token(name: @name, token: @token) returned result
+  }
+
+  claim never uses Net
+
+  database.state().check_token(@name, @token)
+}
+
+// Comes due when the client's account is no longer as they've seen it.
+fn ClientSession.watch(self, seen: Client) -> saved_state.Watch {
+  claim never uses Net
+
+  database.watch(state => {
+    claim succeeds and result == (state.clients.row(@name) != seen)
+
+    state.clients.get(@name) != seen
+  })
+}
+
+fn ClientSession.say(self, text: Message) -> LineNumber {
+  claim if succeeds { State.hear(name: @name) returned result }
+  claim never uses Net
+
+  database.change(rules.no_caller(), (state, tx) => {
+    _ = state.check_token(@name, @token)
+    state.hear(@name, text, tx.now)
+  })
+}
 
 spec fn ClientSession.was_token_checked(self) -> Bool {
   State.check_token(name: @name, token: @token) returned _
@@ -92,13 +136,6 @@ fn ClientSession.respond(self, edit connection: listener.Connection, request: Cl
       total = session.send_charges(edit connection, :client(@token), @name, period)
       connection.send("OK {replies.hours(total)}\n")
     }
-    :say(text) => {
-      number = database.change(rules.no_caller(), (state, tx) => {
-        _ = state.check_token(@name, @token)
-        state.hear(@name, text, tx.now)
-      })
-
-      connection.send("OK {number}\n")
-    }
+    :say(text) => connection.send("OK {@say(text)}\n")
   }
 }

@@ -5,6 +5,7 @@ import net
 import server/auth_throttle
 import server/config
 import server/listener
+import server/saved_state
 import server/slots
 import ./client_session
 import ./freelancer_session
@@ -12,7 +13,8 @@ import ./refusal { Dismissal }
 import ./requests
 import ./state { database, State }
 import ./timing { Timing }
-import ./tokens
+import ./tokens { Digest }
+import ./values { Name }
 
 const max_login_size = 512
 
@@ -31,6 +33,13 @@ pub fn handle_connection(
   her_tokens: config.Tokens,
   timing: Timing,
 ) {
+  // Outside a session, all that a connection learns from the store is whose token it has.
+  claim never uses saved_state.Store except [
+    owner_of,
+    client_session.serve,
+    freelancer_session.serve,
+  ]
+
   connection.mark_idle()
   token = requests.parse_login(connection.read_line(max_login_size))
     else return connection.send("BYE begin with LOGIN and your token\n")
@@ -66,7 +75,7 @@ fn admit(
 
   // A client's token is 16 random bytes, so guesses at it needn't be throttled.
   digest = tokens.digest(token)
-  if database.state().owner_of(digest) is some(name) {
+  if owner_of(digest) is some(name) {
     served = slots.try_run(connections_per_token, codec.hex(digest), () => {
       client_session.serve(edit connection, name, digest)
     })
@@ -82,7 +91,16 @@ fn admit(
   }
 }
 
+fn owner_of(token: Digest) -> Name? {
+  claim State.owner_of(token: token) returned result
+  claim never uses Net
+
+  database.state().owner_of(token)
+}
+
 pub fn send_goodbye(socket: net.Conn, reason: listener.EndReason) {
+  claim never uses saved_state.Store
+
   why = match reason {
     :full => "the switchboard is full"
     :draining => "the switchboard is shutting down"

@@ -719,6 +719,52 @@ test "a client's help has their five commands, and nothing else" {
   })
 }
 
+// The client pays, asks, and is charged for a minute, which she then waives.
+fn do_business(name: Str, paid: Str, from: Duration) -> List<Text> {
+  _ = send("her", "CREDIT {name} {paid}")
+  received = send(name, "SAY question")
+  ask_at(from - 1s, "READ {name}")
+  ask_at(from + 1m, "SAY {name} answer")
+  ask_at(from + 2m, "WAIVE {name} 2")
+  received + receive(name)
+}
+
+// All that acme is sent in a session that has every kind of request, notice and ending.
+fn visit_beside(others: [Str]) -> List<Text> {
+  var received = List<Text>()
+  with_server(() => {
+    sign_her_in()
+    for name in others { _ = connect_client(name) }
+    token = add_client("acme")
+    for connection in ["acme", "spare"] { received += send(connection, "LOGIN {token}") }
+    for i, name in others { _ = do_business(name, paid: "7h", from: 1m + 3m * i) }
+    received += do_business("acme", paid: "1h", from: 7m)
+
+    for request in [
+      "HELP",
+      "BALANCE",
+      "HISTORY 1 9",
+      "TIMESHEET {all_days}",
+      "CLIENTS",
+      "x".repeat(9_000),
+      "QUIT",
+    ] {
+      received += send("acme", request)
+    }
+
+    new_token = ask("her", "REKEY acme")[0].trim_prefix("OK ")
+    received += receive("spare") + send("new", "LOGIN {new_token}")
+    send_sigterm()
+    received += receive("new")
+  })
+
+  received
+}
+
+test "a client is sent the same whether or not there are other accounts" {
+  expect visit_beside(["a", "acme-2"]) == visit_beside([])
+}
+
 // ## Failures
 
 test "whatever fails, a reply and its charge are saved together, and a confirmed one is kept" {

@@ -1,5 +1,5 @@
-// Proves that what a client gets from the store doesn't depend on another conversation's words.
-// Nothing calls this code.
+// Proves that what a client gets from the store doesn't depend on another client's account, or
+// on another conversation's words. Nothing calls this code.
 import ./conversation { LineNumber, Now }
 import ./meter { Charge }
 import ./refusal { Dismissal, Refusal }
@@ -40,19 +40,24 @@ spec fn look_alike(one: State, another: State, viewer: Name) -> Bool {
   one.is_same_but_for_lines(another) and one.transcript.agrees_on(viewer, another.transcript)
 }
 
-// Two stores that differ only in other people's lines give a client the same answers and refusals.
-pub fn other_lines_change_no_answer(
+spec fn agree_for(one: State, another: State, viewer: Name) -> Bool {
+  one.has_same_books(another, viewer) and one.transcript.agrees_on(viewer, another.transcript)
+}
+
+// Two stores that differ in other people's lines, accounts and waivers give a client the same
+// answers and refusals.
+pub fn other_clients_change_no_answer(
   edit one: State,
   edit another: State,
   viewer: Name,
   query: Query,
 ) -> Bool fails nothing {
-  claim if look_alike(old one, old another, viewer) { result }
+  claim if agree_for(old one, old another, viewer) { result }
 
   first = answer(edit one, viewer, query)
   second = answer(edit another, viewer, query)
   if first is :lines(a) and second is :lines(b) {
-    prove if look_alike(old one, old another, viewer) { a == b } by {
+    prove if agree_for(old one, old another, viewer) { a == b } by {
       // Both pages have the same rows, in the order of their numbers.
       prove every row in a { b.has(row) } and every row in b { a.has(row) }
       same_members_sorted(a, b, (x, y) => x.0.1 < y.0.1)
@@ -80,7 +85,7 @@ pub fn other_words_keep_them_alike(
   now: Now,
 ) fails nothing {
   claim if client != viewer and look_alike(old one, old another, viewer) {
-    look_alike(one, another, viewer)
+    look_alike(one, another, viewer) and agree_for(one, another, viewer)
   }
 
   say(edit one, author, client, words.0, now) catch _ {}

@@ -7,9 +7,9 @@ import ./meter { Charge }
 import ./refusal { Refusal }
 import ./replies
 import ./requests
-import ./state { database, Seat, State }
+import ./state { database, Entry, Seat, State }
 import ./tokens { Digest }
-import ./transcript { Author, Transcript }
+import ./transcript { Author, Line, LineKey, Transcript }
 import ./values { Name, Period }
 
 // The lines that arrive on one connection.
@@ -51,6 +51,20 @@ fn Reader.state(self, client: Name) -> Frozen<State> {
   state
 }
 
+fn Reader.lines(self, client: Name, first: LineNumber, last: LineNumber) -> List<(LineKey, Line)> {
+  claim if succeeds { Transcript.page(client: client) returned result }
+  claim never uses Net
+
+  store.read_state(@state(client), state => state.transcript.page(client, first, last))
+}
+
+fn Reader.entries(self, client: Name, period: Period, after: Charge?) -> List<Entry> {
+  claim if succeeds { State.entries(client: client) returned result }
+  claim never uses Net
+
+  store.read_state(@state(client), state => state.entries(client, period, after))
+}
+
 // A reader can drag a send out for as long as they like, so no check from before it counts.
 spec fn is_freshly_allowed(client: Name) -> Bool {
   was_allowed(client) and after listener.Connection.send returned _ { was_allowed(client) }
@@ -76,8 +90,7 @@ pub fn send_lines(
 
   var next = first
   while next <= last {
-    page =
-      store.read_state(reader.state(client), state => state.transcript.page(client, next, last))
+    page = reader.lines(client, next, last)
     if page.is_empty() { panic("a conversation has no gaps") }
     var text = ""
     for ((_, number), line) in page {
@@ -101,7 +114,7 @@ pub fn send_charges(
   var total = 0
   var last_sent: Charge? = none
   loop {
-    page = store.read_state(reader.state(client), state => state.entries(client, period, last_sent))
+    page = reader.entries(client, period, last_sent)
     if page.is_empty() { return total }
     connection.send(page.map(replies.timesheet_rows).join(""))
     total += page.sum(entry => entry.net_billed())

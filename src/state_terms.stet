@@ -50,6 +50,13 @@ pub spec fn State.is_same_but_for_lines(self, other: State) -> Bool {
   identical(self, State { ..other, transcript: @transcript })
 }
 
+// Whether the two have the same charges, and the same account and waivers for this client.
+pub spec fn State.has_same_books(self, other: State, name: Name) -> Bool {
+  identical(@timesheet, other.timesheet)
+    and @clients.row(name) == other.clients.row(name)
+    and every key: ChargeKey { key.0 != name or @waivers.row(key) == other.waivers.row(key) }
+}
+
 // ## What a change bills
 
 // How long the client's clock had run, if it has stopped since `earlier`.
