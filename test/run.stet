@@ -1,5 +1,5 @@
 // Runs the built server with real sockets and real time: six clients at once, a kill, and then the
-// largest backlog and the most clients that it allows.
+// largest backlog and the most clients that it allows, with a waiver for each.
 import exec
 import net
 import settings
@@ -25,6 +25,7 @@ fn main() {
   if ask(edit her, "TIMESHEET {all_days}") != timesheet { panic("the timesheet changed") }
   fill_backlog(edit her, port)
   fill_clients(edit her, port)
+  waive_everything(edit her)
   if exec.stop(second_run, :term, 10s) is not :exited(0) { panic("the server didn't stop cleanly") }
 }
 
@@ -98,6 +99,9 @@ fn fill_backlog(edit her: Caller, port: net.Port) {
 
   if not ask(edit client, request)[0].starts_with("ERR backlog") { panic("no limit on a backlog") }
   if ask(edit her, "READ wordy").size != 1_001 { panic("she didn't get every line") }
+  her = sign_in(port, her_token)
+  _ = ask(edit her, "SKIP wordy")
+  if ask(edit her, "READ wordy").size != 1_001 { panic("a line in hand wasn't put back") }
   if ask(edit client, "HISTORY 1 1000").size != 1_001 { panic("the history isn't whole") }
 }
 
@@ -115,4 +119,18 @@ fn fill_clients(edit her: Caller, port: net.Port) {
   if ask(edit her, "CLIENTS").size != 1_001 { panic("a client isn't listed") }
   charges = ask(edit her, "TIMESHEET {all_days}").count(row => row.starts_with("CHARGE"))
   if charges != 1_000 { panic("a client wasn't charged once") }
+}
+
+fn waive_everything(edit her: Caller) {
+  for row in ask(edit her, "TIMESHEET {all_days}") {
+    if row.words().list() is ["CHARGE", name, _, _, _, _, reply] {
+      if ask(edit her, "WAIVE {name} {reply.trim_prefix("reply=")}") != ["OK 0:00:00"] {
+        panic("a charge wasn't given back")
+      }
+    }
+  }
+
+  rows = ask(edit her, "TIMESHEET {all_days}")
+  if rows.count(row => row.starts_with("WAIVED")) != 1_000 { panic("a waiver isn't listed") }
+  if rows.last() != "OK 0:00:00" { panic("a waived second is in the total") }
 }
