@@ -139,19 +139,35 @@ other conversations (src/privacy.stet).
 - A client can tell from their own bill that time was shared. Nothing is proved or tested about what
   they could learn from a slow reply or a full disk.
 
-**The timesheet explains every bill** (src/state.stet). A client's bill is the sum of their rows. A
-charge keeps the client and the lines that its stretch had, and those are saved lines of that
-client's conversation: the first and last that she read, and her reply. Its date is that of the read
-that started its clock.
-- Choosing rows by day, paging through them and the text of replies are only tested.
+**A client never sees another's name or hours** (src/client_session.stet, src/door.stet). Once the
+token's owner is found, their connection reaches the store only through five functions. None of those
+sends anything, and each returns only that client's account, lines, charges, waivers or line number,
+or watches just their account. Any other use of the store in their session doesn't compile.
+- The same limits apply as for lines, above.
 
-**Nothing is rewritten.** No change edits or removes a line or a charge, or removes a client. `CREDIT`
-moves just the named client's prepaid time, by the amount that was parsed. Talking, signing in and
-billing don't change what anyone has paid.
-- That a confirmed line, payment or charge survives a crash is only tested.
+**She misses no line** (src/state.stet, src/conversation.stet). Signing in makes every unanswered line
+unread, in the same order. A reply or a skip leaves a conversation's unread lines as they are.
+- That `READ` sends them, and that her `HISTORY` doesn't, is only tested.
+
+**The timesheet explains every bill** (src/state.stet). A client's balance is what they prepaid, less
+their charges, plus their waivers. A charge keeps the client and the lines that its stretch had, and
+those are saved lines of that client's conversation: the first and last that she read, and her reply.
+Its date is that of the read that started its clock.
+- Choosing rows by day, paging through them, the totals and the text of replies are only tested.
+
+**A charge is given back at most once,** in full, and to the client who paid it (src/state.stet). Only
+her `WAIVE` does that, for the charge that she named, and the waiver changes nobody else's account.
+- That every charge on a timesheet can be found by its number, and which refusal she gets for one
+  that isn't there, are only tested. Waiving a charge from an earlier release was tried by hand.
+
+**Nothing is rewritten.** No change edits or removes a line, a charge or a waiver, or removes a
+client. `CREDIT` moves just the named client's prepaid time, by the amount that was parsed. Talking,
+signing in, billing and waiving don't change what anyone has paid.
+- That a confirmed line, payment, charge or waiver survives a crash is only tested.
 
 These are also checked on every change, which isn't saved if one fails: the meter isn't ahead of the
-server's running time, each client's bill is the sum of their rows in the timesheet, those rows add
-up to what the meter gave out, and no line or charge is changed or removed.
+server's running time, each client's account matches their charges and waivers, the charges add up to
+what the meter gave out, each waiver matches its charge, and none of those or of the lines is changed
+or removed.
 
 The rest is only tested, such as notices, the limits on connections and most of the parsing.
