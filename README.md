@@ -139,11 +139,12 @@ other conversations (src/privacy.stet).
 - A client can tell from their own bill that time was shared. Nothing is proved or tested about what
   they could learn from a slow reply or a full disk.
 
-**A client never sees another's name or hours** (src/client_session.stet, src/door.stet). Once the
-token's owner is found, their connection reaches the store only through five functions. None of those
-sends anything, and each returns only that client's account, lines, charges, waivers or line number,
-or watches just their account. Any other use of the store in their session doesn't compile.
-- The same limits apply as for lines, above.
+**A client never sees another's name or hours** (src/client_session.stet, src/door.stet). Signing in
+asks the store only whose token it is, and their session reaches it only through five functions. None
+of those sends anything, and each returns only that client's account, lines, charges, waivers or line
+number, or watches just their account. Any other use of the store in their session doesn't compile.
+- That the text they're sent is the same with or without other accounts is only tested. As above,
+  their own bill shows when time was shared.
 
 **She misses no line** (src/state.stet, src/conversation.stet). Signing in makes every unanswered line
 unread, in the same order. A reply or a skip leaves a conversation's unread lines as they are.
