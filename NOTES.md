@@ -1,21 +1,31 @@
 # Notes
 
 ## Open questions about the spec
-None. The owner has settled the earlier ones, whose rules are at the end.
+- SPEC.md says that a wait for a client's reply is never charged, but a question that she asks by `WORK`
+  is billed like any other job. Is it enough that the client sees the limit, and that she can waive it?
+  For now it is, since the relay can't tell a question from a report.
+
+The owner has settled the earlier ones, whose rules are at the end.
 
 ## Rules that must always hold
 1. No moment is billed twice: the seconds billed to all clients never add up to more than the time
    that passed.
-2. A client is never charged for time spent waiting for their reply. (README.md has the one wait that
-   the relay can't tell from work, which rule 6 limits and she can waive.)
+2. A client is never charged for time spent waiting for their reply. After her `SAY` to them, their
+   time is free until they write or she sends them `WORK`. (README.md has the two waits that the relay
+   can't tell from work, which rules 6 and 9 limit and she can waive.)
 3. Nobody sees a line meant for somebody else, and a client never sees another's name or hours. A
    token that has been replaced reads no more.
-4. Every second taken from a client's hours is on the timesheet, beside the messages behind it.
+4. Every second taken from a client's hours is on the timesheet, and every charge points to saved lines
+   of its own client.
 5. A message, a payment, a charge or a waiver that was confirmed is never lost or rewritten.
 6. No clock that a `READ` starts runs for longer than the attention limit.
 7. A charge is given back at most once, in full, and only to the client who paid it. Nobody else's
    bill changes.
 8. A client's balance is what they prepaid, less their timesheet's charges, plus its waivers.
+9. A client pays for a job only between its `WORK` line and her next line to them, and never for more
+   than the limit that the line shows. A job that's dropped, by her or by running out, costs nothing.
+10. A job survives a restart. An outage uses none of its time, and a stop or a crash loses at most a
+    minute of the work before it.
 
 ## Other rules
 - She has one connection. Signing in again hangs up the earlier one. A client may have 16, and
@@ -37,12 +47,19 @@ None. The owner has settled the earlier ones, whose rules are at the end.
 - A message is 1 to 4,096 bytes, with no marks of text direction and no control characters but tabs.
 - There's room for 1,000 clients, each with 1,000 unanswered lines. The spec's six isn't a limit.
 - A bad line closes a connection that hasn't signed in. After that, it's only refused.
+- `WORK` checks the name, the limit, the text and then that the client exists. One space goes between
+  its parts, as in `SAY`, and a missing limit is `ERR bad_limit`.
+- A job keeps the `--attention` that it was opened under, even if a restart changes the flag.
+- Lines that she read during a job get no clock when it's dropped, until she reads them again.
+- A job that she closes within seconds of its limit may get no `* OVERDUE`.
+- `* EXPIRED` comes even if her late command is the first to find that the time has run out. It isn't
+  kept for her next connection, and a clock that's dropped by signing in gets none.
 
 ### Settled by the owner
 - She doesn't confirm each charge, and a client's line doesn't stop their clock.
-- Work after her reply is free until the client has written again, even after "I'll look into it".
-  So is the second line of a reply, and her answer to a line that crossed with one of hers.
-- Reading a newer line starts the clock over. To keep her time, she replies first.
+- Without a job, work after her reply is free until the client has written again, even after "I'll
+  look into it". So is the second line of a reply, and her answer to a line that crossed with hers.
+- Reading a newer line starts a `READ`'s clock over. To keep her time, she replies first.
 - A reply after the clock has run out is free, and so is a line that she never answers.
 - When the prepaid hours run out, the chat goes on, and both sides see the balance go below zero.
 - Odd seconds aren't evened out, so a bill can be some seconds above or below an exact share.
