@@ -39,6 +39,8 @@ pub type Conversation {
   pub readonly unread: List<LineNumber> = [],
   pub readonly in_hand: List<LineNumber> = [],
   pub readonly attention: Attention? = none,
+  // How many clocks have run out, so that she can be told of each.
+  pub readonly expiries: Size = 0,
 }
   // No clock runs unless she has read something that she has yet to answer.
   claim @attention is none or not @in_hand.is_empty()
@@ -155,8 +157,11 @@ pub fn Conversation.put_back(edit self) {
   @skip()
 }
 
-// Stops the clock with no charge. The lines stay in hand, so she can read them again.
-pub fn Conversation.look_away(edit self) { @attention = none }
+// The clock has run out, and makes no charge. The lines stay in hand, so she can read them again.
+pub fn Conversation.look_away(edit self) {
+  @attention = none
+  @expiries += 1
+}
 
 pub fn Conversation.expire(edit self, now: Uptime) {
   if @attention is some(attention) and attention.has_expired(now) { @look_away() }

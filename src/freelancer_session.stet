@@ -61,7 +61,7 @@ fn FreelancerSession.respond(
     request == :read(client) and timeout == @timing.attention
   }
 
-  claim before State.skip(_, client) { request == :skip(client) }
+  claim before State.skip(_, client, _) { request == :skip(client) }
   claim before State.credit(_, client, seconds) { request == :credit(client, seconds) }
   claim before State.waive(_, client, reply, _) { request == :waive(client, reply) }
   claim before State.add_client(_, client, _) { request == :add(client) }
@@ -90,7 +90,7 @@ fn FreelancerSession.respond(
       connection.send("OK {number}\n")
     }
     :skip(name) => {
-      @change((state, _) => state.skip(name))
+      @change((state, now) => state.skip(name, now.uptime))
       connection.send("OK\n")
     }
     :credit(name, seconds) => {
@@ -189,7 +189,13 @@ fn FreelancerSession.change<T: Copy + Owned>(
 
 // What she's told about a client without asking. It has none of their words, since asking for those
 // is how the relay knows that she has read them.
-data Lamp { backlog: Size = 0, last_heard: LineNumber = 0, billed: Int = 0, balance: Int = 0 }
+data Lamp {
+  backlog: Size = 0,
+  last_heard: LineNumber = 0,
+  billed: Int = 0,
+  balance: Int = 0,
+  expiries: Size = 0,
+}
 
 fn lamps(state: State) -> Map<Name, Lamp> {
   var lit = Map<Name, Lamp>()
@@ -200,6 +206,7 @@ fn lamps(state: State) -> Map<Name, Lamp> {
       last_heard: client.conversation.last_heard,
       billed: client.net_billed(),
       balance: client.balance(),
+      expiries: client.conversation.expiries,
     }
   }
 
@@ -209,7 +216,8 @@ fn lamps(state: State) -> Map<Name, Lamp> {
 fn notices(shown: Map<Name, Lamp>, lit: Map<Name, Lamp>) -> Text {
   var text = ""
   for name, lamp in lit {
-    earlier = shown.get(name) else Lamp { billed: lamp.billed }
+    earlier = shown.get(name) else Lamp { billed: lamp.billed, expiries: lamp.expiries }
+    for _ in earlier.expiries..lamp.expiries { text.add(replies.expired_notice(name)) }
     if lamp.billed != earlier.billed { text.add(replies.balance_notice(name, lamp.balance)) }
     if lamp.backlog > 0 and lamp.last_heard != earlier.last_heard {
       text.add(replies.waiting_notice(name, lamp.backlog))

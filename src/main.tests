@@ -631,6 +631,33 @@ test "a charge is announced to her and to its client, and to nobody else" {
   })
 }
 
+test "she's told once that a clock has run out, and no client is" {
+  with_morning(() => {
+    read_at(0m, ["acme", "bolt"])
+    wait_until(5m)
+    expect send("her", "SKIP bolt") == ["OK"]
+    wait_until(30m - 2s)
+    expect receive("her").is_empty()
+    wait_until(30m + 9s)
+    expect receive("her") == ["* EXPIRED acme"]
+
+    wait(1h)
+    for who in ["her", "acme", "bolt"] { expect receive(who).is_empty() }
+    expect send("phone", "LOGIN {her_token}") == ["OK freelancer maya", "* WAITING acme 1"]
+  })
+}
+
+test "she's told that a clock has run out even if her own command finds it first" {
+  with_morning(() => {
+    read_at(1s, ["acme"])
+    wait_until(30m + 2s)
+    rows = send("her", each("SAY acme done", "READ acme", "SKIP acme", "CREDIT bolt 1h"))
+    expect rows.last() == "* EXPIRED acme" and rows.count(row => row.starts_with("* ")) == 1
+    wait(1m)
+    expect receive("her").is_empty()
+  })
+}
+
 // ## The timesheet
 
 const all_days = "0000-01-01 9999-12-31"

@@ -14,6 +14,8 @@ pub fn line(client: Name, number: LineNumber, said: Line) -> Text {
 
 pub fn waiting_notice(client: Name, lines: Int) -> Text { "{notice}WAITING {client} {lines}\n" }
 
+pub fn expired_notice(client: Name) -> Text { "{notice}EXPIRED {client}\n" }
+
 pub fn balance_notice(client: Name, seconds: Int) -> Text {
   "{notice}BALANCE {client} {hours(seconds)}\n"
 }

@@ -274,14 +274,17 @@ fn stretch_ended(take conversation: Conversation, now: Uptime) -> Stretch? {
   conversation.reply(now)
 }
 
-pub fn State.skip(edit self, name: Name) {
+pub fn State.skip(edit self, name: Name, now: Uptime) {
   claim @keeps_accounts(old self)
   claim if (old self).is_valid() { @is_valid() }
   claim succeeds == ((old @clients).row(name) is not none)
   claim @leaves_others_alone(old self, name)
   claim @clock_of(name) is none and @meter == old @meter
 
-  @edit_client(name, client => client.conversation.skip())
+  @edit_client(name, client => {
+    client.conversation.expire(now)
+    client.conversation.skip()
+  })
 }
 
 // ## Billing

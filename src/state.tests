@@ -241,7 +241,7 @@ fn expect_billed_as_modeled(take day: List<Step>) {
       :write => _ = state.hear(name, "question", now.date)
       :read => _ = state.read(name, now, timeout)
       :reply => _ = state.reply(name, "answer", now)
-      :skip => state.skip(name)
+      :skip => state.skip(name, now.uptime)
       :sign_in => _ = state.take_seat(now.uptime)
     }
 
