@@ -21,7 +21,9 @@ pub data Now { uptime: Uptime, date: Moment }
 pub data Span { start: Size, end: Size } where start < end
 
 // The lines behind a stretch: the first and last that she read, when she read them, and her reply.
-pub data Evidence { first: LineNumber, last: LineNumber, read_at: Moment, reply: LineNumber }
+pub data Evidence { first: LineNumber, last: LineNumber, began_at: Moment, reply: LineNumber }
+
+pub Evidence is store.Row { began_at as "read_at" }
 
 pub data Stretch { span: Span, evidence: Evidence }
 
@@ -111,7 +113,7 @@ pub fn Conversation.reply(edit self, now: Uptime) -> Stretch? {
       and now <= ended.expires
       and (old @in_hand).first() == stretch.evidence.first
       and (old @in_hand).last() == stretch.evidence.last
-      and stretch.evidence.read_at == ended.since.date
+      and stretch.evidence.began_at == ended.since.date
       and stretch.evidence.reply == @last_line
   }
 
@@ -137,7 +139,7 @@ fn Conversation.stretch_until(self, now: Uptime, reply: LineNumber) -> Stretch? 
     evidence: Evidence {
       first: @in_hand[0],
       last: @in_hand[@in_hand.size - 1],
-      read_at: attention.since.date,
+      began_at: attention.since.date,
       reply,
     },
   }

@@ -18,7 +18,7 @@ test "a stretch runs from reading to replying, and names the lines" {
   conversation.read_at(100s)
   expect conversation.reply(160s) == Stretch {
     span: Span { start: 100, end: 160 },
-    evidence: Evidence { first: 1, last: 2, read_at: Moment.epoch() + 100s, reply: 3 },
+    evidence: Evidence { first: 1, last: 2, began_at: Moment.epoch() + 100s, reply: 3 },
   }
 }
 

@@ -1,5 +1,5 @@
 fn Meter.add_span(edit self, number: Int, start: Size, end: Size) {
-  evidence = conversation.Evidence { first: 1, last: 1, read_at: Moment.epoch(), reply: 2 }
+  evidence = conversation.Evidence { first: 1, last: 1, began_at: Moment.epoch(), reply: 2 }
   @add(number.zero_pad(4), Stretch { span: conversation.Span { start, end }, evidence })
 }
 

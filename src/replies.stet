@@ -33,7 +33,7 @@ pub fn timesheet_rows(entry: Entry) -> Text {
   charge = entry.charge
   Stretch { span, evidence } = charge.stretch
   row =
-    "CHARGE {charge.client} {timestamp(evidence.read_at)} attended={hours(span.end - span.start)}"
+    "CHARGE {charge.client} {timestamp(evidence.began_at)} attended={hours(span.end - span.start)}"
       + " billed={hours(charge.seconds)} read={evidence.first}-{evidence.last} reply={evidence.reply}\n"
 
   waiver = entry.waiver else return row

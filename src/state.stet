@@ -51,7 +51,7 @@ pub type ChargeKey = (Name, time.Date, LineNumber)
 
 fn key_of(charge: Charge) -> ChargeKey {
   evidence = charge.stretch.evidence
-  (charge.client, time.date(evidence.read_at), evidence.reply)
+  (charge.client, time.date(evidence.began_at), evidence.reply)
 }
 
 data ChargeIndexes { reply: store.Index<(Name, LineNumber)> }
