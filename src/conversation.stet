@@ -3,8 +3,12 @@
 // A client's line is first unread, then in hand once she has read it, and then answered. A stretch
 // runs from her reading the latest of the lines in hand to her reply. While the last word is hers,
 // she may be waiting for the client, so no clock runs.
+//
+// A job is a clock that she announces in a line of her own. It runs from there to her next line,
+// whoever has the last word and whatever she reads.
 import server/store
 import ./refusal { Refusal }
+import ./values { Limit }
 
 pub const max_backlog = 1_000
 
@@ -21,14 +25,24 @@ pub data Now { uptime: Uptime, date: Moment }
 pub data Span { start: Size, end: Size } where start < end
 
 // The lines behind a stretch: the first and last that she read, when she read them, and her reply.
-pub data Evidence { first: LineNumber, last: LineNumber, began_at: Moment, reply: LineNumber }
+// For a job, the line that opened it is both the first and the last, and gives the date.
+pub data Evidence {
+  first: LineNumber,
+  last: LineNumber,
+  began_at: Moment,
+  reply: LineNumber,
+  is_job: Bool = false,
+}
 
 pub Evidence is store.Row { began_at as "read_at" }
 
 pub data Stretch { span: Span, evidence: Evidence }
 
+// What she announced, and in which line.
+pub data Job { line: LineNumber, limit: Limit }
+
 // A running clock. It only becomes a stretch if she replies before it expires.
-pub data Attention { since: Now, expires: Uptime }
+pub data Attention { since: Now, expires: Uptime, job: Job? = none }
 
 // Part of a second is never billed.
 pub fn Attention.first_second(self) -> Size { @since.uptime.micros().ceil_div(1_000_000) }
@@ -44,17 +58,20 @@ pub type Conversation {
   // How many clocks have run out, so that she can be told of each.
   pub readonly expiries: Size = 0,
 }
-  // No clock runs unless she has read something that she has yet to answer.
-  claim @attention is none or not @in_hand.is_empty()
+  // Apart from a job, no clock runs unless she has read something that she has yet to answer.
+  claim @attention is none or @attention?.job is not none or not @in_hand.is_empty()
 
   // Nor does one run unless the client had the last word.
-  claim @last_heard <= @last_line and (@attention is none or @last_heard == @last_line)
+  claim @last_heard <= @last_line
+    and (@attention is none or @attention?.job is not none or @last_heard == @last_line)
 
 pub Conversation is store.Row
 
 pub fn Conversation.new() -> Conversation { Conversation {} }
 
 fn Conversation.awaits_client(self) -> Bool { @last_heard < @last_line }
+
+pub fn Conversation.job(self) -> Job? { @attention?.job }
 
 // How many of the client's lines she has yet to answer.
 pub fn Conversation.backlog(self) -> Int { @unread.size + @in_hand.size }
@@ -81,12 +98,19 @@ pub fn Conversation.hear(edit self) -> LineNumber {
 pub fn Conversation.read(edit self, now: Now, timeout: Uptime) {
   claim @unread.is_empty() and @in_hand == old @in_hand + old @unread
 
-  // The silence before a line that she reads is never charged, since she may have been waiting.
-  claim if not (old @unread).is_empty() and @last_heard == @last_line { @attention?.since == now }
+  spec was_running = old @attention is some(was) and now.uptime <= was.expires
+  spec had_job = was_running and (old @attention)?.job is not none
 
-  // Looking again leaves a running clock as it was. Any other clock is new.
-  claim if (old @unread).is_empty() and old @attention is some(was) and now.uptime <= was.expires {
-    @attention == was
+  // Outside a job, the silence before a line that she reads is free, since she may have been
+  // waiting.
+  claim if not had_job and not (old @unread).is_empty() and @last_heard == @last_line {
+    @attention?.since == now
+  }
+
+  // Looking again leaves a running clock as it was, and any read leaves a job. Any other clock is
+  // new.
+  claim if had_job or (was_running and (old @unread).is_empty()) {
+    @attention == old @attention
   } else {
     @attention is none or @attention == Attention { since: now, expires: now.uptime + timeout }
   }
@@ -95,7 +119,7 @@ pub fn Conversation.read(edit self, now: Now, timeout: Uptime) {
   if @unread.is_empty() and @attention is not none { return }
 
   @in_hand.append(replace(edit @unread, []))
-  if @in_hand.is_empty() or @awaits_client() { return }
+  if @in_hand.is_empty() or @awaits_client() or @job() is not none { return }
 
   @attention = Attention { since: now, expires: now.uptime + timeout }
 }
@@ -105,51 +129,80 @@ pub fn Conversation.reply(edit self, now: Uptime) -> Stretch? {
   claim @last_line == old @last_line + 1 and @unread == old @unread
   claim @attention is none and @in_hand.is_empty()
 
-  // A stretch lies between her reading and her reply, and points to both.
+  // A stretch lies between the start of its clock and her reply, and points to both.
   claim if result is some(stretch) {
     old @attention is some(ended)
       and ended.since.uptime.micros() <= stretch.span.start * 1_000_000
       and stretch.span.end * 1_000_000 <= now.micros()
       and now <= ended.expires
-      and (old @in_hand).first() == stretch.evidence.first
-      and (old @in_hand).last() == stretch.evidence.last
       and stretch.evidence.began_at == ended.since.date
       and stretch.evidence.reply == @last_line
+      and stretch.evidence.is_job == (ended.job is not none)
+      and if ended.job is some(job) {
+        stretch.evidence.first == job.line
+          and stretch.evidence.last == job.line
+          and stretch.span.end - stretch.span.start <= job.limit
+      } else {
+        (old @in_hand).first() == stretch.evidence.first
+          and (old @in_hand).last() == stretch.evidence.last
+      }
   }
 
-  // If she replies in time, she loses less than two seconds to rounding.
+  // If she replies in time, she loses less than two seconds to rounding, or has a job's whole
+  // limit.
   claim if old @attention is some(ended) and now <= ended.expires {
     spec seconds = if result is some(stretch) { stretch.span.end - stretch.span.start } else { 0 }
     (seconds + 2) * 1_000_000 > now.micros() - ended.since.uptime.micros()
+      or ended.job?.limit == seconds
   }
 
   @expire(now)
   stretch = @stretch_until(now, reply: @last_line + 1)
-  @skip()
+  @attention = none
+  @in_hand.clear()
   @last_line += 1
   stretch
 }
 
 fn Conversation.stretch_until(self, now: Uptime, reply: LineNumber) -> Stretch? {
   attention = try @attention
-  if attention.first_second() >= now.seconds() { return none }
+  start = attention.first_second()
+  if start >= now.seconds() { return none }
 
-  Stretch {
-    span: Span { start: attention.first_second(), end: now.seconds() },
-    evidence: Evidence {
-      first: @in_hand[0],
-      last: @in_hand[@in_hand.size - 1],
-      began_at: attention.since.date,
-      reply,
-    },
+  began_at = attention.since.date
+  match attention.job {
+    some(job) => Stretch {
+      span: Span { start, end: min(now.seconds(), start + job.limit) },
+      evidence: Evidence { first: job.line, last: job.line, began_at, reply, is_job: true },
+    }
+    none => Stretch {
+      span: Span { start, end: now.seconds() },
+      evidence: Evidence { first: @in_hand[0], last: @in_hand[@in_hand.size - 1], began_at, reply },
+    }
   }
 }
 
-// The lines in hand need no more answer.
+// The line that she has just sent announces a job. She has `timeout` past its limit to close it.
+pub fn Conversation.open_job(edit self, limit: Limit, now: Now, timeout: Uptime) {
+  @attention = Attention {
+    since: now,
+    expires: now.uptime + 1s * limit + timeout,
+    job: Job { line: @last_line, limit },
+  }
+}
+
+// Closes the job with no charge.
+pub fn Conversation.drop_job(edit self, now: Uptime) {
+  @expire(now)
+  if @job() is none { fail Refusal.no_job }
+  @attention = none
+}
+
+// The lines in hand need no more answer. A job doesn't depend on them, and goes on.
 pub fn Conversation.skip(edit self) {
   claim @unread == old @unread
 
-  @attention = none
+  if @job() is none { @attention = none }
   @in_hand.clear()
 }
 
@@ -169,7 +222,7 @@ pub fn Conversation.expire(edit self, now: Uptime) {
   if @attention is some(attention) and attention.has_expired(now) { @look_away() }
 }
 
-// Everything that can happen in a conversation while the client says nothing.
+// Everything that can happen in a conversation while the client says nothing and she opens no job.
 pub type Move =
   | read(Now, timeout: Uptime)
   | reply(Uptime)
@@ -177,6 +230,7 @@ pub type Move =
   | put_back
   | look_away
   | expire(Uptime)
+  | drop_job(Uptime)
 
 fn Conversation.make_move(edit self, move: Move) -> Stretch? {
   match move {
@@ -186,13 +240,15 @@ fn Conversation.make_move(edit self, move: Move) -> Stretch? {
     :put_back => @put_back()
     :look_away => @look_away()
     :expire(now) => @expire(now)
+    :drop_job(now) => @drop_job(now) catch _ {}
   }
 
   none
 }
 
 // **Waiting is free.** Once she has sent a line, nothing that she does, at any time or in any
-// order, makes another stretch until the client writes. This is only here to be proved.
+// order, makes another stretch until the client writes or she opens a job. This is only here to be
+// proved.
 pub fn is_waiting_free(take conversation: Conversation, replied_at: Uptime, later: [Move]) -> Bool {
   claim result
 

@@ -96,3 +96,65 @@ test "a full backlog opens up when she answers" {
   _ = conversation.reply(1s)
   expect conversation.hear() == max_backlog + 2
 }
+
+// ## Jobs
+
+// She announced an hour's job at this time, in line 1.
+fn job_opened_at(uptime: Uptime) -> Conversation {
+  var conversation = Conversation()
+  _ = conversation.reply(uptime)
+  conversation.open_job(3_600, Now { uptime, date: Moment.epoch() + uptime }, timeout)
+  conversation
+}
+
+test "a job runs from its line to her next, whatever is read or skipped in between" {
+  var conversation = job_opened_at(100s)
+  _ = conversation.hear()
+  conversation.read_at(20m)
+  conversation.put_back()
+  expect conversation.unread == [2]
+  conversation.read_at(30m)
+  conversation.skip()
+  expect conversation.backlog() == 0
+  expect conversation.reply(50m) == Stretch {
+    span: Span { start: 100, end: 3_000 },
+    evidence: Evidence {
+      first: 1,
+      last: 1,
+      began_at: Moment.epoch() + 100s,
+      reply: 3,
+      is_job: true,
+    },
+  }
+}
+
+test "a job has only whole seconds, and is cut off once they reach its limit" {
+  (closed_at, end): (Duration, Int?) = each((1.9s, none), (2s, 2), (1h + 0.9s, 3_600), (65m, 3_601))
+  var conversation = job_opened_at(0.5s)
+  expect conversation.reply(closed_at)?.span == end.map(it => Span { start: 1, end: it })
+}
+
+test "a job can be closed up to the timeout past its limit, and no later" {
+  var in_time = job_opened_at(0s), late = job_opened_at(0s)
+  expect in_time.reply(1h + timeout)?.span == Span { start: 0, end: 3_600 }
+  expect late.reply(1h + timeout + 1us) is none
+  expect in_time.expiries == 0 and late.expiries == 1
+}
+
+test "only an open job can be dropped, and it's then free" {
+  var open = job_opened_at(0s), expired = job_opened_at(0s), reading = question_read_at(0s)
+  open.drop_job(65m)
+  expect open.reply(66m) is none and open.expiries == 0
+  expect expired.drop_job(71m) fails :no_job
+  expect reading.drop_job(1m) fails :no_job
+  expect reading == question_read_at(0s)
+}
+
+test "a line that she read during a job gets a clock only if she reads it afterward" {
+  var conversation = job_opened_at(0s)
+  _ = conversation.hear()
+  conversation.read_at(69m)
+  if each(false, true) { conversation.drop_job(70m) }
+  conversation.read_at(71m)
+  expect conversation.reply(72m)?.span == Span { start: 71 * 60, end: 72 * 60 }
+}

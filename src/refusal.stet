@@ -6,6 +6,7 @@ pub table Refusal | advice: Str {
   full            | "there's no room for another client"
   missing         | "no client has that name"
   no_charge       | "no charge on their timesheet has that reply number, but another clock may still be holding it up"
+  no_job          | "that client has no open job"
   too_long        | "that line is too long"
   backlog         | "too many of your lines are waiting for an answer"
   bad_text        | "a message is 1 to 4096 bytes of UTF-8, with no control characters"

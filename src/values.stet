@@ -4,10 +4,14 @@ import time
 const max_name_size = 32
 const max_message_size = 4_096
 const max_prepaid = 1_000_000 * 3_600
+const max_limit = 8 * 3_600
 
 // All the seconds that a client has ever paid for, and a payment or a correction to them.
 pub type Prepaid = Int where 0 <= it <= max_prepaid
 pub type Credit = Int where -max_prepaid <= it <= max_prepaid
+
+// The most seconds that a job may cost.
+pub type Limit = Int where 1 <= it <= max_limit
 
 // A client's name. It's one word, so it can't pass for more than one field of a reply.
 pub type Name = Text where is_name(it)
