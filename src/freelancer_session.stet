@@ -50,15 +50,23 @@ fn FreelancerSession.respond(
   edit connection: listener.Connection,
   request: FreelancerRequest,
 ) {
-  // **Her line goes to the client she named.** Only a `SAY` saves one, and it saves just her words.
+  // **Her line goes to the client she named.** Only a `SAY` or a `WORK` saves one, and it saves
+  // just her words and her limit.
   claim before Transcript.add(_, client, _, line) {
-    request == :say(client, line.text) and line.author is :freelancer
+    line.author is :freelancer and match line.limit {
+      some(limit) => request == :work(client, limit, line.text)
+      none => request == :say(client, line.text)
+    }
   }
 
   // A clock, a payment, a charge or a token is only touched for the client she named, by the
   // command for that.
   claim before State.read(_, client, _, timeout) {
     request == :read(client) and timeout == @timing.attention
+  }
+
+  claim before State.work(_, client, limit, text, _, timeout) {
+    request == :work(client, limit, text) and timeout == @timing.attention
   }
 
   claim before State.skip(_, client, _) { request == :skip(client) }
@@ -87,6 +95,10 @@ fn FreelancerSession.respond(
     }
     :say(name, text) => {
       number = @change((state, now) => state.reply(name, text, now))
+      connection.send("OK {number}\n")
+    }
+    :work(name, limit, text) => {
+      number = @change((state, now) => state.work(name, limit, text, now, @timing.attention))
       connection.send("OK {number}\n")
     }
     :skip(name) => {

@@ -25,7 +25,7 @@ type Timeout = Duration where it > 0s
 
 data Options is cli.Cli {
   listen: net.Address,       // where the freelancer and her clients connect
-  attention: Timeout = 30m,  // how long after reading a line she may reply and still bill it
+  attention: Timeout = 30m,  // how long after a read, or a job's limit, her reply still bills it
 }
 
 // Nothing reads or saves a line, or starts a session, without going through the check of a token.
@@ -46,9 +46,11 @@ claim never uses State.waive except [freelancer_session.FreelancerSession.respon
 claim never uses State.add_client except [freelancer_session.FreelancerSession.respond]
 claim never uses State.rekey except [freelancer_session.FreelancerSession.respond]
 claim never uses State.read except [freelancer_session.FreelancerSession.respond]
+claim never uses State.work except [freelancer_session.FreelancerSession.respond]
 claim never uses State.skip except [freelancer_session.FreelancerSession.respond]
 claim never uses State.take_seat except [freelancer_session.serve]
 claim never uses Conversation.read except [State.read]
+claim never uses Conversation.open_job except [State.work]
 
 // Lines are only read to be sent, so no change can copy their words anywhere else.
 claim never uses Transcript.page except [session.send_lines]

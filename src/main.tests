@@ -112,7 +112,7 @@ test "a client can't use her commands" {
     _ = connect_client("acme")
     for request in [
       "ADD bolt", "REKEY acme", "READ acme", "SKIP acme", "CREDIT acme 1h", "CLIENTS",
-      "WAIVE acme 2",
+      "WAIVE acme 2", "WORK acme 1h x",
     ] {
       expect send("acme", request) == ["ERR unknown that isn't a command, try HELP"]
     }
@@ -602,6 +602,152 @@ test "waiving a charge of no seconds adds its row, and sends no notice" {
       "WAIVED bolt TIME returned=0:00:00 reply=2",
       "OK 0:00:00",
     ]
+  })
+}
+
+// ## Jobs
+
+// Sends a request just in time to start a clock on this second, and expects this answer.
+fn begin_at(after_nine: Duration, request: Str, answer: Str) {
+  wait_until(after_nine - margin)
+  expect ask("her", request).last() == "{answer}"
+}
+
+// The same, but just late enough to stop one. A job that this opens begins a second later.
+fn end_at(after_nine: Duration, request: Str, answer: Str) {
+  begin_at(after_nine + margin * 2, request, answer)
+}
+
+fn charges() -> List<Text> {
+  ask_dated("her", "TIMESHEET {all_days}").filter(row => row.starts_with("CHARGE "))
+}
+
+fn acme_clock() -> Text { "{ask("her", "CLIENTS")[0].cut_last('=').1 else ""}" }
+
+// Returns her notices.
+fn sign_her_in_again() -> List<Text> {
+  close("her")
+  rows = send("her", "LOGIN {her_token}")
+  expect rows[0] == "OK freelancer maya"
+  rows[1..]
+}
+
+test "a job shows its limit, outlasts reads and sign-ins, and is charged when she closes it" {
+  with_morning(() => {
+    read_at(0m, ["acme"])
+    end_at(2m, "WORK acme 2h on it", "OK 2")
+    expect receive("acme") == ["* LINE acme 2 TIME work=2:00:00 on it", "* BALANCE acme 9:58:00"]
+    history: List<Text> = ["LINE acme 2 2027-01-08T09:02:00Z work=2:00:00 on it", "OK"]
+    expect ask_dated("acme", "HISTORY 2 2") == history
+    expect ask_dated("her", "HISTORY acme 2 2") == history
+
+    wait_until(30m)
+    expect send("acme", "SAY any news?") == ["OK 3"]
+    expect ask("her", "READ acme\nSKIP acme") == ["LINE acme 3 TIME client any news?", "OK", "OK"]
+    wait_until(50m)
+    expect sign_her_in_again() == ["* WAITING bolt 1"]
+    _ = send("her", "REKEY acme")
+    expect acme_clock() == "job"
+
+    end_at(77m + 1s, "SAY acme fixed", "OK 4")
+    expect receive("bolt").is_empty()
+    expect ask_dated("her", "TIMESHEET 2027-01-08 2027-01-08 acme") == [
+      "CHARGE acme 2027-01-08T09:00:00Z attended=0:02:00 billed=0:02:00 read=1-1 reply=2",
+      "CHARGE acme 2027-01-08T09:02:00Z attended=1:15:00 billed=1:15:00 work=2 reply=4",
+      "TOTAL acme 1:17:00",
+      "OK 1:17:00",
+    ]
+    expect ask("her", "WAIVE acme 4") == ["OK 9:58:00"]
+  })
+}
+
+test "a question by SAY makes the wait free, and another WORK carries on" {
+  with_morning(() => {
+    begin_at(0m, "WORK acme 1h starting", "OK 2")
+    end_at(10m, "SAY acme which branch?", "OK 3")
+    wait_until(2h)
+    expect ask("acme", "SAY main") == ["OK 4"]
+    begin_at(2h + 5m, "READ acme", "OK")
+    end_at(2h + 6m, "WORK acme 1h thanks", "OK 5")
+    end_at(3h + 1s, "WORK acme 1h nearly there", "OK 6")
+    end_at(3h + 45m + 2s, "SAY acme done", "OK 7")
+    expect charges() == [
+      "CHARGE acme 2027-01-08T09:00:00Z attended=0:10:00 billed=0:10:00 work=2 reply=3",
+      "CHARGE acme 2027-01-08T11:05:00Z attended=0:01:00 billed=0:01:00 read=1-4 reply=5",
+      "CHARGE acme 2027-01-08T11:06:00Z attended=0:54:00 billed=0:54:00 work=5 reply=6",
+      "CHARGE acme 2027-01-08T12:00:01Z attended=0:45:00 billed=0:45:00 work=6 reply=7",
+    ]
+    expect ask("acme", "BALANCE") == ["OK 8:10:00"]
+  })
+}
+
+// She opens a job for acme at 9:00, and attends to bolt from 9:20 to 9:30.
+fn answer_bolt_during_job() {
+  begin_at(0m, "WORK acme 2h on it", "OK 2")
+  read_at(20m, ["bolt"])
+  reply_at(30m, ["bolt"])
+  expect charges().is_empty()
+}
+
+test "a job holds up a stretch that it overlaps, and then shares it" {
+  with_morning(() => {
+    answer_bolt_during_job()
+    end_at(1h, "SAY acme done", "OK 3")
+    expect charges() == [
+      "CHARGE acme 2027-01-08T09:00:00Z attended=1:00:00 billed=0:55:00 work=2 reply=3",
+      "CHARGE bolt 2027-01-08T09:20:00Z attended=0:10:00 billed=0:05:00 read=1-1 reply=2",
+    ]
+  })
+}
+
+test "two jobs over midnight share their hour, on the day that they began" {
+  with_morning(() => {
+    move_clock(14h + 30m)
+    begin_at(0m, "WORK acme 8h on it\nWORK bolt 8h on it", "OK 2")
+    end_at(1h, "SAY acme done\nSAY bolt done", "OK 3")
+    expect charges() == [
+      "CHARGE acme 2027-01-08T23:30:00Z attended=1:00:00 billed=0:30:00 work=2 reply=3",
+      "CHARGE bolt 2027-01-08T23:30:00Z attended=1:00:00 billed=0:30:00 work=2 reply=3",
+    ]
+    expect ask("her", "TIMESHEET 2027-01-08 2027-01-08").last() == "OK 1:00:00"
+    expect ask("her", "TIMESHEET 2027-01-09 2027-01-09")
+      == ["TOTAL acme 0:00:00", "TOTAL bolt 0:00:00", "OK 0:00:00"]
+  })
+}
+
+test "a client who has never written or paid can have a job, and sees it when they sign in" {
+  with_morning(() => {
+    token = add_client("cove")
+    begin_at(1m, "WORK cove 45m setting up", "OK 1")
+    end_at(11m, "SAY cove ready", "OK 2")
+    expect send("cove", "LOGIN {token}\nBALANCE") == [
+      "OK client cove",
+      "* LINE cove 1 TIME work=0:45:00 setting up",
+      "* LINE cove 2 TIME freelancer ready",
+      "OK -0:10:00",
+    ]
+  })
+}
+
+fn expect_refused(connection: Str, request: Str, code: Str) {
+  expect ask(connection, request)[..] is [row] and row.starts_with("ERR {code} ")
+}
+
+test "a refused request saves no line, and leaves the job as it was" {
+  with_morning(() => {
+    begin_at(0m, "WORK acme 1h on it", "OK 2")
+    for words in ["0s x", "-1h x", "8h1s x", "1500ms x", "on it"] {
+      expect_refused("her", "WORK acme {words}", "bad_limit")
+    }
+
+    expect_refused("her", "WORK acme 1h", "bad_text")
+    expect_refused("her", "WORK cove 1h x", "missing")
+    expect_refused("acme", "WORK acme 1h x", "unknown")
+
+    end_at(10m, "SAY acme done", "OK 3")
+    expect charges()
+      == ["CHARGE acme 2027-01-08T09:00:00Z attended=0:10:00 billed=0:10:00 work=2 reply=3"]
+    expect ask("her", "HELP").any(row => row.starts_with("HELP WORK client limit text: "))
   })
 }
 

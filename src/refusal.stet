@@ -11,6 +11,7 @@ pub table Refusal | advice: Str {
   backlog         | "too many of your lines are waiting for an answer"
   bad_text        | "a message is 1 to 4096 bytes of UTF-8, with no control characters"
   bad_amount      | "write whole seconds, as in 10h, 1h30m or -45s"
+  bad_limit       | "a job's limit is whole seconds from 1s to 8h, as in 45m or 1h30m"
   range           | "prepaid time has to stay between 0 and a million hours"
   bad_lines       | "give the first line's number and then the last's, as in 3 7"
   bad_days        | "give the first day and then the last, as in 2027-01-01 2027-01-31"

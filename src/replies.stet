@@ -1,6 +1,6 @@
 // The rows that the server sends.
 import time
-import ./conversation { LineNumber, Stretch }
+import ./conversation { Conversation, LineNumber, Stretch }
 import ./state { Client, Entry }
 import ./transcript { Line }
 import ./values { Name }
@@ -9,7 +9,8 @@ import ./values { Name }
 pub const notice = "* "
 
 pub fn line(client: Name, number: LineNumber, said: Line) -> Text {
-  "LINE {client} {number} {timestamp(said.at)} {said.author.name} {said.text}\n"
+  label = if said.limit is some(limit) { "work={hours(limit)}" } else { "{said.author.name}" }
+  "LINE {client} {number} {timestamp(said.at)} {label} {said.text}\n"
 }
 
 pub fn waiting_notice(client: Name, lines: Int) -> Text { "{notice}WAITING {client} {lines}\n" }
@@ -22,19 +23,30 @@ pub fn balance_notice(client: Name, seconds: Int) -> Text {
 
 pub fn account(name: Name, client: Client) -> Text {
   conversation = client.conversation
-  clock = if conversation.attention is none { "stopped" } else { "running" }
+  clock = clock_status(conversation)
   "CLIENT {name} prepaid={hours(client.prepaid)} billed={hours(client.net_billed())}"
     + " left={hours(client.balance())} unread={conversation.unread.size}"
     + " in-hand={conversation.in_hand.size} clock={clock}\n"
+}
+
+fn clock_status(conversation: Conversation) -> Text {
+  clock = conversation.attention else return "stopped"
+  if clock.job is none { "running" } else { "job" }
 }
 
 // A charge's row, and its waiver's if it has one.
 pub fn timesheet_rows(entry: Entry) -> Text {
   charge = entry.charge
   Stretch { span, evidence } = charge.stretch
+  lines = if evidence.is_job {
+    "work={evidence.first}"
+  } else {
+    "read={evidence.first}-{evidence.last}"
+  }
+
   row =
     "CHARGE {charge.client} {timestamp(evidence.began_at)} attended={hours(span.end - span.start)}"
-      + " billed={hours(charge.seconds)} read={evidence.first}-{evidence.last} reply={evidence.reply}\n"
+      + " billed={hours(charge.seconds)} {lines} reply={evidence.reply}\n"
 
   waiver = entry.waiver else return row
   "{row}WAIVED {waiver.client} {timestamp(waiver.at)} returned={hours(waiver.seconds)}"

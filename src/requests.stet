@@ -1,7 +1,7 @@
 // Parses a line into a request. README.md describes the commands.
 import time
 import ./refusal { Refusal }
-import ./values { Credit, LineRange, Message, Name, Period }
+import ./values { Credit, Limit, LineRange, Message, Name, Period }
 
 pub const max_size = 8_192
 
@@ -12,6 +12,7 @@ pub type FreelancerRequest =
   | rekey(Name)
   | read(Name)
   | say(Name, Message)
+  | work(Name, Limit, Message)
   | skip(Name)
   | credit(Name, Credit)
   | waive(Name, reply: Size?)  // None if the word isn't a number, which no charge has.
@@ -31,6 +32,7 @@ pub type ClientRequest =
 pub const freelancer_help = """
   HELP READ client: shows their unanswered lines, and starts their clock
   HELP SAY client text: sends them a line, and stops their clock
+  HELP WORK client limit text: does what SAY does, and opens a job that's billed up to the limit, until your next line to them
   HELP SKIP client: stops their clock with no charge, if what you read needs no answer
   HELP HISTORY client first last: shows those lines of their conversation, at no charge
   HELP TIMESHEET first-day last-day [client]: lists the charges, and the lines behind each
@@ -71,6 +73,11 @@ pub fn parse_freelancer(line: [u8]) -> FreelancerRequest {
       (name, text) = rest.cut(' ')
       :say(parse_name(name), parse_message(text else ""))
     }
+    ("WORK", _) => {
+      (name, job) = rest.cut(' ')
+      (limit, text) = (job else "").cut(' ')
+      :work(parse_name(name), parse_limit(limit), parse_message(text else ""))
+    }
     ("SKIP", [name]) => :skip(parse_name(name))
     ("CREDIT", [name, amount]) => :credit(parse_name(name), parse_credit(amount))
     ("WAIVE", [name, reply]) => :waive(parse_name(name), parse_line_number(reply))
@@ -107,9 +114,18 @@ fn parse_name(word: Str) -> Name { Name.of(word) else fail Refusal.bad_name }
 fn parse_message(text: Str) -> Message { Message.of(text) else fail Refusal.bad_text }
 
 fn parse_credit(word: Str) -> Credit {
-  amount = time.parse_duration(word) else fail Refusal.bad_amount
-  if amount != amount.round_down(1s) { fail Refusal.bad_amount }
-  Credit.of(amount.seconds()) else fail Refusal.range
+  seconds = parse_seconds(word) else fail Refusal.bad_amount
+  Credit.of(seconds) else fail Refusal.range
+}
+
+fn parse_limit(word: Str) -> Limit {
+  seconds = parse_seconds(word) else fail Refusal.bad_limit
+  Limit.of(seconds) else fail Refusal.bad_limit
+}
+
+fn parse_seconds(word: Str) -> Int? {
+  amount = try time.parse_duration(word)
+  if amount == amount.round_down(1s) { amount.seconds() } else { none }
 }
 
 fn parse_lines(first_word: Str, last_word: Str) -> LineRange {

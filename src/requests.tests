@@ -9,6 +9,13 @@ expect parse_freelancer("CREDIT acme 10") fails :bad_amount
 expect parse_freelancer("CREDIT acme 1500ms") fails :bad_amount
 expect parse_freelancer("CREDIT acme 1000001h") fails :range
 
+expect parse_freelancer("work acme 1h30m  on it ") == :work("acme", 5_400, " on it ")
+expect parse_freelancer("WORK acme 1s 2h") == :work("acme", 1, "2h")
+expect parse_freelancer("WORK acme 8h x") == :work("acme", 28_800, "x")
+expect parse_freelancer("WORK acme 1000001h x") fails :bad_limit
+expect parse_freelancer("WORK acme") fails :bad_limit
+expect parse_freelancer("WORK Acme 0s") fails :bad_name
+
 expect parse_freelancer("waive acme 2") == :waive("acme", 2)
 expect parse_freelancer("WAIVE acme") fails :unknown
 

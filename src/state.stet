@@ -5,12 +5,14 @@ part state_rules, state_terms
 import time
 import server/saved_state
 import server/store
-import ./conversation { Attention, Conversation, LineNumber, max_backlog, Now, Stretch, Uptime }
+import ./conversation {
+  Attention, Conversation, Job, LineNumber, max_backlog, Now, Stretch, Uptime,
+}
 import ./meter { Charge, Meter }
 import ./refusal { Dismissal, Refusal }
 import ./tokens { Digest }
 import ./transcript { Line, Transcript }
-import ./values { Credit, Message, Name, Period, Prepaid }
+import ./values { Credit, Limit, Message, Name, Period, Prepaid }
 
 const max_clients = 1_000
 const charges_per_page = 100
@@ -87,12 +89,12 @@ pub const database = saved_state.Database<State>.new()
 
 // ## Signing in
 
-// She has been away for who knows how long, so any clock that she left running is dropped. And the
+// She has been away for who knows how long, so any clock but a job is dropped. And the
 // reply to any `READ` may have been lost with her last connection.
 pub fn State.take_seat(edit self, now: Uptime) -> Seat {
   claim @keeps_accounts(old self)
   claim if (old self).is_valid() { @is_valid() }
-  claim every name: Name { @clock_of(name) is none }
+  claim every name: Name { @clock_of(name) == (old self).job_at(name, now) }
   claim @is_seated(result) and Int(result) > Int(old @seat)
 
   // **She misses no line.** Every line that was unanswered is now unread, and in the same order.
@@ -105,7 +107,6 @@ pub fn State.take_seat(edit self, now: Uptime) -> Seat {
   }
 
   @put_back_lines()
-  prove every name: Name { @clock_of(name) is none }
   @settle(now)
   @seat = Seat(Int(@seat) + 1)
   @seat
@@ -231,8 +232,11 @@ pub fn State.read(edit self, name: Name, now: Now, timeout: Uptime) -> List<Line
     clock.expires <= clock.since.uptime + timeout
   }
 
-  // A new clock lasts for just the timeout, and none takes in the wait for an unread line.
-  claim if @clock_of(name) is some(clock) and (old @clients).row(name) is some(client) {
+  // A job goes on. Any new clock lasts for just the timeout, and only a job takes in the wait for
+  // an unread line.
+  claim if (old self).job_at(name, now.uptime) is some(job) {
+    @clock_of(name) == job
+  } else if @clock_of(name) is some(clock) and (old @clients).row(name) is some(client) {
     clock == Attention { since: now, expires: now.uptime + timeout }
       or (client.conversation.unread.is_empty() and client.conversation.attention == clock)
   }
@@ -243,12 +247,19 @@ pub fn State.read(edit self, name: Name, now: Now, timeout: Uptime) -> List<Line
   })
 }
 
-pub fn State.reply(edit self, name: Name, text: Message, now: Now) -> LineNumber {
+// Saves her line, which shows `limit` if there's one, and ends the client's stretch or job.
+pub fn State.reply(
+  edit self,
+  name: Name,
+  text: Message,
+  now: Now,
+  limit: Limit? = none,
+) -> LineNumber {
   claim @keeps_accounts(old self)
   claim if (old self).is_valid() { @is_valid() }
   claim succeeds == ((old @clients).row(name) is not none)
   claim if succeeds {
-    line = Line { author: :freelancer, at: now.date, text }
+    line = Line { author: :freelancer, at: now.date, text, limit }
     @transcript.adds_just(old @transcript, (name, result), line)
   }
 
@@ -265,7 +276,7 @@ pub fn State.reply(edit self, name: Name, text: Message, now: Now) -> LineNumber
   ended = @edit_client(name, client => client.conversation.reply(now.uptime))
   if ended is some(stretch) { @meter.add(name, stretch) }
   number = @client(name).conversation.last_line
-  @transcript.add(name, number, Line { author: :freelancer, at: now.date, text })
+  @transcript.add(name, number, Line { author: :freelancer, at: now.date, text, limit })
   number
 }
 
@@ -274,12 +285,41 @@ fn stretch_ended(take conversation: Conversation, now: Uptime) -> Stretch? {
   conversation.reply(now)
 }
 
+// Replies, and opens a job. She has `timeout` past its limit to close it.
+pub fn State.work(
+  edit self,
+  name: Name,
+  limit: Limit,
+  text: Message,
+  now: Now,
+  timeout: Uptime,
+) -> LineNumber {
+  claim @keeps_accounts(old self)
+  claim if (old self).is_valid() { @is_valid() }
+  claim succeeds == ((old @clients).row(name) is not none)
+  claim @leaves_others_alone(old self, name)
+
+  // The job begins with its line, and has the limit that the line shows.
+  claim if succeeds {
+    line = Line { author: :freelancer, at: now.date, text, limit }
+    @transcript.adds_just(old @transcript, (name, result), line)
+      and @clock_of(name) is some(clock)
+      and clock.since == now
+      and clock.expires == now.uptime + 1s * limit + timeout
+      and clock.job == Job { line: result, limit }
+  }
+
+  number = @reply(name, text, now, limit)
+  @edit_client(name, client => client.conversation.open_job(limit, now, timeout))
+  number
+}
+
 pub fn State.skip(edit self, name: Name, now: Uptime) {
   claim @keeps_accounts(old self)
   claim if (old self).is_valid() { @is_valid() }
   claim succeeds == ((old @clients).row(name) is not none)
   claim @leaves_others_alone(old self, name)
-  claim @clock_of(name) is none and @meter == old @meter
+  claim @clock_of(name) == (old self).job_at(name, now) and @meter == old @meter
 
   @edit_client(name, client => {
     client.conversation.expire(now)

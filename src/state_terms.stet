@@ -9,6 +9,12 @@ spec fn State.clock_of(self, name: Name) -> Attention? {
   @clients.row(name)?.conversation.attention
 }
 
+// The client's clock, if it's a job that hasn't run out by then.
+spec fn State.job_at(self, name: Name, now: Uptime) -> Attention? {
+  clock = try @clock_of(name)
+  if clock.job is not none and now <= clock.expires { clock } else { none }
+}
+
 spec fn State.billed_to(self, name: Name) -> Int { @clients.row(name)?.billed else 0 }
 
 spec fn State.waived_for(self, name: Name) -> Int { @clients.row(name)?.waived else 0 }

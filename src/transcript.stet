@@ -1,12 +1,15 @@
 // Everything that has been said. Lines can only be read one conversation at a time.
 import server/store
 import ./conversation { LineNumber }
-import ./values { Message, Name }
+import ./values { Limit, Message, Name }
 
 const page_size = 100
 
 pub type Author = client | freelancer
-pub data Line { author: Author, at: Moment, text: Message }
+
+// It has a limit if it's a line of hers that opened a job.
+pub data Line { author: Author, at: Moment, text: Message, limit: Limit? = none }
+
 pub type LineKey = (Name, LineNumber)
 
 pub type Transcript { lines: store.Table<LineKey, Line, store.OnDisk> = store.Table() }
