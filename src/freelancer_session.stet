@@ -69,6 +69,7 @@ fn FreelancerSession.respond(
     request == :work(client, limit, text) and timeout == @timing.attention
   }
 
+  claim before State.drop_job(_, client, _) { request == :drop(client) }
   claim before State.skip(_, client, _) { request == :skip(client) }
   claim before State.credit(_, client, seconds) { request == :credit(client, seconds) }
   claim before State.waive(_, client, reply, _) { request == :waive(client, reply) }
@@ -100,6 +101,10 @@ fn FreelancerSession.respond(
     :work(name, limit, text) => {
       number = @change((state, now) => state.work(name, limit, text, now, @timing.attention))
       connection.send("OK {number}\n")
+    }
+    :drop(name) => {
+      @change((state, now) => state.drop_job(name, now.uptime))
+      connection.send("OK\n")
     }
     :skip(name) => {
       @change((state, now) => state.skip(name, now.uptime))

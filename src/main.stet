@@ -40,13 +40,14 @@ claim never uses Transcript.add except [
 claim never uses client_session.serve except [door.admit]
 claim never uses freelancer_session.serve except [door.admit]
 
-// Only her commands move a payment, waive a charge, give out a token, or start or skip a clock.
+// Only her commands move a payment, waive a charge, give out a token, or start or drop a clock.
 claim never uses State.credit except [freelancer_session.FreelancerSession.respond]
 claim never uses State.waive except [freelancer_session.FreelancerSession.respond]
 claim never uses State.add_client except [freelancer_session.FreelancerSession.respond]
 claim never uses State.rekey except [freelancer_session.FreelancerSession.respond]
 claim never uses State.read except [freelancer_session.FreelancerSession.respond]
 claim never uses State.work except [freelancer_session.FreelancerSession.respond]
+claim never uses State.drop_job except [freelancer_session.FreelancerSession.respond]
 claim never uses State.skip except [freelancer_session.FreelancerSession.respond]
 claim never uses State.take_seat except [freelancer_session.serve]
 claim never uses Conversation.read except [State.read]

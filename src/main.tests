@@ -112,7 +112,7 @@ test "a client can't use her commands" {
     _ = connect_client("acme")
     for request in [
       "ADD bolt", "REKEY acme", "READ acme", "SKIP acme", "CREDIT acme 1h", "CLIENTS",
-      "WAIVE acme 2", "WORK acme 1h x",
+      "WAIVE acme 2", "WORK acme 1h x", "DROP acme",
     ] {
       expect send("acme", request) == ["ERR unknown that isn't a command, try HELP"]
     }
@@ -700,6 +700,20 @@ test "a job holds up a stretch that it overlaps, and then shares it" {
   })
 }
 
+test "a job that she drops is free, and the other client pays for the overlap" {
+  with_morning(() => {
+    answer_bolt_during_job()
+    wait_until(1h)
+    expect send("her", "DROP acme") == ["OK", "* BALANCE bolt 9:50:00"]
+    expect_refused("her", "DROP acme", "no_job")
+    expect receive("acme") == ["* LINE acme 2 TIME work=2:00:00 on it"]
+
+    end_at(61m, "SAY acme never mind", "OK 3")
+    expect charges()
+      == ["CHARGE bolt 2027-01-08T09:20:00Z attended=0:10:00 billed=0:10:00 read=1-1 reply=2"]
+  })
+}
+
 test "two jobs over midnight share their hour, on the day that they began" {
   with_morning(() => {
     move_clock(14h + 30m)
@@ -741,13 +755,15 @@ test "a refused request saves no line, and leaves the job as it was" {
     }
 
     expect_refused("her", "WORK acme 1h", "bad_text")
-    expect_refused("her", "WORK cove 1h x", "missing")
-    expect_refused("acme", "WORK acme 1h x", "unknown")
+    for request in ["WORK cove 1h x", "DROP cove"] { expect_refused("her", request, "missing") }
+    for request in ["WORK acme 1h x", "DROP acme"] { expect_refused("acme", request, "unknown") }
 
     end_at(10m, "SAY acme done", "OK 3")
     expect charges()
       == ["CHARGE acme 2027-01-08T09:00:00Z attended=0:10:00 billed=0:10:00 work=2 reply=3"]
-    expect ask("her", "HELP").any(row => row.starts_with("HELP WORK client limit text: "))
+    for usage in ["WORK client limit text", "DROP client"] {
+      expect ask("her", "HELP").any(row => row.starts_with("HELP {usage}: "))
+    }
   })
 }
 
@@ -782,6 +798,8 @@ test "she's told once that a clock has run out, and no client is" {
     read_at(0m, ["acme", "bolt"])
     wait_until(5m)
     expect send("her", "SKIP bolt") == ["OK"]
+    expect_refused("her", "DROP acme", "no_job")
+    expect acme_clock() == "running"
     wait_until(30m - 2s)
     expect receive("her").is_empty()
     wait_until(30m + 9s)

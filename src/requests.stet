@@ -13,6 +13,7 @@ pub type FreelancerRequest =
   | read(Name)
   | say(Name, Message)
   | work(Name, Limit, Message)
+  | drop(Name)
   | skip(Name)
   | credit(Name, Credit)
   | waive(Name, reply: Size?)  // None if the word isn't a number, which no charge has.
@@ -33,6 +34,7 @@ pub const freelancer_help = """
   HELP READ client: shows their unanswered lines, and starts their clock
   HELP SAY client text: sends them a line, and stops their clock
   HELP WORK client limit text: does what SAY does, and opens a job that's billed up to the limit, until your next line to them
+  HELP DROP client: closes their job with no charge
   HELP SKIP client: stops their clock with no charge, if what you read needs no answer
   HELP HISTORY client first last: shows those lines of their conversation, at no charge
   HELP TIMESHEET first-day last-day [client]: lists the charges, and the lines behind each
@@ -78,6 +80,7 @@ pub fn parse_freelancer(line: [u8]) -> FreelancerRequest {
       (limit, text) = (job else "").cut(' ')
       :work(parse_name(name), parse_limit(limit), parse_message(text else ""))
     }
+    ("DROP", [name]) => :drop(parse_name(name))
     ("SKIP", [name]) => :skip(parse_name(name))
     ("CREDIT", [name, amount]) => :credit(parse_name(name), parse_credit(amount))
     ("WAIVE", [name, reply]) => :waive(parse_name(name), parse_line_number(reply))

@@ -15,6 +15,8 @@ expect parse_freelancer("WORK acme 8h x") == :work("acme", 28_800, "x")
 expect parse_freelancer("WORK acme 1000001h x") fails :bad_limit
 expect parse_freelancer("WORK acme") fails :bad_limit
 expect parse_freelancer("WORK Acme 0s") fails :bad_name
+expect parse_freelancer("drop acme") == :drop("acme")
+expect parse_freelancer("DROP acme 2") fails :unknown
 
 expect parse_freelancer("waive acme 2") == :waive("acme", 2)
 expect parse_freelancer("WAIVE acme") fails :unknown

@@ -314,6 +314,19 @@ pub fn State.work(
   number
 }
 
+pub fn State.drop_job(edit self, name: Name, now: Uptime) {
+  claim @keeps_accounts(old self)
+  claim if (old self).is_valid() { @is_valid() }
+  claim succeeds == ((old self).job_at(name, now) is not none)
+  claim if succeeds { @clock_of(name) is none }
+  claim @leaves_others_alone(old self, name)
+
+  // It makes no charge and no line.
+  claim identical(self, State { ..old self, clients: @clients })
+
+  @edit_client(name, client => client.conversation.drop_job(now))
+}
+
 pub fn State.skip(edit self, name: Name, now: Uptime) {
   claim @keeps_accounts(old self)
   claim if (old self).is_valid() { @is_valid() }
