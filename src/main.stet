@@ -12,7 +12,7 @@ import server/rules
 import server/saved_state
 import server/saved_state_disk
 import ./client_session
-import ./conversation { Conversation }
+import ./conversation { Conversation, Uptime }
 import ./door
 import ./freelancer_session
 import ./privacy
@@ -20,6 +20,10 @@ import ./session
 import ./state { database, State }
 import ./timing { Timing }
 import ./transcript { Transcript }
+
+// How often the uptime is saved while a job is open. A crash may lose at most a minute of work, and
+// this leaves room for a late or a slow save.
+const job_save_interval = 30s
 
 type Timeout = Duration where it > 0s
 
@@ -76,19 +80,29 @@ fn listen(options: Options, her_tokens: config.Tokens) {
     port => Console.line("listening on {options.listen.line_with_port(port)}"),
     connection => door.handle_connection(edit connection, her_tokens, timing),
     door.send_goodbye,
-    background: () => expire_clocks(timing),
+    background: () => tend_clocks(timing),
   )
   if not has_listened { tasks.quit(1) }
 }
 
-// A clock that she left running holds up the charges that overlap it, until it expires.
-fn expire_clocks(timing: Timing) {
+// Settles whenever time alone calls for it.
+fn tend_clocks(timing: Timing) {
   while tasks.sleep(5s) is :woke {
-    now = timing.now().uptime
-    if not database.state().running_clocks().any(clock => clock.has_expired(now)) { continue }
+    if not needs_settling(database.state(), timing.now().uptime) { continue }
 
-    database.change(rules.no_caller(), (state, _) => state.settle(timing.now().uptime)) catch e {
+    database.change(rules.no_caller(), (state, tx) => {
+      tx.allow_when_full()  // Clients who fill the disk mustn't cost her a job's time.
+      state.settle(timing.now().uptime)
+    }) catch e {
       Log.line("couldn't settle the charges, and will try again: {e}")
     }
   }
+}
+
+// A clock that she left running holds up the charges that overlap it, until it expires. And after a
+// restart, a job has only the time up to the last uptime that was saved.
+fn needs_settling(state: State, now: Uptime) -> Bool {
+  state.running_clocks().any(clock => {
+    clock.has_expired(now) or (clock.job is not none and now - state.uptime >= job_save_interval)
+  })
 }

@@ -743,6 +743,46 @@ test "a client who has never written or paid can have a job, and sees it when th
   })
 }
 
+// The seconds in a word such as billed=0:49:30.
+fn seconds_in(word: Str) -> Int {
+  var seconds = 0
+  for part in (word.cut('=').1 else "").split(':') {
+    seconds = seconds * 60 + (part.to_int() else panic("that isn't a length of time"))
+  }
+
+  seconds
+}
+
+type Stop = kill | power_loss | sigterm
+
+fn stop_server(how: Stop) {
+  match how {
+    :kill => kill()
+    :power_loss => power_loss()
+    :sigterm => send_sigterm()
+  }
+}
+
+test "a job survives an outage, which is free and costs her at most a minute" {
+  set_time_limit(120s)
+  with_morning(() => {
+    begin_at(0m, "WORK acme 1h on it", "OK 2")
+    worked = 40m + each(0s, 25s, 55s)
+    wait_until(worked)
+    stop_server(each(Stop.all))
+    wait_until(3h)
+    start([])
+    _ = sign_her_in_again()
+    end_at(3h + 10m, "SAY acme done", "OK 3")
+
+    [charge] = charges()[..] else panic("there should be one charge")
+    expect charge.words().list()
+        is ["CHARGE", "acme", "2027-01-08T09:00:00Z", attended, billed, "work=2", "reply=3"]
+      and seconds_in(attended) == seconds_in(billed)
+      and worked + 9m <= 1s * seconds_in(billed) <= worked + 10m
+  })
+}
+
 fn expect_refused(connection: Str, request: Str, code: Str) {
   expect ask(connection, request)[..] is [row] and row.starts_with("ERR {code} ")
 }
@@ -973,6 +1013,29 @@ test "whatever fails, a reply and its charge are saved together, and a confirmed
     expect rows.count(row => row.starts_with("CHARGE ")) == if was_saved { 1 } else { 0 }
     total = rows[rows.size - 1].trim_prefix("OK ")
     expect ask("later", "CLIENTS")[0].starts_with("CLIENT acme prepaid=1:00:00 billed={total} ")
+  })
+}
+
+test "whatever fails, a WORK line, its job and the charge that it ends are saved together" {
+  set_time_limit(120s)
+  with_two_questions(() => {
+    ask_at(9s, "WORK acme 5s on it")
+    wait(10s)
+    reply = simulate(() => ask("her", "WORK acme 7s nearly there"))
+
+    _ = send("later", "LOGIN {her_token}")
+    was_saved =
+      ask("later", "HISTORY acme 3 3") == ["LINE acme 3 TIME work=0:00:07 nearly there", "OK"]
+    expect was_saved or reply != ["OK 3"]
+
+    wait(10s)
+    _ = ask("later", "SAY acme done")
+    rows: List<Text> = [
+      "CHARGE acme TIME attended=0:00:05 billed=0:00:05 work=2 reply=3",
+      "CHARGE acme TIME attended=0:00:07 billed=0:00:07 work=3 reply=4",
+    ]
+    expect ask("later", "TIMESHEET {all_days}").filter(row => row.starts_with("CHARGE "))
+      == rows.first_items(if was_saved { 2 } else { 1 })
   })
 }
 
