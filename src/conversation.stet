@@ -49,6 +49,10 @@ pub fn Attention.first_second(self) -> Size { @since.uptime.micros().ceil_div(1_
 
 pub fn Attention.has_expired(self, now: Uptime) -> Bool { now > @expires }
 
+pub fn Attention.is_overdue(self, now: Uptime) -> Bool {
+  @job is some(job) and now > @since.uptime + 1s * job.limit
+}
+
 pub type Conversation {
   pub readonly last_line: LineNumber = 0,
   pub readonly last_heard: LineNumber = 0,  // The latest line that the client wrote.

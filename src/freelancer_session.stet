@@ -2,7 +2,7 @@
 import server/listener
 import server/marks
 import server/rules
-import ./conversation { LineNumber, Now }
+import ./conversation { Job, LineNumber, Now }
 import ./refusal { Dismissal, Refusal }
 import ./replies
 import ./requests { FreelancerRequest }
@@ -123,7 +123,8 @@ fn FreelancerSession.respond(
       connection.send("OK {replies.hours(balance)}\n")
     }
     :clients => {
-      rows = @state().clients.all().map(row => replies.account(row.key(), row.value()))
+      now = @timing.now().uptime
+      rows = @state().clients.all().map(row => replies.account(row.key(), row.value(), now))
       connection.send("{rows.join("")}OK\n")
     }
     :history(name, lines) => @send_history(edit connection, name, lines)
@@ -212,6 +213,8 @@ data Lamp {
   billed: Int = 0,
   balance: Int = 0,
   expiries: Size = 0,
+  job: Job? = none,
+  is_overdue: Bool = false,
 }
 
 fn lamps(state: State) -> Map<Name, Lamp> {
@@ -224,16 +227,26 @@ fn lamps(state: State) -> Map<Name, Lamp> {
       billed: client.net_billed(),
       balance: client.balance(),
       expiries: client.conversation.expiries,
+      job: client.conversation.job(),
+      is_overdue: client.conversation.attention is some(clock) and clock.is_overdue(state.uptime),
     }
   }
 
   lit
 }
 
+fn Lamp.has_run_over_since(self, earlier: Lamp) -> Bool {
+  if @is_overdue { return not earlier.is_overdue or earlier.job != @job }
+
+  // With a short attention limit, a job may run out before it's seen to be overdue.
+  @expiries > earlier.expiries and earlier.job is not none and not earlier.is_overdue
+}
+
 fn notices(shown: Map<Name, Lamp>, lit: Map<Name, Lamp>) -> Text {
   var text = ""
   for name, lamp in lit {
     earlier = shown.get(name) else Lamp { billed: lamp.billed, expiries: lamp.expiries }
+    if lamp.has_run_over_since(earlier) { text.add(replies.overdue_notice(name)) }
     for _ in earlier.expiries..lamp.expiries { text.add(replies.expired_notice(name)) }
     if lamp.billed != earlier.billed { text.add(replies.balance_notice(name, lamp.balance)) }
     if lamp.backlog > 0 and lamp.last_heard != earlier.last_heard {

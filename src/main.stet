@@ -99,10 +99,12 @@ fn tend_clocks(timing: Timing) {
   }
 }
 
-// A clock that she left running holds up the charges that overlap it, until it expires. And after a
-// restart, a job has only the time up to the last uptime that was saved.
+// A clock that she left running holds up the charges that overlap it, until it expires. And a job
+// goes by the uptime that was last saved, both for its overdue notice and after a restart.
 fn needs_settling(state: State, now: Uptime) -> Bool {
   state.running_clocks().any(clock => {
-    clock.has_expired(now) or (clock.job is not none and now - state.uptime >= job_save_interval)
+    clock.has_expired(now)
+      or (clock.is_overdue(now) and not clock.is_overdue(state.uptime))
+      or (clock.job is not none and now - state.uptime >= job_save_interval)
   })
 }

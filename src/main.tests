@@ -714,6 +714,83 @@ test "a job that she drops is free, and the other client pays for the overlap" {
   })
 }
 
+test "time past a job's limit is free, and so is the whole job if she forgets it" {
+  set_time_limit(120s)
+  with_morning(() => {
+    begin_at(0m, "WORK acme 1h on it", "OK 2")
+    read_at(50m, ["bolt"])
+    wait_until(1h - 2s)
+    expect receive("her").is_empty()
+    wait_until(1h + 9s)
+    expect receive("her") == ["* OVERDUE acme"]
+    wait_until(69m)
+    expect receive("her").is_empty()
+
+    reply_at(70m, ["bolt"])
+    wait_until(75m)
+    expect sign_her_in_again() == ["* OVERDUE acme", "* WAITING acme 1"]
+    expect acme_clock() == "overdue"
+
+    remembers = each(true, false)
+    if remembers {
+      end_at(89m, "SAY acme done", "OK 3")
+      expect charges() == [
+        "CHARGE acme 2027-01-08T09:00:00Z attended=1:00:00 billed=0:55:00 work=2 reply=3",
+        "CHARGE bolt 2027-01-08T09:50:00Z attended=0:20:00 billed=0:15:00 read=1-1 reply=2",
+      ]
+    } else {
+      wait_until(90m - 2s)
+      expect receive("her").is_empty()
+      wait_until(90m + 9s)
+      expect receive("her") == ["* EXPIRED acme", "* BALANCE bolt 9:40:00"]
+      expect receive("acme") == ["* LINE acme 2 TIME work=1:00:00 on it"]
+      wait_until(91m)
+      expect send("her", "SAY acme done") == ["OK 3"]
+      expect charges()
+        == ["CHARGE bolt 2027-01-08T09:50:00Z attended=0:20:00 billed=0:20:00 read=1-1 reply=2"]
+    }
+  })
+}
+
+test "each job that runs out gets both notices once, however short --attention is" {
+  (flag, attention) = each(("1ms", 1ms), ("2s", 2s), ("1m", 1m))
+  with_flags(["--attention", flag], () => {
+    sign_her_in()
+    _ = add_client("acme")
+    for number in 1..=2 {
+      expect send("her", "WORK acme 1s on it") == ["OK {number}"]
+      wait(attention + 10s)
+      expect receive("her") == ["* OVERDUE acme", "* EXPIRED acme"]
+    }
+  })
+}
+
+test "a job is overdue, and then gone, from the very second" {
+  with_morning(() => {
+    begin_at(1s, "WORK acme 1m on it", "OK 2")
+    wait_until(1m + 1s)
+    expect acme_clock() == "overdue"
+    wait_until(31m + 1s)
+    expect acme_clock() == "stopped"
+    expect_refused("her", "DROP acme", "no_job")
+    expect send("her", "WORK acme 1m still on it") == ["OK 3", "* EXPIRED acme"]
+    expect charges().is_empty()
+    wait(69s)
+    expect receive("her") == ["* OVERDUE acme"]
+  })
+}
+
+test "a job that ran out while she was away isn't announced when she comes back" {
+  with_morning(() => {
+    begin_at(0m, "WORK acme 1m on it", "OK 2")
+    close("her")
+    wait_until(32m)
+    expect send("her", "LOGIN {her_token}")
+      == ["OK freelancer maya", "* WAITING acme 1", "* WAITING bolt 1"]
+    expect acme_clock() == "stopped"
+  })
+}
+
 test "two jobs over midnight share their hour, on the day that they began" {
   with_morning(() => {
     move_clock(14h + 30m)

@@ -1,6 +1,6 @@
 // The rows that the server sends.
 import time
-import ./conversation { Conversation, LineNumber, Stretch }
+import ./conversation { Conversation, LineNumber, Stretch, Uptime }
 import ./state { Client, Entry }
 import ./transcript { Line }
 import ./values { Name }
@@ -15,23 +15,26 @@ pub fn line(client: Name, number: LineNumber, said: Line) -> Text {
 
 pub fn waiting_notice(client: Name, lines: Int) -> Text { "{notice}WAITING {client} {lines}\n" }
 
+pub fn overdue_notice(client: Name) -> Text { "{notice}OVERDUE {client}\n" }
+
 pub fn expired_notice(client: Name) -> Text { "{notice}EXPIRED {client}\n" }
 
 pub fn balance_notice(client: Name, seconds: Int) -> Text {
   "{notice}BALANCE {client} {hours(seconds)}\n"
 }
 
-pub fn account(name: Name, client: Client) -> Text {
+pub fn account(name: Name, client: Client, now: Uptime) -> Text {
   conversation = client.conversation
-  clock = clock_status(conversation)
+  clock = clock_status(conversation, now)
   "CLIENT {name} prepaid={hours(client.prepaid)} billed={hours(client.net_billed())}"
     + " left={hours(client.balance())} unread={conversation.unread.size}"
     + " in-hand={conversation.in_hand.size} clock={clock}\n"
 }
 
-fn clock_status(conversation: Conversation) -> Text {
+fn clock_status(conversation: Conversation, now: Uptime) -> Text {
   clock = conversation.attention else return "stopped"
-  if clock.job is none { "running" } else { "job" }
+  if clock.job is none { return "running" }
+  if clock.has_expired(now) { "stopped" } else if clock.is_overdue(now) { "overdue" } else { "job" }
 }
 
 // A charge's row, and its waiver's if it has one.
