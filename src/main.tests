@@ -806,6 +806,24 @@ test "two jobs over midnight share their hour, on the day that they began" {
   })
 }
 
+test "a job is the same if the clients write just as she opens and closes it" {
+  with_two_clients(() => {
+    for request in ["WORK acme 10s on it", "SAY acme done"] {
+      lines = [("acme", "SAY any news?"), ("bolt", "SAY hello"), ("her", request)]
+      _ = simulate(only: [], () => tasks.map(lines, ((who, line)) => send(who, line)))
+      wait(20s)
+    }
+
+    history = ask("acme", "HISTORY 1 4")
+    work = if history[0].ends_with(" on it") { 1 } else { 2 }
+    reply = if history[2].ends_with(" done") { 3 } else { 4 }
+    expect ask("acme", "TIMESHEET {all_days}") == [
+      "CHARGE acme TIME attended=0:00:10 billed=0:00:10 work={work} reply={reply}",
+      "OK 0:00:10",
+    ]
+  })
+}
+
 test "a client who has never written or paid can have a job, and sees it when they sign in" {
   with_morning(() => {
     token = add_client("cove")
@@ -1197,7 +1215,18 @@ test "a line that's cut off isn't relayed" {
 // One name begins with another, in case a prefix is taken for a key.
 const cast: List<Text> = ["acme", "acme-2", "bolt"]
 
-type Deed = write | read | reply | answer_slowly | skip | rekey | lose_read | lose_power
+type Deed =
+  | write
+  | read
+  | reply
+  | answer_slowly
+  | work
+  | drop
+  | skip
+  | rekey
+  | lose_read
+  | lose_power
+
 type Who = Int where 0 <= it < 3
 type Day = List<(Who, Deed)> where it.size <= 12
 
@@ -1207,6 +1236,7 @@ data Party {
   words: Text,             // What's said in their conversation.
   lines: List<Text> = [],  // The rows that their history should have.
   unanswered: List<Text> = [],
+  has_job: Bool = false,
   read: Size = 0,             // How many of those she has read on this connection.
   received: List<Text> = [],  // All that they've been sent since they first signed in.
 }
@@ -1260,6 +1290,19 @@ fn play(edit parties: [Party], who: Who, deed: Deed) {
       expect ask("her", "SAY {party.name} {party.words}") == ["OK {party.lines.size}"]
       expect party.exchange("") == ["* {row}"]
       party.put_down_lines()
+      party.has_job = false
+    }
+    :work => {
+      row = party.note("work=0:00:30")
+      expect ask("her", "WORK {party.name} 30s {party.words}") == ["OK {party.lines.size}"]
+      expect party.exchange("") == ["* {row}"]
+      party.put_down_lines()
+      party.has_job = true
+    }
+    :drop => {
+      expect ask("her", "DROP {party.name}")
+        == [if party.has_job { "OK" } else { "ERR no_job that client has no open job" }]
+      party.has_job = false
     }
     :skip => {
       expect ask("her", "SKIP {party.name}") == ["OK"]

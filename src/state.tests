@@ -142,26 +142,32 @@ test "any waivers leave each client owing just their other charges" (
 
 // ## A plain model of a working day
 
-type Action = write | read | reply | skip | sign_in
+type ShortLimit = Int where 1 <= it <= 300
+type Action = write | read | reply | skip | sign_in | work(ShortLimit) | drop | pause
 type ClientNumber = Int where 0 <= it < 3
 data Step { pause_ms: u16, client: ClientNumber, action: Action }
 data Event { ms: Int, action: Action }
 
 // The whole seconds between her reading a client's question and her answering it, and the numbers
-// of those lines.
-data Answer { start: Int, end: Int, question: List<Int>, reply: Int }
+// of those lines. For a job, her own line takes the place of the question.
+data Answer { start: Int, end: Int, question: List<Int>, reply: Int, is_job: Bool = false }
+
+data Announcement { ms: Int, limit: Int, line: Int }
 
 fn answers_in(events: [Event]) -> List<Answer> {
   var answers = List<Answer>(), news = List<Int>(), question = List<Int>()
-  var lines = 0, client_spoke_last = false, started: Int? = none
+  var lines = 0, client_spoke_last = false, started: Int? = none, job: Announcement? = none
   for event in events {
-    if event.action is :write | :reply {
+    if event.action is :write | :reply | :work(_) {
       lines += 1
       client_spoke_last = event.action is :write
     }
 
     if started is some(ms) and event.ms - ms > timeout.ms() { started = none }
+    if job is some(it) and event.ms - it.ms - it.limit * 1_000 > timeout.ms() { job = none }
     match event.action {
+      :pause => {}
+      :drop => job = none
       :write => news.push(lines)
       :sign_in => {
         started = none
@@ -172,10 +178,28 @@ fn answers_in(events: [Event]) -> List<Answer> {
         if not news.is_empty() { started = none }
         question.extend(news)
         news.clear()
-        if not question.is_empty() and client_spoke_last { started = started else event.ms }
+        if not question.is_empty() and client_spoke_last and job is none {
+          started = started else event.ms
+        }
       }
-      :reply | :skip => {
-        if event.action is :reply and started is some(ms) {
+      :skip => {
+        started = none
+        question.clear()
+      }
+      :reply | :work(_) => {
+        if job is some(it) {
+          start = it.ms.ceil_div(1_000)
+          var end = start
+          while (end + 1) * 1_000 <= event.ms and end - start < it.limit { end += 1 }
+          if start < end {
+            answers.push(Answer { start, end, question: [it.line], reply: lines, is_job: true })
+          }
+        }
+
+        job = none
+        if event.action is :work(limit) { job = Announcement { ms: event.ms, limit, line: lines } }
+
+        if started is some(ms) {
           (start, end) = (ms.ceil_div(1_000), event.ms / 1_000)
           if start < end { answers.push(Answer { start, end, question, reply: lines }) }
         }
@@ -222,6 +246,29 @@ test "a day of staggered questions is billed as the model says" (turns: List<(u1
   expect_billed_as_modeled(day)
 }
 
+test "any day that begins with jobs is billed as the model says" (
+  limits: [ShortLimit; 3],
+  steps: List<Step>,
+) {
+  jobs =
+    List.filled_by(3, client => Step { pause_ms: 4_300, client, action: :work(limits[client]) })
+  expect_billed_as_modeled(jobs + steps)
+}
+
+// Random days are seldom quiet for long enough that a job runs out.
+test "whatever she does around a job's limit and its expiry is billed as the model says" {
+  late_ms: u16 = each(0, 1)
+  var day: List<Step> = [
+    Step { pause_ms: 500, client: 0, action: :work(50) },
+    Step { pause_ms: 0, client: 1, action: :work(300) },
+    Step { pause_ms: 0, client: 0, action: :write },
+  ]
+  day.grow_by(each(1, 5), Step { pause_ms: 50_000, client: 0, action: :pause })
+  action: Action = each(:read, :reply, :skip, :sign_in, :work(9), :drop)
+  day.push(Step { pause_ms: late_ms, client: 0, action })
+  expect_billed_as_modeled(day)
+}
+
 fn expect_billed_as_modeled(take day: List<Step>) {
   for client in 0..3 { day.push(Step { pause_ms: 2_500, client, action: :reply }) }
 
@@ -243,6 +290,9 @@ fn expect_billed_as_modeled(take day: List<Step>) {
       :reply => _ = state.reply(name, "answer", now)
       :skip => state.skip(name, now.uptime)
       :sign_in => _ = state.take_seat(now.uptime)
+      :work(limit) => _ = state.work(name, limit, "on it", now, timeout)
+      :drop => state.drop_job(name, now.uptime) catch :no_job {}
+      :pause => {}
     }
 
     if step.action is not :write { state.settle(now.uptime) }
@@ -269,7 +319,7 @@ fn expect_charge_for(answer: Answer, charge: Charge, everyones: [Answer]) {
   conversation.Stretch { span, evidence } = charge.stretch
   expect span.start == answer.start and span.end == answer.end
   expect evidence.first == answer.question.first() and evidence.last == answer.question.last()
-  expect evidence.reply == answer.reply
+  expect evidence.reply == answer.reply and evidence.is_job == answer.is_job
 
   var sixths = 0, shared_runs = 0
   for second in answer.start..answer.end {
