@@ -69,6 +69,9 @@ pub type Conversation {
   claim @last_heard <= @last_line
     and (@attention is none or @attention?.job is not none or @last_heard == @last_line)
 
+  // A job's line has been sent, so the next job has another.
+  claim if @attention?.job is some(job) { job.line <= @last_line }
+
 pub Conversation is store.Row
 
 pub fn Conversation.new() -> Conversation { Conversation {} }
@@ -220,6 +223,10 @@ pub fn Conversation.put_back(edit self) {
 pub fn Conversation.look_away(edit self) {
   @attention = none
   @expiries += 1
+}
+
+pub spec fn Conversation.has_only_lost_clock(self, earlier: Conversation) -> Bool {
+  self == Conversation { ..earlier, attention: none, expiries: @expiries }
 }
 
 pub fn Conversation.expire(edit self, now: Uptime) {

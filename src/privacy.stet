@@ -1,12 +1,12 @@
 // Proves that what a client gets from the store doesn't depend on another client's account, or
 // on another conversation's words. Nothing calls this code.
-import ./conversation { LineNumber, Now }
+import ./conversation { LineNumber, Now, Uptime }
 import ./meter { Charge }
 import ./refusal { Dismissal, Refusal }
 import ./state { Client, State, Waiver }
 import ./tokens { Digest }
-import ./transcript { Author, Line, LineKey }
-import ./values { Message, Name, Period }
+import ./transcript { Line, LineKey }
+import ./values { Limit, Message, Name, Period }
 
 // All that a client's connection asks of the store. Add a case for each new call.
 pub type Query =
@@ -67,10 +67,14 @@ pub fn other_clients_change_no_answer(
   first == second
 }
 
-fn say(edit state: State, author: Author, client: Name, words: Message, now: Now) {
-  _ = match author {
+// Each command that saves a line.
+pub type Speech = client | freelancer | work(Limit, timeout: Uptime)
+
+fn say(edit state: State, speech: Speech, client: Name, words: Message, now: Now) {
+  _ = match speech {
     :client => state.hear(client, words, now.date)
     :freelancer => state.reply(client, words, now)
+    :work(limit, timeout) => state.work(client, limit, words, now, timeout)
   }
 }
 
@@ -79,7 +83,7 @@ pub fn other_words_keep_them_alike(
   edit one: State,
   edit another: State,
   viewer: Name,
-  author: Author,
+  speech: Speech,
   client: Name,
   words: (Message, Message),
   now: Now,
@@ -88,8 +92,8 @@ pub fn other_words_keep_them_alike(
     look_alike(one, another, viewer) and agree_for(one, another, viewer)
   }
 
-  say(edit one, author, client, words.0, now) catch _ {}
-  say(edit another, author, client, words.1, now) catch _ {}
+  say(edit one, speech, client, words.0, now) catch _ {}
+  say(edit another, speech, client, words.1, now) catch _ {}
 
   // Each run added a line to the other conversation at most. This step keeps the search short.
   prove client == viewer

@@ -66,6 +66,15 @@ pub fn parse_freelancer(line: [u8]) -> FreelancerRequest {
     line.size > 3 and line[3..] == [' '] + name.bytes + [' '] + text.bytes
   }
 
+  // So it is with `WORK`, where the limit comes between them.
+  claim if succeeds and result is :work(name, _, text) {
+    spec limit_at = 6 + name.size
+    spec text_at = line.size - text.size
+    limit_at < text_at
+      and line[4..limit_at] == [' '] + name.bytes + [' ']
+      and line[text_at - 1..] == [' '] + text.bytes
+  }
+
   (command, rest) = split_command(line.utf8() else fail Refusal.bad_text)
   match (command[..], rest.words().list()[..]) {
     ("HELP", []) => :help

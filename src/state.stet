@@ -307,6 +307,15 @@ pub fn State.work(
       and clock.since == now
       and clock.expires == now.uptime + 1s * limit + timeout
       and clock.job == Job { line: result, limit }
+      and clock.job != (old self).clock_of(name)?.job
+  }
+
+  // The meter gets just what a reply would have given it.
+  claim if (old @clients).row(name) is some(client) {
+    @meter.pending == match stretch_ended(client.conversation, now.uptime) {
+      some(stretch) => old @meter.pending + [Charge { client: name, stretch }]
+      none => old @meter.pending
+    }
   }
 
   number = @reply(name, text, now, limit)
@@ -383,6 +392,18 @@ pub fn State.waive(edit self, name: Name, reply: LineNumber?, at: Moment) -> Int
   claim every key: ChargeKey {
     @waivers.row(key) == (old @waivers).row(key)
       or (key.0 == name and reply == key.2 and @waivers.row(key)?.at == at)
+  }
+
+  // A waiver is only ever added, for the whole of its charge, and the client's account follows it.
+  claim every key: ChargeKey {
+    @waivers.row(key) == (old @waivers).row(key)
+      or ((old @waivers).row(key) is none
+        and @timesheet.row(key) is some(charge)
+        and @waivers.row(key) == Waiver { client: key.0, at, seconds: charge.seconds })
+  }
+
+  claim every anyone: Name {
+    @returned_to(anyone, since: old self) == @waived_for(anyone) - (old self).waived_for(anyone)
   }
 
   var client = @client(name)
@@ -467,7 +488,7 @@ pub fn State.settle(edit self, now: Uptime) {
   @uptime = now
   complete = @meter.advance(@certain_until(now))
   prove if (old self).is_valid() {
-    @is_valid() and every charge in complete { is_backed(charge, @transcript) }
+    @is_valid() and every charge in complete { is_billable(charge, @transcript) }
   }
 
   @bill(complete)
@@ -495,7 +516,7 @@ fn State.bill(edit self, charges: [Charge]) {
   claim @has_filed(old self, charges)
   claim every charge in charges { @timesheet.row(key_of(charge)) == charge }
   claim @has_added_up(old self, charges)
-  claim if (old self).is_valid() and every charge in charges { is_backed(charge, @transcript) } {
+  claim if (old self).is_valid() and every charge in charges { is_billable(charge, @transcript) } {
     @is_valid()
   }
 
@@ -564,12 +585,11 @@ fn State.drop_expired_clocks(edit self, now: Uptime) {
   claim if (old self).is_valid() { @is_valid() }
   claim identical(self, State { ..old self, clients: @clients })
   claim every name: Name {
-    @clients.row(name)
-      == if (old self).clock_of(name) is some(clock) and clock.has_expired(now) {
-        (old @clients).row(name).map(client => client.without_clock())
-      } else {
-        (old @clients).row(name)
-      }
+    if (old self).clock_of(name) is some(clock) and clock.has_expired(now) {
+      @has_only_lost_clock(old self, name)
+    } else {
+      @clients.row(name) == (old @clients).row(name)
+    }
   }
 
   attended = @clients.all_by(it => it.attended_since).to_list()
@@ -579,14 +599,13 @@ fn State.drop_expired_clocks(edit self, now: Uptime) {
 
   for done, (name, client) in attended {
     invariant every other: Name {
-      @clients.row(other)
-        == if (any i in 0..done { attended[i].0 == other })
-            and (old self).clock_of(other) is some(clock)
-            and clock.has_expired(now) {
-              (old @clients).row(other).map(was => was.without_clock())
-            } else {
-              (old @clients).row(other)
-            }
+      if (any i in 0..done { attended[i].0 == other })
+          and (old self).clock_of(other) is some(clock)
+          and clock.has_expired(now) {
+        @has_only_lost_clock(old self, other)
+      } else {
+        @clients.row(other) == (old @clients).row(other)
+      }
     }
 
     if client.conversation.attention is some(clock) and clock.has_expired(now) {

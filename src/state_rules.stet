@@ -87,6 +87,7 @@ spec fn State.is_valid(self) -> Bool {
   opaque
   @meter.position <= @uptime.seconds()
     and @matches_transcript()
+    and @are_jobs_announced()
     and are_all_backed(@meter.pending, @timesheet, @transcript)
 }
 
@@ -109,24 +110,65 @@ spec fn State.matches_transcript(self) -> Bool {
   }
 }
 
-spec fn are_all_backed(pending: [Charge], timesheet: Timesheet, lines: Transcript) -> Bool {
+// An open job has the limit and the date of its line, which is the last that she sent that client.
+spec fn State.are_jobs_announced(self) -> Bool {
   opaque
-  every charge in pending { is_backed(charge, lines) } and every key: ChargeKey {
-    if timesheet.row(key) is some(charge) { key.0 == charge.client and is_backed(charge, lines) }
+  every name: Name {
+    if @clock_of(name) is some(clock) and clock.job is some(job) {
+      @transcript.line(name, job.line) is some(line)
+        and line.author is :freelancer
+        and line.limit == job.limit
+        and line.at == clock.since.date
+        and every later: LineNumber {
+          later <= job.line or @transcript.author(name, later) != :freelancer
+        }
+    }
   }
 }
 
-// Whether the charge points to lines that its own client wrote, and to one that she sent them.
-spec fn is_backed(charge: Charge, lines: Transcript) -> Bool {
-  evidence = charge.stretch.evidence
-  lines.author(charge.client, evidence.first) == :client
-    and lines.author(charge.client, evidence.last) == :client
-    and lines.author(charge.client, evidence.reply) == :freelancer
+spec fn are_all_backed(pending: [Charge], timesheet: Timesheet, lines: Transcript) -> Bool {
+  opaque
+  every charge in pending { is_backed(charge, lines) } and every key: ChargeKey {
+    if timesheet.row(key) is some(charge) { key.0 == charge.client and is_billable(charge, lines) }
+  }
 }
 
-// **Waiting is free.** A client has no clock while the last line of their transcript is hers.
+spec fn is_billable(charge: Charge, lines: Transcript) -> Bool {
+  is_backed(charge, lines) and charge.seconds <= charge.stretch.span.end - charge.stretch.span.start
+}
+
+// Whether the charge points to lines that its own client wrote, or to a job that she announced to
+// them, and to a reply that she sent them.
+spec fn is_backed(charge: Charge, lines: Transcript) -> Bool {
+  evidence = charge.stretch.evidence
+  lines.author(charge.client, evidence.reply) == :freelancer
+    and if evidence.is_job {
+      is_as_announced(charge.client, charge.stretch, lines)
+    } else {
+      lines.author(charge.client, evidence.first) == :client
+        and lines.author(charge.client, evidence.last) == :client
+    }
+}
+
+// **A job costs no more than the limit that its line shows,** and ends at her next line.
+spec fn is_as_announced(client: Name, stretch: Stretch, lines: Transcript) -> Bool {
+  opaque
+  Stretch { span, evidence } = stretch
+  lines.line(client, evidence.first) is some(line)
+    and line.author is :freelancer
+    and line.at == evidence.began_at
+    and line.limit is some(limit)
+    and span.end - span.start <= limit
+    and evidence.first < evidence.reply
+    and every number: LineNumber {
+      if evidence.first < number < evidence.reply { lines.author(client, number) == :client }
+    }
+}
+
+// **Waiting is free.** A client has no clock while the last line of their transcript is her `SAY`.
 pub proof fn no_clock_after_her_line(state: State, name: Name, last: LineNumber) {
   require state.is_valid() and state.transcript.author(name, last) == :freelancer
+  require state.transcript.line(name, last)?.limit is none
   require every later: LineNumber {
     later <= last or state.transcript.author(name, later) is none
   }

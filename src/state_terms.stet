@@ -52,6 +52,13 @@ spec fn State.changes_only_bills(self, earlier: State) -> Bool {
   }
 }
 
+spec fn State.has_only_lost_clock(self, earlier: State, name: Name) -> Bool {
+  earlier.clients.row(name) is some(was)
+    and @clients.row(name) is some(client)
+    and client == Client { ..was, conversation: client.conversation }
+    and client.conversation.has_only_lost_clock(was.conversation)
+}
+
 pub spec fn State.is_same_but_for_lines(self, other: State) -> Bool {
   identical(self, State { ..other, transcript: @transcript })
 }
@@ -65,10 +72,11 @@ pub spec fn State.has_same_books(self, other: State, name: Name) -> Bool {
 
 // ## What a change bills
 
-// How long the client's clock had run, if it has stopped since `earlier`.
+// How long the client's clock had run, if it has stopped or given way to a job since `earlier`.
 spec fn State.seconds_clocked(self, earlier: State, name: Name) -> Int {
   clock = earlier.clock_of(name) else return 0
-  if @clock_of(name) is none { max(@uptime.seconds() - clock.first_second(), 0) } else { 0 }
+  has_stopped = @clock_of(name) is none or (@clock_of(name)?.job is some(job) and clock.job != job)
+  if has_stopped { max(@uptime.seconds() - clock.first_second(), 0) } else { 0 }
 }
 
 // How many seconds the timesheet has gained, in all and in one client's rows.

@@ -35,6 +35,10 @@ pub spec fn Transcript.author(self, client: Name, number: LineNumber) -> Author?
   @lines.row((client, number))?.author
 }
 
+pub spec fn Transcript.line(self, client: Name, number: LineNumber) -> Line? {
+  @lines.row((client, number))
+}
+
 // Whether the two have the same lines in this client's conversation.
 pub spec fn Transcript.agrees_on(self, client: Name, other: Transcript) -> Bool {
   every number: LineNumber {
