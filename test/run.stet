@@ -1,5 +1,5 @@
 // Runs the built server with real sockets and real time: six clients at once, a kill, and then the
-// largest backlog and the most clients that it allows, with a waiver for each.
+// largest backlog and the most clients that it allows, with a waiver and the longest job for each.
 import exec
 import net
 import settings
@@ -26,7 +26,17 @@ fn main() {
   fill_backlog(edit her, port)
   fill_clients(edit her, port)
   waive_everything(edit her)
-  if exec.stop(second_run, :term, 10s) is not :exited(0) { panic("the server didn't stop cleanly") }
+  names = open_jobs(edit her)
+  stop_server(second_run)
+
+  third_run = start_server(program, port)
+  her = sign_in(port, her_token)
+  close_jobs(edit her, names)
+  stop_server(third_run)
+}
+
+fn stop_server(server: exec.Child) {
+  if exec.stop(server, :term, 10s) is not :exited(0) { panic("the server didn't stop cleanly") }
 }
 
 fn start_server(program: Str, port: net.Port) -> exec.Child {
@@ -133,4 +143,32 @@ fn waive_everything(edit her: Caller) {
   rows = ask(edit her, "TIMESHEET {all_days}")
   if rows.count(row => row.starts_with("WAIVED")) != 1_000 { panic("a waiver isn't listed") }
   if rows.last() != "OK 0:00:00" { panic("a waived second is in the total") }
+}
+
+// Returns the clients' names.
+fn open_jobs(edit her: Caller) -> List<Text> {
+  names = ask(edit her, "CLIENTS")[..1_000].map(row => "{row.words().list()[1]}")
+  for name in names {
+    if not ask(edit her, "WORK {name} 8h {"x".repeat(4_096)}")[0].starts_with("OK ") {
+      panic("a job was refused")
+    }
+  }
+
+  names
+}
+
+fn close_jobs(edit her: Caller, names: [Text]) {
+  if ask(edit her, "CLIENTS").count(row => row.ends_with(" clock=job")) != 1_000 {
+    panic("a job was lost in the restart")
+  }
+
+  _ = tasks.sleep(2s)
+  for name in names[1..] { _ = ask(edit her, "SAY {name} done") }
+  if count_job_charges(edit her) != 0 { panic("the first job didn't hold up the others") }
+  if ask(edit her, "DROP {names[0]}") != ["OK"] { panic("a job wasn't dropped") }
+  if count_job_charges(edit her) != 999 { panic("a job that she closed wasn't charged once") }
+}
+
+fn count_job_charges(edit her: Caller) -> Int {
+  ask(edit her, "TIMESHEET {all_days}").count(row => row.contains(" work="))
 }
