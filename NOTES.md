@@ -54,6 +54,7 @@ The owner has settled the earlier ones, whose rules are at the end.
 - A job that she closes within seconds of its limit may get no `* OVERDUE`.
 - `* EXPIRED` comes even if her late command is the first to find that the time has run out. It isn't
   kept for her next connection, and a clock that's dropped by signing in gets none.
+- While nothing can be saved, those two notices wait, and a crash also loses that part of a job.
 
 ### Settled by the owner
 - She doesn't confirm each charge, and a client's line doesn't stop their clock.

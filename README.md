@@ -50,12 +50,14 @@ Here is her side of a morning, with `>` before what she types. She gives each cl
 
 ## How time is billed
 
+Unless she opens a job (below), the relay goes by when she reads and replies.
+
 - She's told who is waiting, but sees their words only when she asks with `READ`. That starts the
   client's clock, and her next `SAY` to them stops it. The whole seconds between are a *stretch*.
 - No clock runs while the last word in a conversation is hers.
 - Reading a newer line starts the clock over, since she may have been waiting for that line.
 - A clock is dropped with no charge if she sends `SKIP`, signs in again, or lets it run for over 30
-  minutes. For longer work, run with `--attention 2h`.
+  minutes, when she gets `* EXPIRED client`. For longer work, open a job or run with `--attention 2h`.
 - Looking again doesn't extend a clock. Once it has run out, the next `READ` starts another.
 - Stretches that overlap take turns, a second each. So a charge appears only once every clock that
   overlaps it has stopped. Above, acme and bolt shared a minute, and each paid for half of it.
@@ -73,6 +75,45 @@ follows its charge's, whichever day she made it on:
     CHARGE acme 2027-01-08T09:00:00Z attended=0:20:00 billed=0:20:00 read=1-1 reply=2
     WAIVED acme 2027-01-09T10:00:00Z returned=0:20:00 reply=2
 
+## Jobs
+
+`WORK client limit text` does all that `SAY` does, and opens a job with a limit from `1s` to `8h`.
+Her next `SAY` or `WORK` to that client closes it. Here is one from 9:02 to 10:17:
+
+    > WORK acme 2h on it
+    OK 2
+    * WAITING acme 1
+    > READ acme
+    LINE acme 3 2027-01-08T09:30:00Z client any news?
+    OK
+    > SAY acme fixed
+    OK 4
+    * BALANCE acme 8:45:00
+    > TIMESHEET 2027-01-08 2027-01-08 acme
+    CHARGE acme 2027-01-08T09:02:00Z attended=1:15:00 billed=1:15:00 work=2 reply=4
+    TOTAL acme 1:15:00
+    OK 1:15:00
+
+acme sees the limit, both in `HISTORY` and as the line arrives:
+
+    * LINE acme 2 2027-01-08T09:02:00Z work=2:00:00 on it
+
+- The job's stretch is the whole seconds between her two lines, up to the limit. It shares overlaps,
+  holds up other charges and can be waived, like any other.
+- She asks a question by `SAY`, and the wait is free. She reports progress, or takes more time, by
+  another `WORK`. `DROP client` closes the job with no charge and no line.
+- It goes on through the client's lines, `READ`, `SKIP`, `REKEY`, and her leaving or signing in.
+  `READ` starts no clock for that client, and `CLIENTS` shows `clock=job`.
+- It survives a restart. The outage is free, and she loses at most a minute of the work before it.
+- Time past the limit is free. `CLIENTS` shows `clock=overdue`, and she gets `* OVERDUE client`, then
+  and at each sign-in. If she doesn't close the job within `--attention` of its limit, it's dropped
+  with no charge, and she gets `* EXPIRED client` if she's connected.
+
+**A job is billed on her word.** The relay can't tell whether she works, waits for an answer, or hangs
+up and goes out. So each `WORK` lets her bill up to 8 hours, and she can send one after another. The
+client needn't have written, agreed, or have hours left, and can't stop it. What they have is the
+line with its limit, and a charge that points to that line, which they can ask her to waive.
+
 ## Commands
 
 | Hers | A client's | |
@@ -80,6 +121,8 @@ follows its charge's, whichever day she made it on:
 | `LOGIN token` | `LOGIN token` | Has to come first |
 | `READ client` | | Shows the lines that she hasn't answered |
 | `SAY client text` | `SAY text` | Sends a line, and gives its number |
+| `WORK client 2h text` | | Sends a line, gives its number, and opens a job with that limit |
+| `DROP client` | | Closes their job with no charge |
 | `SKIP client` | | Says that what she has read needs no answer |
 | `HISTORY client first last` | `HISTORY first last` | Shows lines by number, at no charge |
 | `TIMESHEET first-day last-day [client]` | `TIMESHEET first-day last-day` | Lists charges and waivers, and their total |
@@ -90,9 +133,10 @@ follows its charge's, whichever day she made it on:
 | `HELP`, `QUIT` | `HELP`, `QUIT` | |
 
 A reply is some rows and then `OK`, or else `ERR code advice`. A change is on disk before its `OK`.
-Between replies come notices: `* WAITING client lines`, `* BALANCE client left` and, to a client,
-`* LINE …`. `BYE why` ends the connection. If a request gets no `OK` or `ERR`, it may still have been
-saved, so look at `HISTORY` or `CLIENTS` before you repeat it.
+Between replies come notices: `* WAITING client lines`, `* OVERDUE client` and `* EXPIRED client` to
+her, `* LINE …` to a client, and `* BALANCE client left` to both. `BYE why` ends the connection. If a
+request gets no `OK` or `ERR`, it may still have been saved, so look at `HISTORY` or `CLIENTS` before
+you repeat it.
 
 When she signs in, every line that she had read but not answered or skipped is unread again, since
 the reply to her `READ` may have been lost.
@@ -116,19 +160,27 @@ an equal share, to within less than a second.
 - Those odd seconds aren't evened out afterward, so they can add up over many parts.
 - That the shares don't depend on how often the meter is settled is only tested.
 
-**Waiting is free while the last word is hers** (src/conversation.stet, src/state.stet). A client has
-no clock then, and a clock is never backdated. A client is only billed for seconds on their own
-clock, between a read and a reply. A line, a read, a reply or a skip leaves every other client's
-clock alone, unless it has run out. Reading a new line drops the time that was on the clock.
-- This stops when the client writes. Their line may be "hold on", and then a wait is billed, as above.
+**Waiting is free while the last word is her `SAY`** (src/conversation.stet, src/state.stet). A client
+has no clock or job then, and neither is ever backdated. A client is only billed for seconds on their
+own clock or job. A line, a read, a skip or a drop leaves every other client's alone, unless it has
+run out. Reading a new line drops the time that was on a `READ`'s clock.
+- This stops when the client writes or she sends `WORK`. A wait can then be billed, as above.
 
-**No clock outlasts `--attention`** (src/conversation.stet, src/state.stet). A clock runs out that
+**A job costs no more than the limit that its line shows** (src/conversation.stet, src/state_rules.stet).
+Its seconds lie between that line and her next one to that client. If she closes it in time, its
+stretch has the whole limit, or else all of that time but for under two seconds. If she drops it or
+lets it run out, it makes no stretch. Until then, a client's line, `READ`, `SKIP`, `REKEY` and signing
+in leave it as it was.
+- That the limit is read and printed correctly, that a job survives a restart, and that a crash loses
+  at most a minute, are only tested.
+
+**No `READ`'s clock outlasts `--attention`** (src/conversation.stet, src/state.stet). It runs out that
 long after the `READ` that started it, no change extends it, and a later reply makes no stretch.
 - Reading the flag, and its default of 30 minutes, are only tested.
 
 **Nobody sees a line meant for somebody else.** A client's token signs in as that client alone, and
-only hers signs in as her (src/door.stet). Her `SAY` is saved under the client she named, and a
-client's under their own name. A client's connection reads only the lines and charges that are filed
+only hers signs in as her (src/door.stet). Her `SAY` or `WORK` is saved under the client she named,
+and a client's under their own name. A client's connection reads only the lines and charges that are filed
 under that name, and checks the token again for each page of them. The account, lines, charges,
 line numbers and refusals that it gets from the store are the same whatever words were said in
 other conversations (src/privacy.stet).
@@ -153,7 +205,8 @@ unread, in the same order. A reply or a skip leaves a conversation's unread line
 **The timesheet explains every bill** (src/state.stet). A client's balance is what they prepaid, less
 their charges, plus their waivers. A charge keeps the client and the lines that its stretch had, and
 those are saved lines of that client's conversation: the first and last that she read, and her reply.
-Its date is that of the read that started its clock.
+Its date is that of the read that started its clock. A job's has her `WORK` line in place of those
+that she read, and that line's date.
 - Choosing rows by day, paging through them, the totals and the text of replies are only tested.
 
 **A charge is given back at most once,** in full, and to the client who paid it (src/state.stet). Only
