@@ -89,8 +89,8 @@ pub const database = saved_state.Database<State>.new()
 
 // ## Signing in
 
-// She has been away for who knows how long, so any clock but a job is dropped. And the
-// reply to any `READ` may have been lost with her last connection.
+// She has been away for who knows how long, so any clock but a job is dropped. And the reply to any
+// `READ` may have been lost with her last connection.
 pub fn State.take_seat(edit self, now: Uptime) -> Seat {
   claim @keeps_accounts(old self)
   claim if (old self).is_valid() { @is_valid() }
