@@ -1,9 +1,14 @@
 # Notes
 
 ## Open questions about the spec
-- SPEC.md says that a wait for a client's reply is never charged, but a question that she asks by `WORK`
-  is billed like any other job. Is it enough that the client sees the limit, and that she can waive it?
-  For now it is, since the relay can't tell a question from a report.
+- The ticket has `SPENT` move a clock back by the whole amount, and share its time like any other. It
+  doesn't name rules 1, 2, 5, 7 and 9, so they win where they clash. Is that what's wanted?
+  - The clock goes back no further than the client's first line since her last one (rule 2), or the
+    moment that their job was dropped or ran out (rule 9). The `OK` shows what she got.
+  - It does go back over a charge that's already on the timesheet, even a waived one, but gets no share
+    of that stretch's seconds (rules 1, 5 and 7).
+- Should `SPENT` reach back past a restart? For now it stops there, since an outage is never billed, and
+  the server's count can't tell how long one lasted.
 
 The owner has settled the earlier ones, whose rules are at the end.
 
@@ -18,7 +23,8 @@ The owner has settled the earlier ones, whose rules are at the end.
 4. Every second taken from a client's hours is on the timesheet, and every charge points to saved lines
    of its own client.
 5. A message, a payment, a charge or a waiver that was confirmed is never lost or rewritten.
-6. No clock that a `READ` starts runs for longer than the attention limit.
+6. No clock that a `READ` starts runs for longer than the attention limit, or makes a longer stretch,
+   however often she sends `SPENT`.
 7. A charge is given back at most once, in full, and only to the client who paid it. Nobody else's
    bill changes.
 8. A client's balance is what they prepaid, less their timesheet's charges, plus its waivers.
@@ -26,6 +32,7 @@ The owner has settled the earlier ones, whose rules are at the end.
    than the limit that the line shows. A job that's dropped, by her or by running out, costs nothing.
 10. A job survives a restart. An outage uses none of its time, and a stop or a crash loses at most a
     minute of the work before it.
+11. Sending the same `SPENT` again adds no more time.
 
 ## Other rules
 - She has one connection. Signing in again hangs up the earlier one. A client may have 16, and
@@ -55,12 +62,19 @@ The owner has settled the earlier ones, whose rules are at the end.
 - `* EXPIRED` comes even if her late command is the first to find that the time has run out. It isn't
   kept for her next connection, and a clock that's dropped by signing in gets none.
 - While nothing can be saved, those two notices wait, and a crash also loses that part of a job.
+- `SPENT` may reach back over a `READ` clock that ran out. If she has never written to the client, it
+  may reach back before their first line.
+- `SPENT`'s answer is how long the clock has run, rounded down. The stretch may be a second shorter,
+  since part of a second is dropped at each end.
+- `SPENT` with too few or too many words is `ERR unknown`, as `CREDIT` is.
 
 ### Settled by the owner
 - She doesn't confirm each charge, and a client's line doesn't stop their clock.
 - Without a job, work after her reply is free until the client has written again, even after "I'll
   look into it". So is the second line of a reply, and her answer to a line that crossed with hers.
-- Reading a newer line starts a `READ`'s clock over. To keep her time, she replies first.
+- Reading a newer line starts a `READ`'s clock over. To keep her time, she replies first, or sends
+  `SPENT` afterward.
+- A question that she asks by `WORK` is billed like any other job.
 - A reply after the clock has run out is free, and so is a line that she never answers.
 - When the prepaid hours run out, the chat goes on, and both sides see the balance go below zero.
 - Odd seconds aren't evened out, so a bill can be some seconds above or below an exact share.
