@@ -18,7 +18,7 @@ type FreelancerSession { seat: Seat, timing: Timing }
 pub fn serve(edit connection: listener.Connection, her_name: Str, timing: Timing) {
   seat = database.change(rules.no_caller(), (state, tx) => {
     tx.allow_when_full()
-    state.take_seat(timing.now().uptime)
+    state.take_seat(timing.now().uptime, timing.attention)
   })
 
   connection.send("OK freelancer {her_name}\n")
@@ -116,7 +116,8 @@ fn FreelancerSession.respond(
     }
     :waive(name, reply) => {
       balance = @change((state, now) => {
-        state.settle(now.uptime)  // A clock that has just run out holds up no charge.
+        // A clock that has just run out holds up no charge.
+        state.settle(now.uptime, @timing.attention)
         state.waive(name, reply, now.date)
       })
 
@@ -200,7 +201,7 @@ fn FreelancerSession.change<T: Copy + Owned>(
     tx.allow_when_full()  // Clients who fill the disk mustn't lock her out.
     now = @timing.now()
     outcome = apply(edit state, now)
-    state.settle(now.uptime)
+    state.settle(now.uptime, @timing.attention)
     outcome
   })
 }

@@ -92,7 +92,7 @@ fn tend_clocks(timing: Timing) {
 
     database.change(rules.no_caller(), (state, tx) => {
       tx.allow_when_full()  // Clients who fill the disk mustn't cost her a job's time.
-      state.settle(timing.now().uptime)
+      state.settle(timing.now().uptime, timing.attention)
     }) catch e {
       Log.line("couldn't settle the charges, and will try again: {e}")
     }

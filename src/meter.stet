@@ -1,7 +1,8 @@
-// Shares out the seconds in which stretches overlap. The meter passes over each second once, and
-// gives it to one stretch.
+// Shares out the seconds in which stretches overlap. The meter gives out each second once, to one
+// stretch. Since a clock can be moved back, it keeps a second until a charge needs it, or until no
+// clock can reach it.
 import server/store
-import ./conversation { Stretch }
+import ./conversation { Span, Stretch }
 import ./values { Name }
 
 // A stretch, and how many of its seconds its client pays for.
@@ -20,9 +21,10 @@ spec fn subjects(charges: [Charge]) -> [(Name, Stretch)] {
 }
 
 pub type Meter {
-  pub readonly position: Size = 0,  // Every second of uptime before this one has been given out.
+  pub readonly position: Size = 0,  // It has passed over every second of uptime before this one.
   pub readonly billed: Size = 0,    // The total of all the charges that `advance` has returned.
   pub readonly pending: List<Charge> = [],
+  pub readonly kept: List<Span> = [],  // The seconds that it has passed over but not given out.
 }
   // **No moment is billed twice.** All charges together never exceed the time that has passed.
   claim @billed + @pending.sum(charge => charge.seconds) <= @position
@@ -36,21 +38,20 @@ pub Meter is store.Row
 
 pub fn Meter.new() -> Meter { Meter {} }
 
+// The stretch will get no share of any second that has already been given out.
 pub fn Meter.add(edit self, client: Name, stretch: Stretch) {
-  require stretch.span.start >= @position
-
   claim @pending == old @pending + [Charge { client, stretch, seconds: 0 }]
   claim @position == old @position and @billed == old @billed
 
   @pending.push(Charge { client, stretch })
 }
 
-// Gives out the seconds before `until`, and returns the charges that are now complete. Every
-// stretch that covers one of those seconds must have been added.
-pub fn Meter.advance(edit self, until: Size) -> List<Charge> {
-  require until >= @position
+// Returns the charges whose stretches end by `until`. It gives out the seconds of those stretches,
+// and all the others before `keep_from`.
+pub fn Meter.advance(edit self, until: Size, keep_from: Size) -> List<Charge> {
+  require keep_from <= until
 
-  claim @position == until
+  claim @position == max(old @position, until)
   claim @billed == old @billed + result.sum(charge => charge.seconds)
   claim every charge in result {
     charge.seconds <= charge.stretch.span.end - charge.stretch.span.start
@@ -79,9 +80,12 @@ pub fn Meter.advance(edit self, until: Size) -> List<Charge> {
     total_for(result, name) + at_stake(@pending, name) <= at_stake(old @pending, name)
   }
 
-  // Nights and weekends go by in one step.
-  if not @pending.is_empty() { share_out(edit @pending, @position, until) }
-  @position = until
+  @pass_to(until)
+  @give_out(0, keep_from)
+  for span in @pending.map(charge => charge.stretch.span) {
+    if span.end <= until { @give_out(span.start, span.end) }
+  }
+
   prove subjects(@pending) == subjects(old @pending)
   proof split_keeps_subjects(@pending, until)
 
@@ -89,6 +93,34 @@ pub fn Meter.advance(edit self, until: Size) -> List<Charge> {
   @pending.retain(charge => charge.stretch.span.end > until)
   @billed += complete.sum(charge => charge.seconds)
   complete
+}
+
+fn Meter.pass_to(edit self, until: Size) {
+  if until <= @position { return }
+
+  if @kept.last() is some(last) and last.end == @position {
+    @kept[@kept.size - 1] = Span { start: last.start, end: until }
+  } else {
+    @kept.push(Span { start: @position, end: until })
+  }
+
+  @position = until
+}
+
+// Gives out the seconds from `start` to `end` that it still keeps.
+fn Meter.give_out(edit self, start: Size, end: Size) {
+  var left = List<Span>()
+  for span in @kept {
+    from = start.clamp(span.start, span.end)
+    to = end.clamp(from, span.end)
+    if span.start < from { left.push(Span { start: span.start, end: from }) }
+    if to < span.end { left.push(Span { start: to, end: span.end }) }
+
+    // Nights and weekends go by in one step.
+    if not @pending.is_empty() { share_out(edit @pending, from, to) }
+  }
+
+  @kept = left
 }
 
 proof fn split_keeps_subjects(charges: [Charge], until: Size) {

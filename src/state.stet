@@ -91,7 +91,7 @@ pub const database = saved_state.Database<State>.new()
 
 // She has been away for who knows how long, so any clock but a job is dropped. And the reply to any
 // `READ` may have been lost with her last connection.
-pub fn State.take_seat(edit self, now: Uptime) -> Seat {
+pub fn State.take_seat(edit self, now: Uptime, timeout: Uptime) -> Seat {
   claim @keeps_accounts(old self)
   claim if (old self).is_valid() { @is_valid() }
   claim every name: Name { @clock_of(name) == (old self).job_at(name, now) }
@@ -107,7 +107,7 @@ pub fn State.take_seat(edit self, now: Uptime) -> Seat {
   }
 
   @put_back_lines()
-  @settle(now)
+  @settle(now, timeout)
   @seat = Seat(Int(@seat) + 1)
   @seat
 }
@@ -425,7 +425,10 @@ fn State.charge_key(self, name: Name, reply: LineNumber?) -> ChargeKey? {
 }
 
 // Takes every charge that's now certain from its client's hours. This ends each of her changes.
-pub fn State.settle(edit self, now: Uptime) {
+// The meter keeps the other seconds that a clock of length `timeout` could be moved back over.
+pub fn State.settle(edit self, now: Uptime, timeout: Uptime) {
+  require now.seconds() >= @meter.position
+
   claim @keeps_accounts(old self)
   claim if (old self).is_valid() { @is_valid() }
 
@@ -486,7 +489,8 @@ pub fn State.settle(edit self, now: Uptime) {
   prove every name: Name { @billed_to(name) == (old self).billed_to(name) }
 
   @uptime = now
-  complete = @meter.advance(@certain_until(now))
+  until = @certain_until(now)
+  complete = @meter.advance(until, keep_from: (now - timeout).seconds().clamp(0, until))
   prove if (old self).is_valid() {
     @is_valid() and every charge in complete { is_billable(charge, @transcript) }
   }

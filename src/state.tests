@@ -21,7 +21,7 @@ fn State.answer_question(edit self, name: Name, date: Moment, taking: Duration) 
   _ = @hear(name, "question", date)
   _ = @read(name, now, timeout)
   reply = @reply(name, "answer", Now { ..now, uptime: now.uptime + taking })
-  @settle(now.uptime + taking)
+  @settle(now.uptime + taking, timeout)
   reply
 }
 
@@ -76,7 +76,7 @@ test "looking again doesn't extend a clock" {
   _ = state.hear("acme", "hold on", Moment.epoch())
   for uptime in [0m, 20m] { _ = state.read("acme", at(uptime), 30m) }
   _ = state.reply("acme", "any luck?", at(replied_at))
-  state.settle(replied_at)
+  state.settle(replied_at, 30m)
   expect state.client("acme").billed == billed and state.timesheet.size() == Int(billed > 0)
 }
 
@@ -289,13 +289,13 @@ fn expect_billed_as_modeled(take day: List<Step>) {
       :read => _ = state.read(name, now, timeout)
       :reply => _ = state.reply(name, "answer", now)
       :skip => state.skip(name, now.uptime)
-      :sign_in => _ = state.take_seat(now.uptime)
+      :sign_in => _ = state.take_seat(now.uptime, timeout)
       :work(limit) => _ = state.work(name, limit, "on it", now, timeout)
       :drop => state.drop_job(name, now.uptime) catch :no_job {}
       :pause => {}
     }
 
-    if step.action is not :write { state.settle(now.uptime) }
+    if step.action is not :write { state.settle(now.uptime, timeout) }
     expect follows_rules(before, state)
   }
 
