@@ -3,20 +3,21 @@ import server/listener
 import server/rules
 import server/saved_state
 import server/store
-import ./conversation { LineNumber }
+import ./conversation { LineNumber, Now }
 import ./refusal { Dismissal, Refusal }
 import ./replies
 import ./requests { ClientRequest }
 import ./session
 import ./state { Client, database, State }
+import ./timing { Timing }
 import ./tokens { Digest }
 import ./transcript { Transcript }
 import ./values { Message, Name }
 
 // A connection can outlive its token, so every read and change checks that again.
-type ClientSession { name: Name, token: Digest }
+type ClientSession { name: Name, token: Digest, timing: Timing }
 
-pub fn serve(edit connection: listener.Connection, name: Name, token: Digest) {
+pub fn serve(edit connection: listener.Connection, name: Name, token: Digest, timing: Timing) {
   // **Nobody sees a line meant for somebody else.** Whatever a client sends, their connection only
   // checks their own token, and reads their own lines and their own charges.
   claim before State.check_token(_, client, held) { client == name and held == token }
@@ -43,7 +44,7 @@ pub fn serve(edit connection: listener.Connection, name: Name, token: Digest) {
   claim State.check_seat never called
 
   connection.send("OK client {name}\n")
-  ClientSession { name, token }.run(edit connection)
+  ClientSession { name, token, timing }.run(edit connection)
 }
 
 fn ClientSession.run(self, edit connection: listener.Connection) {
@@ -104,7 +105,7 @@ fn ClientSession.say(self, text: Message) -> LineNumber {
 
   database.change(rules.no_caller(), (state, tx) => {
     _ = state.check_token(@name, @token)
-    state.hear(@name, text, tx.now)
+    state.hear(@name, text, Now { uptime: @timing.now().uptime, date: tx.now })
   })
 }
 

@@ -61,6 +61,8 @@ pub type Conversation {
   pub readonly attention: Attention? = none,
   // How many clocks have run out, so that she can be told of each.
   pub readonly expiries: Size = 0,
+  // When she last stopped waiting for the client, or a job of theirs ended with no charge.
+  pub readonly free_until: Uptime = 0s,
 }
   // Apart from a job, no clock runs unless she has read something that she has yet to answer.
   claim @attention is none or @attention?.job is not none or not @in_hand.is_empty()
@@ -78,13 +80,15 @@ pub fn Conversation.new() -> Conversation { Conversation {} }
 
 fn Conversation.awaits_client(self) -> Bool { @last_heard < @last_line }
 
+fn Conversation.keep_free_until(edit self, end: Uptime) { @free_until = max(@free_until, end) }
+
 pub fn Conversation.job(self) -> Job? { @attention?.job }
 
 // How many of the client's lines she has yet to answer.
 pub fn Conversation.backlog(self) -> Int { @unread.size + @in_hand.size }
 
 // Takes a line from the client, and returns its number.
-pub fn Conversation.hear(edit self) -> LineNumber {
+pub fn Conversation.hear(edit self, now: Uptime) -> LineNumber {
   claim succeeds == (old @unread.size + old @in_hand.size < max_backlog)
   claim if succeeds { @last_heard == result and @last_line == result }
   claim if succeeds {
@@ -95,6 +99,7 @@ pub fn Conversation.hear(edit self) -> LineNumber {
   claim @attention == old @attention
 
   if @backlog() >= max_backlog { fail Refusal.backlog }
+  if @awaits_client() { @keep_free_until(now) }
   @last_line += 1
   @last_heard = @last_line
   @unread.push(@last_line)
@@ -202,6 +207,7 @@ pub fn Conversation.open_job(edit self, limit: Limit, now: Now, timeout: Uptime)
 pub fn Conversation.drop_job(edit self, now: Uptime) {
   @expire(now)
   if @job() is none { fail Refusal.no_job }
+  @keep_free_until(now)
   @attention = none
 }
 
@@ -221,6 +227,7 @@ pub fn Conversation.put_back(edit self) {
 
 // The clock has run out, and makes no charge. The lines stay in hand, so she can read them again.
 pub fn Conversation.look_away(edit self) {
+  if @attention is some(clock) and clock.job is not none { @keep_free_until(clock.expires) }
   @attention = none
   @expiries += 1
 }

@@ -7,14 +7,14 @@ fn Conversation.read_at(edit self, uptime: Uptime) {
 // The client has asked a question, and she read it at this time.
 fn question_read_at(uptime: Uptime) -> Conversation {
   var conversation = Conversation()
-  _ = conversation.hear()
+  _ = conversation.hear(0s)
   conversation.read_at(uptime)
   conversation
 }
 
 test "a stretch runs from reading to replying, and names the lines" {
   var conversation = Conversation()
-  expect conversation.hear() == 1 and conversation.hear() == 2
+  expect conversation.hear(0s) == 1 and conversation.hear(0s) == 2
   conversation.read_at(100s)
   expect conversation.reply(160s) == Stretch {
     span: Span { start: 100, end: 160 },
@@ -37,7 +37,7 @@ test "chasing a silent client is free" {
 
 test "a line that crossed with her question doesn't make her wait billable" {
   var conversation = question_read_at(0s)
-  _ = conversation.hear()
+  _ = conversation.hear(5s)
   _ = conversation.reply(10s)
   conversation.read_at(20s)
   expect conversation.in_hand == [2]
@@ -46,14 +46,14 @@ test "a line that crossed with her question doesn't make her wait billable" {
 
 test "a reply to a line that she hasn't read is free, and leaves it unread" {
   var conversation = Conversation()
-  _ = conversation.hear()
+  _ = conversation.hear(0s)
   expect conversation.reply(60s) is none
   expect conversation.unread == [1]
 }
 
 test "reading a new line starts the clock over" {
   var conversation = question_read_at(0s)
-  _ = conversation.hear()
+  _ = conversation.hear(200s)
   conversation.read_at(300s)
   stretch = conversation.reply(320s) else panic("no stretch")
   expect stretch.span == Span { start: 300, end: 320 }
@@ -62,7 +62,7 @@ test "reading a new line starts the clock over" {
 
 test "a line that she hasn't read doesn't disturb the clock" {
   var conversation = question_read_at(0s)
-  _ = conversation.hear()
+  _ = conversation.hear(200s)
   stretch = conversation.reply(320s) else panic("no stretch")
   expect stretch.span == Span { start: 0, end: 320 } and stretch.evidence.last == 1
 }
@@ -90,11 +90,11 @@ test "a line that she skipped is never charged" {
 
 test "a full backlog opens up when she answers" {
   var conversation = Conversation()
-  for _ in 0..max_backlog { _ = conversation.hear() }
+  for _ in 0..max_backlog { _ = conversation.hear(0s) }
   conversation.read_at(0s)
-  expect conversation.hear() fails :backlog
+  expect conversation.hear(0s) fails :backlog
   _ = conversation.reply(1s)
-  expect conversation.hear() == max_backlog + 2
+  expect conversation.hear(1s) == max_backlog + 2
 }
 
 // ## Jobs
@@ -109,7 +109,7 @@ fn job_opened_at(uptime: Uptime) -> Conversation {
 
 test "a job runs from its line to her next, whatever is read or skipped in between" {
   var conversation = job_opened_at(100s)
-  _ = conversation.hear()
+  _ = conversation.hear(10m)
   conversation.read_at(20m)
   conversation.put_back()
   expect conversation.unread == [2]
@@ -152,9 +152,34 @@ test "only an open job can be dropped, and it's then free" {
 
 test "a line that she read during a job gets a clock only if she reads it afterward" {
   var conversation = job_opened_at(0s)
-  _ = conversation.hear()
+  _ = conversation.hear(10m)
   conversation.read_at(69m)
   if each(false, true) { conversation.drop_job(70m) }
   conversation.read_at(71m)
   expect conversation.reply(72m)?.span == Span { start: 71 * 60, end: 72 * 60 }
+}
+
+// ## Time that stays free
+
+test "a wait ends at the client's first line after hers" {
+  var conversation = Conversation()
+  _ = conversation.hear(1m)
+  expect conversation.free_until == 0s
+  _ = conversation.reply(2m)
+  for uptime in [5m, 7m] { _ = conversation.hear(uptime) }
+  expect conversation.free_until == 5m
+}
+
+test "a job that isn't charged is free until it was dropped or ran out" {
+  var dropped = job_opened_at(0s), expired = job_opened_at(0s)
+  dropped.drop_job(20m)
+  expired.expire(2h)
+  expect dropped.free_until == 20m and expired.free_until == 1h + timeout
+}
+
+test "finding late that a job ran out doesn't shorten the wait after it" {
+  var conversation = job_opened_at(0s)
+  _ = conversation.hear(90m)
+  conversation.expire(2h)
+  expect conversation.free_until == 90m
 }

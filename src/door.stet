@@ -65,7 +65,7 @@ fn admit(
   timing: Timing,
 ) {
   // **A token signs in as its own client,** and only her own token signs in as her.
-  claim before client_session.serve(_, name, held) {
+  claim before client_session.serve(_, name, held, _) {
     held == tokens.digest(token) and State.owner_of(token: held) returned some(name)
   }
 
@@ -77,7 +77,7 @@ fn admit(
   digest = tokens.digest(token)
   if owner_of(digest) is some(name) {
     served = slots.try_run(connections_per_token, codec.hex(digest), () => {
-      client_session.serve(edit connection, name, digest)
+      client_session.serve(edit connection, name, digest, timing)
     })
 
     if served is none { connection.send("BYE you have too many connections\n") }

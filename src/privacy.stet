@@ -14,7 +14,7 @@ pub type Query =
   | lines(first: LineNumber, last: LineNumber)
   | charges(Period, after: Charge?)
   | waiver(Charge)
-  | say(Message, Moment)
+  | say(Message, Now)
 
 type Answer =
   | account(Client)
@@ -32,7 +32,7 @@ fn answer(edit state: State, viewer: Name, query: Query) -> Answer fails nothing
     :lines(first, last) => :lines(state.transcript.page(viewer, first, last))
     :charges(period, after) => :charges(state.charges(viewer, period, after))
     :waiver(charge) => :waiver(state.waiver_of(viewer, charge))
-    :say(text, at) => :numbered(state.hear(viewer, text, at) catch why { return :refused(why) })
+    :say(text, now) => :numbered(state.hear(viewer, text, now) catch why { return :refused(why) })
   }
 }
 
@@ -72,7 +72,7 @@ pub type Speech = client | freelancer | work(Limit, timeout: Uptime)
 
 fn say(edit state: State, speech: Speech, client: Name, words: Message, now: Now) {
   _ = match speech {
-    :client => state.hear(client, words, now.date)
+    :client => state.hear(client, words, now)
     :freelancer => state.reply(client, words, now)
     :work(limit, timeout) => state.work(client, limit, words, now, timeout)
   }

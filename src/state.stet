@@ -199,20 +199,24 @@ pub fn State.rekey(edit self, name: Name, token: Digest) {
 
 // ## Talking
 
-pub fn State.hear(edit self, name: Name, text: Message, at: Moment) -> LineNumber {
+pub fn State.hear(edit self, name: Name, text: Message, now: Now) -> LineNumber {
+  require now.uptime >= @uptime
+
   claim @keeps_accounts(old self)
   claim if (old self).is_valid() { @is_valid() }
   claim succeeds
     == ((old @clients).row(name) is some(client) and client.conversation.backlog() < max_backlog)
   claim if succeeds {
-    @transcript.adds_just(old @transcript, (name, result), Line { author: :client, at, text })
+    line = Line { author: :client, at: now.date, text }
+    @transcript.adds_just(old @transcript, (name, result), line)
   }
 
   claim @leaves_others_alone(old self, name)
   claim @clock_of(name) == (old self).clock_of(name) and @meter == old @meter
 
-  number = @edit_client(name, client => client.conversation.hear())
-  @transcript.add(name, number, Line { author: :client, at, text })
+  number = @edit_client(name, client => client.conversation.hear(now.uptime))
+  @transcript.add(name, number, Line { author: :client, at: now.date, text })
+  @uptime = now.uptime  // Or a restart would count on from before the wait ended.
   number
 }
 

@@ -18,7 +18,7 @@ fn follows_rules(before: State, after: State) -> Bool {
 // The client asks, and she takes this long to answer. Returns the number of her reply.
 fn State.answer_question(edit self, name: Name, date: Moment, taking: Duration) -> LineNumber {
   now = Now { uptime: @uptime, date }
-  _ = @hear(name, "question", date)
+  _ = @hear(name, "question", now)
   _ = @read(name, now, timeout)
   reply = @reply(name, "answer", Now { ..now, uptime: now.uptime + taking })
   @settle(now.uptime + taking, timeout)
@@ -73,7 +73,7 @@ test "the rules allow only a whole charge to be given back, once, to its own cli
 test "looking again doesn't extend a clock" {
   (replied_at, billed) = each((30m, 1_800), (31m, 0))
   var state = with_clients()
-  _ = state.hear("acme", "hold on", Moment.epoch())
+  _ = state.hear("acme", "hold on", at(0s))
   for uptime in [0m, 20m] { _ = state.read("acme", at(uptime), 30m) }
   _ = state.reply("acme", "any luck?", at(replied_at))
   state.settle(replied_at, 30m)
@@ -285,7 +285,7 @@ fn expect_billed_as_modeled(take day: List<Step>) {
     now = at(Duration.from_ms(ms))
     name = names[step.client]
     match step.action {
-      :write => _ = state.hear(name, "question", now.date)
+      :write => _ = state.hear(name, "question", now)
       :read => _ = state.read(name, now, timeout)
       :reply => _ = state.reply(name, "answer", now)
       :skip => state.skip(name, now.uptime)
