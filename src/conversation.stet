@@ -2,7 +2,8 @@
 //
 // A client's line is first unread, then in hand once she has read it, and then answered. A stretch
 // runs from her reading the latest of the lines in hand to her reply. While the last word is hers,
-// she may be waiting for the client, so no clock runs.
+// she may be waiting for the client, so no clock runs. She can move the start of a clock back, but
+// not into such a wait.
 //
 // A job is a clock that she announces in a line of her own. It runs from there to her next line,
 // whoever has the last word and whatever she reads.
@@ -24,8 +25,8 @@ pub data Now { uptime: Uptime, date: Moment }
 // The seconds of uptime from `start` up to but not including `end`.
 pub data Span { start: Size, end: Size } where start < end
 
-// The lines behind a stretch: the first and last that she read, when she read them, and her reply.
-// For a job, the line that opened it is both the first and the last, and gives the date.
+// The lines behind a stretch: the first and last that she read, when its clock began, and her
+// reply. For a job, the line that opened it is both the first and the last, and gives the date.
 pub data Evidence {
   first: LineNumber,
   last: LineNumber,
@@ -46,6 +47,8 @@ pub data Attention { since: Now, expires: Uptime, job: Job? = none }
 
 // Part of a second is never billed.
 pub fn Attention.first_second(self) -> Size { @since.uptime.micros().ceil_div(1_000_000) }
+
+pub fn Attention.lifetime(self) -> Duration { @expires - @since.uptime }
 
 pub fn Attention.has_expired(self, now: Uptime) -> Bool { now > @expires }
 
@@ -134,6 +137,24 @@ pub fn Conversation.read(edit self, now: Now, timeout: Uptime) {
   if @in_hand.is_empty() or @awaits_client() or @job() is not none { return }
 
   @attention = Attention { since: now, expires: now.uptime + timeout }
+}
+
+// Moves the start of a read's clock back to `amount` ago, though not to before `earliest` or into
+// time that's free. Returns how long it has now run.
+pub fn Conversation.backdate(edit self, amount: Duration, now: Now, earliest: Uptime) -> Duration {
+  clock = @attention else fail Refusal.no_clock
+  if clock.job is not none or clock.has_expired(now.uptime) { fail Refusal.no_clock }
+
+  start = max(now.uptime - amount, max(earliest, @free_until))
+  if start >= clock.since.uptime { return now.uptime - clock.since.uptime }
+
+  elapsed = now.uptime - start
+  @attention = Attention {
+    since: Now { uptime: start, date: now.date - elapsed },
+    expires: start + clock.lifetime(),
+  }
+
+  elapsed
 }
 
 // She sends a line, which becomes `last_line`. Returns the stretch that it ends, if there's one.
@@ -243,6 +264,7 @@ pub fn Conversation.expire(edit self, now: Uptime) {
 // Everything that can happen in a conversation while the client says nothing and she opens no job.
 pub type Move =
   | read(Now, timeout: Uptime)
+  | backdate(Duration, Now, earliest: Uptime)
   | reply(Uptime)
   | skip
   | put_back
@@ -254,6 +276,7 @@ fn Conversation.make_move(edit self, move: Move) -> Stretch? {
   match move {
     :reply(now) => return @reply(now)
     :read(now, timeout) => @read(now, timeout)
+    :backdate(amount, now, earliest) => _ = @backdate(amount, now, earliest) catch _ {}
     :skip => @skip()
     :put_back => @put_back()
     :look_away => @look_away()

@@ -94,6 +94,13 @@ fn FreelancerSession.respond(
 
       connection.send("OK\n")
     }
+    :spent(name, amount) => {
+      if amount >= @timing.attention { fail Refusal.bad_time_spent }
+
+      // Uptime leaves an outage out, so to go back past a restart would bill other seconds for it.
+      elapsed = @change((state, now) => state.backdate(name, amount, now, @timing.uptime_at_start))
+      connection.send("OK {replies.hours(elapsed.seconds())}\n")
+    }
     :say(name, text) => {
       number = @change((state, now) => state.reply(name, text, now))
       connection.send("OK {number}\n")

@@ -112,7 +112,7 @@ test "a client can't use her commands" {
     _ = connect_client("acme")
     for request in [
       "ADD bolt", "REKEY acme", "READ acme", "SKIP acme", "CREDIT acme 1h", "CLIENTS",
-      "WAIVE acme 2", "WORK acme 1h x", "DROP acme",
+      "WAIVE acme 2", "WORK acme 1h x", "DROP acme", "SPENT acme 5m",
     ] {
       expect send("acme", request) == ["ERR unknown that isn't a command, try HELP"]
     }
@@ -440,18 +440,19 @@ test "a client can go into debt and still talk" {
 
 // ## Mornings
 
-// Waits until this long after 9:00, which is a minute into the server's count.
-fn wait_until(after_nine: Duration) { wait(1m + after_nine - Duration.from_ms(checkpoint().since)) }
+// Waits until this long after 9:00, which is an hour into the server's count.
+fn wait_until(after_nine: Duration) { wait(1h + after_nine - Duration.from_ms(checkpoint().since)) }
 
 // A scene can't aim at an exact second. So she reads this much early and replies this much late,
 // and the date runs a little ahead.
 const margin = 100ms
 
-// Runs a scenario from 9:00 on 2027-01-08. acme and bolt each have 10 hours, and have written a
-// line.
+// Runs a scenario from 9:00 on 2027-01-08. acme and bolt each have 10 hours, and wrote a line at
+// 8:30.
 fn with_morning(scenario: fn()) {
   sim.set_max_delay(0ms)
   with_two_clients(() => {
+    wait_until(-30m)
     for name in ["acme", "bolt"] {
       expect ask("her", "CREDIT {name} 10h") == ["OK 10:00:00"]
       expect ask(name, "SAY hold on") == ["OK 1"]
@@ -899,6 +900,197 @@ test "a refused request saves no line, and leaves the job as it was" {
     for usage in ["WORK client limit text", "DROP client"] {
       expect ask("her", "HELP").any(row => row.starts_with("HELP {usage}: "))
     }
+  })
+}
+
+// ## Minutes that she puts back
+
+test "she can put back the minutes that a sign-in or a skip took off a clock" {
+  with_morning(() => {
+    read_at(0m, ["acme"])
+    wait_until(18m)
+    skips = each(false, true)
+    if skips {
+      expect ask("her", "SKIP acme") == ["OK"]
+      expect ask("acme", "SAY any news?") == ["OK 2"]
+    } else {
+      _ = sign_her_in_again()
+    }
+
+    reply = if skips { 3 } else { 2 }
+    begin_at(19m, "READ acme\nSPENT acme 19m", "OK 0:19:00")
+    end_at(20m, "SAY acme done", "OK {reply}")
+    expect balances() == ["OK 9:40:00", "OK 10:00:00"]
+    lines = if skips { "read=2-2 reply=3" } else { "read=1-1 reply=2" }
+    expect charges() == ["CHARGE acme 2027-01-08T09:00:00Z attended=0:20:00 billed=0:20:00 {lines}"]
+  })
+}
+
+test "a clock that a read started over goes back, and saying so again adds nothing" {
+  with_morning(() => {
+    read_at(0m, ["acme"])
+    wait_until(15m)
+    expect ask("acme", "SAY any news?") == ["OK 2"]
+    _ = ask("her", "READ acme")
+    begin_at(16m, "SPENT acme 16m", "OK 0:16:00")
+    wait_until(17m)
+    expect ask("her", "SPENT acme 16m\nSPENT acme 5m") == ["OK 0:17:00", "OK 0:17:00"]
+    end_at(18m, "SAY acme done", "OK 3")
+    expect charges()
+      == ["CHARGE acme 2027-01-08T09:00:00Z attended=0:18:00 billed=0:18:00 read=1-2 reply=3"]
+  })
+}
+
+test "minutes that she puts back are shared with a job" {
+  with_morning(() => {
+    begin_at(0m, "WORK bolt 1h on it", "OK 2")
+    begin_at(20m, "READ acme\nSPENT acme 10m", "OK 0:10:00")
+    reply_at(30m, ["acme"])
+    end_at(40m, "SAY bolt done", "OK 3")
+    expect charges() == [
+      "CHARGE acme 2027-01-08T09:10:00Z attended=0:20:00 billed=0:10:00 read=1-1 reply=2",
+      "CHARGE bolt 2027-01-08T09:00:00Z attended=0:40:00 billed=0:30:00 work=2 reply=3",
+    ]
+  })
+}
+
+test "a clock that she moved back runs out that much sooner, and can be skipped" {
+  with_morning(() => {
+    begin_at(20m, "READ acme\nSPENT acme 20m", "OK 0:20:00")
+    skips = each(false, true)
+    if skips { end_at(25m, "SKIP acme", "OK") }
+    wait_until(30m - 2s)
+    expect receive("her").is_empty()
+    wait_until(30m + 9s)
+    notices: List<Text> = if skips { [] } else { ["* EXPIRED acme"] }
+    expect receive("her") == notices
+
+    wait_until(31m)
+    expect_refused("her", "SPENT acme 5m", "no_clock")
+    expect send("her", "SAY acme done") == ["OK 2"]
+    expect charges().is_empty()
+  })
+}
+
+test "a clock that goes back over midnight is charged on the earlier day" {
+  with_morning(() => {
+    move_clock(15h)
+    begin_at(5m, "READ acme\nSPENT acme 10m", "OK 0:10:00")
+    reply_at(10m, ["acme"])
+    expect ask_dated("acme", "TIMESHEET 2027-01-08 2027-01-08") == [
+      "CHARGE acme 2027-01-08T23:55:00Z attended=0:15:00 billed=0:15:00 read=1-1 reply=2",
+      "OK 0:15:00",
+    ]
+    expect ask("acme", "TIMESHEET 2027-01-09 2027-01-09") == ["OK 0:00:00"]
+  })
+}
+
+test "a refused SPENT leaves a clock or a job as it was" {
+  with_morning(() => {
+    read_at(0m, ["acme"])
+    wait_until(1m)
+    for words in ["acme 0s", "acme -5m", "acme 30m", "acme 1500ms", "cove soon", "cove 1000001h"] {
+      expect_refused("her", "SPENT {words}", "bad_amount")
+    }
+
+    expect_refused("her", "SPENT Acme 5m", "bad_name")
+    expect_refused("her", "SPENT cove 5m", "missing")
+    expect_refused("her", "SPENT bolt 5m", "no_clock")
+    expect_refused("acme", "SPENT acme 5m", "unknown")
+    reply_at(2m, ["acme"])
+
+    begin_at(10m, "WORK bolt 1h on it", "OK 2")
+    expect_refused("her", "SPENT bolt 5m", "no_clock")
+    end_at(15m, "SAY bolt done", "OK 3")
+    expect charges() == [
+      "CHARGE acme 2027-01-08T09:00:00Z attended=0:02:00 billed=0:02:00 read=1-1 reply=2",
+      "CHARGE bolt 2027-01-08T09:10:00Z attended=0:05:00 billed=0:05:00 work=2 reply=3",
+    ]
+    expect ask("her", "HELP").any(row => row.starts_with("HELP SPENT client amount: "))
+  })
+}
+
+test "SPENT takes anything less than --attention, saves no line and reads none" {
+  with_flags(["--attention", "45m"], () => {
+    sign_her_in()
+    _ = connect_client("acme")
+    _ = send("acme", "SAY question")
+    ask_at(50m, "READ acme")
+    _ = send("acme", "SAY any news?")
+    expect_refused("her", "SPENT acme 45m", "bad_amount")
+    expect ask("her", "SPENT acme 44m59s\nHISTORY acme 1 9")
+      == ["OK 0:44:59", "LINE acme 1 TIME client question", "OK"]
+    expect ask("her", "CLIENTS")[0].contains(" unread=1 in-hand=1 ")
+    expect receive("acme").is_empty()
+  })
+}
+
+test "a clock doesn't go back into a wait for the client" {
+  with_morning(() => {
+    end_at(0m, "SAY acme which branch?", "OK 2")
+    wait_until(10m - margin)
+    expect ask("acme", "SAY main") == ["OK 3"]
+    wait_until(12m)
+    expect ask("acme", "SAY any news?") == ["OK 4"]
+    end_at(15m, "READ acme\nSPENT acme 20m", "OK 0:05:00")
+    end_at(16m, "SAY acme done", "OK 5")
+    expect charges()
+      == ["CHARGE acme 2027-01-08T09:10:00Z attended=0:06:00 billed=0:06:00 read=1-4 reply=5"]
+  })
+}
+
+test "a clock doesn't go back into a job that was dropped or ran out" {
+  with_morning(() => {
+    drops = each(false, true)
+    begin_at(0m, "WORK acme {if drops { "1h" } else { "1m" }} on it", "OK 2")
+    expect ask("acme", "SAY thanks") == ["OK 3"]
+    if drops { begin_at(31m, "DROP acme", "OK") }
+    end_at(35m, "READ acme\nSPENT acme 20m", "OK 0:04:00")
+    end_at(36m, "SAY acme done", "OK 4")
+    expect charges()
+      == ["CHARGE acme 2027-01-08T09:31:00Z attended=0:05:00 billed=0:05:00 read=1-3 reply=4"]
+  })
+}
+
+test "a clock goes back over a finished charge, but gets none of its seconds, even if it's waived" {
+  with_morning(() => {
+    read_at(5m, ["bolt"])
+    reply_at(10m, ["bolt"])
+    if each(false, true) { end_at(11m, "WAIVE bolt 2", "OK 10:00:00") }
+    begin_at(19m, "READ acme\nSPENT acme 19m", "OK 0:19:00")
+    reply_at(20m, ["acme"])
+    expect charges() == [
+      "CHARGE acme 2027-01-08T09:00:00Z attended=0:20:00 billed=0:15:00 read=1-1 reply=2",
+      "CHARGE bolt 2027-01-08T09:05:00Z attended=0:05:00 billed=0:05:00 read=1-1 reply=2",
+    ]
+  })
+}
+
+test "minutes that she puts back are shared with a charge that's held up" {
+  with_morning(() => {
+    read_at(0m, ["bolt"])
+    read_at(15m, ["acme"])
+    reply_at(16m, ["bolt"])
+    begin_at(18m, "SPENT acme 12m", "OK 0:12:00")
+    reply_at(20m, ["acme"])
+    expect charges() == [
+      "CHARGE acme 2027-01-08T09:06:00Z attended=0:14:00 billed=0:09:00 read=1-1 reply=2",
+      "CHARGE bolt 2027-01-08T09:00:00Z attended=0:16:00 billed=0:11:00 read=1-1 reply=2",
+    ]
+  })
+}
+
+test "a clock goes back to a restart, and not into the outage" {
+  with_morning(() => {
+    end_at(0m, "SAY acme which branch?", "OK 2")
+    wait_until(20m)
+    expect ask("acme", "SAY main") == ["OK 3"]
+    stop_server(each(Stop.all))
+    wait_until(30m)
+    start([])
+    wait_until(35m)
+    _ = sign_her_in_again()
+    end_at(36m + 500ms, "READ acme\nSPENT acme 15m", "OK 0:06:00")
   })
 }
 

@@ -11,6 +11,7 @@ pub type FreelancerRequest =
   | add(Name)
   | rekey(Name)
   | read(Name)
+  | spent(Name, Duration)
   | say(Name, Message)
   | work(Name, Limit, Message)
   | drop(Name)
@@ -32,6 +33,7 @@ pub type ClientRequest =
 
 pub const freelancer_help = """
   HELP READ client: shows their unanswered lines, and starts their clock
+  HELP SPENT client amount: moves the start of their running READ clock back to that long ago, as in 19m
   HELP SAY client text: sends them a line, and stops their clock
   HELP WORK client limit text: does what SAY does, and opens a job that's billed up to the limit, until your next line to them
   HELP DROP client: closes their job with no charge
@@ -80,6 +82,7 @@ pub fn parse_freelancer(line: [u8]) -> FreelancerRequest {
     ("HELP", []) => :help
     ("QUIT", []) => :quit
     ("READ", [name]) => :read(parse_name(name))
+    ("SPENT", [name, amount]) => :spent(parse_name(name), parse_time_spent(amount))
     ("SAY", _) => {
       (name, text) = rest.cut(' ')
       :say(parse_name(name), parse_message(text else ""))
@@ -133,6 +136,12 @@ fn parse_credit(word: Str) -> Credit {
 fn parse_limit(word: Str) -> Limit {
   seconds = parse_seconds(word) else fail Refusal.bad_limit
   Limit.of(seconds) else fail Refusal.bad_limit
+}
+
+fn parse_time_spent(word: Str) -> Duration {
+  seconds = parse_seconds(word) else fail Refusal.bad_time_spent
+  if seconds < 1 { fail Refusal.bad_time_spent }
+  Duration.from_seconds(seconds)
 }
 
 fn parse_seconds(word: Str) -> Int? {

@@ -9,6 +9,12 @@ expect parse_freelancer("CREDIT acme 10") fails :bad_amount
 expect parse_freelancer("CREDIT acme 1500ms") fails :bad_amount
 expect parse_freelancer("CREDIT acme 1000001h") fails :range
 
+expect parse_freelancer("spent acme 1m30s") == :spent("acme", 90s)
+expect parse_freelancer("SPENT acme 1s") == :spent("acme", 1s)
+expect parse_freelancer("SPENT acme 19") fails :bad_time_spent
+expect parse_freelancer("SPENT Acme 0s") fails :bad_name
+expect parse_freelancer("SPENT acme") fails :unknown
+
 expect parse_freelancer("work acme 1h30m  on it ") == :work("acme", 5_400, " on it ")
 expect parse_freelancer("WORK acme 1s 2h") == :work("acme", 1, "2h")
 expect parse_freelancer("WORK acme 8h x") == :work("acme", 28_800, "x")

@@ -251,6 +251,17 @@ pub fn State.read(edit self, name: Name, now: Now, timeout: Uptime) -> List<Line
   })
 }
 
+// Moves a read's clock back to `amount` ago, or as near as it may go. Returns how long it has run.
+pub fn State.backdate(
+  edit self,
+  name: Name,
+  amount: Duration,
+  now: Now,
+  earliest: Uptime,
+) -> Duration {
+  @edit_client(name, client => client.conversation.backdate(amount, now, earliest))
+}
+
 // Saves her line, which shows `limit` if there's one, and ends the client's stretch or job.
 pub fn State.reply(
   edit self,

@@ -4,7 +4,7 @@ import ./conversation { Now, Uptime }
 pub type Timing {
   pub readonly attention: Uptime,  // How long after reading a line she may reply and still bill it.
   started: MonotonicTime,
-  uptime_at_start: Uptime,
+  pub readonly uptime_at_start: Uptime,
 }
 
 // Carries on from the last uptime that was saved, so time when the server was down doesn't count.
