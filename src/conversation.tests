@@ -183,3 +183,19 @@ test "finding late that a job ran out doesn't shorten the wait after it" {
   conversation.expire(2h)
   expect conversation.free_until == 90m
 }
+
+// ## Moving a clock back
+
+fn Conversation.backdate_at(edit self, uptime: Uptime, amount: Duration) -> Duration {
+  @backdate(amount, Now { uptime, date: Moment.epoch() + uptime }, earliest: 0s)
+}
+
+test "a clock that was moved back counts up to the timeout after its new start, and no later" {
+  var in_time = question_read_at(20m)
+  for amount in [1m, 4m] { expect in_time.backdate_at(20m, amount) == amount }
+  var late = copy in_time
+  expect in_time.backdate_at(26m, 9m) == timeout
+  expect in_time.reply(26m)?.span == Span { start: 16 * 60, end: 26 * 60 }
+  expect late.backdate_at(26m + 1us, 9m) fails :no_clock
+  expect late.reply(26m + 1us) is none
+}

@@ -1080,6 +1080,29 @@ test "minutes that she puts back are shared with a charge that's held up" {
   })
 }
 
+test "a clock goes back the same if the clients write just then" {
+  with_two_questions(() => {
+    ask_at(10m, "READ acme")
+    lines = [("acme", "SAY any news?"), ("bolt", "SAY hello"), ("her", "SPENT acme 5m")]
+    seen = simulate(only: [], () => tasks.map(lines, ((who, line)) => ask(who, line)))
+    expect seen.join([]) == ["OK 2", "OK 2", "OK 0:05:00"]
+  })
+}
+
+test "a stretch that she moved back keeps its minutes if it's held up through a restart" {
+  with_morning(() => {
+    begin_at(10m, "READ bolt\nSPENT bolt 5m\nREAD acme\nSPENT acme 10m", "OK 0:10:00")
+    reply_at(11m, ["acme"])
+    expect charges().is_empty()
+    stop_server(each(Stop.all))
+    wait(1m)
+    start([])
+    _ = sign_her_in_again()
+    expect charges()
+      == ["CHARGE acme 2027-01-08T09:00:00Z attended=0:11:00 billed=0:11:00 read=1-1 reply=2"]
+  })
+}
+
 test "a clock goes back to a restart, and not into the outage" {
   with_morning(() => {
     end_at(0m, "SAY acme which branch?", "OK 2")
@@ -1410,6 +1433,7 @@ const cast: List<Text> = ["acme", "acme-2", "bolt"]
 type Deed =
   | write
   | read
+  | spent
   | reply
   | answer_slowly
   | work
@@ -1429,6 +1453,7 @@ data Party {
   lines: List<Text> = [],  // The rows that their history should have.
   unanswered: List<Text> = [],
   has_job: Bool = false,
+  has_clock: Bool = false,
   read: Size = 0,             // How many of those she has read on this connection.
   received: List<Text> = [],  // All that they've been sent since they first signed in.
 }
@@ -1450,6 +1475,7 @@ fn Party.note(edit self, author: Str) -> Text {
 fn Party.put_down_lines(edit self) {
   @unanswered.remove_range(0, @read)
   @read = 0
+  @has_clock = false
 }
 
 fn Party.sign_in_again(edit self) {
@@ -1462,7 +1488,10 @@ fn Party.sign_in_again(edit self) {
 fn reconnect_her(edit parties: [Party]) {
   close("her")
   sign_her_in()
-  for edit party in parties { party.read = 0 }
+  for edit party in parties {
+    party.read = 0
+    party.has_clock = false
+  }
 }
 
 fn play(edit parties: [Party], who: Who, deed: Deed) {
@@ -1475,6 +1504,11 @@ fn play(edit parties: [Party], who: Who, deed: Deed) {
     :read => {
       expect ask("her", "READ {party.name}") == party.unanswered + ["OK"]
       party.read = party.unanswered.size
+      party.has_clock = not party.has_job and party.unanswered.last() == party.lines.last()
+    }
+    :spent => {
+      answer = ask("her", "SPENT {party.name} 1m")[0]
+      expect answer.starts_with(if party.has_clock { "OK 0:0" } else { "ERR no_clock " })
     }
     :reply | :answer_slowly => {
       if deed is :answer_slowly { wait(20s) }

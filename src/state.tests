@@ -143,31 +143,68 @@ test "any waivers leave each client owing just their other charges" (
 // ## A plain model of a working day
 
 type ShortLimit = Int where 1 <= it <= 300
-type Action = write | read | reply | skip | sign_in | work(ShortLimit) | drop | pause
+type Amount = Int where 1 <= it < 200
+
+type Action =
+  | write
+  | read
+  | spent(Amount)
+  | reply
+  | skip
+  | sign_in
+  | work(ShortLimit)
+  | drop
+  | pause
+
 type ClientNumber = Int where 0 <= it < 3
 data Step { pause_ms: u16, client: ClientNumber, action: Action }
 data Event { ms: Int, action: Action }
 
 // The whole seconds between her reading a client's question and her answering it, and the numbers
 // of those lines. For a job, her own line takes the place of the question.
-data Answer { start: Int, end: Int, question: List<Int>, reply: Int, is_job: Bool = false }
+data Answer {
+  start: Int,
+  end: Int,
+  question: List<Int>,
+  reply: Int,
+  is_job: Bool = false,
+  sent: Int,         // The step in which she replied.
+  charged: Int = 0,  // The step in which it reached the timesheet.
+}
+
+// One client's answers, and the first second of their clock or job after each step.
+data Course { answers: List<Answer>, clocks: List<Int?> }
 
 data Announcement { ms: Int, limit: Int, line: Int }
 
-fn answers_in(events: [Event]) -> List<Answer> {
+fn course_of(events: [Event]) -> Course {
   var answers = List<Answer>(), news = List<Int>(), question = List<Int>()
   var lines = 0, client_spoke_last = false, started: Int? = none, job: Announcement? = none
-  for event in events {
+  var clocks = List<Int?>(), free_until: List<Int> = [0]
+  for sent, event in events {
+    if event.action is :write and lines > 0 and not client_spoke_last { free_until.push(event.ms) }
     if event.action is :write | :reply | :work(_) {
       lines += 1
       client_spoke_last = event.action is :write
     }
 
     if started is some(ms) and event.ms - ms > timeout.ms() { started = none }
-    if job is some(it) and event.ms - it.ms - it.limit * 1_000 > timeout.ms() { job = none }
+    if job is some(it) and event.ms - it.ms - it.limit * 1_000 > timeout.ms() {
+      free_until.push(it.ms + it.limit * 1_000 + timeout.ms())
+      job = none
+    }
+
     match event.action {
       :pause => {}
-      :drop => job = none
+      :drop => {
+        if job is not none { free_until.push(event.ms) }
+        job = none
+      }
+      :spent(seconds) => {
+        var reach = event.ms - seconds * 1_000
+        for ms in free_until { reach = max(reach, ms) }
+        started = started.map(ms => min(ms, reach))
+      }
       :write => news.push(lines)
       :sign_in => {
         started = none
@@ -192,7 +229,14 @@ fn answers_in(events: [Event]) -> List<Answer> {
           var end = start
           while (end + 1) * 1_000 <= event.ms and end - start < it.limit { end += 1 }
           if start < end {
-            answers.push(Answer { start, end, question: [it.line], reply: lines, is_job: true })
+            answers.push(Answer {
+              start,
+              end,
+              question: [it.line],
+              reply: lines,
+              is_job: true,
+              sent,
+            })
           }
         }
 
@@ -201,16 +245,37 @@ fn answers_in(events: [Event]) -> List<Answer> {
 
         if started is some(ms) {
           (start, end) = (ms.ceil_div(1_000), event.ms / 1_000)
-          if start < end { answers.push(Answer { start, end, question, reply: lines }) }
+          if start < end {
+            answers.push(Answer { start, end, question, reply: lines, sent })
+          }
         }
 
         started = none
         question.clear()
       }
     }
+
+    clocks.push((started else job?.ms).map(ms => ms.ceil_div(1_000)))
   }
 
-  answers
+  Course { answers, clocks }
+}
+
+// A charge appears at her first change after which no running clock began before its end.
+fn when_charged(answer: Answer, day: [Step], courses: [Course]) -> Int {
+  var step = answer.sent
+  while day[step].action is :write
+      or courses.any(course => course.clocks[step] is some(start) and start < answer.end) {
+    step += 1
+  }
+
+  step
+}
+
+// A second is shared by the answers that were sent by the time that it was first charged for.
+fn sharers_of(second: Int, answers: [Answer]) -> List<Answer> {
+  covering = answers.filter(answer => answer.start <= second < answer.end)
+  covering.filter(answer => covering.all(other => answer.sent <= other.charged))
 }
 
 fn seconds_in(answers: [Answer]) -> Set<Int> {
@@ -246,6 +311,45 @@ test "a day of staggered questions is billed as the model says" (turns: List<(u1
   expect_billed_as_modeled(day)
 }
 
+// Here each turn either moves a clock back or ends it, so that late stretches meet finished ones.
+test "a day of clocks that are moved back is billed as the model says" (
+  turns: List<(u16, ClientNumber, Amount?)>,
+) {
+  var day = List<Step>()
+  for (pause_ms, client, amount) in turns {
+    actions: List<Action> = match amount {
+      some(seconds) => [:read, :spent(seconds)]
+      none => [:reply, :write]
+    }
+
+    for action in actions {
+      day.push(Step { pause_ms: pause_ms % 10_000 + 1_000, client, action })
+    }
+  }
+
+  expect_billed_as_modeled(
+    List.filled_by(3, client => Step { pause_ms: 0, client, action: :write }) + day
+  )
+}
+
+test "whatever came before a clock that's moved back is billed as the model says" {
+  var day: List<Step> = [
+    Step { pause_ms: 0, client: 1, action: :write },
+    Step { pause_ms: 0, client: 0, action: each(Action.write, :work(1), :work(300)) },
+    Step { pause_ms: 500, client: 0, action: :read },
+  ]
+  day.grow_by(3, Step { pause_ms: 60_000, client: 0, action: each(Action.pause, :write) })
+  day += [
+    Step { pause_ms: 4_300, client: 1, action: :read },
+    Step { pause_ms: 4_300, client: 0, action: each(Action.pause, :reply, :skip, :sign_in, :drop) },
+    Step { pause_ms: 20_000, client: 1, action: each(Action.pause, :reply) },
+    Step { pause_ms: 4_300, client: 0, action: :write },
+    Step { pause_ms: 4_300, client: 0, action: :read },
+    Step { pause_ms: 0, client: 0, action: :spent(each(10, 197, 199)) },
+  ]
+  expect_billed_as_modeled(day)
+}
+
 test "any day that begins with jobs is billed as the model says" (
   limits: [ShortLimit; 3],
   steps: List<Step>,
@@ -276,9 +380,8 @@ fn expect_billed_as_modeled(take day: List<Step>) {
   for step in day {
     ms += step.pause_ms
     for i in 0..3 {
-      if i == step.client or step.action is :sign_in {
-        events[i].push(Event { ms, action: step.action })
-      }
+      is_theirs = i == step.client or step.action is :sign_in
+      events[i].push(Event { ms, action: if is_theirs { step.action } else { :pause } })
     }
 
     before = copy state
@@ -287,6 +390,7 @@ fn expect_billed_as_modeled(take day: List<Step>) {
     match step.action {
       :write => _ = state.hear(name, "question", now)
       :read => _ = state.read(name, now, timeout)
+      :spent(seconds) => _ = state.backdate(name, 1s * seconds, now, 0s) catch :no_clock {}
       :reply => _ = state.reply(name, "answer", now)
       :skip => state.skip(name, now.uptime)
       :sign_in => _ = state.take_seat(now.uptime, timeout)
@@ -299,7 +403,11 @@ fn expect_billed_as_modeled(take day: List<Step>) {
     expect follows_rules(before, state)
   }
 
-  answers = events.map(history => answers_in(history))
+  courses = events.map(history => course_of(history))
+  answers = courses.map(course => {
+    course.answers.map(answer => Answer { ..answer, charged: when_charged(answer, day, courses) })
+  })
+
   attended = answers.map(own => seconds_in(own))
   billed = names.map(name => Int(state.client(name).billed))
   expect billed.sum() == attended[0].union(attended[1]).union(attended[2]).size
@@ -323,9 +431,10 @@ fn expect_charge_for(answer: Answer, charge: Charge, everyones: [Answer]) {
 
   var sixths = 0, shared_runs = 0
   for second in answer.start..answer.end {
-    sharers = everyones.count(other => other.start <= second < other.end)
-    sixths += 6 / sharers
-    if sharers > 1 and everyones.any(other => second == other.start or second == other.end) {
+    sharers = sharers_of(second, everyones)
+    if not sharers.has(answer) { continue }
+    sixths += 6 / sharers.size
+    if sharers.size > 1 and everyones.any(other => second == other.start or second == other.end) {
       shared_runs += 1
     }
   }
