@@ -1,5 +1,6 @@
 // Runs the built server with real sockets and real time: six clients at once, a kill, and then the
-// largest backlog and the most clients that it allows, with a waiver and the longest job for each.
+// largest backlog and the most clients that it allows, with a waiver, the longest job and the
+// longest SPENT for each.
 import exec
 import net
 import settings
@@ -32,6 +33,7 @@ fn main() {
   third_run = start_server(program, port)
   her = sign_in(port, her_token)
   close_jobs(edit her, names)
+  move_clocks_back(edit her, port, names)
   stop_server(third_run)
 }
 
@@ -171,4 +173,35 @@ fn close_jobs(edit her: Caller, names: [Text]) {
 
 fn count_job_charges(edit her: Caller) -> Int {
   ask(edit her, "TIMESHEET {all_days}").count(row => row.contains(" work="))
+}
+
+fn move_clocks_back(edit her: Caller, port: net.Port, names: [Text]) {
+  started = Clock.monotonic()
+  billed_before = seconds_billed(edit her)
+  for name in names {
+    var client = sign_in(port, ask(edit her, "REKEY {name}")[0].trim_prefix("OK "))
+    _ = ask(edit client, "SAY one more thing")
+  }
+
+  _ = tasks.sleep(3s)
+  for name in names {
+    _ = ask(edit her, "READ {name}")
+    if not ask(edit her, "SPENT {name} 29m59s")[0].starts_with("OK ") { panic("SPENT was refused") }
+  }
+
+  for name in names { _ = ask(edit her, "SAY {name} done") }
+  elapsed = Clock.monotonic() - started
+  if not 2 <= seconds_billed(edit her) - billed_before <= elapsed.seconds() {
+    panic("the clocks didn't go back to just when the clients wrote")
+  }
+}
+
+fn seconds_billed(edit her: Caller) -> Int {
+  total = ask(edit her, "TIMESHEET {all_days}").last() else panic("there was no reply")
+  var seconds = 0
+  for part in total.trim_prefix("OK ").split(':') {
+    seconds = seconds * 60 + (part.to_int() else panic("that isn't a total"))
+  }
+
+  seconds
 }
