@@ -50,6 +50,14 @@ pub fn Attention.first_second(self) -> Size { @since.uptime.micros().ceil_div(1_
 
 pub fn Attention.lifetime(self) -> Duration { @expires - @since.uptime }
 
+// Whether this is a read's clock that has only been moved back, and to no earlier than `floor`.
+pub spec fn Attention.is_backdated_from(self, was: Attention, floor: Uptime) -> Bool {
+  @job is none
+    and was.job is none
+    and floor <= @since.uptime < was.since.uptime
+    and @expires - @since.uptime == was.expires - was.since.uptime
+}
+
 pub fn Attention.has_expired(self, now: Uptime) -> Bool { now > @expires }
 
 pub fn Attention.is_overdue(self, now: Uptime) -> Bool {
@@ -101,6 +109,14 @@ pub fn Conversation.hear(edit self, now: Uptime) -> LineNumber {
   // A client can neither start their clock nor stop it.
   claim @attention == old @attention
 
+  // Their first line after hers ends her wait.
+  claim @free_until
+    == if succeeds and old @last_heard < old @last_line {
+      max(old @free_until, now)
+    } else {
+      old @free_until
+    }
+
   if @backlog() >= max_backlog { fail Refusal.backlog }
   if @awaits_client() { @keep_free_until(now) }
   @last_line += 1
@@ -142,6 +158,25 @@ pub fn Conversation.read(edit self, now: Now, timeout: Uptime) {
 // Moves the start of a read's clock back to `amount` ago, though not to before `earliest` or into
 // time that's free. Returns how long it has now run.
 pub fn Conversation.backdate(edit self, amount: Duration, now: Now, earliest: Uptime) -> Duration {
+  claim succeeds == (old @attention is some(was) and was.job is none and now.uptime <= was.expires)
+  claim if fails { self == old self }
+  claim self == Conversation { ..old self, attention: @attention }
+
+  // It goes back as far as it may, and runs out that much sooner. One that has run as long stays.
+  claim if succeeds {
+    spec reach = min(amount, min(now.uptime - earliest, now.uptime - @free_until))
+    old @attention is some(was)
+      and @attention is some(it)
+      and result == now.uptime - it.since.uptime
+      and if now.uptime - was.since.uptime >= reach {
+        it == was
+      } else {
+        result == reach
+          and it.since.date == now.date - reach
+          and it.is_backdated_from(was, @free_until)
+      }
+  }
+
   clock = @attention else fail Refusal.no_clock
   if clock.job is not none or clock.has_expired(now.uptime) { fail Refusal.no_clock }
 
@@ -254,7 +289,13 @@ pub fn Conversation.look_away(edit self) {
 }
 
 pub spec fn Conversation.has_only_lost_clock(self, earlier: Conversation) -> Bool {
-  self == Conversation { ..earlier, attention: none, expiries: @expiries }
+  self == Conversation { ..earlier, attention: none, expiries: @expiries, free_until: @free_until }
+    and @free_until
+      == if earlier.attention is some(clock) and clock.job is not none {
+        max(earlier.free_until, clock.expires)
+      } else {
+        earlier.free_until
+      }
 }
 
 pub fn Conversation.expire(edit self, now: Uptime) {
@@ -302,4 +343,52 @@ pub fn is_waiting_free(take conversation: Conversation, replied_at: Uptime, late
   }
 
   true
+}
+
+// **Saying it again adds no time,** however much later she does. This is only here to be proved.
+pub fn is_repeat_harmless(
+  take conversation: Conversation,
+  amount: Duration,
+  now: Now,
+  later: Now,
+  earliest: Uptime,
+) -> Bool {
+  claim if now.uptime <= later.uptime { result }
+
+  _ = conversation.make_move(:backdate(amount, now, earliest))
+  once = copy conversation
+  _ = conversation.make_move(:backdate(amount, later, earliest))
+  conversation == once
+}
+
+// **A wait stays free, and no stretch outlasts the attention limit.** She replies, the client
+// writes, and she reads that and then does anything else. This is only here to be proved.
+pub fn stretch_after_wait(
+  take conversation: Conversation,
+  replied_at: Uptime,
+  heard_at: Uptime,
+  timeout: Uptime,
+  later: [Move],
+) -> Stretch? {
+  require every move in later {
+    if move is :read(now, its_timeout) { now.uptime >= heard_at and its_timeout == timeout }
+  }
+
+  claim if succeeds and result?.span is some(span) {
+    span.start * 1_000_000 >= heard_at.micros()
+      and (span.end - span.start) * 1_000_000 <= timeout.micros()
+  }
+
+  _ = conversation.reply(replied_at)
+  _ = conversation.hear(heard_at)
+  for move in later {
+    invariant conversation.free_until >= heard_at
+    invariant if conversation.attention is some(clock) {
+      clock.since.uptime >= heard_at and clock.lifetime() <= timeout
+    }
+
+    if conversation.make_move(move) is some(stretch) { return stretch }
+  }
+
+  none
 }

@@ -65,6 +65,12 @@ fn FreelancerSession.respond(
     request == :read(client) and timeout == @timing.attention
   }
 
+  claim before State.backdate(_, client, amount, _, earliest) {
+    request == :spent(client, amount)
+      and amount < @timing.attention
+      and earliest == @timing.uptime_at_start
+  }
+
   claim before State.work(_, client, limit, text, _, timeout) {
     request == :work(client, limit, text) and timeout == @timing.attention
   }

@@ -50,11 +50,13 @@ claim never uses State.waive except [freelancer_session.FreelancerSession.respon
 claim never uses State.add_client except [freelancer_session.FreelancerSession.respond]
 claim never uses State.rekey except [freelancer_session.FreelancerSession.respond]
 claim never uses State.read except [freelancer_session.FreelancerSession.respond]
+claim never uses State.backdate except [freelancer_session.FreelancerSession.respond]
 claim never uses State.work except [freelancer_session.FreelancerSession.respond]
 claim never uses State.drop_job except [freelancer_session.FreelancerSession.respond]
 claim never uses State.skip except [freelancer_session.FreelancerSession.respond]
 claim never uses State.take_seat except [freelancer_session.serve]
 claim never uses Conversation.read except [State.read]
+claim never uses Conversation.backdate except [State.backdate]
 claim never uses Conversation.open_job except [State.work]
 
 // Lines are only read to be sent, so no change can copy their words anywhere else.

@@ -26,13 +26,25 @@ pub type Meter {
   pub readonly pending: List<Charge> = [],
   pub readonly kept: List<Span> = [],  // The seconds that it has passed over but not given out.
 }
-  // **No moment is billed twice.** All charges together never exceed the time that has passed.
-  claim @billed + @pending.sum(charge => charge.seconds) <= @position
+  // **No moment is billed twice.** All charges together never exceed the time that has passed, even
+  // with every second that's kept.
+  claim @billed + @pending.sum(charge => charge.seconds) + @kept.sum(span => span.end - span.start)
+    <= @position
 
-  // Nobody pays for more of their own stretch than the meter has passed over.
+  // Nobody pays for more of their own stretch than the meter has given out.
+  // allow(slow-guard): it runs as the store opens, and `kept` has about a span per recent charge.
   claim every charge in @pending {
-    charge.seconds <= max(min(charge.stretch.span.end, @position) - charge.stretch.span.start, 0)
+    own = charge.stretch.span
+    charge.seconds + @kept.sum(span => max(min(span.end, own.end) - max(span.start, own.start), 0))
+      <= max(min(own.end, @position) - own.start, 0)
   }
+
+  // No second is kept twice, or before it has passed.
+  // allow(slow-guard): as above.
+  claim every i, span in @kept {
+    every j in 0..i { @kept[j].end <= span.start }
+  }
+  claim every span in @kept { span.end <= @position }
 
 pub Meter is store.Row
 
@@ -41,8 +53,9 @@ pub fn Meter.new() -> Meter { Meter {} }
 // The stretch will get no share of any second that has already been given out.
 pub fn Meter.add(edit self, client: Name, stretch: Stretch) {
   claim @pending == old @pending + [Charge { client, stretch, seconds: 0 }]
-  claim @position == old @position and @billed == old @billed
+  claim @position == old @position and @billed == old @billed and @kept == old @kept
 
+  proof overlap_fits(@kept, stretch.span, @position)
   @pending.push(Charge { client, stretch })
 }
 
@@ -62,16 +75,30 @@ pub fn Meter.advance(edit self, until: Size, keep_from: Size) -> List<Charge> {
   claim subjects(result) == subjects(old @pending).filter(it => it.1.span.end <= until)
   claim subjects(@pending) == subjects(old @pending).filter(it => it.1.span.end > until)
 
-  // Each second that's in any stretch is billed once, and no other second is.
-  claim @billed + total(@pending)
-    == old @billed + total(old @pending) + attended(old @pending, old @position, until)
+  // It keeps just the recent seconds that it hadn't given out, and that no finished charge covers.
+  claim every second: Size {
+    @keeps(second)
+      == (((old self).keeps(second) or old @position <= second < until)
+        and second >= keep_from
+        and not is_finished(old @pending, second, until))
+  }
 
-  // Each charge gains just the seconds on which it's that charge's turn.
+  // Of the other seconds, each that's in any stretch is billed once, and no other is.
+  claim @billed + total(@pending) + attended_in(old @pending, @kept)
+    == old @billed
+      + total(old @pending)
+      + attended_in(old @pending, old @kept)
+      + attended(old @pending, old @position, until)
+
+  // Each charge gains just those on which it's that charge's turn.
   claim every i, earlier in old @pending {
     any charge in result + @pending {
       charge.client == earlier.client
         and charge.stretch == earlier.stretch
-        and charge.seconds == earlier.seconds + turns(old @pending, i, old @position, until)
+        and charge.seconds + turns_in(old @pending, i, @kept)
+          == earlier.seconds
+            + turns_in(old @pending, i, old @kept)
+            + turns(old @pending, i, old @position, until)
     }
   }
 
@@ -81,13 +108,26 @@ pub fn Meter.advance(edit self, until: Size, keep_from: Size) -> List<Charge> {
   }
 
   @pass_to(until)
-  @give_out(0, keep_from)
-  for span in @pending.map(charge => charge.stretch.span) {
-    if span.end <= until { @give_out(span.start, span.end) }
-  }
-
+  @give_out_due(until, keep_from)
   prove subjects(@pending) == subjects(old @pending)
   proof split_keeps_subjects(@pending, until)
+  prove every name: Name { at_stake(@pending, name) == at_stake(old @pending, name) }
+  @take_complete(until)
+}
+
+fn Meter.take_complete(edit self, until: Size) -> List<Charge> {
+  claim result == (old @pending).filter(charge => charge.stretch.span.end <= until)
+  claim @pending == (old @pending).filter(charge => charge.stretch.span.end > until)
+  claim @position == old @position and @kept == old @kept
+  claim @billed == old @billed + total(result)
+  claim @billed + total(@pending) == old @billed + total(old @pending)
+  claim every name: Name {
+    total_for(result, name) + at_stake(@pending, name) <= at_stake(old @pending, name)
+  }
+
+  prove every charge in @pending {
+    charge.seconds <= charge.stretch.span.end - charge.stretch.span.start
+  }
 
   complete = @pending.filter(charge => charge.stretch.span.end <= until)
   @pending.retain(charge => charge.stretch.span.end > until)
@@ -96,9 +136,24 @@ pub fn Meter.advance(edit self, until: Size, keep_from: Size) -> List<Charge> {
 }
 
 fn Meter.pass_to(edit self, until: Size) {
+  claim @position == max(old @position, until)
+    and @billed == old @billed
+    and @pending == old @pending
+  claim every second: Size {
+    @keeps(second) == ((old self).keeps(second) or old @position <= second < until)
+  }
+
+  claim attended_in(@pending, @kept)
+    == attended_in(@pending, old @kept) + attended(@pending, old @position, until)
+  claim every i: Int {
+    turns_in(@pending, i, @kept)
+      == turns_in(@pending, i, old @kept) + turns(@pending, i, old @position, until)
+  }
+
   if until <= @position { return }
 
   if @kept.last() is some(last) and last.end == @position {
+    proof parts_add_up(@pending, last.start, @position, until)
     @kept[@kept.size - 1] = Span { start: last.start, end: until }
   } else {
     @kept.push(Span { start: @position, end: until })
@@ -107,12 +162,59 @@ fn Meter.pass_to(edit self, until: Size) {
   @position = until
 }
 
+fn Meter.give_out_due(edit self, until: Size, keep_from: Size) {
+  claim @has_only_given_out(old self)
+  claim every second: Size {
+    @keeps(second)
+      == ((old self).keeps(second)
+        and second >= keep_from
+        and not is_finished(old @pending, second, until))
+  }
+
+  @give_out(0, keep_from)
+  for done, span in @pending.map(charge => charge.stretch.span) {
+    invariant @has_only_given_out(old self)
+    invariant every second: Size {
+      @keeps(second)
+        == ((old self).keeps(second)
+          and second >= keep_from
+          and not is_finished((old @pending)[..done], second, until))
+    }
+
+    spec before = self
+    if span.end <= until { @give_out(span.start, span.end) }
+    proof same_stretches_share_spans_alike(before.pending, old @pending, before.kept)
+    proof same_stretches_share_spans_alike(before.pending, old @pending, @kept)
+  }
+}
+
 // Gives out the seconds from `start` to `end` that it still keeps.
 fn Meter.give_out(edit self, start: Size, end: Size) {
+  claim @has_only_given_out(old self)
+  claim every second: Size {
+    @keeps(second) == ((old self).keeps(second) and not start <= second < end)
+  }
+
   var left = List<Span>()
-  for span in @kept {
+  for done, span in @kept {
+    invariant has_shared(@pending, left, old @pending, @kept[..done])
+    invariant every second: Size {
+      has_second(left, second) == (has_second(@kept[..done], second) and not start <= second < end)
+    }
+
+    invariant are_in_order(left)
+    invariant every piece in left { done > 0 and piece.end <= @kept[done - 1].end }
+    invariant total(@pending) + length(left) <= total(old @pending) + length(@kept[..done])
+    invariant every i, charge in old @pending {
+      @pending[i].seconds + overlap(left, charge.stretch.span)
+        <= charge.seconds + overlap(@kept[..done], charge.stretch.span)
+    }
+
     from = start.clamp(span.start, span.end)
     to = end.clamp(from, span.end)
+    proof parts_add_up(old @pending, span.start, from, to)
+    proof parts_add_up(old @pending, span.start, to, span.end)
+    proof same_stretches_share_alike(@pending, old @pending)
     if span.start < from { left.push(Span { start: span.start, end: from }) }
     if to < span.end { left.push(Span { start: to, end: span.end }) }
 
@@ -121,6 +223,118 @@ fn Meter.give_out(edit self, start: Size, end: Size) {
   }
 
   @kept = left
+}
+
+spec fn has_second(spans: [Span], second: Int) -> Bool {
+  any span in spans { span.start <= second < span.end }
+}
+
+pub spec fn Meter.keeps(self, second: Int) -> Bool { has_second(@kept, second) }
+
+// Whether the second is in a stretch that ends by `until`.
+spec fn is_finished(charges: [Charge], second: Size, until: Size) -> Bool {
+  any charge in charges { charge.covers(second) and charge.stretch.span.end <= until }
+}
+
+spec fn are_in_order(spans: [Span]) -> Bool {
+  every i, span in spans {
+    every j in 0..i { spans[j].end <= span.start }
+  }
+}
+
+spec fn length(spans: [Span]) -> Int { spans.sum(span => span.end - span.start) }
+
+spec fn overlap(spans: [Span], own: Span) -> Int {
+  spans.sum(span => max(min(span.end, own.end) - max(span.start, own.start), 0))
+}
+
+spec fn attended_in(charges: [Charge], spans: [Span]) -> Int {
+  spans.sum(span => attended(charges, span.start, span.end))
+}
+
+spec fn turns_in(charges: [Charge], i: Int, spans: [Span]) -> Int {
+  spans.sum(span => turns(charges, i, span.start, span.end))
+}
+
+spec fn Meter.has_only_given_out(self, earlier: Meter) -> Bool {
+  @position == earlier.position
+    and @billed == earlier.billed
+    and has_shared(@pending, @kept, earlier.pending, earlier.kept)
+}
+
+// Whether the charges have gained just their shares of the seconds that were kept, and aren't now.
+spec fn has_shared(charges: [Charge], kept: [Span], earlier: [Charge], was_kept: [Span]) -> Bool {
+  total(charges) + attended_in(earlier, kept) == total(earlier) + attended_in(earlier, was_kept)
+    and charges.size == earlier.size
+    and every i, charge in charges {
+      charge.client == earlier[i].client
+        and charge.stretch == earlier[i].stretch
+        and charge.seconds + turns_in(earlier, i, kept)
+          == earlier[i].seconds + turns_in(earlier, i, was_kept)
+    }
+}
+
+proof fn parts_add_up(charges: [Charge], start: Size, middle: Size, end: Size) {
+  require start <= middle <= end
+
+  claim attended(charges, start, end)
+    == attended(charges, start, middle) + attended(charges, middle, end)
+  claim every i: Int {
+    turns(charges, i, start, end)
+      == turns(charges, i, start, middle) + turns(charges, i, middle, end)
+  }
+
+  decreases end
+
+  if middle < end { parts_add_up(charges, start, middle, end - 1) }
+}
+
+proof fn same_stretches_share_alike(charges: [Charge], earlier: [Charge]) {
+  require charges.size == earlier.size
+  require every i, charge in charges { charge.stretch == earlier[i].stretch }
+
+  claim every start: Size {
+    every end: Size {
+      attended(charges, start, end) == attended(earlier, start, end)
+    }
+  }
+
+  claim every i: Int {
+    every start: Size {
+      every end: Size {
+        turns(charges, i, start, end) == turns(earlier, i, start, end)
+      }
+    }
+  }
+
+  prove every second: Size {
+    every i in 0..=charges.size {
+      sharing(charges[..i], second) == sharing(earlier[..i], second)
+    }
+  }
+
+  prove every second: Size {
+    every i: Int { has_turn(charges, i, second) == has_turn(earlier, i, second) }
+  }
+}
+
+proof fn same_stretches_share_spans_alike(charges: [Charge], earlier: [Charge], spans: [Span]) {
+  require charges.size == earlier.size
+  require every i, charge in charges { charge.stretch == earlier[i].stretch }
+
+  claim attended_in(charges, spans) == attended_in(earlier, spans)
+  claim every i: Int { turns_in(charges, i, spans) == turns_in(earlier, i, spans) }
+
+  same_stretches_share_alike(charges, earlier)
+}
+
+proof fn overlap_fits(spans: [Span], own: Span, end: Size) {
+  require are_in_order(spans)
+  require every span in spans { span.end <= end }
+
+  claim overlap(spans, own) <= max(min(own.end, end) - own.start, 0)
+
+  if spans.last() is some(last) { overlap_fits(spans[..spans.size - 1], own, last.start) }
 }
 
 proof fn split_keeps_subjects(charges: [Charge], until: Size) {
@@ -159,11 +373,11 @@ spec fn gained_within(charges: [Charge], earlier: [Charge], start: Size, end: Si
     and charges.size == earlier.size
     and every i, charge in charges {
       span = charge.stretch.span
-      overlap = max(min(span.end, end) - max(span.start, start), 0)
+      most = max(min(span.end, end) - max(span.start, start), 0)
       charge.client == earlier[i].client
         and charge.stretch == earlier[i].stretch
         and charge.seconds == earlier[i].seconds + turns(earlier, i, start, end)
-        and charge.seconds <= earlier[i].seconds + overlap
+        and charge.seconds <= earlier[i].seconds + most
     }
 }
 

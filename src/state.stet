@@ -95,6 +95,7 @@ pub fn State.take_seat(edit self, now: Uptime, timeout: Uptime) -> Seat {
   claim @keeps_accounts(old self)
   claim if (old self).is_valid() { @is_valid() }
   claim every name: Name { @clock_of(name) == (old self).job_at(name, now) }
+  claim @keeps_time_free(old self, now)
   claim @is_seated(result) and Int(result) > Int(old @seat)
 
   // **She misses no line.** Every line that was unanswered is now unread, and in the same order.
@@ -117,6 +118,19 @@ fn State.put_back_lines(edit self) {
   claim identical(self, State { ..old self, clients: @clients })
   claim every name: Name {
     @clients.row(name) == (old @clients).row(name).map(client => client.with_none_in_hand())
+  }
+
+  claim every name: Name {
+    spec clock = (old self).clock_of(name)
+    @clock_of(name) == if clock?.job is none { none } else { clock }
+  }
+
+  claim every name: Name {
+    if (old @clients).row(name)?.conversation is some(was) {
+      @clients.row(name)?.conversation is some(it)
+        and it.in_hand.is_empty()
+        and it.unread == was.in_hand + was.unread
+    }
   }
 
   names = @clients.all().keys()
@@ -259,6 +273,22 @@ pub fn State.backdate(
   now: Now,
   earliest: Uptime,
 ) -> Duration {
+  claim @keeps_accounts(old self)
+  claim if (old self).is_valid() { @is_valid() }
+  claim succeeds
+    == ((old self).clock_of(name) is some(was) and was.job is none and now.uptime <= was.expires)
+  claim @leaves_others_alone(old self, name)
+
+  // It makes no charge and no line.
+  claim identical(self, State { ..old self, clients: @clients })
+
+  // The clock stays as it was, or goes back by no more than she said.
+  claim @free_until(name) == (old self).free_until(name)
+  claim @clock_of(name) == (old self).clock_of(name)
+    or (@has_backdated(old self, name)
+      and @clock_of(name) is some(clock)
+      and clock.since.uptime >= max(now.uptime - amount, earliest))
+
   @edit_client(name, client => client.conversation.backdate(amount, now, earliest))
 }
 
@@ -279,6 +309,7 @@ pub fn State.reply(
   }
 
   claim @leaves_others_alone(old self, name) and @clock_of(name) is none
+  claim if succeeds { @has_replied(old self, name) }
 
   // The meter gets the stretch that this client's conversation ended, as theirs, and nothing else.
   claim if (old @clients).row(name) is some(client) {
@@ -313,6 +344,7 @@ pub fn State.work(
   claim if (old self).is_valid() { @is_valid() }
   claim succeeds == ((old @clients).row(name) is not none)
   claim @leaves_others_alone(old self, name)
+  claim if succeeds { @has_replied(old self, name) }
 
   // The job begins with its line, and has the limit that the line shows.
   claim if succeeds {
@@ -447,12 +479,17 @@ pub fn State.settle(edit self, now: Uptime, timeout: Uptime) {
   claim @keeps_accounts(old self)
   claim if (old self).is_valid() { @is_valid() }
 
-  // It moves no line into her hand or out of it.
+  // It adds no line, and moves none into her hand or out of it.
   claim every name: Name {
     spec was = (old @clients).row(name)?.conversation
     spec it = @clients.row(name)?.conversation
-    it?.unread == was?.unread and it?.in_hand == was?.in_hand
+    it?.unread == was?.unread
+      and it?.in_hand == was?.in_hand
+      and it?.last_line == was?.last_line
+      and it?.last_heard == was?.last_heard
   }
+
+  claim @keeps_time_free(old self, now)
 
   // It stops the clocks that have run out, and no others.
   claim every name: Name {
@@ -482,10 +519,14 @@ pub fn State.settle(edit self, now: Uptime, timeout: Uptime) {
     @charged_to(name, since: old self) == @billed_to(name) - (old self).billed_to(name)
   }
 
-  // The meter passes neither the present nor the start of a clock that's still running.
+  // The meter doesn't pass the present, and gives out no second of a clock that's still running.
   claim @uptime == now and @meter.position <= now.seconds()
   claim every name: Name {
-    if @clock_of(name) is some(clock) { @meter.position <= clock.first_second() }
+    if @clock_of(name) is some(clock) {
+      @meter.position <= max(old @meter.position, clock.first_second()) and every second: Size {
+        second < clock.first_second() or @meter.keeps(second) == (old @meter).keeps(second)
+      }
+    }
   }
 
   // **Every charge appears,** unless a clock that's still running began before its stretch ended.

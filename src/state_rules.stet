@@ -72,10 +72,14 @@ pub State is saved_state.Stored {
         if before.clients.row(name) is not none { after.clients.row(name) is not none }
       }
 
-      // A clock is never backdated, or extended while it runs.
+      // A job is never backdated, a read's clock never goes back into time that's free, and neither
+      // is extended while it runs.
+      proved require after.keeps_time_free(before, after.uptime)
       proved require every name: Name {
         if after.clock_of(name) is some(clock) {
-          clock.since.uptime == after.uptime or before.clock_of(name) == clock
+          clock.since.uptime == after.uptime
+            or before.clock_of(name) == clock
+            or after.has_backdated(before, name)
         }
       }
     }

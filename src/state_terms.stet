@@ -15,6 +15,10 @@ spec fn State.job_at(self, name: Name, now: Uptime) -> Attention? {
   if clock.job is not none and now <= clock.expires { clock } else { none }
 }
 
+spec fn State.free_until(self, name: Name) -> Uptime {
+  @clients.row(name)?.conversation.free_until else 0s
+}
+
 spec fn State.billed_to(self, name: Name) -> Int { @clients.row(name)?.billed else 0 }
 
 spec fn State.waived_for(self, name: Name) -> Int { @clients.row(name)?.waived else 0 }
@@ -40,6 +44,17 @@ spec fn State.keeps_accounts(self, earlier: State) -> Bool {
       and @clients.row(name)?.prepaid == earlier.clients.row(name)?.prepaid
       and @waived_for(name) == earlier.waived_for(name)
   }
+}
+
+// Whether she has sent the client a line, with nothing billed yet and no free time lost.
+spec fn State.has_replied(self, earlier: State, name: Name) -> Bool {
+  identical(@timesheet, earlier.timesheet)
+    and @billed_to(name) == earlier.billed_to(name)
+    and earlier.clients.row(name)?.conversation is some(was)
+    and @clients.row(name)?.conversation is some(it)
+    and it.last_line > was.last_line
+    and it.last_heard == was.last_heard
+    and it.free_until >= was.free_until
 }
 
 spec fn State.changes_only_bills(self, earlier: State) -> Bool {
@@ -71,6 +86,31 @@ pub spec fn State.has_same_books(self, other: State, name: Name) -> Bool {
 }
 
 // ## What a change bills
+
+spec fn State.has_backdated(self, earlier: State, name: Name) -> Bool {
+  earlier.clock_of(name) is some(was)
+    and @clock_of(name) is some(clock)
+    and clock.is_backdated_from(was, earlier.free_until(name))
+}
+
+// Whether time that was free still is, along with any wait that has ended since `earlier`, and any
+// job that has ended without a line of hers.
+spec fn State.keeps_time_free(self, earlier: State, now: Uptime) -> Bool {
+  every name: Name {
+    if earlier.clients.row(name)?.conversation is some(was) {
+      @clients.row(name)?.conversation is some(it)
+        and it.free_until >= was.free_until
+        and (it.last_heard == was.last_heard
+          or was.last_heard == was.last_line
+          or it.free_until >= now)
+        and if was.attention is some(clock) and clock.job is not none {
+          it.attention == clock
+            or it.last_line > was.last_line
+            or it.free_until >= min(now, clock.expires)
+        }
+    }
+  }
+}
 
 // How long the client's clock had run, if it has stopped or given way to a job since `earlier`.
 spec fn State.seconds_clocked(self, earlier: State, name: Name) -> Int {
