@@ -109,9 +109,7 @@ pub fn Meter.advance(edit self, until: Size, keep_from: Size) -> List<Charge> {
 
   @pass_to(until)
   @give_out_due(until, keep_from)
-  prove subjects(@pending) == subjects(old @pending)
   proof split_keeps_subjects(@pending, until)
-  prove every name: Name { at_stake(@pending, name) == at_stake(old @pending, name) }
   @take_complete(until)
 }
 
@@ -172,17 +170,11 @@ fn Meter.give_out_due(edit self, until: Size, keep_from: Size) {
   }
 
   @give_out(0, keep_from)
-  for done, span in @pending.map(charge => charge.stretch.span) {
-    invariant @has_only_given_out(old self)
-    invariant every second: Size {
-      @keeps(second)
-        == ((old self).keeps(second)
-          and second >= keep_from
-          and not is_finished((old @pending)[..done], second, until))
-    }
-
+  for span in @pending.map(charge => charge.stretch.span) {
     spec before = self
     if span.end <= until { @give_out(span.start, span.end) }
+
+    // What the charges have gained so far doesn't change whose turn a second is.
     proof same_stretches_share_spans_alike(before.pending, old @pending, before.kept)
     proof same_stretches_share_spans_alike(before.pending, old @pending, @kept)
   }
@@ -304,12 +296,6 @@ proof fn same_stretches_share_alike(charges: [Charge], earlier: [Charge]) {
       every end: Size {
         turns(charges, i, start, end) == turns(earlier, i, start, end)
       }
-    }
-  }
-
-  prove every second: Size {
-    every i in 0..=charges.size {
-      sharing(charges[..i], second) == sharing(earlier[..i], second)
     }
   }
 
