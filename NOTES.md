@@ -62,6 +62,7 @@ The owner has settled the earlier ones, whose rules are at the end.
 - `* EXPIRED` comes even if her late command is the first to find that the time has run out. It isn't
   kept for her next connection, and a clock that's dropped by signing in gets none.
 - While nothing can be saved, those two notices wait, and a crash also loses that part of a job.
+- A crash loses none of a job's time from before the latest line that any client wrote.
 - `SPENT` may reach back over a `READ` clock that ran out. If she has never written to the client, it
   may reach back before their first line.
 - `SPENT`'s answer is how long the clock has run, rounded down. The stretch may be a second shorter,

@@ -50,7 +50,7 @@ Here is her side of a morning, with `>` before what she types. She gives each cl
 
 ## How time is billed
 
-Unless she opens a job (below), the relay goes by when she reads and replies.
+Unless she sends `SPENT` or opens a job (below), the relay goes by when she reads and replies.
 
 - She's told who is waiting, but sees their words only when she asks with `READ`. That starts the
   client's clock, and her next `SAY` to them stops it. The whole seconds between are a *stretch*.
@@ -74,6 +74,36 @@ follows its charge's, whichever day she made it on:
 
     CHARGE acme 2027-01-08T09:00:00Z attended=0:20:00 billed=0:20:00 read=1-1 reply=2
     WAIVED acme 2027-01-09T10:00:00Z returned=0:20:00 reply=2
+
+## Putting minutes back
+
+`SPENT client amount` moves the start of a running `READ` clock back to that long ago. The amount is
+at least `1s`, and less than `--attention`. Here she read acme at 9:00, lost her connection, and has
+signed in again at 9:19:
+
+    > READ acme
+    LINE acme 1 2027-01-08T08:30:00Z client the build is red
+    OK
+    > SPENT acme 19m
+    OK 0:19:00
+    > SAY acme done
+    OK 2
+    * BALANCE acme 9:40:00
+    > TIMESHEET 2027-01-08 2027-01-08 acme
+    CHARGE acme 2027-01-08T09:00:00Z attended=0:20:00 billed=0:20:00 read=1-1 reply=2
+    TOTAL acme 0:20:00
+    OK 0:20:00
+
+- The `OK` shows the time that's now on the clock. One that has already run that long stays as it is.
+- The clock runs out `--attention` after its new start, and its charge is dated by that start.
+- It may go back past a sign-in, a `SKIP`, or a `READ` that started it over.
+- It goes back no further than the client's first line since her last one, the end of a job of theirs
+  that was dropped or ran out, or the server's latest start. The `OK` then shows less than she said.
+- It shares its time with other clocks, jobs and held-up charges. But a stretch that's already on the
+  timesheet has used up its seconds, so those count in `attended=` and not in `billed=`.
+
+**These minutes are billed on her word.** The relay can't tell whether she worked in them. `SPENT` saves
+no line, and its charge looks like any other, so the client isn't told that she sent it.
 
 ## Jobs
 
@@ -120,6 +150,7 @@ line with its limit, and a charge that points to that line, which they can ask h
 |-|-|-|
 | `LOGIN token` | `LOGIN token` | Has to come first |
 | `READ client` | | Shows the lines that she hasn't answered |
+| `SPENT client 19m` | | Moves their `READ` clock back to that long ago, and shows the time on it |
 | `SAY client text` | `SAY text` | Sends a line, and gives its number |
 | `WORK client 2h text` | | Sends a line, gives its number, and opens a job with that limit |
 | `DROP client` | | Closes their job with no charge |
@@ -148,8 +179,9 @@ count of how long it has run. src/state_rules.stet has the rules that every save
 including any change that's added later.
 
 **No moment is billed twice** (src/meter.stet). All the bills together never add up to more than the
-server has run. The meter bills a second once as it passes, if and only if it's in a stretch.
-- That the count follows real time, through restarts and changes of date, is only tested.
+server has run. The meter gives out each second once, and bills it if and only if it's then in a stretch.
+- That the count follows real time, through restarts and changes of date, is only tested. So is that
+  the meter keeps an unbilled second for as long as `SPENT` can reach it.
 
 **Every charge appears** (src/state.stet). Settling puts each finished stretch on the timesheet, unless
 a clock that's still running began before it ended.
@@ -157,11 +189,12 @@ a clock that's still running began before it ended.
 
 **Shares are even** (src/meter.stet). In any part of a stretch where no other begins or ends, it gets
 an equal share, to within less than a second.
+- That leaves out the seconds that a charge had used up before `SPENT` reached back over them.
 - Those odd seconds aren't evened out afterward, so they can add up over many parts.
 - That the shares don't depend on how often the meter is settled is only tested.
 
 **Waiting is free while the last word is her `SAY`** (src/conversation.stet, src/state.stet). A client
-has no clock or job then, and neither is ever backdated. A client is only billed for seconds on their
+has no clock or job then, and a job is never backdated. A client is only billed for seconds on their
 own clock or job. A line, a read, a skip or a drop leaves every other client's alone, unless it has
 run out. Reading a new line drops the time that was on a `READ`'s clock.
 - This stops when the client writes or she sends `WORK`. A wait can then be billed, as above.
@@ -175,8 +208,15 @@ in leave it as it was.
   at most a minute, are only tested.
 
 **No `READ`'s clock outlasts `--attention`** (src/conversation.stet, src/state.stet). It runs out that
-long after the `READ` that started it, no change extends it, and a later reply makes no stretch.
+long after its start, wherever `SPENT` has moved that. No change extends it, and a later reply makes
+no stretch.
 - Reading the flag, and its default of 30 minutes, are only tested.
+
+**`SPENT` moves a clock back by no more than she said,** and sending it again adds no time
+(src/conversation.stet). The clock never goes back into the wait after a line of hers, or into a job
+that was dropped or ran out (src/state_rules.stet). Short of those and the server's start, it gets the
+whole amount. `SPENT` saves no line, and leaves unread lines unread.
+- That the amount is read and the answer printed correctly is only tested.
 
 **Nobody sees a line meant for somebody else.** A client's token signs in as that client alone, and
 only hers signs in as her (src/door.stet). Her `SAY` or `WORK` is saved under the client she named,
@@ -205,8 +245,8 @@ unread, in the same order. A reply or a skip leaves a conversation's unread line
 **The timesheet explains every bill** (src/state.stet). A client's balance is what they prepaid, less
 their charges, plus their waivers. A charge keeps the client and the lines that its stretch had, and
 those are saved lines of that client's conversation: the first and last that she read, and her reply.
-Its date is that of the read that started its clock. A job's has her `WORK` line in place of those
-that she read, and that line's date.
+Its date is that of the read that started its clock, or the one that `SPENT` moved it to. A job's has
+her `WORK` line in place of those that she read, and that line's date.
 - Choosing rows by day, paging through them, the totals and the text of replies are only tested.
 
 **A charge is given back at most once,** in full, and to the client who paid it (src/state.stet). Only
