@@ -174,24 +174,28 @@ the reply to her `READ` may have been lost.
 
 ## What's proved
 
-The proofs take the store's own code on trust, and all that they say of time is about the server's
-count of how long it has run. src/state_rules.stet has the rules that every saved change keeps,
-including any change that's added later.
+src/state_rules.stet has the rules that every saved change keeps, including any change that's added
+later. All the proofs share three gaps:
+- They take the store's own code on trust.
+- They measure time by the server's count of how long it has run. That the count follows real time,
+  through restarts and changes of date, is only tested. So is that each line and command is given
+  the right time.
+- They cover what each change does, and which command may make it. That a command which answers `OK`
+  has made its change, for example that `DROP` has dropped the job, is only tested.
 
-**No moment is billed twice** (src/meter.stet). All the bills together never add up to more than the
-server has run. The meter gives out each second once, and bills it if and only if it's then in a stretch.
-- That the count follows real time, through restarts and changes of date, is only tested. So is that
-  the meter keeps an unbilled second for as long as `SPENT` can reach it.
+**No moment is billed twice** (src/meter.stet). Each second goes to at most one charge, and only to one
+whose stretch it's in. So all the bills together never add up to more than the server has run.
 
-**Every charge appears** (src/state.stet). Settling puts each finished stretch on the timesheet, unless
-a clock that's still running began before it ended.
-- That the server settles after each of her changes, and when a clock runs out, is only tested.
+**Every charge appears** (src/state.stet). Whenever the server brings the timesheet up to date, it adds
+each finished stretch, unless a clock or job that's still running began before that stretch ended.
+- That it does so after each of her changes, and when a clock runs out, is only tested.
 
-**Shares are even** (src/meter.stet). In any part of a stretch where no other begins or ends, it gets
-an equal share, to within less than a second.
-- That leaves out the seconds that a charge had used up before `SPENT` reached back over them.
-- Those odd seconds aren't evened out afterward, so they can add up over many parts.
-- That the shares don't depend on how often the meter is settled is only tested.
+**Shares are even** (src/meter.stet). For as long as the same stretches overlap, each gets an equal
+share of that time, to within less than a second.
+- This doesn't hold where `SPENT` goes back over a charge that's already on the timesheet. That client
+  pays as before, and the client whose clock went back pays nothing for that time.
+- Odd seconds aren't evened out afterward, so they can add up over many overlaps.
+- That the shares don't depend on how often the timesheet is brought up to date is only tested.
 
 **Waiting is free while the last word is her `SAY`** (src/conversation.stet, src/state.stet). A client
 has no clock or job then, and a job is never backdated. A client is only billed for seconds on their
@@ -201,9 +205,9 @@ run out. Reading a new line drops the time that was on a `READ`'s clock.
 
 **A job costs no more than the limit that its line shows** (src/conversation.stet, src/state_rules.stet).
 Its seconds lie between that line and her next one to that client. If she closes it in time, its
-stretch has the whole limit, or else all of that time but for under two seconds. If she drops it or
-lets it run out, it makes no stretch. Until then, a client's line, `READ`, `SKIP`, `REKEY` and signing
-in leave it as it was.
+stretch is all of that time up to the limit, and rounding costs her under two seconds. If she drops it
+or lets it run out, it costs nothing. While it's open, a client's line, `READ`, `SKIP`, `REKEY` and
+signing in leave it as it was.
 - That the limit is read and printed correctly, that a job survives a restart, and that a crash loses
   at most a minute, are only tested.
 
@@ -212,10 +216,13 @@ long after its start, wherever `SPENT` has moved that. No change extends it, and
 no stretch.
 - Reading the flag, and its default of 30 minutes, are only tested.
 
-**`SPENT` moves a clock back by no more than she said,** and sending it again adds no time
-(src/conversation.stet). The clock never goes back into the wait after a line of hers, or into a job
-that was dropped or ran out (src/state_rules.stet). Short of those and the server's start, it gets the
-whole amount. `SPENT` saves no line, and leaves unread lines unread.
+**`SPENT` moves a clock back by no more than she said,** and sending it again for the same clock adds no
+time (src/conversation.stet, src/state_rules.stet). The clock never goes back into the wait between
+her line and the client's next one, into a job of theirs that was dropped or ran out, or past the
+server's latest start. `SPENT` saves no line, and leaves unread lines unread.
+- Within those limits she gets the whole amount, even past a sign-in, a `SKIP` or a `READ`, but that
+  is only tested. So is that the minutes she puts back are then billed.
+- A wait after the client's "hold on" can be billed by `SPENT`, even if she had sent `SKIP`.
 - That the amount is read and the answer printed correctly is only tested.
 
 **Nobody sees a line meant for somebody else.** A client's token signs in as that client alone, and
@@ -224,8 +231,8 @@ and a client's under their own name. A client's connection reads only the lines 
 under that name, and checks the token again for each page of them. The account, lines, charges,
 line numbers and refusals that it gets from the store are the same whatever words were said in
 other conversations (src/privacy.stet).
-- The last proof covers the calls that its type `Query` lists. That the text which is sent on the
-  connection doesn't depend on others' words is only tested.
+- That last sentence is proved for the calls to the store that `Query` in that file lists. That the
+  text which is sent on the connection doesn't depend on others' words is only tested.
 - A token is known by its SHA-256 digest. That `ADD` and `REKEY` show the right token is only tested,
   and so is that a good `LOGIN` or `SAY` is accepted, and the line delivered.
 - A client can tell from their own bill that time was shared. Nothing is proved or tested about what
@@ -247,6 +254,8 @@ their charges, plus their waivers. A charge keeps the client and the lines that 
 those are saved lines of that client's conversation: the first and last that she read, and her reply.
 Its date is that of the read that started its clock, or the one that `SPENT` moved it to. A job's has
 her `WORK` line in place of those that she read, and that line's date.
+- After `SPENT`, a charge may begin before any line that it points to. It doesn't point to lines that
+  she skipped.
 - Choosing rows by day, paging through them, the totals and the text of replies are only tested.
 
 **A charge is given back at most once,** in full, and to the client who paid it (src/state.stet). Only
@@ -259,9 +268,10 @@ client. `CREDIT` moves just the named client's prepaid time, by the amount that 
 signing in, billing and waiving don't change what anyone has paid.
 - That a confirmed line, payment, charge or waiver survives a crash is only tested.
 
-These are also checked on every change, which isn't saved if one fails: the meter isn't ahead of the
-server's running time, each client's account matches their charges and waivers, the charges add up to
-what the meter gave out, each waiver matches its charge, and none of those or of the lines is changed
-or removed.
+These are also checked on every change, which isn't saved if one fails:
+- Billing isn't ahead of the server's running time.
+- Each client's account matches their charges and waivers.
+- The charges add up to the seconds that were shared out to them, and each waiver matches its charge.
+- No line, charge or waiver is changed or removed.
 
 The rest is only tested, such as notices, the limits on connections and most of the parsing.
