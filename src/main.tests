@@ -449,13 +449,18 @@ const margin = 100ms
 
 // Runs a scenario from 9:00 on 2027-01-08. acme and bolt each have 10 hours, and wrote a line at
 // 8:30.
-fn with_morning(scenario: fn()) {
+fn with_morning(scenario: fn()) { with_lines_from(["acme", "bolt"], scenario) }
+
+// The same, but nobody has written.
+fn with_quiet_morning(scenario: fn()) { with_lines_from([], scenario) }
+
+fn with_lines_from(writers: [Str], scenario: fn()) {
   sim.set_max_delay(0ms)
   with_two_clients(() => {
     wait_until(-30m)
     for name in ["acme", "bolt"] {
       expect ask("her", "CREDIT {name} 10h") == ["OK 10:00:00"]
-      expect ask(name, "SAY hold on") == ["OK 1"]
+      if writers.has(name) { expect ask(name, "SAY hold on") == ["OK 1"] }
     }
 
     _ = receive("her")
@@ -900,6 +905,45 @@ test "a refused request saves no line, and leaves the job as it was" {
     for usage in ["WORK client limit text", "DROP client"] {
       expect ask("her", "HELP").any(row => row.starts_with("HELP {usage}: "))
     }
+  })
+}
+
+// ## Jobs that have run out
+
+const storage_failed = "BYE storage failed, so your last request may not have been saved"
+
+test "a job that CLIENTS or DROP showed to be gone stays gone after a restart" {
+  set_time_limit(120s)
+  with_quiet_morning(() => {
+    end_at(0m, "WORK acme 1h on it", "OK 1")
+    wait_until(90m + 2s)
+    if each(false, true) {
+      expect_refused("her", "DROP acme", "no_job")
+    } else {
+      expect acme_clock() == "stopped"
+    }
+
+    stop_server(each(Stop.all))
+    start([])
+    expect sign_her_in_again().is_empty()
+    expect send("her", "SAY acme sorry") == ["OK 2"]
+    expect charges().is_empty()
+    expect ask("her", "CLIENTS")[0].contains(" left=10:00:00 ")
+  })
+}
+
+test "she isn't shown that a job is gone while that can't be saved" {
+  set_time_limit(120s)
+  with_quiet_morning(() => {
+    end_at(0m, "WORK acme 1h on it", "OK 1")
+    wait_until(10m)
+    set_disk_fault(each(:full, :error))
+    wait_until(20m)
+    expect acme_clock() == "job"
+
+    wait_until(91m)
+    expect_refused("her", "DROP bolt", "no_job")
+    expect send("her", each("CLIENTS", "DROP acme")) == [storage_failed]
   })
 }
 
@@ -1397,8 +1441,7 @@ test "whatever fails, a client's confirmed line is kept, and she's told of it" {
 test "a line that can't be saved is neither confirmed nor relayed" {
   with_two_clients(() => {
     set_disk_fault(:full)
-    expect send("acme", "SAY hello")
-      == ["BYE storage failed, so your last request may not have been saved"]
+    expect send("acme", "SAY hello") == [storage_failed]
     set_disk_fault(:ok)
     expect send("her", "READ acme") == ["OK"]
   })
