@@ -947,6 +947,73 @@ test "she isn't shown that a job is gone while that can't be saved" {
   })
 }
 
+// What can be sent without closing acme's job by a line.
+table Probe       | connection: Str | line: Str {
+  listen          | "her"           | "HELP"
+  clients         | "her"           | "CLIENTS"
+  drop            | "her"           | "DROP acme"
+  read            | "her"           | "READ acme"
+  spent           | "her"           | "SPENT acme 5s"
+  skip            | "her"           | "SKIP acme"
+  waive           | "her"           | "WAIVE bolt 2"
+  history         | "her"           | "HISTORY acme 1 9"
+  timesheet       | "her"           | "TIMESHEET 0000-01-01 9999-12-31"
+  acmes_timesheet | "acme"          | "TIMESHEET 0000-01-01 9999-12-31"
+  acmes_line      | "acme"          | "SAY any news?"
+  bolts_balance   | "bolt"          | "BALANCE"
+}
+
+type Probes = List<Probe> where 1 <= it.size <= 3
+type Lateness = Int where 0 <= it < 8
+
+// Opens a job that holds up a charge, and probes once it's over 20 seconds past its limit. Returns
+// the replies and notices that come before any failure to save.
+fn probe_late_job(probes: Probes, late: Lateness, do_saves_fail: Bool) -> List<Text> {
+  sign_her_in()
+  for name in ["acme", "bolt"] { _ = connect_client(name) }
+  for name in ["acme", "bolt"] { _ = send(name, "SAY question") }
+  ask_at(10s, "WORK acme 10s on it\nREAD bolt")
+  ask_at(15s, "SAY bolt done")
+  ask_at(29s, "CLIENTS")
+  if do_saves_fail { set_disk_fault(:full, optional: true) }
+  wait(11s + 1s * late)
+
+  var shown = List<Text>()
+  for probe in probes {
+    for row in send(probe.connection, probe.line) {
+      if row == storage_failed { return shown }
+      shown.push(row)
+    }
+  }
+
+  shown
+}
+
+test "once anyone can tell that a job has run out, no restart lets it be billed" (
+  probes: Probes,
+  late: Lateness,
+  do_saves_fail: Bool,
+  stop: Stop,
+) {
+  set_time_limit(120s)
+  sim.set_max_delay(0ms)
+
+  // With a longer limit, the same job is still open. So any other answer shows that it's gone.
+  var while_open = List<Text>()
+  with_flags(["--attention", "1m"], () => { while_open = probe_late_job(probes, late, false) })
+  with_flags(["--attention", "20s"], () => {
+    shown = probe_late_job(probes, late, do_saves_fail)
+    if shown == while_open.first_items(shown.size) { return }
+
+    stop_server(stop)
+    set_disk_fault(:ok)
+    start([])
+    _ = sign_her_in_again()
+    expect ask("her", "SAY acme sorry\nTIMESHEET {all_days} acme")[1..]
+      == ["TOTAL acme 0:00:00", "OK 0:00:00"]
+  })
+}
+
 // ## Minutes that she puts back
 
 test "she can put back the minutes that a sign-in or a skip took off a clock" {
