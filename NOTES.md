@@ -33,6 +33,7 @@ The owner has settled the earlier ones, whose rules are at the end.
 10. A job survives a restart. An outage uses none of its time, and a stop or a crash loses at most a
     minute of the work before it.
 11. Sending the same `SPENT` again adds no more time.
+12. A job that a reply or a notice has shown to be gone is never billed, whatever restarts follow.
 
 ## Other rules
 - She has one connection. Signing in again hangs up the earlier one. A client may have 16, and
@@ -62,6 +63,7 @@ The owner has settled the earlier ones, whose rules are at the end.
 - `* EXPIRED` comes even if her late command is the first to find that the time has run out. It isn't
   kept for her next connection, and a clock that's dropped by signing in gets none.
 - While nothing can be saved, those two notices wait, and a crash also loses that part of a job.
+- `CLIENTS` has to save only if some job has just run out. Otherwise it works while saves fail.
 - A crash loses none of a job's time from before the latest line that any client wrote.
 - `SPENT` may reach back over a `READ` clock that ran out. If she has never written to the client, it
   may reach back before their first line.

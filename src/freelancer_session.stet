@@ -116,7 +116,12 @@ fn FreelancerSession.respond(
       connection.send("OK {number}\n")
     }
     :drop(name) => {
-      @change((state, now) => state.drop_job(name, now.uptime))
+      @change((state, now) => state.drop_job(name, now.uptime)) catch Refusal.no_job {
+        // A refusal saves nothing, so a job that has just run out could come back in a restart.
+        if @state().client(name).conversation.job() is not none { @settle() }
+        fail Refusal.no_job
+      }
+
       connection.send("OK\n")
     }
     :skip(name) => {
@@ -136,11 +141,7 @@ fn FreelancerSession.respond(
 
       connection.send("OK {replies.hours(balance)}\n")
     }
-    :clients => {
-      now = @timing.now().uptime
-      rows = @state().clients.all().map(row => replies.account(row.key(), row.value(), now))
-      connection.send("{rows.join("")}OK\n")
-    }
+    :clients => @send_accounts(edit connection)
     :history(name, lines) => @send_history(edit connection, name, lines)
     :timesheet(period, only) => @send_timesheet(edit connection, period, only)
     :add(name) => {
@@ -154,6 +155,18 @@ fn FreelancerSession.respond(
       connection.send("OK {token}\n")
     }
   }
+}
+
+// The end of a job is saved before it's shown, so that no restart can bring the job back.
+fn FreelancerSession.send_accounts(self, edit connection: listener.Connection) {
+  var now = @timing.now().uptime
+  while @state().has_expired_job(now) {
+    @settle()
+    now = @timing.now().uptime  // More may have run out during a slow save.
+  }
+
+  rows = @state().clients.all().map(row => replies.account(row.key(), row.value(), now))
+  connection.send("{rows.join("")}OK\n")
 }
 
 // Leaves out unread lines, so that the relay always knows when she first saw one.
@@ -217,6 +230,11 @@ fn FreelancerSession.change<T: Copy + Owned>(
     state.settle(now.uptime, @timing.attention)
     outcome
   })
+}
+
+// Saves just what time has changed.
+fn FreelancerSession.settle(self) {
+  @change((_, _) => {})
 }
 
 // What she's told about a client without asking. It has none of their words, since asking for those

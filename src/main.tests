@@ -776,10 +776,18 @@ test "a job is overdue, and then gone, from the very second" {
     begin_at(1s, "WORK acme 1m on it", "OK 2")
     wait_until(1m + 1s)
     expect acme_clock() == "overdue"
+    wait_until(2m)
+    expect receive("her") == ["* OVERDUE acme"]
     wait_until(31m + 1s)
-    expect acme_clock() == "stopped"
-    expect_refused("her", "DROP acme", "no_job")
-    expect send("her", "WORK acme 1m still on it") == ["OK 3", "* EXPIRED acme"]
+    looks_first = each(true, false)
+    if looks_first {
+      expect send("her", "CLIENTS") is [acme, _, "OK", "* EXPIRED acme"]
+        and acme.ends_with(" clock=stopped")
+      expect_refused("her", "DROP acme", "no_job")
+    }
+
+    notices: List<Text> = if looks_first { [] } else { ["* EXPIRED acme"] }
+    expect send("her", "WORK acme 1m still on it") == ["OK 3"] + notices
     expect charges().is_empty()
     wait(69s)
     expect receive("her") == ["* OVERDUE acme"]
@@ -937,12 +945,14 @@ test "she isn't shown that a job is gone while that can't be saved" {
   with_quiet_morning(() => {
     end_at(0m, "WORK acme 1h on it", "OK 1")
     wait_until(10m)
-    set_disk_fault(each(:full, :error))
+    is_full = each(true, false)
+    set_disk_fault(if is_full { :full } else { :error })
     wait_until(20m)
     expect acme_clock() == "job"
 
+    // After a failed sync, the store runs no change at all, even one that would be refused.
     wait_until(91m)
-    expect_refused("her", "DROP bolt", "no_job")
+    if is_full { expect_refused("her", "DROP bolt", "no_job") }
     expect send("her", each("CLIENTS", "DROP acme")) == [storage_failed]
   })
 }

@@ -32,9 +32,12 @@ pub fn account(name: Name, client: Client, now: Uptime) -> Text {
 }
 
 fn clock_status(conversation: Conversation, now: Uptime) -> Text {
+  // A job isn't shown as gone while it's still saved, since a restart could bring it back.
+  claim if conversation.job() is not none { result != "stopped" }
+
   clock = conversation.attention else return "stopped"
   if clock.job is none { return "running" }
-  if clock.has_expired(now) { "stopped" } else if clock.is_overdue(now) { "overdue" } else { "job" }
+  if clock.is_overdue(now) { "overdue" } else { "job" }
 }
 
 // A charge's row, and its waiver's if it has one.

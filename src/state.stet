@@ -640,6 +640,10 @@ pub fn State.running_clocks(self) -> List<Attention> {
     .filter_map(client => client.conversation.attention)
 }
 
+pub fn State.has_expired_job(self, now: Uptime) -> Bool {
+  @running_clocks().any(clock => clock.job is not none and clock.has_expired(now))
+}
+
 // Stops each clock that has run out, with no charge.
 fn State.drop_expired_clocks(edit self, now: Uptime) {
   claim if (old self).is_valid() { @is_valid() }
