@@ -1293,6 +1293,22 @@ test "she's told that a clock has run out even if her own command finds it first
   })
 }
 
+test "a read's clock shows as stopped from the very second, even while saves fail" {
+  with_morning(() => {
+    read_at(1s, ["acme"])
+    if each(false, true) { set_disk_fault(:full, optional: true) }
+    wait_until(30m)
+    expect send("her", "CLIENTS")[0].ends_with(" in-hand=1 clock=running")
+    wait_until(30m + 2s)
+    rows = send("her", "CLIENTS")
+    expect rows.any(row => row.ends_with(" in-hand=1 clock=stopped"))
+
+    set_disk_fault(:ok)
+    wait(1m)
+    expect (rows + receive("her")).filter(row => row.starts_with("* ")) == ["* EXPIRED acme"]
+  })
+}
+
 // ## The timesheet
 
 const all_days = "0000-01-01 9999-12-31"
