@@ -35,6 +35,13 @@ fn clock_status(conversation: Conversation, now: Uptime) -> Text {
   // A job isn't shown as gone while it's still saved, since a restart could bring it back.
   claim if conversation.job() is not none { result != "stopped" }
 
+  // A reply now would be free if the clock is stopped, and billed if it has run for a whole second.
+  spec is_reply_free = state.stretch_ended(conversation, now) is none
+  claim if result == "stopped" { is_reply_free }
+  claim if result == "running" {
+    conversation.attention is some(it) and (not is_reply_free or now.seconds() <= it.first_second())
+  }
+
   clock = conversation.attention else return "stopped"
   if clock.job is none { return "running" }
   if clock.is_overdue(now) { "overdue" } else { "job" }

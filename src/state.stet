@@ -327,7 +327,7 @@ pub fn State.reply(
 }
 
 // A claim can't call `reply` itself, since that edits the conversation.
-fn stretch_ended(take conversation: Conversation, now: Uptime) -> Stretch? {
+pub fn stretch_ended(take conversation: Conversation, now: Uptime) -> Stretch? {
   conversation.reply(now)
 }
 
