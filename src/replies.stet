@@ -43,7 +43,10 @@ fn clock_status(conversation: Conversation, now: Uptime) -> Text {
   }
 
   clock = conversation.attention else return "stopped"
-  if clock.job is none { return "running" }
+  if clock.job is none {
+    return if clock.has_expired(now) { "stopped" } else { "running" }
+  }
+
   if clock.is_overdue(now) { "overdue" } else { "job" }
 }
 
