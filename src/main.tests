@@ -1160,6 +1160,54 @@ test "a clock doesn't go back into a wait for the client" {
   })
 }
 
+// acme writes just in time for a clock to go back to this second.
+fn write_at(after_nine: Duration, number: Int) {
+  wait_until(after_nine - margin)
+  expect ask("acme", "SAY line {number}") == ["OK {number}"]
+}
+
+test "a clock doesn't go back into a wait that she skipped" {
+  with_quiet_morning(() => {
+    end_at(0m, "SAY acme log?", "OK 1")
+    write_at(1m, number: 2)
+    end_at(1m, "READ acme\nSKIP acme", "OK")
+    write_at(25m, number: 3)
+    end_at(27m, "READ acme\nSPENT acme 20m", "OK 0:02:00")
+    end_at(30m, "SAY acme done", "OK 4")
+    expect charges()
+      == ["CHARGE acme 2027-01-08T09:25:00Z attended=0:05:00 billed=0:05:00 read=3-3 reply=4"]
+  })
+}
+
+test "a clock doesn't go back before a client's first line, even if the date has been set since" {
+  with_quiet_morning(() => {
+    write_at(0m, number: 1)
+    (shift, hour) = each((0h, "09"), (-1h, "08"), (1h, "10"))
+    move_clock(shift)
+    end_at(2m, "READ acme\nSPENT acme 20m", "OK 0:02:00")
+    end_at(3m, "SAY acme done", "OK 2")
+    expect charges()
+      == ["CHARGE acme 2027-01-08T{hour}:00:00Z attended=0:03:00 billed=0:03:00 read=1-1 reply=2"]
+  })
+}
+
+test "a clock goes back to the oldest line in hand, even past a skip and a sign-in" {
+  with_quiet_morning(() => {
+    write_at(0m, number: 1)
+    end_at(0m, "READ acme", "OK")
+    write_at(5m, number: 2)
+    end_at(10m, "SKIP acme", "OK")
+    end_at(12m, "READ acme", "OK")
+    wait_until(13m)
+    _ = sign_her_in_again()
+    write_at(14m, number: 3)
+    end_at(15m, "READ acme\nSPENT acme 20m", "OK 0:10:00")
+    end_at(16m, "SAY acme done", "OK 4")
+    expect charges()
+      == ["CHARGE acme 2027-01-08T09:05:00Z attended=0:11:00 billed=0:11:00 read=2-3 reply=4"]
+  })
+}
+
 test "a clock doesn't go back into a job that was dropped or ran out" {
   with_morning(() => {
     drops = each(false, true)
