@@ -36,9 +36,10 @@ fn clock_status(conversation: Conversation, now: Uptime) -> Text {
   claim if conversation.job() is not none { result != "stopped" }
 
   // A reply now would be free if the clock is stopped, and billed if it has run for a whole second.
+  // (After the largest line number, there can be no reply.)
   spec is_reply_free = state.stretch_ended(conversation, now) is none
   claim if result == "stopped" { is_reply_free }
-  claim if result == "running" {
+  claim if result == "running" and conversation.last_line < Size.largest() {
     conversation.attention is some(it) and (not is_reply_free or now.seconds() <= it.first_second())
   }
 
