@@ -180,11 +180,12 @@ data Announcement { ms: Int, limit: Int, line: Int }
 fn course_of(events: [Event]) -> Course {
   var answers = List<Answer>(), news = List<Int>(), question = List<Int>()
   var lines = 0, client_spoke_last = false, started: Int? = none, job: Announcement? = none
-  var clocks = List<Int?>(), free_until: List<Int> = [0]
+  var clocks = List<Int?>(), free_until: List<Int> = [0], arrivals = Map<Int, Int>()
   for sent, event in events {
     if event.action is :write and lines > 0 and not client_spoke_last { free_until.push(event.ms) }
     if event.action is :write | :reply | :work(_) {
       lines += 1
+      arrivals[lines] = event.ms
       client_spoke_last = event.action is :write
     }
 
@@ -203,6 +204,10 @@ fn course_of(events: [Event]) -> Course {
       :spent(seconds) => {
         var reach = event.ms - seconds * 1_000
         for ms in free_until { reach = max(reach, ms) }
+        if question.filter_map(line => arrivals.get(line)).min() is some(oldest) {
+          reach = max(reach, oldest)
+        }
+
         started = started.map(ms => min(ms, reach))
       }
       :write => news.push(lines)
@@ -403,6 +408,8 @@ fn expect_billed_as_modeled(take day: List<Step>) {
     expect follows_rules(before, state)
   }
 
+  for i, name in names { expect_no_time_before_lines(state, name, events[i]) }
+
   courses = events.map(history => course_of(history))
   answers = courses.map(course => {
     course.answers.map(answer => Answer { ..answer, charged: when_charged(answer, day, courses) })
@@ -418,6 +425,14 @@ fn expect_billed_as_modeled(take day: List<Step>) {
     charges = state.timesheet.all().under(names[i]).values()
     expect charges.size == answers[i].size
     for at, answer in answers[i] { expect_charge_for(answer, charges[at], answers.join([])) }
+  }
+}
+
+// Whatever the model says, no charge begins before the first line that it points to.
+fn expect_no_time_before_lines(state: State, name: Name, events: [Event]) {
+  lines = events.filter(event => event.action is :write | :reply | :work(_))
+  for charge in state.timesheet.all().under(name).values() {
+    expect charge.stretch.span.start * 1_000 >= lines[charge.stretch.evidence.first - 1].ms
   }
 }
 
