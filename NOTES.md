@@ -1,16 +1,7 @@
 # Notes
 
 ## Open questions about the spec
-- The ticket has `SPENT` move a clock back by the whole amount, and share its time like any other. It
-  doesn't name rules 1, 2, 5, 7 and 9, so they win where they clash. Is that what's wanted?
-  - The clock goes back no further than the client's first line since her last one (rule 2), or the
-    moment that their job was dropped or ran out (rule 9). The `OK` shows what she got.
-  - It does go back over a charge that's already on the timesheet, even a waived one, but gets no share
-    of that stretch's seconds (rules 1, 5 and 7).
-- Should `SPENT` reach back past a restart? For now it stops there, since an outage is never billed, and
-  the server's count can't tell how long one lasted.
-
-The owner has settled the earlier ones, whose rules are at the end.
+None. The owner has settled the earlier ones, whose rules are at the end.
 
 ## Rules that must always hold
 1. No moment is billed twice: the seconds billed to all clients never add up to more than the time
@@ -34,6 +25,7 @@ The owner has settled the earlier ones, whose rules are at the end.
     minute of the work before it.
 11. Sending the same `SPENT` again adds no more time.
 12. A job that a reply or a notice has shown to be gone is never billed, whatever restarts follow.
+13. `SPENT` never bills time from before the first line that its charge points to.
 
 ## Other rules
 - She has one connection. Signing in again hangs up the earlier one. A client may have 16, and
@@ -65,8 +57,7 @@ The owner has settled the earlier ones, whose rules are at the end.
 - While nothing can be saved, those two notices wait, and a crash also loses that part of a job.
 - `CLIENTS` has to save only if some job has just run out. Otherwise it works while saves fail.
 - A crash loses none of a job's time from before the latest line that any client wrote.
-- `SPENT` may reach back over a `READ` clock that ran out. If she has never written to the client, it
-  may reach back before their first line.
+- `SPENT` may reach back over a `READ` clock that ran out.
 - `SPENT`'s answer is how long the clock has run, rounded down. The stretch may be a second shorter,
   since part of a second is dropped at each end.
 - `SPENT` with too few or too many words is `ERR unknown`, as `CREDIT` is.
@@ -77,6 +68,11 @@ The owner has settled the earlier ones, whose rules are at the end.
   look into it". So is the second line of a reply, and her answer to a line that crossed with hers.
 - Reading a newer line starts a `READ`'s clock over. To keep her time, she replies first, or sends
   `SPENT` afterward.
+- `SPENT` goes back no further than the arrival of the oldest line that she has in hand (rule 13), the
+  client's first line since her last one (rule 2), the moment that their job was dropped or ran out
+  (rule 9), or the server's latest start. The `OK` shows what she got.
+- It does go back over a charge that's already on the timesheet, even a waived one, but gets no share
+  of that stretch's seconds (rules 1, 5 and 7).
 - A question that she asks by `WORK` is billed like any other job.
 - A reply after the clock has run out is free, and so is a line that she never answers.
 - When the prepaid hours run out, the chat goes on, and both sides see the balance go below zero.

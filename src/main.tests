@@ -1026,24 +1026,27 @@ test "once anyone can tell that a job has run out, no restart lets it be billed"
 
 // ## Minutes that she puts back
 
-test "she can put back the minutes that a sign-in or a skip took off a clock" {
+test "she can put back the minutes that a sign-in took off a clock, but not a skipped line's" {
   with_morning(() => {
     read_at(0m, ["acme"])
     wait_until(18m)
     skips = each(false, true)
     if skips {
       expect ask("her", "SKIP acme") == ["OK"]
-      expect ask("acme", "SAY any news?") == ["OK 2"]
+      write_at(18m + 30s, number: 2)
+      end_at(19m, "READ acme\nSPENT acme 19m", "OK 0:00:30")
+      end_at(20m, "SAY acme done", "OK 3")
+      expect balances() == ["OK 9:58:30", "OK 10:00:00"]
+      expect charges()
+        == ["CHARGE acme 2027-01-08T09:18:30Z attended=0:01:30 billed=0:01:30 read=2-2 reply=3"]
     } else {
       _ = sign_her_in_again()
+      begin_at(19m, "READ acme\nSPENT acme 19m", "OK 0:19:00")
+      end_at(20m, "SAY acme done", "OK 2")
+      expect balances() == ["OK 9:40:00", "OK 10:00:00"]
+      expect charges()
+        == ["CHARGE acme 2027-01-08T09:00:00Z attended=0:20:00 billed=0:20:00 read=1-1 reply=2"]
     }
-
-    reply = if skips { 3 } else { 2 }
-    begin_at(19m, "READ acme\nSPENT acme 19m", "OK 0:19:00")
-    end_at(20m, "SAY acme done", "OK {reply}")
-    expect balances() == ["OK 9:40:00", "OK 10:00:00"]
-    lines = if skips { "read=2-2 reply=3" } else { "read=1-1 reply=2" }
-    expect charges() == ["CHARGE acme 2027-01-08T09:00:00Z attended=0:20:00 billed=0:20:00 {lines}"]
   })
 }
 

@@ -221,7 +221,7 @@ pub fn State.hear(edit self, name: Name, text: Message, now: Now) -> LineNumber 
   claim succeeds
     == ((old @clients).row(name) is some(client) and client.conversation.backlog() < max_backlog)
   claim if succeeds {
-    line = Line { author: :client, at: now.date, text }
+    line = Line { author: :client, at: now.date, text, uptime: now.uptime }
     @transcript.adds_just(old @transcript, (name, result), line)
   }
 
@@ -229,7 +229,7 @@ pub fn State.hear(edit self, name: Name, text: Message, now: Now) -> LineNumber 
   claim @clock_of(name) == (old self).clock_of(name) and @meter == old @meter
 
   number = @edit_client(name, client => client.conversation.hear(now.uptime))
-  @transcript.add(name, number, Line { author: :client, at: now.date, text })
+  @transcript.add(name, number, Line { author: :client, at: now.date, text, uptime: now.uptime })
   @uptime = now.uptime  // Or a restart would count on from before the wait ended.
   number
 }
@@ -289,7 +289,9 @@ pub fn State.backdate(
       and @clock_of(name) is some(clock)
       and clock.since.uptime >= max(now.uptime - amount, earliest))
 
-  @edit_client(name, client => client.conversation.backdate(amount, now, earliest))
+  oldest = @client(name).conversation.in_hand.first() else fail Refusal.no_clock
+  floor = max(earliest, @transcript.arrival(name, oldest))
+  @edit_client(name, client => client.conversation.backdate(amount, now, floor))
 }
 
 // Saves her line, which shows `limit` if there's one, and ends the client's stretch or job.
@@ -304,7 +306,7 @@ pub fn State.reply(
   claim if (old self).is_valid() { @is_valid() }
   claim succeeds == ((old @clients).row(name) is not none)
   claim if succeeds {
-    line = Line { author: :freelancer, at: now.date, text, limit }
+    line = Line { author: :freelancer, at: now.date, text, limit, uptime: now.uptime }
     @transcript.adds_just(old @transcript, (name, result), line)
   }
 
@@ -322,7 +324,8 @@ pub fn State.reply(
   ended = @edit_client(name, client => client.conversation.reply(now.uptime))
   if ended is some(stretch) { @meter.add(name, stretch) }
   number = @client(name).conversation.last_line
-  @transcript.add(name, number, Line { author: :freelancer, at: now.date, text, limit })
+  line = Line { author: :freelancer, at: now.date, text, limit, uptime: now.uptime }
+  @transcript.add(name, number, line)
   number
 }
 
@@ -348,7 +351,7 @@ pub fn State.work(
 
   // The job begins with its line, and has the limit that the line shows.
   claim if succeeds {
-    line = Line { author: :freelancer, at: now.date, text, limit }
+    line = Line { author: :freelancer, at: now.date, text, limit, uptime: now.uptime }
     @transcript.adds_just(old @transcript, (name, result), line)
       and @clock_of(name) is some(clock)
       and clock.since == now

@@ -1,14 +1,21 @@
 // Everything that has been said. Lines can only be read one conversation at a time.
 import server/store
-import ./conversation { LineNumber }
+import ./conversation { LineNumber, Uptime }
 import ./values { Limit, Message, Name }
 
 const page_size = 100
 
 pub type Author = client | freelancer
 
-// It has a limit if it's a line of hers that opened a job.
-pub data Line { author: Author, at: Moment, text: Message, limit: Limit? = none }
+pub data Line {
+  author: Author,
+  at: Moment,
+  text: Message,
+  limit: Limit? = none,  // It has one if it's a line of hers that opened a job.
+  // When it arrived. Earlier releases didn't save this, but their lines came before the server's
+  // latest start, which no clock goes back past.
+  uptime: Uptime = 0s,
+}
 
 pub type LineKey = (Name, LineNumber)
 
@@ -22,6 +29,12 @@ pub fn Transcript.add(edit self, client: Name, number: LineNumber, line: Line) {
   claim @adds_just(old self, (client, number), line)
 
   @lines.insert((client, number), line)
+}
+
+pub fn Transcript.arrival(self, client: Name, number: LineNumber) -> Uptime {
+  claim @line(client, number)?.uptime == result
+
+  @lines.get((client, number))?.uptime else panic("a conversation has no gaps")
 }
 
 // Whether this is `earlier` with one more line, and no other change.
