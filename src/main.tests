@@ -1433,6 +1433,88 @@ test "a long timesheet and a long history are sent whole" {
   })
 }
 
+// ## Pending charges
+
+const the_day = "2027-01-08 2027-01-08"
+
+// Runs a scenario from 0:20. She opened a job for acme at 23:00, and attended to bolt until 23:20.
+fn with_job_past_midnight(scenario: fn()) {
+  with_quiet_morning(() => {
+    move_clock(13h + 50m)
+    expect ask("bolt", "SAY hold on") == ["OK 1"]
+    begin_at(10m, "WORK acme 2h on it\nREAD bolt", "OK")
+    wait_until(20m)
+    expect ask("her", "TIMESHEET {the_day}")
+      == ["PENDING acme TIME work=1", "TOTAL acme 0:00:00", "TOTAL bolt 0:00:00", "OK 0:00:00"]
+
+    reply_at(30m, ["bolt"])
+    wait_until(90m)
+    scenario()
+  })
+}
+
+test "an open job and the charge that it holds up are pending, on the day that they began" {
+  with_job_past_midnight(() => {
+    acme = "PENDING acme 2027-01-08T23:00:00Z work=1"
+    bolt = "PENDING bolt 2027-01-08T23:00:00Z attended=0:20:00 read=1-1 reply=2"
+    expect ask_dated("her", "TIMESHEET {the_day}")
+      == [acme, "TOTAL acme 0:00:00", bolt, "TOTAL bolt 0:00:00", "OK 0:00:00"]
+    expect ask_dated("acme", "TIMESHEET {the_day}") == [acme, "OK 0:00:00"]
+    expect ask_dated("bolt", "TIMESHEET {the_day}") == [bolt, "OK 0:00:00"]
+    expect balances() == ["OK 10:00:00", "OK 10:00:00"]
+    expect ask("her", "WAIVE bolt 2") == [no_charge]
+    for day in ["2027-01-07", "2027-01-09"] {
+      expect ask("her", "TIMESHEET {day} {day}")
+        == ["TOTAL acme 0:00:00", "TOTAL bolt 0:00:00", "OK 0:00:00"]
+    }
+  })
+}
+
+test "nothing is pending once she has closed or dropped the job" {
+  with_job_past_midnight(() => {
+    if each(false, true) {
+      end_at(90m, "DROP acme", "OK")
+      expect ask_dated("her", "TIMESHEET {the_day}") == [
+        "TOTAL acme 0:00:00",
+        "CHARGE bolt 2027-01-08T23:00:00Z attended=0:20:00 billed=0:20:00 read=1-1 reply=2",
+        "TOTAL bolt 0:20:00",
+        "OK 0:20:00",
+      ]
+    } else {
+      end_at(90m, "SAY acme done", "OK 2")
+      expect ask_dated("her", "TIMESHEET {the_day}") == [
+        "CHARGE acme 2027-01-08T23:00:00Z attended=1:20:00 billed=1:10:00 work=1 reply=2",
+        "TOTAL acme 1:10:00",
+        "CHARGE bolt 2027-01-08T23:00:00Z attended=0:20:00 billed=0:10:00 read=1-1 reply=2",
+        "TOTAL bolt 0:10:00",
+        "OK 1:20:00",
+      ]
+    }
+  })
+}
+
+test "pending rows follow charges and waivers, in order of reply, with the open job last" {
+  with_morning(() => {
+    read_at(0m, ["acme"])
+    reply_at(1m, ["acme"])
+    end_at(2m, "WAIVE acme 2\nWORK bolt 1h on it", "OK 2")
+    begin_at(3m, "WORK acme 1m on it", "OK 3")
+    end_at(5m, "SAY acme done", "OK 4")
+    write_at(6m, number: 5)
+    begin_at(7m, "READ acme", "OK")
+    end_at(9m, "WORK acme 1h on it", "OK 6")
+    expect ask("her", "TIMESHEET {the_day} acme") == [
+      "CHARGE acme TIME attended=0:01:00 billed=0:01:00 read=1-1 reply=2",
+      "WAIVED acme TIME returned=0:01:00 reply=2",
+      "PENDING acme TIME attended=0:01:00 work=3 reply=4",
+      "PENDING acme TIME attended=0:02:00 read=5-5 reply=6",
+      "PENDING acme TIME work=6",
+      "TOTAL acme 0:00:00",
+      "OK 0:00:00",
+    ]
+  })
+}
+
 // ## Other clients' accounts
 
 test "a client's help has their five commands, and nothing else" {
