@@ -1515,6 +1515,92 @@ test "pending rows follow charges and waivers, in order of reply, with the open 
   })
 }
 
+// Whose work a row is for, when it began, and the lines that she read or announced it in.
+fn subject_of(row: Str) -> List<Text>? {
+  words = row.words().map(word => "{word}")
+  if words[0] is not "CHARGE" | "PENDING" { return none }
+  words[1..3] + words.filter(word => word.starts_with("read=") or word.starts_with("work="))
+}
+
+fn expect_nothing_new(earlier: [Text], later: [Text]) {
+  subjects = later.filter_map(row => subject_of(row))
+  expect Set.of(subjects).size == subjects.size
+  expect Set.of(earlier.filter_map(row => subject_of(row))).has_all(Set.of(subjects))
+}
+
+type Chore = write | read | spent | reply | work | drop | skip | restart
+type Pause = Int where 1 <= it <= 6
+type Chores = List<(Who, Chore, Pause)> where it.size <= 6
+
+fn do_chore(who: Who, chore: Chore, tokens: [Text]) {
+  name = cast[who]
+  match chore {
+    :write => {
+      _ = send(name, "LOGIN {tokens[who]}\nSAY question")
+      close(name)
+    }
+    :read => _ = send("her", "READ {name}")
+    :spent => _ = send("her", "READ {name}\nSPENT {name} 19s")
+    :reply => _ = send("her", "SAY {name} done")
+    :work => _ = send("her", "WORK {name} 30s on it")
+    :drop => _ = send("her", "DROP {name}")
+    :skip => _ = send("her", "SKIP {name}")
+    :restart => {
+      kill()
+      start([])
+      _ = sign_her_in_again()
+    }
+  }
+}
+
+test "once a day has been over for --attention, its timesheet gains nothing that it didn't show" (
+  evening: Chores,
+  night: Chores,
+) {
+  set_time_limit(120s)
+  with_flags(["--attention", "20s"], () => {
+    sign_her_in()
+    tokens = cast.map(name => add_client(name))
+    midnight = time.parse("2027-01-09T00:00:00Z") else panic("that's a time")
+    lead = 5s + 1s * evening.sum(step => Int(step.2))
+    move_clock(midnight - lead - Moment.from_ms(checkpoint().at))
+
+    // Even the shortest evening has a job that holds up a charge.
+    for who in 0..3 { do_chore(who, :write, tokens) }
+    opening: Chores = [(0, :work, 1), (1, :spent, 1), (1, :reply, 2)]
+    for (who, chore, pause) in opening + evening {
+      wait(1s * pause)
+      do_chore(who, chore, tokens)
+    }
+
+    wait(22s)
+    var shown = ask_dated("her", "TIMESHEET {the_day}")
+    closing: Chores = [(0, :reply, 1), (1, :reply, 1), (2, :reply, 1)]
+    for (who, chore, pause) in night + closing {
+      do_chore(who, chore, tokens)
+      wait(1s * pause)
+      latest = ask_dated("her", "TIMESHEET {the_day}")
+      expect_nothing_new(shown, latest)
+      shown = latest
+    }
+  })
+}
+
+test "a charge that's released just as its client asks is shown once, as pending or as charged" {
+  with_two_questions(() => {
+    ask_at(9s, "WORK acme 1h on it\nREAD bolt")
+    ask_at(20s, "SAY bolt done")
+    _ = receive("bolt")
+    lines = [("her", "DROP acme\n"), ("bolt", "TIMESHEET {all_days}\n".repeat(3))]
+    seen = simulate(only: [], () => tasks.map(lines, ((who, text)) => exchange(who, text)))
+    rows = seen[1].filter(row => not row.starts_with("* "))
+    expect rows.size == 6
+    for reply in rows.chunks(2) {
+      expect reply[0].ends_with(" read=1-1 reply=2") and reply[1].starts_with("OK ")
+    }
+  })
+}
+
 // ## Other clients' accounts
 
 test "a client's help has their five commands, and nothing else" {
