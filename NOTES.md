@@ -26,12 +26,14 @@ None. The owner has settled the earlier ones, whose rules are at the end.
 11. Sending the same `SPENT` again adds no more time.
 12. A job that a reply or a notice has shown to be gone is never billed, whatever restarts follow.
 13. `SPENT` never bills time from before the first line that its charge points to.
+14. Once a day has been over for longer than `--attention`, its timesheet gains no charge that it didn't
+    show as `PENDING`, unless the date is set back.
 
 ## Other rules
 - She has one connection. Signing in again hangs up the earlier one. A client may have 16, and
   another is refused until one of those ends.
 - `REKEY` hangs up on everyone who used the old token. A long reply stops after the page of 100
-  lines or charges that's already being sent. So does one to a replaced connection of hers.
+  lines, charges or `PENDING` rows that's already being sent. So does one to a replaced connection of hers.
 - A client is never removed.
 - A client who signs in is sent all that she has said since they last wrote, even if they've seen it.
 - When she signs in, she's told of every client with unanswered lines.

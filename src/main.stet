@@ -35,6 +35,7 @@ data Options is cli.Cli {
 // Nothing reads or saves a line, or starts a session, without going through the check of a token.
 claim never uses Transcript.page except [client_session.serve, freelancer_session.serve]
 claim never uses State.charges except [client_session.serve, freelancer_session.serve]
+claim never uses State.pending except [client_session.serve, freelancer_session.serve]
 
 claim never uses Transcript.add except [
   client_session.serve,

@@ -3,7 +3,7 @@
 import ./conversation { LineNumber, Now, Uptime }
 import ./meter { Charge }
 import ./refusal { Dismissal, Refusal }
-import ./state { Client, State, Waiver }
+import ./state { Client, Pending, State, Waiver }
 import ./tokens { Digest }
 import ./transcript { Line, LineKey }
 import ./values { Limit, Message, Name, Period }
@@ -14,6 +14,7 @@ pub type Query =
   | lines(first: LineNumber, last: LineNumber)
   | charges(Period, after: Charge?)
   | waiver(Charge)
+  | pending(Period)
   | say(Message, Now)
 
 type Answer =
@@ -21,6 +22,7 @@ type Answer =
   | lines(List<(LineKey, Line)>)
   | charges(List<Charge>)
   | waiver(Waiver?)
+  | pending(List<Pending>)
   | numbered(LineNumber)
   | refused(Refusal)
   | dismissed(Dismissal)
@@ -32,6 +34,7 @@ fn answer(edit state: State, viewer: Name, query: Query) -> Answer fails nothing
     :lines(first, last) => :lines(state.transcript.page(viewer, first, last))
     :charges(period, after) => :charges(state.charges(viewer, period, after))
     :waiver(charge) => :waiver(state.waiver_of(viewer, charge))
+    :pending(period) => :pending(state.pending(viewer, period))
     :say(text, now) => :numbered(state.hear(viewer, text, now) catch why { return :refused(why) })
   }
 }

@@ -1,7 +1,7 @@
 // The rows that the server sends.
 import time
-import ./conversation { Conversation, LineNumber, Stretch, Uptime }
-import ./state { Client, Entry }
+import ./conversation { Conversation, Evidence, LineNumber, Stretch, Uptime }
+import ./state { Client, Entry, Pending }
 import ./transcript { Line }
 import ./values { Name }
 
@@ -54,20 +54,37 @@ fn clock_status(conversation: Conversation, now: Uptime) -> Text {
 // A charge's row, and its waiver's if it has one.
 pub fn timesheet_rows(entry: Entry) -> Text {
   charge = entry.charge
-  Stretch { span, evidence } = charge.stretch
+  evidence = charge.stretch.evidence
+  row = "CHARGE {charge.client} {time_fields(charge.stretch)} billed={hours(charge.seconds)}"
+    + " {line_fields(evidence)}\n"
+
+  waiver = entry.waiver else return row
+  "{row}WAIVED {waiver.client} {timestamp(waiver.at)} returned={hours(waiver.seconds)}"
+    + " reply={evidence.reply}\n"
+}
+
+pub fn pending_row(client: Name, pending: Pending) -> Text {
+  fields = match pending {
+    :held_up(stretch) => "{time_fields(stretch)} {line_fields(stretch.evidence)}"
+    :open_job(number, began_at) => "{timestamp(began_at)} work={number}"
+  }
+
+  "PENDING {client} {fields}\n"
+}
+
+fn time_fields(stretch: Stretch) -> Text {
+  Stretch { span, evidence } = stretch
+  "{timestamp(evidence.began_at)} attended={hours(span.end - span.start)}"
+}
+
+fn line_fields(evidence: Evidence) -> Text {
   lines = if evidence.is_job {
     "work={evidence.first}"
   } else {
     "read={evidence.first}-{evidence.last}"
   }
 
-  row =
-    "CHARGE {charge.client} {timestamp(evidence.began_at)} attended={hours(span.end - span.start)}"
-      + " billed={hours(charge.seconds)} {lines} reply={evidence.reply}\n"
-
-  waiver = entry.waiver else return row
-  "{row}WAIVED {waiver.client} {timestamp(waiver.at)} returned={hours(waiver.seconds)}"
-    + " reply={evidence.reply}\n"
+  "{lines} reply={evidence.reply}"
 }
 
 pub fn hours(seconds: Int) -> Text {

@@ -7,7 +7,7 @@ import ./meter { Charge }
 import ./refusal { Refusal }
 import ./replies
 import ./requests
-import ./state { database, Entry, Seat, State }
+import ./state { charges_per_page, database, Entry, Pending, Seat, State }
 import ./tokens { Digest }
 import ./transcript { Author, Line, LineKey, Transcript }
 import ./values { Name, Period }
@@ -51,6 +51,12 @@ fn Reader.state(self, client: Name) -> Frozen<State> {
   state
 }
 
+fn Reader.check_access(self, client: Name) {
+  claim never uses Net
+
+  _ = @state(client)
+}
+
 fn Reader.lines(self, client: Name, first: LineNumber, last: LineNumber) -> List<(LineKey, Line)> {
   claim if succeeds { Transcript.page(client: client) returned result }
   claim never uses Net
@@ -58,11 +64,25 @@ fn Reader.lines(self, client: Name, first: LineNumber, last: LineNumber) -> List
   store.read_state(@state(client), state => state.transcript.page(client, first, last))
 }
 
-fn Reader.entries(self, client: Name, period: Period, after: Charge?) -> List<Entry> {
-  claim if succeeds { State.entries(client: client) returned result }
+// What comes next on one client's timesheet.
+type Part = entries(List<Entry>) | pending(List<Pending>)
+
+// What's pending comes from the very state that has no more charges. Otherwise a charge that was
+// released between the two reads would be in neither.
+fn Reader.timesheet_part(self, client: Name, period: Period, after: Charge?) -> Part {
+  claim if succeeds {
+    match result {
+      :entries(entries) => State.entries(client: client) returned entries
+      :pending(pending) => State.pending(client: client) returned pending
+    }
+  }
+
   claim never uses Net
 
-  store.read_state(@state(client), state => state.entries(client, period, after))
+  store.read_state(@state(client), state => {
+    entries = state.entries(client, period, after)
+    if entries.is_empty() { Part.pending(state.pending(client, period)) } else { :entries(entries) }
+  })
 }
 
 // A reader can drag a send out for as long as they like, so no check from before it counts.
@@ -102,7 +122,8 @@ pub fn send_lines(
   }
 }
 
-// Sends one client's charges and waivers, and returns what they come to.
+// Sends one client's charges and waivers, and then what's pending. Returns their total, in which
+// that doesn't count.
 pub fn send_charges(
   edit connection: listener.Connection,
   reader: Reader,
@@ -110,14 +131,35 @@ pub fn send_charges(
   period: Period,
 ) -> Int {
   claim before State.charges { is_freshly_allowed(client) }
+  claim before State.pending { is_freshly_allowed(client) }
 
   var total = 0
   var last_sent: Charge? = none
   loop {
-    page = reader.entries(client, period, last_sent)
-    if page.is_empty() { return total }
-    connection.send(page.map(replies.timesheet_rows).join(""))
-    total += page.sum(entry => entry.net_billed())
-    last_sent = page.last()?.charge
+    match reader.timesheet_part(client, period, last_sent) {
+      :entries(page) => {
+        connection.send(page.map(replies.timesheet_rows).join(""))
+        total += page.sum(entry => entry.net_billed())
+        last_sent = page.last()?.charge
+      }
+      :pending(pending) => {
+        send_pending(edit connection, reader, client, pending)
+        return total
+      }
+    }
+  }
+}
+
+fn send_pending(
+  edit connection: listener.Connection,
+  reader: Reader,
+  client: Name,
+  pending: [Pending],
+) {
+  claim before replies.pending_row { is_freshly_allowed(client) }
+
+  for page in pending.chunks(charges_per_page) {
+    reader.check_access(client)
+    connection.send(page.map(row => replies.pending_row(client, row)).join(""))
   }
 }

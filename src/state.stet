@@ -15,7 +15,7 @@ import ./transcript { Line, Transcript }
 import ./values { Credit, Limit, Message, Name, Period, Prepaid }
 
 const max_clients = 1_000
-const charges_per_page = 100
+pub const charges_per_page = 100
 
 pub data Client {
   token: Digest,
@@ -71,6 +71,9 @@ pub data Waiver { client: Name, at: Moment, seconds: Size }
 pub data Entry { charge: Charge, waiver: Waiver? }
 
 pub fn Entry.net_billed(self) -> Int { @charge.seconds - (@waiver?.seconds else 0) }
+
+// Work that may yet be charged.
+pub type Pending = held_up(Stretch) | open_job(line: LineNumber, began_at: Moment)
 
 pub type State {
   seat: Seat = Seat(0),
@@ -626,6 +629,22 @@ pub fn State.entries(self, client: Name, period: Period, after: Charge?) -> List
 
   @charges(client, period, after)
     .map(charge => Entry { charge, waiver: @waiver_of(client, charge) })
+}
+
+// One client's held-up charges that began on these days, in order of reply, and then their open job
+// if that did.
+pub fn State.pending(self, client: Name, period: Period) -> List<Pending> {
+  var rows = @meter.pending
+    .filter(charge => charge.client == client and period.has(charge.stretch.evidence.began_at))
+    .map(charge => Pending.held_up(charge.stretch))
+
+  if @clients.get(client)?.conversation.attention is some(clock)
+      and clock.job is some(job)
+      and period.has(clock.since.date) {
+    rows.push(:open_job(job.line, clock.since.date))
+  }
+
+  rows
 }
 
 pub fn State.running_clocks(self) -> List<Attention> {

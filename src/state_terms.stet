@@ -78,9 +78,11 @@ pub spec fn State.is_same_but_for_lines(self, other: State) -> Bool {
   identical(self, State { ..other, transcript: @transcript })
 }
 
-// Whether the two have the same charges, and the same account and waivers for this client.
+// Whether the two have the same charges, held up or not, and the same account and waivers for this
+// client.
 pub spec fn State.has_same_books(self, other: State, name: Name) -> Bool {
   identical(@timesheet, other.timesheet)
+    and @meter.pending == other.meter.pending
     and @clients.row(name) == other.clients.row(name)
     and every key: ChargeKey { key.0 != name or @waivers.row(key) == other.waivers.row(key) }
 }

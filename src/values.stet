@@ -31,3 +31,5 @@ fn is_message(text: Str) -> Bool {
 // Both ends are included.
 pub data LineRange { first: Size, last: Size } where 1 <= first <= last
 pub data Period { first: time.Date, last: time.Date } where first <= last
+
+pub fn Period.has(self, at: Moment) -> Bool { @first <= time.date(at) <= @last }
