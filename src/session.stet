@@ -107,6 +107,7 @@ pub fn send_lines(
 ) {
   // **Whoever has lost access reads nothing more,** even partway through a reply.
   claim before Transcript.page { is_freshly_allowed(client) }
+  claim before State.check_seat { reader is :freelancer(_) }
 
   var next = first
   while next <= last {
@@ -132,6 +133,7 @@ pub fn send_charges(
 ) -> Int {
   claim before State.charges { is_freshly_allowed(client) }
   claim before State.pending { is_freshly_allowed(client) }
+  claim before State.check_seat { reader is :freelancer(_) }
 
   var total = 0
   var last_sent: Charge? = none

@@ -239,6 +239,8 @@ pub fn State.hear(edit self, name: Name, text: Message, now: Now) -> LineNumber 
 
 // Returns the lines that she now has in hand.
 pub fn State.read(edit self, name: Name, now: Now, timeout: Uptime) -> List<LineNumber> {
+  require now.uptime >= @uptime
+
   claim @keeps_accounts(old self)
   claim if (old self).is_valid() { @is_valid() }
   claim succeeds == ((old @clients).row(name) is not none)
@@ -480,7 +482,7 @@ fn State.charge_key(self, name: Name, reply: LineNumber?) -> ChargeKey? {
 // Takes every charge that's now certain from its client's hours. This ends each of her changes.
 // The meter keeps the other seconds that a clock of length `timeout` could be moved back over.
 pub fn State.settle(edit self, now: Uptime, timeout: Uptime) {
-  require now.seconds() >= @meter.position
+  require now >= @uptime and now.seconds() >= @meter.position
 
   claim @keeps_accounts(old self)
   claim if (old self).is_valid() { @is_valid() }
@@ -547,12 +549,13 @@ pub fn State.settle(edit self, now: Uptime, timeout: Uptime) {
 
   @drop_expired_clocks(now)
 
-  // The two steps here keep the proof's search short.
+  // The steps here keep the proof's search short.
   prove every name: Name { @billed_to(name) == (old self).billed_to(name) }
 
   @uptime = now
   until = @certain_until(now)
   complete = @meter.advance(until, keep_from: (now - timeout).seconds().clamp(0, until))
+  prove if (old self).is_valid() { @do_clocks_follow_lines() }
   prove if (old self).is_valid() {
     @is_valid() and every charge in complete { is_billable(charge, @transcript) }
   }
@@ -634,6 +637,23 @@ pub fn State.entries(self, client: Name, period: Period, after: Charge?) -> List
 // One client's held-up charges that began on these days, in order of reply, and then their open job
 // if that did.
 pub fn State.pending(self, client: Name, period: Period) -> List<Pending> {
+  // It has all of those, and nothing of anyone else's.
+  claim every stretch: Stretch {
+    result.has(:held_up(stretch))
+      == (period.has(stretch.evidence.began_at)
+        and any charge in @meter.pending { charge.client == client and charge.stretch == stretch })
+  }
+
+  claim every line: LineNumber {
+    every began_at: Moment {
+      result.has(:open_job(line, began_at))
+        == (period.has(began_at)
+          and @clock_of(client) is some(clock)
+          and clock.job?.line == line
+          and clock.since.date == began_at)
+    }
+  }
+
   var rows = @meter.pending
     .filter(charge => charge.client == client and period.has(charge.stretch.evidence.began_at))
     .map(charge => Pending.held_up(charge.stretch))

@@ -92,6 +92,7 @@ spec fn State.is_valid(self) -> Bool {
   @meter.position <= @uptime.seconds()
     and @matches_transcript()
     and @are_jobs_announced()
+    and @do_clocks_follow_lines()
     and are_all_backed(@meter.pending, @timesheet, @transcript)
 }
 
@@ -130,6 +131,22 @@ spec fn State.are_jobs_announced(self) -> Bool {
   }
 }
 
+// No client's line is from the future, and no read's clock began before the oldest line in hand.
+spec fn State.do_clocks_follow_lines(self) -> Bool {
+  opaque
+  every name: Name {
+    every number: LineNumber {
+      @transcript.author(name, number) != :client or @transcript.came_by(name, number, @uptime)
+    }
+      and if @clients.row(name)?.conversation is some(it)
+          and it.attention is some(clock)
+          and clock.job is none
+          and it.in_hand.first() is some(oldest) {
+            @transcript.came_by(name, oldest, clock.since.uptime)
+          }
+  }
+}
+
 spec fn are_all_backed(pending: [Charge], timesheet: Timesheet, lines: Transcript) -> Bool {
   opaque
   every charge in pending { is_backed(charge, lines) } and every key: ChargeKey {
@@ -151,7 +168,15 @@ spec fn is_backed(charge: Charge, lines: Transcript) -> Bool {
     } else {
       lines.author(charge.client, evidence.first) == :client
         and lines.author(charge.client, evidence.last) == :client
+        and follows_first_line(charge.client, charge.stretch, lines)
     }
+}
+
+// **`SPENT` never bills time from before the first line that its charge points to.**
+spec fn follows_first_line(client: Name, stretch: Stretch, lines: Transcript) -> Bool {
+  opaque
+  lines.line(client, stretch.evidence.first) is some(line)
+    and line.uptime.micros() <= stretch.span.start * 1_000_000
 }
 
 // **A job costs no more than the limit that its line shows,** and ends at her next line.

@@ -52,6 +52,10 @@ pub spec fn Transcript.line(self, client: Name, number: LineNumber) -> Line? {
   @lines.row((client, number))
 }
 
+pub spec fn Transcript.came_by(self, client: Name, number: LineNumber, uptime: Uptime) -> Bool {
+  @line(client, number) is some(line) and line.uptime <= uptime
+}
+
 // Whether the two have the same lines in this client's conversation.
 pub spec fn Transcript.agrees_on(self, client: Name, other: Transcript) -> Bool {
   every number: LineNumber {
