@@ -1601,6 +1601,16 @@ test "a charge that's released just as its client asks is shown once, as pending
   })
 }
 
+test "a client gets their timesheet after their clock has run out, even while saves fail" {
+  set_time_limit(120s)
+  with_morning(() => {
+    read_at(0m, ["acme"])
+    set_disk_fault(each(:full, :error))
+    wait_until(31m)
+    expect send("acme", "TIMESHEET {the_day}") == ["OK 0:00:00"]
+  })
+}
+
 // ## Other clients' accounts
 
 test "a client's help has their five commands, and nothing else" {
