@@ -1515,6 +1515,22 @@ test "pending rows follow charges and waivers, in order of reply, with the open 
   })
 }
 
+test "a long list of pending rows is sent whole" {
+  set_time_limit(120s)
+  with_two_clients(() => {
+    _ = send("her", "WORK bolt 1h on it")
+    for _ in 0..120 {
+      _ = send("her", "WORK acme 1s on it")
+      wait(2s)
+    }
+
+    held_up =
+      List.filled_by(119, i => "PENDING acme TIME attended=0:00:01 work={i + 1} reply={i + 2}")
+    expect ask("acme", "TIMESHEET {all_days}")
+      == held_up + ["PENDING acme TIME work=120", "OK 0:00:00"]
+  })
+}
+
 // Whose work a row is for, when it began, and the lines that she read or announced it in.
 fn subject_of(row: Str) -> List<Text>? {
   words = row.words().map(word => "{word}")

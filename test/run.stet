@@ -166,13 +166,17 @@ fn close_jobs(edit her: Caller, names: [Text]) {
 
   _ = tasks.sleep(2s)
   for name in names[1..] { _ = ask(edit her, "SAY {name} done") }
-  if count_job_charges(edit her) != 0 { panic("the first job didn't hold up the others") }
+  if count_jobs(edit her, "CHARGE") != 0 { panic("the first job didn't hold up the others") }
+  if count_jobs(edit her, "PENDING") != 1_000 { panic("a job isn't shown as pending") }
   if ask(edit her, "DROP {names[0]}") != ["OK"] { panic("a job wasn't dropped") }
-  if count_job_charges(edit her) != 999 { panic("a job that she closed wasn't charged once") }
+  if count_jobs(edit her, "CHARGE") != 999 { panic("a job that she closed wasn't charged once") }
+  if count_jobs(edit her, "PENDING") != 0 { panic("a job is still shown as pending") }
 }
 
-fn count_job_charges(edit her: Caller) -> Int {
-  ask(edit her, "TIMESHEET {all_days}").count(row => row.contains(" work="))
+// Counts the timesheet's rows of this kind that are for jobs.
+fn count_jobs(edit her: Caller, kind: Str) -> Int {
+  ask(edit her, "TIMESHEET {all_days}")
+    .count(row => row.starts_with(kind) and row.contains(" work="))
 }
 
 fn move_clocks_back(edit her: Caller, port: net.Port, names: [Text]) {
