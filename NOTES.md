@@ -1,7 +1,11 @@
 # Notes
 
 ## Open questions about the spec
-None. The owner has settled the earlier ones, whose rules are at the end.
+- Should rule 14 hold when the date is set forward? That can end a day while one of its `READ` clocks
+  still has time left, and such a clock has no row. For now her reply is billed to that day, since
+  setting the date never changes a bill. So the rule's `--attention` counts from the moment of the jump.
+
+The owner has settled the earlier ones, whose rules are at the end.
 
 ## Rules that must always hold
 1. No moment is billed twice: the seconds billed to all clients never add up to more than the time
@@ -33,12 +37,15 @@ None. The owner has settled the earlier ones, whose rules are at the end.
 - She has one connection. Signing in again hangs up the earlier one. A client may have 16, and
   another is refused until one of those ends.
 - `REKEY` hangs up on everyone who used the old token. A long reply stops after the page of 100
-  lines, charges or `PENDING` rows that's already being sent. So does one to a replaced connection of hers.
+  lines, charges or `PENDING` rows that's already being sent. So does one to a replaced connection
+  of hers.
 - A client is never removed.
 - A client who signs in is sent all that she has said since they last wrote, even if they've seen it.
 - When she signs in, she's told of every client with unanswered lines.
 - Her `HISTORY` leaves out the lines that she has yet to `READ`.
 - A client's timesheet shows that a stretch was shared, but never with whom.
+- If a client's `READ` clock has just run out, their timesheet waits for any save that's under way. It's
+  still shown if that fails, and may then lack a reply of hers that was saved but never confirmed.
 - Times and days are in UTC, and a charge belongs to the day on which its stretch began.
 - Setting the machine's date changes timestamps, but never a bill. An outage is never billed.
 - A stretch without a whole second in it isn't on the timesheet.
@@ -79,4 +86,6 @@ None. The owner has settled the earlier ones, whose rules are at the end.
 - A reply after the clock has run out is free, and so is a line that she never answers.
 - When the prepaid hours run out, the chat goes on, and both sides see the balance go below zero.
 - Odd seconds aren't evened out, so a bill can be some seconds above or below an exact share.
+- A frozen server or a failing disk isn't an outage, so a job goes on through it.
+- `BALANCE` leaves out held-up charges, and hours that she takes back by `CREDIT` leave no row.
 - She can't sign in when nothing can be saved, even to look.

@@ -75,6 +75,22 @@ follows its charge's, whichever day she made it on:
     CHARGE acme 2027-01-08T09:00:00Z attended=0:20:00 billed=0:20:00 read=1-1 reply=2
     WAIVED acme 2027-01-09T10:00:00Z returned=0:20:00 reply=2
 
+**`PENDING` rows show what a timesheet may still gain.** There's one for each held-up charge and each
+open job that began on the days asked for. Here a job for acme holds up a charge for bolt:
+
+    > TIMESHEET 2027-01-08 2027-01-08
+    PENDING acme 2027-01-08T23:00:00Z work=1
+    TOTAL acme 0:00:00
+    PENDING bolt 2027-01-08T23:00:00Z attended=0:20:00 read=1-1 reply=2
+    TOTAL bolt 0:00:00
+    OK 0:00:00
+
+- They follow the client's charges and waivers, in order of `reply=`, with the open job last. A client
+  sees their own. They count in no total or balance, and can't be waived.
+- A running `READ` clock has no row. So she invoices a day once it has been over for longer than
+  `--attention` and has no `PENDING` row. It then gains no charge, unless the date is set back.
+- When a clock or job runs out, the rows may lag by a few seconds, or for as long as saves fail.
+
 ## Putting minutes back
 
 `SPENT client amount` moves the start of a running `READ` clock back to that long ago. The amount is
@@ -96,11 +112,14 @@ signed in again at 9:19:
 
 - The `OK` shows the time that's now on the clock. One that has already run that long stays as it is.
 - The clock runs out `--attention` after its new start, and its charge is dated by that start.
-- It may go back past a sign-in, a `SKIP`, or a `READ` that started it over.
-- It goes back no further than the client's first line since her last one, the end of a job of theirs
-  that was dropped or ran out, or the server's latest start. The `OK` then shows less than she said.
+- It may go back past a sign-in, or a `READ` that started it over.
+- It goes back no further than the arrival of the oldest line that she has in hand, which is the first
+  in the charge's `read=`. Nor does it pass the client's first line since her last one, the end of a
+  job of theirs that was dropped or ran out, or the server's latest start. The `OK` then shows less
+  than she said.
 - It shares its time with other clocks, jobs and held-up charges. But a stretch that's already on the
   timesheet has used up its seconds, so those count in `attended=` and not in `billed=`.
+  To share time between several lost clocks, she sends every `SPENT` before any reply.
 
 **These minutes are billed on her word.** The relay can't tell whether she worked in them. `SPENT` saves
 no line, and its charge looks like any other, so the client isn't told that she sent it.
@@ -135,9 +154,15 @@ acme sees the limit, both in `HISTORY` and as the line arrives:
 - It goes on through the client's lines, `READ`, `SKIP`, `REKEY`, and her leaving or signing in.
   `READ` starts no clock for that client, and `CLIENTS` shows `clock=job`.
 - It survives a restart. The outage is free, and she loses at most a minute of the work before it.
+- A frozen server or a failing disk isn't an outage, so a job goes on through it, and may be billed or
+  run out.
 - Time past the limit is free. `CLIENTS` shows `clock=overdue`, and she gets `* OVERDUE client`, then
   and at each sign-in. If she doesn't close the job within `--attention` of its limit, it's dropped
   with no charge, and she gets `* EXPIRED client` if she's connected.
+- Once a reply or a notice has shown that a job is gone, it stays gone. If that can't be saved,
+  `CLIENTS` or `DROP` gets `BYE storage failed` instead.
+- A restart can still bring back a job whose end nobody was shown, and her next line may then bill it.
+  That takes a stop within a few seconds of the job running out, or while saves are failing.
 
 **A job is billed on her word.** The relay can't tell whether she works, waits for an answer, or hangs
 up and goes out. So each `WORK` lets her bill up to 8 hours, and she can send one after another. The
@@ -156,7 +181,7 @@ line with its limit, and a charge that points to that line, which they can ask h
 | `DROP client` | | Closes their job with no charge |
 | `SKIP client` | | Says that what she has read needs no answer |
 | `HISTORY client first last` | `HISTORY first last` | Shows lines by number, at no charge |
-| `TIMESHEET first-day last-day [client]` | `TIMESHEET first-day last-day` | Lists charges and waivers, and their total |
+| `TIMESHEET first-day last-day [client]` | `TIMESHEET first-day last-day` | Lists charges and waivers, their total, and what's pending |
 | `CLIENTS` | `BALANCE` | Shows the prepaid time that's left |
 | `CREDIT client 1h30m` | | Adds prepaid time, or takes it back if it's negative |
 | `WAIVE client number` | | Gives back the charge with that reply number, and shows the balance |
@@ -190,6 +215,11 @@ whose stretch it's in. So all the bills together never add up to more than the s
 each finished stretch, unless a clock or job that's still running began before that stretch ended.
 - That it does so after each of her changes, and when a clock runs out, is only tested.
 
+**What's pending is listed** (src/state.stet). A client's list has all their held-up charges and their
+open job, if those began on the days asked for, and nothing else.
+- Choosing by day, the rows' order and text, and that the whole list is sent are only tested. So is
+  that a finished day gains no charge that it didn't show.
+
 **Shares are even** (src/meter.stet). For as long as the same stretches overlap, each gets an equal
 share of that time, to within less than a second.
 - This doesn't hold where `SPENT` goes back over a charge that's already on the timesheet. That client
@@ -211,6 +241,12 @@ signing in leave it as it was.
 - That the limit is read and printed correctly, that a job survives a restart, and that a crash loses
   at most a minute, are only tested.
 
+**`CLIENTS` agrees with what a reply would bill** (src/replies.stet). If a clock's status is `stopped`,
+a reply at that moment is free. If it's `running`, a reply makes a stretch, once the clock has a whole
+second on it. A job that's still saved is never `stopped`.
+- That no other reply or notice shows the end of a job before it's saved, and that the job then stays
+  gone through a restart, are only tested.
+
 **No `READ`'s clock outlasts `--attention`** (src/conversation.stet, src/state.stet). It runs out that
 long after its start, wherever `SPENT` has moved that. No change extends it, and a later reply makes
 no stretch.
@@ -219,18 +255,21 @@ no stretch.
 **`SPENT` moves a clock back by no more than she said,** and sending it again for the same clock adds no
 time (src/conversation.stet, src/state_rules.stet). The clock never goes back into the wait between
 her line and the client's next one, into a job of theirs that was dropped or ran out, or past the
-server's latest start. `SPENT` saves no line, and leaves unread lines unread.
-- Within those limits she gets the whole amount, even past a sign-in, a `SKIP` or a `READ`, but that
-  is only tested. So is that the minutes she puts back are then billed.
-- A wait after the client's "hold on" can be billed by `SPENT`, even if she had sent `SKIP`.
+server's latest start. No charge has a second from before the first line in its `read=` arrived.
+`SPENT` saves no line, and leaves unread lines unread.
+- Within those limits she gets the whole amount, even past a sign-in or a `READ`, but that is only
+  tested. So is that the minutes she puts back are then billed.
+- A wait after the client's "hold on" can be billed by `SPENT`, unless she has skipped that line.
+- A line from an earlier release has no saved time of arrival, so it's the server's latest start that
+  keeps a clock from passing it. Those releases' charges stay as they were.
 - That the amount is read and the answer printed correctly is only tested.
 
 **Nobody sees a line meant for somebody else.** A client's token signs in as that client alone, and
 only hers signs in as her (src/door.stet). Her `SAY` or `WORK` is saved under the client she named,
 and a client's under their own name. A client's connection reads only the lines and charges that are filed
 under that name, and checks the token again for each page of them. The account, lines, charges,
-line numbers and refusals that it gets from the store are the same whatever words were said in
-other conversations (src/privacy.stet).
+pending rows, line numbers and refusals that it gets from the store are the same whatever words were
+said in other conversations (src/privacy.stet).
 - That last sentence is proved for the calls to the store that `Query` in that file lists. That the
   text which is sent on the connection doesn't depend on others' words is only tested.
 - A token is known by its SHA-256 digest. That `ADD` and `REKEY` show the right token is only tested,
@@ -239,11 +278,12 @@ other conversations (src/privacy.stet).
   they could learn from a slow reply or a full disk.
 
 **A client never sees another's name or hours** (src/client_session.stet, src/door.stet). Signing in
-asks the store only whose token it is, and their session reaches it only through five functions. None
-of those sends anything, and each returns only that client's account, lines, charges, waivers or line
-number, or watches just their account. Any other use of the store in their session doesn't compile.
+asks the store only whose token it is, and their session reaches it only through seven functions. None
+of those sends anything. Each returns nothing, or only that client's account, lines, charges, waivers,
+pending rows or line number, or watches just their account. Any other use of the store in their
+session doesn't compile.
 - That the text they're sent is the same with or without other accounts is only tested. As above,
-  their own bill shows when time was shared.
+  their own bill shows when time was shared, and a `PENDING` row that another clock is running.
 
 **She misses no line** (src/state.stet, src/conversation.stet). Signing in makes every unanswered line
 unread, in the same order. A reply or a skip leaves a conversation's unread lines as they are.
@@ -254,8 +294,6 @@ their charges, plus their waivers. A charge keeps the client and the lines that 
 those are saved lines of that client's conversation: the first and last that she read, and her reply.
 Its date is that of the read that started its clock, or the one that `SPENT` moved it to. A job's has
 her `WORK` line in place of those that she read, and that line's date.
-- After `SPENT`, a charge may begin before any line that it points to. It doesn't point to lines that
-  she skipped.
 - Choosing rows by day, paging through them, the totals and the text of replies are only tested.
 
 **A charge is given back at most once,** in full, and to the client who paid it (src/state.stet). Only
