@@ -1,12 +1,5 @@
 # Notes
 
-## Open questions about the spec
-- Should rule 14 hold when the date is set forward? That can end a day while one of its `READ` clocks
-  still has time left, and such a clock has no row. For now her reply is billed to that day, since
-  setting the date never changes a bill. So the rule's `--attention` counts from the moment of the jump.
-
-The owner has settled the earlier ones, whose rules are at the end.
-
 ## Rules that must always hold
 1. No moment is billed twice: the seconds billed to all clients never add up to more than the time
    that passed.
@@ -31,7 +24,8 @@ The owner has settled the earlier ones, whose rules are at the end.
 12. A job that a reply or a notice has shown to be gone is never billed, whatever restarts follow.
 13. `SPENT` never bills time from before the first line that its charge points to.
 14. Once a day has been over for longer than `--attention`, its timesheet gains no charge that it didn't
-    show as `PENDING`, unless the date is set back.
+    show as `PENDING`, unless the date is set back. If the date is set forward, that `--attention`
+    counts from the jump.
 
 ## Other rules
 - She has one connection. Signing in again hangs up the earlier one. A client may have 16, and

@@ -89,6 +89,7 @@ open job that began on the days asked for. Here a job for acme holds up a charge
   sees their own. They count in no total or balance, and can't be waived.
 - A running `READ` clock has no row. So she invoices a day once it has been over for longer than
   `--attention` and has no `PENDING` row. It then gains no charge, unless the date is set back.
+- If the date is set forward, that `--attention` counts from the jump.
 - When a clock or job runs out, the rows may lag by a few seconds, or for as long as saves fail.
 
 ## Putting minutes back
