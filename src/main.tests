@@ -10,33 +10,153 @@ import server/scenarios {
 with scenarios
 
 const her_token = "a-token-for-tests-only"
+const all_days = "0000-01-01 9999-12-31"
+const the_day = "2027-01-08 2027-01-08"
+const no_charge = "ERR no_charge no charge on their timesheet has that reply number, but another clock may still be holding it up"
+const storage_failed = "BYE storage failed, so your last request may not have been saved"
 
-fn with_server(scenario: fn()) { with_flags([], scenario) }
+// One name begins with another, in case a prefix is taken for a key.
+const cast: List<Text> = ["acme", "acme-2", "bolt"]
 
-fn with_flags(flags: [Str], scenario: fn()) {
-  scenarios.run(
-    main,
-    settings: ["--listen", "127.0.0.1:8090", "FREELANCER=maya:{her_token}"] + flags,
-    scenario,
-  )
+type Who = Int where 0 <= it < 3
+
+// ## Scenes
+
+// Runs a scenario on a new server, where she has signed in on the connection "her".
+fn with_server(flags: [Str] = [], scenario: fn()) {
+  settings = ["--listen", "127.0.0.1:8090", "FREELANCER=maya:{her_token}"] + flags
+  scenarios.run(main, settings: settings, () => {
+    expect send("her", "LOGIN {her_token}") == ["OK freelancer maya"]
+    scenario()
+  })
 }
 
-// Sends a line on the named connection, which stays open, and returns the lines that arrive.
+// Runs a scenario in which she, acme and bolt have signed in.
+fn with_two_clients(scenario: fn()) {
+  with_server(() => {
+    for name in ["acme", "bolt"] { _ = connect_client(name) }
+    scenario()
+  })
+}
+
+// Runs a scenario in which acme and bolt have each paid for an hour, and asked a question.
+fn with_two_questions(scenario: fn()) {
+  with_two_clients(() => {
+    for name in ["acme", "bolt"] {
+      expect ask("her", "CREDIT {name} 1h") == ["OK 1:00:00"]
+      expect ask(name, "SAY question from {name}") == ["OK 1"]
+    }
+
+    scenario()
+  })
+}
+
+// Runs a scenario from 9:00 on 2027-01-08. acme and bolt each have 10 hours, and wrote a line at
+// 8:30.
+fn with_morning(scenario: fn()) { with_lines_from(["acme", "bolt"], scenario) }
+
+// The same, but nobody has written.
+fn with_quiet_morning(scenario: fn()) { with_lines_from([], scenario) }
+
+fn with_lines_from(writers: [Str], scenario: fn()) {
+  sim.set_max_delay(0ms)
+  with_two_clients(() => {
+    wait_until(-30m)
+    for name in ["acme", "bolt"] {
+      expect ask("her", "CREDIT {name} 10h") == ["OK 10:00:00"]
+      if writers.has(name) { expect ask(name, "SAY hold on") == ["OK 1"] }
+    }
+
+    _ = receive("her")
+    wait_until(0m - margin * 2)
+    nine = time.parse("2027-01-08T09:00:00Z") else panic("that's a time")
+    move_clock(nine - Moment.from_ms(checkpoint().at))
+    scenario()
+  })
+}
+
+// ## Requests
+
+// Sends a line on the named connection, which stays open. Returns the rows that arrive, including
+// any notices, with TIME in place of each timestamp.
 fn send(connection: Str, line: Str) -> List<Text> { exchange(connection, "{line}\n") }
 
+// Like `send`, but only listens.
 fn receive(connection: Str) -> List<Text> { exchange(connection, "") }
 
+// Like `send`, but adds no line feed.
 fn exchange(connection: Str, text: Str) -> List<Text> {
-  write_bytes(connection, text, 1s).bytes().utf8_lossy().lines().map(mask_times)
+  exchange_dated(connection, text).map(row => mask_times(row))
+}
+
+// Like `send`, but leaves out the notices.
+fn ask(connection: Str, line: Str) -> List<Text> {
+  ask_dated(connection, line).map(row => mask_times(row))
+}
+
+// Like `ask`, but shows the timestamps.
+fn ask_dated(connection: Str, line: Str) -> List<Text> {
+  exchange_dated(connection, "{line}\n").filter(row => not row.starts_with("* "))
+}
+
+fn exchange_dated(connection: Str, text: Str) -> List<Text> {
+  write_bytes(connection, text, 1s).bytes().utf8_lossy().lines().map(row => "{row}")
 }
 
 fn mask_times(line: Str) -> Text {
   line.split(' ').map(word => if time.parse(word) is none { "{word}" } else { "TIME" }).join(" ")
 }
 
-fn sign_her_in() {
-  expect send("her", "LOGIN {her_token}")[0] == "OK freelancer maya"
+fn expect_refused(connection: Str, request: Str, code: Str) {
+  expect ask(connection, request)[..] is [row] and row.starts_with("ERR {code} ")
 }
+
+// ## Acting at a time
+
+// Waits until this long after 9:00, which is an hour into the server's count.
+fn wait_until(after_nine: Duration) { wait(1h + after_nine - Duration.from_ms(checkpoint().since)) }
+
+// A scene can't aim at an exact second. So she reads this much early and replies this much late,
+// and the date runs a little ahead.
+const margin = 100ms
+
+// Sends her request half a second after this much time has passed on the server's clock. A stretch
+// between two such requests loses one second to rounding.
+fn ask_at(elapsed: Duration, request: Str) {
+  wait(elapsed + 500ms - Duration.from_ms(checkpoint().since))
+  expect ask("her", request).last()?.starts_with("OK") == true
+}
+
+// Sends a request just in time to start a clock on this second, and expects this answer.
+fn begin_at(after_nine: Duration, request: Str, answer: Str) {
+  wait_until(after_nine - margin)
+  expect ask("her", request).last() == "{answer}"
+}
+
+// The same, but just late enough to stop one. A job that this opens begins a second later.
+fn end_at(after_nine: Duration, request: Str, answer: Str) {
+  begin_at(after_nine + margin * 2, request, answer)
+}
+
+fn read_at(after_nine: Duration, clients: [Str]) {
+  wait_until(after_nine - margin)
+  expect ask("her", clients.map(name => "READ {name}").join("\n"))
+    == clients.flat_map(name => ["LINE {name} 1 TIME client hold on", "OK"])
+}
+
+fn reply_at(after_nine: Duration, clients: [Str]) {
+  wait_until(after_nine + margin)
+  expect ask("her", clients.map(name => "SAY {name} any luck?").join("\n"))
+    == List<Text>.filled(clients.size, "OK 2")
+}
+
+// acme writes just in time for a clock to go back to this second.
+fn write_at(after_nine: Duration, number: Int) {
+  wait_until(after_nine - margin)
+  expect ask("acme", "SAY line {number}") == ["OK {number}"]
+}
+
+// ## Coming and going
 
 // Returns the client's token.
 fn add_client(name: Str) -> Text {
@@ -50,27 +170,39 @@ fn connect_client(name: Str) -> Text {
   token
 }
 
-// Runs a scenario in which she, acme and bolt have signed in.
-fn with_two_clients(scenario: fn()) {
-  with_server(() => {
-    sign_her_in()
-    for name in ["acme", "bolt"] { _ = connect_client(name) }
-    scenario()
-  })
+// Hangs up her connection, and signs in on a new one. Returns the notices that greet her.
+fn sign_her_in_again() -> List<Text> {
+  close("her")
+  rows = send("her", "LOGIN {her_token}")
+  expect rows[0] == "OK freelancer maya"
+  rows[1..]
 }
 
-// Like `send`, but leaves out the notices.
-fn ask(connection: Str, line: Str) -> List<Text> {
-  send(connection, line).filter(row => not row.starts_with("* "))
+type Stop = kill | power_loss | sigterm
+
+// Stops the server, and starts it again on the same disk. Nobody is signed in afterward.
+fn restart(how: Stop, meanwhile: fn() = do_nothing) {
+  match how {
+    :kill => kill()
+    :power_loss => power_loss()
+    :sigterm => send_sigterm()
+  }
+
+  meanwhile()
+  start([])
 }
 
-// Leaves the reply unread. A scene always listens for a moment, so a slow save goes first.
-fn send_without_reading(client: Str, line: Str) {
-  set_disk_fault(:slow(2s))
-  expect send(client, "SAY one moment\n{line}").is_empty()
-  set_disk_fault(:ok)
-  wait(5s)
+fn do_nothing() {}
+
+// ## Looking at the books
+
+fn balances() -> List<Text> { ask("acme", "BALANCE") + ask("bolt", "BALANCE") }
+
+fn charges() -> List<Text> {
+  ask_dated("her", "TIMESHEET {all_days}").filter(row => row.starts_with("CHARGE "))
 }
+
+fn acme_clock() -> Text { "{ask("her", "CLIENTS")[0].cut_last('=').1 else ""}" }
 
 // ## Signing in
 
@@ -82,17 +214,15 @@ test "a stranger is turned away, and their later lines aren't run" {
     expect send("rude", "ADD acme") == ["BYE begin with LOGIN and your token"]
     expect send("wordy", "x".repeat(600)) == ["BYE that line is too long"]
 
-    sign_her_in()
+    _ = sign_her_in_again()
     expect add_client("acme").size == 32
   })
 }
 
 test "a client that she added survives a power failure" {
   with_server(() => {
-    sign_her_in()
     expect add_client("acme") != add_client("bolt")
-    power_loss()
-    start([])
+    restart(:power_loss)
     expect send("again", "LOGIN {her_token}\nADD acme")
       == ["OK freelancer maya", "ERR exists a client already has that name"]
   })
@@ -100,7 +230,6 @@ test "a client that she added survives a power failure" {
 
 test "a shutdown says goodbye" {
   with_server(() => {
-    sign_her_in()
     send_sigterm()
     expect receive("her") == ["BYE the switchboard is shutting down"]
   })
@@ -108,7 +237,6 @@ test "a shutdown says goodbye" {
 
 test "a client can't use her commands" {
   with_server(() => {
-    sign_her_in()
     _ = connect_client("acme")
     for request in [
       "ADD bolt", "REKEY acme", "READ acme", "SKIP acme", "CREDIT acme 1h", "CLIENTS",
@@ -123,7 +251,6 @@ test "a client can't use her commands" {
 
 test "a new token hangs up on whoever has the old one" {
   with_server(() => {
-    sign_her_in()
     old_token = connect_client("acme")
     new_token = send("her", "REKEY acme")[0].trim_prefix("OK ")
     expect receive("acme") == ["BYE your token has been replaced"]
@@ -131,6 +258,14 @@ test "a new token hangs up on whoever has the old one" {
     expect send("new", "LOGIN {new_token}")[0] == "OK client acme"
     expect send("her", "REKEY bolt") == ["ERR missing no client has that name"]
   })
+}
+
+// Leaves the reply unread. A scene always listens for a moment, so a slow save goes first.
+fn send_without_reading(client: Str, line: Str) {
+  set_disk_fault(:slow(2s))
+  expect send(client, "SAY one moment\n{line}").is_empty()
+  set_disk_fault(:ok)
+  wait(5s)
 }
 
 test "a new token cuts off a history that the old one is still downloading" {
@@ -148,7 +283,6 @@ test "a new token cuts off a history that the old one is still downloading" {
 
 test "she has a single connection, which is the latest" {
   with_server(() => {
-    sign_her_in()
     expect send("phone", "LOGIN {her_token}") == ["OK freelancer maya"]
     expect receive("her") == ["BYE you signed in somewhere else"]
   })
@@ -156,7 +290,6 @@ test "she has a single connection, which is the latest" {
 
 test "a client who opens all the connections that they can doesn't lock her out" {
   with_server(() => {
-    sign_her_in()
     token = add_client("acme")
     var opened = 0
     while send("acme {opened}", "LOGIN {token}") == ["OK client acme"] { opened += 1 }
@@ -179,7 +312,6 @@ fn take_last_places(connections: [Text], token: Str) {
 test "a client has room for 16 connections, however earlier ones ended" (leavings: Leavings) {
   set_time_limit(120s)
   with_server(() => {
-    sign_her_in()
     var token = add_client("acme")
     connections = List.filled_by(16, i => "acme {i}")
     take_last_places(connections, token)
@@ -212,7 +344,6 @@ test "a client has room for 16 connections, however earlier ones ended" (leaving
 
 test "no part of a line that's too long is run" {
   with_server(() => {
-    sign_her_in()
     expect send("her", " ".repeat(8_192) + "ADD acme") == ["ERR too_long that line is too long"]
     expect add_client("acme").size == 32
   })
@@ -254,7 +385,6 @@ test "she can read a line again until she answers or skips it" {
 
 test "a client who was away gets what she said since they last wrote" {
   with_server(() => {
-    sign_her_in()
     token = connect_client("acme")
     _ = send("her", "SAY acme welcome")
     _ = send("acme", "SAY back soon")
@@ -312,27 +442,6 @@ fn expect_news_during_line(size: LineSize, cut: Size) {
 
 // ## Billing
 
-// Sends her request half a second after this much time has passed on the server's clock. A stretch
-// between two such requests loses one second to rounding.
-fn ask_at(elapsed: Duration, request: Str) {
-  wait(elapsed + 500ms - Duration.from_ms(checkpoint().since))
-  expect ask("her", request).last()?.starts_with("OK") == true
-}
-
-// Runs a scenario in which acme and bolt have each paid for an hour, and asked a question.
-fn with_two_questions(scenario: fn()) {
-  with_two_clients(() => {
-    for name in ["acme", "bolt"] {
-      expect ask("her", "CREDIT {name} 1h") == ["OK 1:00:00"]
-      expect ask(name, "SAY question from {name}") == ["OK 1"]
-    }
-
-    scenario()
-  })
-}
-
-fn balances() -> List<Text> { ask("acme", "BALANCE") + ask("bolt", "BALANCE") }
-
 test "overlapping minutes are split, and waiting is free" {
   with_two_questions(() => {
     ask_at(59s, "READ acme")
@@ -370,8 +479,7 @@ test "a line that she never answers is free, and the other client pays for the o
 test "a reply is billed for 30 minutes after a read, or for as long as --attention says" {
   (flags, limit): (List<Str>, Duration) = each(([], 30m), (["--attention", "5m"], 5m))
   is_late = each(false, true)
-  with_flags(flags, () => {
-    sign_her_in()
+  with_server(flags, () => {
     _ = connect_client("acme")
     _ = send("acme", "SAY question")
     ask_at(10s, "READ acme")
@@ -385,11 +493,8 @@ test "the meter carries on after a restart, and bills no second again" {
   with_two_questions(() => {
     ask_at(59s, "READ acme")
     ask_at(3m, "SAY acme done")
-    power_loss()
-    close("her")
-    move_clock(each(-1h, 1h))
-    start([])
-    sign_her_in()
+    restart(:power_loss, meanwhile: () => move_clock(each(-1h, 1h)))
+    _ = sign_her_in_again()
     _ = ask("her", "READ bolt")
     wait(61s)
     _ = ask("her", "SAY bolt done")
@@ -413,11 +518,8 @@ test "an outage is free, and a stretch that was finished before it is still bill
     ask_at(30s, "READ acme")
     ask_at(59s, "READ bolt")
     ask_at(2m, "SAY bolt done")
-    power_loss()
-    close("her")
-    wait(5m)
-    start([])
-    sign_her_in()
+    restart(:power_loss, meanwhile: () => wait(5m))
+    _ = sign_her_in_again()
     wait(1m)
     expect ask("her", "SAY acme sorry\nCLIENTS") == [
       "OK 2",
@@ -440,55 +542,6 @@ test "a client can go into debt and still talk" {
 
 // ## Mornings
 
-// Waits until this long after 9:00, which is an hour into the server's count.
-fn wait_until(after_nine: Duration) { wait(1h + after_nine - Duration.from_ms(checkpoint().since)) }
-
-// A scene can't aim at an exact second. So she reads this much early and replies this much late,
-// and the date runs a little ahead.
-const margin = 100ms
-
-// Runs a scenario from 9:00 on 2027-01-08. acme and bolt each have 10 hours, and wrote a line at
-// 8:30.
-fn with_morning(scenario: fn()) { with_lines_from(["acme", "bolt"], scenario) }
-
-// The same, but nobody has written.
-fn with_quiet_morning(scenario: fn()) { with_lines_from([], scenario) }
-
-fn with_lines_from(writers: [Str], scenario: fn()) {
-  sim.set_max_delay(0ms)
-  with_two_clients(() => {
-    wait_until(-30m)
-    for name in ["acme", "bolt"] {
-      expect ask("her", "CREDIT {name} 10h") == ["OK 10:00:00"]
-      if writers.has(name) { expect ask(name, "SAY hold on") == ["OK 1"] }
-    }
-
-    _ = receive("her")
-    wait_until(0m - margin * 2)
-    nine = time.parse("2027-01-08T09:00:00Z") else panic("that's a time")
-    move_clock(nine - Moment.from_ms(checkpoint().at))
-    scenario()
-  })
-}
-
-fn read_at(after_nine: Duration, clients: [Str]) {
-  wait_until(after_nine - margin)
-  expect ask("her", clients.map(name => "READ {name}").join("\n"))
-    == clients.flat_map(name => ["LINE {name} 1 TIME client hold on", "OK"])
-}
-
-fn reply_at(after_nine: Duration, clients: [Str]) {
-  wait_until(after_nine + margin)
-  expect ask("her", clients.map(name => "SAY {name} any luck?").join("\n"))
-    == List<Text>.filled(clients.size, "OK 2")
-}
-
-// Like `ask`, but shows the times.
-fn ask_dated(connection: Str, line: Str) -> List<Text> {
-  reply = write_bytes(connection, "{line}\n", 1s).bytes().utf8_lossy()
-  reply.lines().filter(row => not row.starts_with("* ")).map(row => "{row}")
-}
-
 test "looking again lets a clock run out, and then starts another" {
   with_morning(() => {
     for after_nine in [0m, 20m, 40m] { read_at(after_nine, ["acme"]) }
@@ -504,8 +557,7 @@ test "looking again lets a clock run out, and then starts another" {
 test "a line that she had in hand is unread once she signs in again" {
   with_morning(() => {
     read_at(0m, ["acme"])
-    close("her")
-    sign_her_in()
+    _ = sign_her_in_again()
     expect ask("her", "CLIENTS")[0].ends_with(" unread=1 in-hand=0 clock=stopped")
     expect ask("her", "HISTORY acme 1 1\nSKIP acme") == ["OK", "OK"]
 
@@ -517,8 +569,6 @@ test "a line that she had in hand is unread once she signs in again" {
 }
 
 // ## Waivers
-
-const no_charge = "ERR no_charge no charge on their timesheet has that reply number, but another clock may still be holding it up"
 
 test "a waived charge stays on its own day's timesheet, and is given back once" {
   with_morning(() => {
@@ -543,10 +593,8 @@ test "a waived charge stays on its own day's timesheet, and is given back once" 
     expect ask_dated("acme", "TIMESHEET 2027-01-08 2027-01-08") == rows + ["OK 0:00:00"]
     expect ask_dated("her", "TIMESHEET 2027-01-08 2027-01-08 acme") == hers
 
-    kill()
-    close("her")
-    start([])
-    sign_her_in()
+    restart(:kill)
+    _ = sign_her_in_again()
     expect send("her", "WAIVE acme 2") == ["OK 10:00:00"]
     expect ask_dated("her", "TIMESHEET 2027-01-08 2027-01-08 acme") == hers
   })
@@ -612,31 +660,6 @@ test "waiving a charge of no seconds adds its row, and sends no notice" {
 }
 
 // ## Jobs
-
-// Sends a request just in time to start a clock on this second, and expects this answer.
-fn begin_at(after_nine: Duration, request: Str, answer: Str) {
-  wait_until(after_nine - margin)
-  expect ask("her", request).last() == "{answer}"
-}
-
-// The same, but just late enough to stop one. A job that this opens begins a second later.
-fn end_at(after_nine: Duration, request: Str, answer: Str) {
-  begin_at(after_nine + margin * 2, request, answer)
-}
-
-fn charges() -> List<Text> {
-  ask_dated("her", "TIMESHEET {all_days}").filter(row => row.starts_with("CHARGE "))
-}
-
-fn acme_clock() -> Text { "{ask("her", "CLIENTS")[0].cut_last('=').1 else ""}" }
-
-// Returns her notices.
-fn sign_her_in_again() -> List<Text> {
-  close("her")
-  rows = send("her", "LOGIN {her_token}")
-  expect rows[0] == "OK freelancer maya"
-  rows[1..]
-}
 
 test "a job shows its limit, outlasts reads and sign-ins, and is charged when she closes it" {
   with_morning(() => {
@@ -760,8 +783,7 @@ test "time past a job's limit is free, and so is the whole job if she forgets it
 
 test "each job that runs out gets both notices once, however short --attention is" {
   (flag, attention) = each(("1ms", 1ms), ("2s", 2s), ("1m", 1m))
-  with_flags(["--attention", flag], () => {
-    sign_her_in()
+  with_server(flags: ["--attention", flag], () => {
     _ = add_client("acme")
     for number in 1..=2 {
       expect send("her", "WORK acme 1s on it") == ["OK {number}"]
@@ -862,25 +884,13 @@ fn seconds_in(word: Str) -> Int {
   seconds
 }
 
-type Stop = kill | power_loss | sigterm
-
-fn stop_server(how: Stop) {
-  match how {
-    :kill => kill()
-    :power_loss => power_loss()
-    :sigterm => send_sigterm()
-  }
-}
-
 test "a job survives an outage, which is free and costs her at most a minute" {
   set_time_limit(120s)
   with_morning(() => {
     begin_at(0m, "WORK acme 1h on it", "OK 2")
     worked = 40m + each(0s, 25s, 55s)
     wait_until(worked)
-    stop_server(each(Stop.all))
-    wait_until(3h)
-    start([])
+    restart(each(Stop.all), meanwhile: () => wait_until(3h))
     _ = sign_her_in_again()
     end_at(3h + 10m, "SAY acme done", "OK 3")
 
@@ -890,10 +900,6 @@ test "a job survives an outage, which is free and costs her at most a minute" {
       and seconds_in(attended) == seconds_in(billed)
       and worked + 9m <= 1s * seconds_in(billed) <= worked + 10m
   })
-}
-
-fn expect_refused(connection: Str, request: Str, code: Str) {
-  expect ask(connection, request)[..] is [row] and row.starts_with("ERR {code} ")
 }
 
 test "a refused request saves no line, and leaves the job as it was" {
@@ -918,8 +924,6 @@ test "a refused request saves no line, and leaves the job as it was" {
 
 // ## Jobs that have run out
 
-const storage_failed = "BYE storage failed, so your last request may not have been saved"
-
 test "a job that CLIENTS or DROP showed to be gone stays gone after a restart" {
   set_time_limit(120s)
   with_quiet_morning(() => {
@@ -931,8 +935,7 @@ test "a job that CLIENTS or DROP showed to be gone stays gone after a restart" {
       expect acme_clock() == "stopped"
     }
 
-    stop_server(each(Stop.all))
-    start([])
+    restart(each(Stop.all))
     expect sign_her_in_again().is_empty()
     expect send("her", "SAY acme sorry") == ["OK 2"]
     expect charges().is_empty()
@@ -979,7 +982,6 @@ type Lateness = Int where 0 <= it < 8
 // Opens a job that holds up a charge, and probes once it's over 20 seconds past its limit. Returns
 // the replies and notices that come before any failure to save.
 fn probe_late_job(probes: Probes, late: Lateness, do_saves_fail: Bool) -> List<Text> {
-  sign_her_in()
   for name in ["acme", "bolt"] { _ = connect_client(name) }
   for name in ["acme", "bolt"] { _ = send(name, "SAY question") }
   ask_at(10s, "WORK acme 10s on it\nREAD bolt")
@@ -1010,14 +1012,15 @@ test "once anyone can tell that a job has run out, no restart lets it be billed"
 
   // With a longer limit, the same job is still open. So any other answer shows that it's gone.
   var while_open = List<Text>()
-  with_flags(["--attention", "1m"], () => { while_open = probe_late_job(probes, late, false) })
-  with_flags(["--attention", "20s"], () => {
+  with_server(flags: ["--attention", "1m"], () => {
+    while_open = probe_late_job(probes, late, false)
+  })
+
+  with_server(flags: ["--attention", "20s"], () => {
     shown = probe_late_job(probes, late, do_saves_fail)
     if shown == while_open.first_items(shown.size) { return }
 
-    stop_server(stop)
-    set_disk_fault(:ok)
-    start([])
+    restart(stop, meanwhile: () => set_disk_fault(:ok))
     _ = sign_her_in_again()
     expect ask("her", "SAY acme sorry\nTIMESHEET {all_days} acme")[1..]
       == ["TOTAL acme 0:00:00", "OK 0:00:00"]
@@ -1135,8 +1138,7 @@ test "a refused SPENT leaves a clock or a job as it was" {
 }
 
 test "SPENT takes anything less than --attention, saves no line and reads none" {
-  with_flags(["--attention", "45m"], () => {
-    sign_her_in()
+  with_server(flags: ["--attention", "45m"], () => {
     _ = connect_client("acme")
     _ = send("acme", "SAY question")
     ask_at(50m, "READ acme")
@@ -1161,12 +1163,6 @@ test "a clock doesn't go back into a wait for the client" {
     expect charges()
       == ["CHARGE acme 2027-01-08T09:10:00Z attended=0:06:00 billed=0:06:00 read=1-4 reply=5"]
   })
-}
-
-// acme writes just in time for a clock to go back to this second.
-fn write_at(after_nine: Duration, number: Int) {
-  wait_until(after_nine - margin)
-  expect ask("acme", "SAY line {number}") == ["OK {number}"]
 }
 
 test "a clock doesn't go back into a wait that she skipped" {
@@ -1266,9 +1262,7 @@ test "a stretch that she moved back keeps its minutes if it's held up through a 
     begin_at(10m, "READ bolt\nSPENT bolt 5m\nREAD acme\nSPENT acme 10m", "OK 0:10:00")
     reply_at(11m, ["acme"])
     expect charges().is_empty()
-    stop_server(each(Stop.all))
-    wait(1m)
-    start([])
+    restart(each(Stop.all), meanwhile: () => wait(1m))
     _ = sign_her_in_again()
     expect charges()
       == ["CHARGE acme 2027-01-08T09:00:00Z attended=0:11:00 billed=0:11:00 read=1-1 reply=2"]
@@ -1280,9 +1274,7 @@ test "a clock goes back to a restart, and not into the outage" {
     end_at(0m, "SAY acme which branch?", "OK 2")
     wait_until(20m)
     expect ask("acme", "SAY main") == ["OK 3"]
-    stop_server(each(Stop.all))
-    wait_until(30m)
-    start([])
+    restart(each(Stop.all), meanwhile: () => wait_until(30m))
     wait_until(35m)
     _ = sign_her_in_again()
     end_at(36m + 500ms, "READ acme\nSPENT acme 15m", "OK 0:06:00")
@@ -1362,8 +1354,6 @@ test "a read's clock shows as stopped from the very second, even while saves fai
 
 // ## The timesheet
 
-const all_days = "0000-01-01 9999-12-31"
-
 test "the timesheet points to the lines behind each charge, and a client sees only their own" {
   with_two_questions(() => {
     _ = send("acme", "SAY it's urgent")
@@ -1434,8 +1424,6 @@ test "a long timesheet and a long history are sent whole" {
 }
 
 // ## Pending charges
-
-const the_day = "2027-01-08 2027-01-08"
 
 // Runs a scenario from 0:20. She opened a job for acme at 23:00, and attended to bolt until 23:20.
 fn with_job_past_midnight(scenario: fn()) {
@@ -1562,8 +1550,7 @@ fn do_chore(who: Who, chore: Chore, tokens: [Text]) {
     :drop => _ = send("her", "DROP {name}")
     :skip => _ = send("her", "SKIP {name}")
     :restart => {
-      kill()
-      start([])
+      restart(:kill)
       _ = sign_her_in_again()
     }
   }
@@ -1574,8 +1561,7 @@ test "once a day has been over for --attention, its timesheet gains nothing that
   night: Chores,
 ) {
   set_time_limit(120s)
-  with_flags(["--attention", "20s"], () => {
-    sign_her_in()
+  with_server(flags: ["--attention", "20s"], () => {
     tokens = cast.map(name => add_client(name))
     midnight = time.parse("2027-01-09T00:00:00Z") else panic("that's a time")
     lead = 5s + 1s * evening.sum(step => Int(step.2))
@@ -1656,7 +1642,6 @@ fn do_business(name: Str, paid: Str, from: Duration) -> List<Text> {
 fn visit_beside(others: [Str]) -> List<Text> {
   var received = List<Text>()
   with_server(() => {
-    sign_her_in()
     for name in others { _ = connect_client(name) }
     token = add_client("acme")
     for connection in ["acme", "spare"] { received += send(connection, "LOGIN {token}") }
@@ -1808,9 +1793,6 @@ test "a line that's cut off isn't relayed" {
 
 // ## Whole days
 
-// One name begins with another, in case a prefix is taken for a key.
-const cast: List<Text> = ["acme", "acme-2", "bolt"]
-
 type Deed =
   | write
   | read
@@ -1824,7 +1806,6 @@ type Deed =
   | lose_read
   | lose_power
 
-type Who = Int where 0 <= it < 3
 type Day = List<(Who, Deed)> where it.size <= 12
 
 data Party {
@@ -1866,13 +1847,9 @@ fn Party.sign_in_again(edit self) {
   expect @exchange("LOGIN {@token}\n") == ["OK client {@name}"] + missed
 }
 
-fn reconnect_her(edit parties: [Party]) {
-  close("her")
-  sign_her_in()
-  for edit party in parties {
-    party.read = 0
-    party.has_clock = false
-  }
+fn Party.put_back_lines(edit self) {
+  @read = 0
+  @has_clock = false
 }
 
 fn play(edit parties: [Party], who: Who, deed: Deed) {
@@ -1922,14 +1899,17 @@ fn play(edit parties: [Party], who: Who, deed: Deed) {
     }
     :lose_read => {
       _ = send("her", "READ {party.name}")
-      reconnect_her(edit parties)
+      _ = sign_her_in_again()
+      for edit anyone in parties { anyone.put_back_lines() }
     }
     :lose_power => {
       for edit anyone in parties { expect anyone.exchange("").is_empty() }
-      power_loss()
-      start([])
-      reconnect_her(edit parties)
-      for edit anyone in parties { anyone.sign_in_again() }
+      restart(:power_loss)
+      _ = sign_her_in_again()
+      for edit anyone in parties {
+        anyone.put_back_lines()
+        anyone.sign_in_again()
+      }
     }
   }
 }
@@ -1938,7 +1918,6 @@ fn play(edit parties: [Party], who: Who, deed: Deed) {
 fn play_day(day: Day, others_words: Str) -> List<Text> {
   var parties = List<Party>()
   with_server(() => {
-    sign_her_in()
     for name in cast {
       words = if name == "acme" { "hello" } else { "{others_words} {name}" }
       parties.push(Party { name, token: connect_client(name), words })
