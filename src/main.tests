@@ -26,6 +26,7 @@ type Who = Int where 0 <= it < 3
 fn with_server(flags: [Str] = [], scenario: fn()) {
   settings = ["--listen", "127.0.0.1:8090", "FREELANCER=maya:{her_token}"] + flags
   scenarios.run(main, settings: settings, () => {
+    set_date()
     expect send("her", "LOGIN {her_token}") == ["OK freelancer maya"]
     scenario()
   })
@@ -39,7 +40,8 @@ fn with_two_clients(scenario: fn()) {
   })
 }
 
-// Runs a scenario in which acme and bolt have each paid for an hour, and asked a question.
+// Runs a scenario from just after 8:00. acme and bolt have each paid for an hour, and asked a
+// question.
 fn with_two_questions(scenario: fn()) {
   with_two_clients(() => {
     for name in ["acme", "bolt"] {
@@ -51,29 +53,26 @@ fn with_two_questions(scenario: fn()) {
   })
 }
 
-// Runs a scenario from 9:00 on 2027-01-08. acme and bolt each have 10 hours, and wrote a line at
-// 8:30.
-fn with_morning(scenario: fn()) { with_lines_from(["acme", "bolt"], scenario) }
-
-// The same, but nobody has written.
-fn with_quiet_morning(scenario: fn()) { with_lines_from([], scenario) }
-
-fn with_lines_from(writers: [Str], scenario: fn()) {
+// Runs a scenario from just before 9:00. acme and bolt each have 10 hours, and the writers each
+// sent their line 1 at 8:30.
+fn with_morning(writers: [Str] = ["acme", "bolt"], scenario: fn()) {
   sim.set_max_delay(0ms)
   with_two_clients(() => {
-    wait_until(-30m)
+    wait_until(8h + 30m)
     for name in ["acme", "bolt"] {
       expect ask("her", "CREDIT {name} 10h") == ["OK 10:00:00"]
       if writers.has(name) { expect ask(name, "SAY hold on") == ["OK 1"] }
     }
 
     _ = receive("her")
-    wait_until(0m - margin * 2)
-    nine = time.parse("2027-01-08T09:00:00Z") else panic("that's a time")
-    move_clock(nine - Moment.from_ms(checkpoint().at))
+    wait_until(9h - margin * 2)
     scenario()
   })
 }
+
+// Those lines, as `READ` shows them.
+const acme_line_1 = "LINE acme 1 TIME client hold on"
+const bolt_line_1 = "LINE bolt 1 TIME client hold on"
 
 // ## Requests
 
@@ -112,48 +111,36 @@ fn expect_refused(connection: Str, request: Str, code: Str) {
 }
 
 // ## Acting at a time
+//
+// Every time is a time of day, so 9h + 20m is 9:20. A scene begins at 8:00 on 2027-01-08, and its
+// times stay the same if a test moves the server's date.
 
-// Waits until this long after 9:00, which is an hour into the server's count.
-fn wait_until(after_nine: Duration) { wait(1h + after_nine - Duration.from_ms(checkpoint().since)) }
+const scene_start = 8h
 
-// A scene can't aim at an exact second. So she reads this much early and replies this much late,
-// and the date runs a little ahead.
+// A scene can't aim at an exact second, so it acts this much before or after one.
 const margin = 100ms
 
-// Sends her request half a second after this much time has passed on the server's clock. A stretch
-// between two such requests loses one second to rounding.
-fn ask_at(elapsed: Duration, request: Str) {
-  wait(elapsed + 500ms - Duration.from_ms(checkpoint().since))
-  expect ask("her", request).last()?.starts_with("OK") == true
+fn time_now() -> Duration { scene_start + Duration.from_ms(checkpoint().since) }
+
+fn wait_until(time_of_day: Duration) { wait(time_of_day - time_now()) }
+
+// Asks just in time for a clock to start on this second.
+fn ask_before(second: Duration, connection: Str, line: Str) -> List<Text> {
+  wait_until(second - margin)
+  ask(connection, line)
 }
 
-// Sends a request just in time to start a clock on this second, and expects this answer.
-fn begin_at(after_nine: Duration, request: Str, answer: Str) {
-  wait_until(after_nine - margin)
-  expect ask("her", request).last() == "{answer}"
+// Asks just late enough for a clock to stop on this second. One that this starts begins on the
+// next.
+fn ask_after(second: Duration, connection: Str, line: Str) -> List<Text> {
+  wait_until(second + margin)
+  ask(connection, line)
 }
 
-// The same, but just late enough to stop one. A job that this opens begins a second later.
-fn end_at(after_nine: Duration, request: Str, answer: Str) {
-  begin_at(after_nine + margin * 2, request, answer)
-}
-
-fn read_at(after_nine: Duration, clients: [Str]) {
-  wait_until(after_nine - margin)
-  expect ask("her", clients.map(name => "READ {name}").join("\n"))
-    == clients.flat_map(name => ["LINE {name} 1 TIME client hold on", "OK"])
-}
-
-fn reply_at(after_nine: Duration, clients: [Str]) {
-  wait_until(after_nine + margin)
-  expect ask("her", clients.map(name => "SAY {name} any luck?").join("\n"))
-    == List<Text>.filled(clients.size, "OK 2")
-}
-
-// acme writes just in time for a clock to go back to this second.
-fn write_at(after_nine: Duration, number: Int) {
-  wait_until(after_nine - margin)
-  expect ask("acme", "SAY line {number}") == ["OK {number}"]
+// The date runs a little ahead, so that both of those get the timestamp of their second.
+fn set_date() {
+  midnight = time.parse("2027-01-08T00:00:00Z") else panic("that's a time")
+  move_clock(midnight + time_now() + margin * 2 - Moment.from_ms(checkpoint().at))
 }
 
 // ## Coming and going
@@ -444,12 +431,12 @@ fn expect_news_during_line(size: LineSize, cut: Size) {
 
 test "overlapping minutes are split, and waiting is free" {
   with_two_questions(() => {
-    ask_at(59s, "READ acme")
-    ask_at(119s, "READ bolt")
-    ask_at(4m, "SAY acme which branch?")
-    ask_at(7m, "SAY bolt done")
-    ask_at(8m, "READ acme")
-    ask_at(9m, "SAY acme are you there?")
+    expect ask_before(8h + 1m, "her", "READ acme").last() == "OK"
+    expect ask_before(8h + 2m, "her", "READ bolt").last() == "OK"
+    expect ask_after(8h + 4m, "her", "SAY acme which branch?") == ["OK 2"]
+    expect ask_after(8h + 7m, "her", "SAY bolt done") == ["OK 2"]
+    expect ask_before(8h + 8m, "her", "READ acme").last() == "OK"
+    expect ask_after(8h + 9m, "her", "SAY acme are you there?") == ["OK 3"]
     expect balances() == ["OK 0:58:00", "OK 0:56:00"]
   })
 }
@@ -457,19 +444,19 @@ test "overlapping minutes are split, and waiting is free" {
 test "a wait that the client asked for is billed, unless she skips their line" {
   with_two_clients(() => {
     _ = send("acme", "SAY hold on, fetching the log")
-    ask_at(59s, "READ acme")
+    expect ask_before(8h + 1m, "her", "READ acme").last() == "OK"
     skips = each(false, true)
-    if skips { ask_at(5m, "SKIP acme") }
-    ask_at(6m, "SAY acme any luck?")
+    if skips { expect ask_after(8h + 5m, "her", "SKIP acme") == ["OK"] }
+    expect ask_after(8h + 6m, "her", "SAY acme any luck?") == ["OK 2"]
     expect ask("acme", "BALANCE") == [if skips { "OK 0:00:00" } else { "OK -0:05:00" }]
   })
 }
 
 test "a line that she never answers is free, and the other client pays for the overlap" {
   with_two_questions(() => {
-    ask_at(30s, "READ acme")
-    ask_at(59s, "READ bolt")
-    ask_at(3m, "SAY bolt done")
+    expect ask_before(8h + 30s, "her", "READ acme").last() == "OK"
+    expect ask_before(8h + 1m, "her", "READ bolt").last() == "OK"
+    expect ask_after(8h + 3m, "her", "SAY bolt done") == ["OK 2"]
     expect balances() == ["OK 1:00:00", "OK 1:00:00"]
     wait(30m)
     expect balances() == ["OK 1:00:00", "OK 0:58:00"]
@@ -482,8 +469,9 @@ test "a reply is billed for 30 minutes after a read, or for as long as --attenti
   with_server(flags, () => {
     _ = connect_client("acme")
     _ = send("acme", "SAY question")
-    ask_at(10s, "READ acme")
-    ask_at(10s + limit + if is_late { 1s } else { -59s }, "SAY acme done")
+    expect ask_before(8h + 10s, "her", "READ acme").last() == "OK"
+    replied_at = 8h + 10s + limit - if is_late { 0s } else { 1m }
+    expect ask_after(replied_at, "her", "SAY acme done") == ["OK 2"]
     minutes = (limit.seconds() / 60 - 1).zero_pad(2)
     expect ask("acme", "BALANCE") == [if is_late { "OK 0:00:00" } else { "OK -0:{minutes}:00" }]
   })
@@ -491,8 +479,8 @@ test "a reply is billed for 30 minutes after a read, or for as long as --attenti
 
 test "the meter carries on after a restart, and bills no second again" {
   with_two_questions(() => {
-    ask_at(59s, "READ acme")
-    ask_at(3m, "SAY acme done")
+    expect ask_before(8h + 1m, "her", "READ acme").last() == "OK"
+    expect ask_after(8h + 3m, "her", "SAY acme done") == ["OK 2"]
     restart(:power_loss, meanwhile: () => move_clock(each(-1h, 1h)))
     _ = sign_her_in_again()
     _ = ask("her", "READ bolt")
@@ -505,19 +493,18 @@ test "the meter carries on after a restart, and bills no second again" {
 
 test "setting the date doesn't change a bill" {
   with_two_questions(() => {
-    ask_at(59s, "READ acme")
+    expect ask_before(8h + 1m, "her", "READ acme").last() == "OK"
     move_clock(each(-1h, 10m, 24h * 365 * 80))
-    wait(60s)
-    _ = ask("her", "SAY acme done")
-    expect balances() == ["OK 0:59:01", "OK 1:00:00"]
+    expect ask_after(8h + 2m, "her", "SAY acme done") == ["OK 2"]
+    expect balances() == ["OK 0:59:00", "OK 1:00:00"]
   })
 }
 
 test "an outage is free, and a stretch that was finished before it is still billed" {
   with_two_questions(() => {
-    ask_at(30s, "READ acme")
-    ask_at(59s, "READ bolt")
-    ask_at(2m, "SAY bolt done")
+    expect ask_before(8h + 30s, "her", "READ acme").last() == "OK"
+    expect ask_before(8h + 1m, "her", "READ bolt").last() == "OK"
+    expect ask_after(8h + 2m, "her", "SAY bolt done") == ["OK 2"]
     restart(:power_loss, meanwhile: () => wait(5m))
     _ = sign_her_in_again()
     wait(1m)
@@ -534,8 +521,8 @@ test "a client can go into debt and still talk" {
   with_two_questions(() => {
     expect ask("her", "CREDIT acme -61m")[0].starts_with("ERR range ")
     expect ask("her", "CREDIT acme -59m") == ["OK 0:01:00"]
-    ask_at(59s, "READ acme")
-    ask_at(4m, "SAY acme done")
+    expect ask_before(8h + 1m, "her", "READ acme").last() == "OK"
+    expect ask_after(8h + 4m, "her", "SAY acme done") == ["OK 2"]
     expect ask("acme", "BALANCE\nSAY I'll top up") == ["OK -0:02:00", "OK 3"]
   })
 }
@@ -544,8 +531,11 @@ test "a client can go into debt and still talk" {
 
 test "looking again lets a clock run out, and then starts another" {
   with_morning(() => {
-    for after_nine in [0m, 20m, 40m] { read_at(after_nine, ["acme"]) }
-    reply_at(45m, ["acme"])
+    for read_at in [9h, 9h + 20m, 9h + 40m] {
+      expect ask_before(read_at, "her", "READ acme") == [acme_line_1, "OK"]
+    }
+
+    expect ask_after(9h + 45m, "her", "SAY acme any luck?") == ["OK 2"]
     expect ask_dated("her", "TIMESHEET {all_days} acme") == [
       "CHARGE acme 2027-01-08T09:40:00Z attended=0:05:00 billed=0:05:00 read=1-1 reply=2",
       "TOTAL acme 0:05:00",
@@ -556,12 +546,12 @@ test "looking again lets a clock run out, and then starts another" {
 
 test "a line that she had in hand is unread once she signs in again" {
   with_morning(() => {
-    read_at(0m, ["acme"])
+    expect ask_before(9h, "her", "READ acme") == [acme_line_1, "OK"]
     _ = sign_her_in_again()
     expect ask("her", "CLIENTS")[0].ends_with(" unread=1 in-hand=0 clock=stopped")
     expect ask("her", "HISTORY acme 1 1\nSKIP acme") == ["OK", "OK"]
 
-    reply_at(1m, ["acme"])
+    expect ask_after(9h + 1m, "her", "SAY acme any luck?") == ["OK 2"]
     expect ask("her", "READ acme") == ["LINE acme 1 TIME client hold on", "OK"]
     expect ask("her", "CLIENTS")[0].ends_with(" left=10:00:00 unread=0 in-hand=1 clock=stopped")
     expect ask("her", "SKIP acme\nREAD acme") == ["OK", "OK"]
@@ -572,11 +562,11 @@ test "a line that she had in hand is unread once she signs in again" {
 
 test "a waived charge stays on its own day's timesheet, and is given back once" {
   with_morning(() => {
-    read_at(0m, ["acme"])
-    reply_at(20m, ["acme"])
+    expect ask_before(9h, "her", "READ acme") == [acme_line_1, "OK"]
+    expect ask_after(9h + 20m, "her", "SAY acme any luck?") == ["OK 2"]
     expect receive("acme").last() == "* BALANCE acme 9:40:00"
 
-    wait_until(21m)
+    wait_until(9h + 21m)
     move_clock(24h + 39m)
     expect send("her", "WAIVE acme 2") == ["OK 10:00:00", "* BALANCE acme 10:00:00"]
     expect receive("acme") == ["* BALANCE acme 10:00:00"]
@@ -602,8 +592,8 @@ test "a waived charge stays on its own day's timesheet, and is given back once" 
 
 test "waived seconds don't go to a client who shared the stretch" {
   with_morning(() => {
-    read_at(0m, ["acme", "bolt"])
-    reply_at(10m, ["acme", "bolt"])
+    expect ask_before(9h, "her", "READ acme\nREAD bolt") == [acme_line_1, "OK", bolt_line_1, "OK"]
+    expect ask_after(9h + 10m, "her", "SAY acme any luck?\nSAY bolt any luck?") == ["OK 2", "OK 2"]
     expect balances() == ["OK 9:55:00", "OK 9:55:00"]
 
     expect ask("her", "WAIVE acme 2") == ["OK 10:00:00"]
@@ -617,8 +607,8 @@ test "waived seconds don't go to a client who shared the stretch" {
 
 test "only she can waive, and only a charge that's on that client's timesheet" {
   with_morning(() => {
-    read_at(0m, ["acme", "bolt"])
-    reply_at(10m, ["acme"])
+    expect ask_before(9h, "her", "READ acme\nREAD bolt") == [acme_line_1, "OK", bolt_line_1, "OK"]
+    expect ask_after(9h + 10m, "her", "SAY acme any luck?") == ["OK 2"]
     expect send("her", "WAIVE acme 2") == [no_charge]
     expect send("her", "SKIP bolt") == ["OK", "* BALANCE acme 9:50:00"]
 
@@ -638,17 +628,18 @@ test "only she can waive, and only a charge that's on that client's timesheet" {
 
 test "a charge can be waived as soon as the clock that held it up has run out" {
   with_morning(() => {
-    read_at(1s, ["acme", "bolt"])
-    reply_at(10m, ["acme"])
-    wait_until(30m + 2s)
+    expect ask_before(9h + 1s, "her", "READ acme\nREAD bolt")
+      == [acme_line_1, "OK", bolt_line_1, "OK"]
+    expect ask_after(9h + 10m, "her", "SAY acme any luck?") == ["OK 2"]
+    wait_until(9h + 30m + 2s)
     expect ask("her", "WAIVE acme 2") == ["OK 10:00:00"]
   })
 }
 
 test "waiving a charge of no seconds adds its row, and sends no notice" {
   with_morning(() => {
-    read_at(0s, ["acme", "bolt"])
-    reply_at(1s, ["acme", "bolt"])
+    expect ask_before(9h, "her", "READ acme\nREAD bolt") == [acme_line_1, "OK", bolt_line_1, "OK"]
+    expect ask_after(9h + 1s, "her", "SAY acme any luck?\nSAY bolt any luck?") == ["OK 2", "OK 2"]
     expect balances() == ["OK 9:59:59", "OK 10:00:00"]
     expect send("her", "WAIVE bolt 2") == ["OK 10:00:00"]
     expect send("bolt", "TIMESHEET {all_days}") == [
@@ -663,22 +654,22 @@ test "waiving a charge of no seconds adds its row, and sends no notice" {
 
 test "a job shows its limit, outlasts reads and sign-ins, and is charged when she closes it" {
   with_morning(() => {
-    read_at(0m, ["acme"])
-    end_at(2m, "WORK acme 2h on it", "OK 2")
+    expect ask_before(9h, "her", "READ acme") == [acme_line_1, "OK"]
+    expect ask_after(9h + 2m, "her", "WORK acme 2h on it") == ["OK 2"]
     expect receive("acme") == ["* LINE acme 2 TIME work=2:00:00 on it", "* BALANCE acme 9:58:00"]
     history: List<Text> = ["LINE acme 2 2027-01-08T09:02:00Z work=2:00:00 on it", "OK"]
     expect ask_dated("acme", "HISTORY 2 2") == history
     expect ask_dated("her", "HISTORY acme 2 2") == history
 
-    wait_until(30m)
+    wait_until(9h + 30m)
     expect send("acme", "SAY any news?") == ["OK 3"]
     expect ask("her", "READ acme\nSKIP acme") == ["LINE acme 3 TIME client any news?", "OK", "OK"]
-    wait_until(50m)
+    wait_until(9h + 50m)
     expect sign_her_in_again() == ["* WAITING bolt 1"]
     _ = send("her", "REKEY acme")
     expect acme_clock() == "job"
 
-    end_at(77m + 1s, "SAY acme fixed", "OK 4")
+    expect ask_after(10h + 17m + 1s, "her", "SAY acme fixed") == ["OK 4"]
     expect receive("bolt").is_empty()
     expect ask_dated("her", "TIMESHEET 2027-01-08 2027-01-08 acme") == [
       "CHARGE acme 2027-01-08T09:00:00Z attended=0:02:00 billed=0:02:00 read=1-1 reply=2",
@@ -692,14 +683,14 @@ test "a job shows its limit, outlasts reads and sign-ins, and is charged when sh
 
 test "a question by SAY makes the wait free, and another WORK carries on" {
   with_morning(() => {
-    begin_at(0m, "WORK acme 1h starting", "OK 2")
-    end_at(10m, "SAY acme which branch?", "OK 3")
-    wait_until(2h)
+    expect ask_before(9h, "her", "WORK acme 1h starting") == ["OK 2"]
+    expect ask_after(9h + 10m, "her", "SAY acme which branch?") == ["OK 3"]
+    wait_until(11h)
     expect ask("acme", "SAY main") == ["OK 4"]
-    begin_at(2h + 5m, "READ acme", "OK")
-    end_at(2h + 6m, "WORK acme 1h thanks", "OK 5")
-    end_at(3h + 1s, "WORK acme 1h nearly there", "OK 6")
-    end_at(3h + 45m + 2s, "SAY acme done", "OK 7")
+    expect ask_before(11h + 5m, "her", "READ acme").last() == "OK"
+    expect ask_after(11h + 6m, "her", "WORK acme 1h thanks") == ["OK 5"]
+    expect ask_after(12h + 1s, "her", "WORK acme 1h nearly there") == ["OK 6"]
+    expect ask_after(12h + 45m + 2s, "her", "SAY acme done") == ["OK 7"]
     expect charges() == [
       "CHARGE acme 2027-01-08T09:00:00Z attended=0:10:00 billed=0:10:00 work=2 reply=3",
       "CHARGE acme 2027-01-08T11:05:00Z attended=0:01:00 billed=0:01:00 read=1-4 reply=5",
@@ -712,16 +703,16 @@ test "a question by SAY makes the wait free, and another WORK carries on" {
 
 // She opens a job for acme at 9:00, and attends to bolt from 9:20 to 9:30.
 fn answer_bolt_during_job() {
-  begin_at(0m, "WORK acme 2h on it", "OK 2")
-  read_at(20m, ["bolt"])
-  reply_at(30m, ["bolt"])
+  expect ask_before(9h, "her", "WORK acme 2h on it") == ["OK 2"]
+  expect ask_before(9h + 20m, "her", "READ bolt") == [bolt_line_1, "OK"]
+  expect ask_after(9h + 30m, "her", "SAY bolt any luck?") == ["OK 2"]
   expect charges().is_empty()
 }
 
 test "a job holds up a stretch that it overlaps, and then shares it" {
   with_morning(() => {
     answer_bolt_during_job()
-    end_at(1h, "SAY acme done", "OK 3")
+    expect ask_after(10h, "her", "SAY acme done") == ["OK 3"]
     expect charges() == [
       "CHARGE acme 2027-01-08T09:00:00Z attended=1:00:00 billed=0:55:00 work=2 reply=3",
       "CHARGE bolt 2027-01-08T09:20:00Z attended=0:10:00 billed=0:05:00 read=1-1 reply=2",
@@ -732,12 +723,12 @@ test "a job holds up a stretch that it overlaps, and then shares it" {
 test "a job that she drops is free, and the other client pays for the overlap" {
   with_morning(() => {
     answer_bolt_during_job()
-    wait_until(1h)
+    wait_until(10h)
     expect send("her", "DROP acme") == ["OK", "* BALANCE bolt 9:50:00"]
     expect_refused("her", "DROP acme", "no_job")
     expect receive("acme") == ["* LINE acme 2 TIME work=2:00:00 on it"]
 
-    end_at(61m, "SAY acme never mind", "OK 3")
+    expect ask_after(10h + 1m, "her", "SAY acme never mind") == ["OK 3"]
     expect charges()
       == ["CHARGE bolt 2027-01-08T09:20:00Z attended=0:10:00 billed=0:10:00 read=1-1 reply=2"]
   })
@@ -746,34 +737,34 @@ test "a job that she drops is free, and the other client pays for the overlap" {
 test "time past a job's limit is free, and so is the whole job if she forgets it" {
   set_time_limit(120s)
   with_morning(() => {
-    begin_at(0m, "WORK acme 1h on it", "OK 2")
-    read_at(50m, ["bolt"])
-    wait_until(1h - 2s)
+    expect ask_before(9h, "her", "WORK acme 1h on it") == ["OK 2"]
+    expect ask_before(9h + 50m, "her", "READ bolt") == [bolt_line_1, "OK"]
+    wait_until(10h - 2s)
     expect receive("her").is_empty()
-    wait_until(1h + 9s)
+    wait_until(10h + 9s)
     expect receive("her") == ["* OVERDUE acme"]
-    wait_until(69m)
+    wait_until(10h + 9m)
     expect receive("her").is_empty()
 
-    reply_at(70m, ["bolt"])
-    wait_until(75m)
+    expect ask_after(10h + 10m, "her", "SAY bolt any luck?") == ["OK 2"]
+    wait_until(10h + 15m)
     expect sign_her_in_again() == ["* OVERDUE acme", "* WAITING acme 1"]
     expect acme_clock() == "overdue"
 
     remembers = each(true, false)
     if remembers {
-      end_at(89m, "SAY acme done", "OK 3")
+      expect ask_after(10h + 29m, "her", "SAY acme done") == ["OK 3"]
       expect charges() == [
         "CHARGE acme 2027-01-08T09:00:00Z attended=1:00:00 billed=0:55:00 work=2 reply=3",
         "CHARGE bolt 2027-01-08T09:50:00Z attended=0:20:00 billed=0:15:00 read=1-1 reply=2",
       ]
     } else {
-      wait_until(90m - 2s)
+      wait_until(10h + 30m - 2s)
       expect receive("her").is_empty()
-      wait_until(90m + 9s)
+      wait_until(10h + 30m + 9s)
       expect receive("her") == ["* EXPIRED acme", "* BALANCE bolt 9:40:00"]
       expect receive("acme") == ["* LINE acme 2 TIME work=1:00:00 on it"]
-      wait_until(91m)
+      wait_until(10h + 31m)
       expect send("her", "SAY acme done") == ["OK 3"]
       expect charges()
         == ["CHARGE bolt 2027-01-08T09:50:00Z attended=0:20:00 billed=0:20:00 read=1-1 reply=2"]
@@ -795,12 +786,12 @@ test "each job that runs out gets both notices once, however short --attention i
 
 test "a job is overdue, and then gone, from the very second" {
   with_morning(() => {
-    begin_at(1s, "WORK acme 1m on it", "OK 2")
-    wait_until(1m + 1s)
+    expect ask_before(9h + 1s, "her", "WORK acme 1m on it") == ["OK 2"]
+    wait_until(9h + 1m + 1s)
     expect acme_clock() == "overdue"
-    wait_until(2m)
+    wait_until(9h + 2m)
     expect receive("her") == ["* OVERDUE acme"]
-    wait_until(31m + 1s)
+    wait_until(9h + 31m + 1s)
     looks_first = each(true, false)
     if looks_first {
       expect send("her", "CLIENTS") is [acme, _, "OK", "* EXPIRED acme"]
@@ -818,9 +809,9 @@ test "a job is overdue, and then gone, from the very second" {
 
 test "a job that ran out while she was away isn't announced when she comes back" {
   with_morning(() => {
-    begin_at(0m, "WORK acme 1m on it", "OK 2")
+    expect ask_before(9h, "her", "WORK acme 1m on it") == ["OK 2"]
     close("her")
-    wait_until(32m)
+    wait_until(9h + 32m)
     expect send("her", "LOGIN {her_token}")
       == ["OK freelancer maya", "* WAITING acme 1", "* WAITING bolt 1"]
     expect acme_clock() == "stopped"
@@ -830,8 +821,8 @@ test "a job that ran out while she was away isn't announced when she comes back"
 test "two jobs over midnight share their hour, on the day that they began" {
   with_morning(() => {
     move_clock(14h + 30m)
-    begin_at(0m, "WORK acme 8h on it\nWORK bolt 8h on it", "OK 2")
-    end_at(1h, "SAY acme done\nSAY bolt done", "OK 3")
+    expect ask_before(9h, "her", "WORK acme 8h on it\nWORK bolt 8h on it").last() == "OK 2"
+    expect ask_after(10h, "her", "SAY acme done\nSAY bolt done").last() == "OK 3"
     expect charges() == [
       "CHARGE acme 2027-01-08T23:30:00Z attended=1:00:00 billed=0:30:00 work=2 reply=3",
       "CHARGE bolt 2027-01-08T23:30:00Z attended=1:00:00 billed=0:30:00 work=2 reply=3",
@@ -863,8 +854,8 @@ test "a job is the same if the clients write just as she opens and closes it" {
 test "a client who has never written or paid can have a job, and sees it when they sign in" {
   with_morning(() => {
     token = add_client("cove")
-    begin_at(1m, "WORK cove 45m setting up", "OK 1")
-    end_at(11m, "SAY cove ready", "OK 2")
+    expect ask_before(9h + 1m, "her", "WORK cove 45m setting up") == ["OK 1"]
+    expect ask_after(9h + 11m, "her", "SAY cove ready") == ["OK 2"]
     expect send("cove", "LOGIN {token}\nBALANCE") == [
       "OK client cove",
       "* LINE cove 1 TIME work=0:45:00 setting up",
@@ -887,12 +878,12 @@ fn seconds_in(word: Str) -> Int {
 test "a job survives an outage, which is free and costs her at most a minute" {
   set_time_limit(120s)
   with_morning(() => {
-    begin_at(0m, "WORK acme 1h on it", "OK 2")
+    expect ask_before(9h, "her", "WORK acme 1h on it") == ["OK 2"]
     worked = 40m + each(0s, 25s, 55s)
-    wait_until(worked)
-    restart(each(Stop.all), meanwhile: () => wait_until(3h))
+    wait_until(9h + worked)
+    restart(each(Stop.all), meanwhile: () => wait_until(12h))
     _ = sign_her_in_again()
-    end_at(3h + 10m, "SAY acme done", "OK 3")
+    expect ask_after(12h + 10m, "her", "SAY acme done") == ["OK 3"]
 
     [charge] = charges()[..] else panic("there should be one charge")
     expect charge.words().list()
@@ -904,7 +895,7 @@ test "a job survives an outage, which is free and costs her at most a minute" {
 
 test "a refused request saves no line, and leaves the job as it was" {
   with_morning(() => {
-    begin_at(0m, "WORK acme 1h on it", "OK 2")
+    expect ask_before(9h, "her", "WORK acme 1h on it") == ["OK 2"]
     for words in ["0s x", "-1h x", "8h1s x", "1500ms x", "on it"] {
       expect_refused("her", "WORK acme {words}", "bad_limit")
     }
@@ -913,7 +904,7 @@ test "a refused request saves no line, and leaves the job as it was" {
     for request in ["WORK cove 1h x", "DROP cove"] { expect_refused("her", request, "missing") }
     for request in ["WORK acme 1h x", "DROP acme"] { expect_refused("acme", request, "unknown") }
 
-    end_at(10m, "SAY acme done", "OK 3")
+    expect ask_after(9h + 10m, "her", "SAY acme done") == ["OK 3"]
     expect charges()
       == ["CHARGE acme 2027-01-08T09:00:00Z attended=0:10:00 billed=0:10:00 work=2 reply=3"]
     for usage in ["WORK client limit text", "DROP client"] {
@@ -926,9 +917,9 @@ test "a refused request saves no line, and leaves the job as it was" {
 
 test "a job that CLIENTS or DROP showed to be gone stays gone after a restart" {
   set_time_limit(120s)
-  with_quiet_morning(() => {
-    end_at(0m, "WORK acme 1h on it", "OK 1")
-    wait_until(90m + 2s)
+  with_morning(writers: [], () => {
+    expect ask_after(9h, "her", "WORK acme 1h on it") == ["OK 1"]
+    wait_until(10h + 30m + 2s)
     if each(false, true) {
       expect_refused("her", "DROP acme", "no_job")
     } else {
@@ -945,16 +936,16 @@ test "a job that CLIENTS or DROP showed to be gone stays gone after a restart" {
 
 test "she isn't shown that a job is gone while that can't be saved" {
   set_time_limit(120s)
-  with_quiet_morning(() => {
-    end_at(0m, "WORK acme 1h on it", "OK 1")
-    wait_until(10m)
+  with_morning(writers: [], () => {
+    expect ask_after(9h, "her", "WORK acme 1h on it") == ["OK 1"]
+    wait_until(9h + 10m)
     is_full = each(true, false)
     set_disk_fault(if is_full { :full } else { :error })
-    wait_until(20m)
+    wait_until(9h + 20m)
     expect acme_clock() == "job"
 
     // After a failed sync, the store runs no change at all, even one that would be refused.
-    wait_until(91m)
+    wait_until(10h + 31m)
     if is_full { expect_refused("her", "DROP bolt", "no_job") }
     expect send("her", each("CLIENTS", "DROP acme")) == [storage_failed]
   })
@@ -984,9 +975,9 @@ type Lateness = Int where 0 <= it < 8
 fn probe_late_job(probes: Probes, late: Lateness, do_saves_fail: Bool) -> List<Text> {
   for name in ["acme", "bolt"] { _ = connect_client(name) }
   for name in ["acme", "bolt"] { _ = send(name, "SAY question") }
-  ask_at(10s, "WORK acme 10s on it\nREAD bolt")
-  ask_at(15s, "SAY bolt done")
-  ask_at(29s, "CLIENTS")
+  expect ask_after(8h + 10s, "her", "WORK acme 10s on it\nREAD bolt").last() == "OK"
+  expect ask_after(8h + 15s, "her", "SAY bolt done") == ["OK 2"]
+  expect ask_after(8h + 29s, "her", "CLIENTS").last() == "OK"
   if do_saves_fail { set_disk_fault(:full, optional: true) }
   wait(11s + 1s * late)
 
@@ -1031,21 +1022,21 @@ test "once anyone can tell that a job has run out, no restart lets it be billed"
 
 test "she can put back the minutes that a sign-in took off a clock, but not a skipped line's" {
   with_morning(() => {
-    read_at(0m, ["acme"])
-    wait_until(18m)
+    expect ask_before(9h, "her", "READ acme") == [acme_line_1, "OK"]
+    wait_until(9h + 18m)
     skips = each(false, true)
     if skips {
       expect ask("her", "SKIP acme") == ["OK"]
-      write_at(18m + 30s, number: 2)
-      end_at(19m, "READ acme\nSPENT acme 19m", "OK 0:00:30")
-      end_at(20m, "SAY acme done", "OK 3")
+      expect ask_before(9h + 18m + 30s, "acme", "SAY line 2") == ["OK 2"]
+      expect ask_after(9h + 19m, "her", "READ acme\nSPENT acme 19m").last() == "OK 0:00:30"
+      expect ask_after(9h + 20m, "her", "SAY acme done") == ["OK 3"]
       expect balances() == ["OK 9:58:30", "OK 10:00:00"]
       expect charges()
         == ["CHARGE acme 2027-01-08T09:18:30Z attended=0:01:30 billed=0:01:30 read=2-2 reply=3"]
     } else {
       _ = sign_her_in_again()
-      begin_at(19m, "READ acme\nSPENT acme 19m", "OK 0:19:00")
-      end_at(20m, "SAY acme done", "OK 2")
+      expect ask_before(9h + 19m, "her", "READ acme\nSPENT acme 19m").last() == "OK 0:19:00"
+      expect ask_after(9h + 20m, "her", "SAY acme done") == ["OK 2"]
       expect balances() == ["OK 9:40:00", "OK 10:00:00"]
       expect charges()
         == ["CHARGE acme 2027-01-08T09:00:00Z attended=0:20:00 billed=0:20:00 read=1-1 reply=2"]
@@ -1055,14 +1046,14 @@ test "she can put back the minutes that a sign-in took off a clock, but not a sk
 
 test "a clock that a read started over goes back, and saying so again adds nothing" {
   with_morning(() => {
-    read_at(0m, ["acme"])
-    wait_until(15m)
+    expect ask_before(9h, "her", "READ acme") == [acme_line_1, "OK"]
+    wait_until(9h + 15m)
     expect ask("acme", "SAY any news?") == ["OK 2"]
     _ = ask("her", "READ acme")
-    begin_at(16m, "SPENT acme 16m", "OK 0:16:00")
-    wait_until(17m)
+    expect ask_before(9h + 16m, "her", "SPENT acme 16m") == ["OK 0:16:00"]
+    wait_until(9h + 17m)
     expect ask("her", "SPENT acme 16m\nSPENT acme 5m") == ["OK 0:17:00", "OK 0:17:00"]
-    end_at(18m, "SAY acme done", "OK 3")
+    expect ask_after(9h + 18m, "her", "SAY acme done") == ["OK 3"]
     expect charges()
       == ["CHARGE acme 2027-01-08T09:00:00Z attended=0:18:00 billed=0:18:00 read=1-2 reply=3"]
   })
@@ -1070,10 +1061,10 @@ test "a clock that a read started over goes back, and saying so again adds nothi
 
 test "minutes that she puts back are shared with a job" {
   with_morning(() => {
-    begin_at(0m, "WORK bolt 1h on it", "OK 2")
-    begin_at(20m, "READ acme\nSPENT acme 10m", "OK 0:10:00")
-    reply_at(30m, ["acme"])
-    end_at(40m, "SAY bolt done", "OK 3")
+    expect ask_before(9h, "her", "WORK bolt 1h on it") == ["OK 2"]
+    expect ask_before(9h + 20m, "her", "READ acme\nSPENT acme 10m").last() == "OK 0:10:00"
+    expect ask_after(9h + 30m, "her", "SAY acme any luck?") == ["OK 2"]
+    expect ask_after(9h + 40m, "her", "SAY bolt done") == ["OK 3"]
     expect charges() == [
       "CHARGE acme 2027-01-08T09:10:00Z attended=0:20:00 billed=0:10:00 read=1-1 reply=2",
       "CHARGE bolt 2027-01-08T09:00:00Z attended=0:40:00 billed=0:30:00 work=2 reply=3",
@@ -1083,16 +1074,16 @@ test "minutes that she puts back are shared with a job" {
 
 test "a clock that she moved back runs out that much sooner, and can be skipped" {
   with_morning(() => {
-    begin_at(20m, "READ acme\nSPENT acme 20m", "OK 0:20:00")
+    expect ask_before(9h + 20m, "her", "READ acme\nSPENT acme 20m").last() == "OK 0:20:00"
     skips = each(false, true)
-    if skips { end_at(25m, "SKIP acme", "OK") }
-    wait_until(30m - 2s)
+    if skips { expect ask_after(9h + 25m, "her", "SKIP acme") == ["OK"] }
+    wait_until(9h + 30m - 2s)
     expect receive("her").is_empty()
-    wait_until(30m + 9s)
+    wait_until(9h + 30m + 9s)
     notices: List<Text> = if skips { [] } else { ["* EXPIRED acme"] }
     expect receive("her") == notices
 
-    wait_until(31m)
+    wait_until(9h + 31m)
     expect_refused("her", "SPENT acme 5m", "no_clock")
     expect send("her", "SAY acme done") == ["OK 2"]
     expect charges().is_empty()
@@ -1102,8 +1093,8 @@ test "a clock that she moved back runs out that much sooner, and can be skipped"
 test "a clock that goes back over midnight is charged on the earlier day" {
   with_morning(() => {
     move_clock(15h)
-    begin_at(5m, "READ acme\nSPENT acme 10m", "OK 0:10:00")
-    reply_at(10m, ["acme"])
+    expect ask_before(9h + 5m, "her", "READ acme\nSPENT acme 10m").last() == "OK 0:10:00"
+    expect ask_after(9h + 10m, "her", "SAY acme any luck?") == ["OK 2"]
     expect ask_dated("acme", "TIMESHEET 2027-01-08 2027-01-08") == [
       "CHARGE acme 2027-01-08T23:55:00Z attended=0:15:00 billed=0:15:00 read=1-1 reply=2",
       "OK 0:15:00",
@@ -1114,8 +1105,8 @@ test "a clock that goes back over midnight is charged on the earlier day" {
 
 test "a refused SPENT leaves a clock or a job as it was" {
   with_morning(() => {
-    read_at(0m, ["acme"])
-    wait_until(1m)
+    expect ask_before(9h, "her", "READ acme") == [acme_line_1, "OK"]
+    wait_until(9h + 1m)
     for words in ["acme 0s", "acme -5m", "acme 30m", "acme 1500ms", "cove soon", "cove 1000001h"] {
       expect_refused("her", "SPENT {words}", "bad_amount")
     }
@@ -1124,11 +1115,11 @@ test "a refused SPENT leaves a clock or a job as it was" {
     expect_refused("her", "SPENT cove 5m", "missing")
     expect_refused("her", "SPENT bolt 5m", "no_clock")
     expect_refused("acme", "SPENT acme 5m", "unknown")
-    reply_at(2m, ["acme"])
+    expect ask_after(9h + 2m, "her", "SAY acme any luck?") == ["OK 2"]
 
-    begin_at(10m, "WORK bolt 1h on it", "OK 2")
+    expect ask_before(9h + 10m, "her", "WORK bolt 1h on it") == ["OK 2"]
     expect_refused("her", "SPENT bolt 5m", "no_clock")
-    end_at(15m, "SAY bolt done", "OK 3")
+    expect ask_after(9h + 15m, "her", "SAY bolt done") == ["OK 3"]
     expect charges() == [
       "CHARGE acme 2027-01-08T09:00:00Z attended=0:02:00 billed=0:02:00 read=1-1 reply=2",
       "CHARGE bolt 2027-01-08T09:10:00Z attended=0:05:00 billed=0:05:00 work=2 reply=3",
@@ -1141,7 +1132,7 @@ test "SPENT takes anything less than --attention, saves no line and reads none" 
   with_server(flags: ["--attention", "45m"], () => {
     _ = connect_client("acme")
     _ = send("acme", "SAY question")
-    ask_at(50m, "READ acme")
+    expect ask_before(8h + 50m, "her", "READ acme").last() == "OK"
     _ = send("acme", "SAY any news?")
     expect_refused("her", "SPENT acme 45m", "bad_amount")
     expect ask("her", "SPENT acme 44m59s\nHISTORY acme 1 9")
@@ -1153,55 +1144,55 @@ test "SPENT takes anything less than --attention, saves no line and reads none" 
 
 test "a clock doesn't go back into a wait for the client" {
   with_morning(() => {
-    end_at(0m, "SAY acme which branch?", "OK 2")
-    wait_until(10m - margin)
+    expect ask_after(9h, "her", "SAY acme which branch?") == ["OK 2"]
+    wait_until(9h + 10m - margin)
     expect ask("acme", "SAY main") == ["OK 3"]
-    wait_until(12m)
+    wait_until(9h + 12m)
     expect ask("acme", "SAY any news?") == ["OK 4"]
-    end_at(15m, "READ acme\nSPENT acme 20m", "OK 0:05:00")
-    end_at(16m, "SAY acme done", "OK 5")
+    expect ask_after(9h + 15m, "her", "READ acme\nSPENT acme 20m").last() == "OK 0:05:00"
+    expect ask_after(9h + 16m, "her", "SAY acme done") == ["OK 5"]
     expect charges()
       == ["CHARGE acme 2027-01-08T09:10:00Z attended=0:06:00 billed=0:06:00 read=1-4 reply=5"]
   })
 }
 
 test "a clock doesn't go back into a wait that she skipped" {
-  with_quiet_morning(() => {
-    end_at(0m, "SAY acme log?", "OK 1")
-    write_at(1m, number: 2)
-    end_at(1m, "READ acme\nSKIP acme", "OK")
-    write_at(25m, number: 3)
-    end_at(27m, "READ acme\nSPENT acme 20m", "OK 0:02:00")
-    end_at(30m, "SAY acme done", "OK 4")
+  with_morning(writers: [], () => {
+    expect ask_after(9h, "her", "SAY acme log?") == ["OK 1"]
+    expect ask_before(9h + 1m, "acme", "SAY line 2") == ["OK 2"]
+    expect ask_after(9h + 1m, "her", "READ acme\nSKIP acme").last() == "OK"
+    expect ask_before(9h + 25m, "acme", "SAY line 3") == ["OK 3"]
+    expect ask_after(9h + 27m, "her", "READ acme\nSPENT acme 20m").last() == "OK 0:02:00"
+    expect ask_after(9h + 30m, "her", "SAY acme done") == ["OK 4"]
     expect charges()
       == ["CHARGE acme 2027-01-08T09:25:00Z attended=0:05:00 billed=0:05:00 read=3-3 reply=4"]
   })
 }
 
 test "a clock doesn't go back before a client's first line, even if the date has been set since" {
-  with_quiet_morning(() => {
-    write_at(0m, number: 1)
+  with_morning(writers: [], () => {
+    expect ask_before(9h, "acme", "SAY line 1") == ["OK 1"]
     (shift, hour) = each((0h, "09"), (-1h, "08"), (1h, "10"))
     move_clock(shift)
-    end_at(2m, "READ acme\nSPENT acme 20m", "OK 0:02:00")
-    end_at(3m, "SAY acme done", "OK 2")
+    expect ask_after(9h + 2m, "her", "READ acme\nSPENT acme 20m").last() == "OK 0:02:00"
+    expect ask_after(9h + 3m, "her", "SAY acme done") == ["OK 2"]
     expect charges()
       == ["CHARGE acme 2027-01-08T{hour}:00:00Z attended=0:03:00 billed=0:03:00 read=1-1 reply=2"]
   })
 }
 
 test "a clock goes back to the oldest line in hand, even past a skip and a sign-in" {
-  with_quiet_morning(() => {
-    write_at(0m, number: 1)
-    end_at(0m, "READ acme", "OK")
-    write_at(5m, number: 2)
-    end_at(10m, "SKIP acme", "OK")
-    end_at(12m, "READ acme", "OK")
-    wait_until(13m)
+  with_morning(writers: [], () => {
+    expect ask_before(9h, "acme", "SAY line 1") == ["OK 1"]
+    expect ask_after(9h, "her", "READ acme").last() == "OK"
+    expect ask_before(9h + 5m, "acme", "SAY line 2") == ["OK 2"]
+    expect ask_after(9h + 10m, "her", "SKIP acme") == ["OK"]
+    expect ask_after(9h + 12m, "her", "READ acme").last() == "OK"
+    wait_until(9h + 13m)
     _ = sign_her_in_again()
-    write_at(14m, number: 3)
-    end_at(15m, "READ acme\nSPENT acme 20m", "OK 0:10:00")
-    end_at(16m, "SAY acme done", "OK 4")
+    expect ask_before(9h + 14m, "acme", "SAY line 3") == ["OK 3"]
+    expect ask_after(9h + 15m, "her", "READ acme\nSPENT acme 20m").last() == "OK 0:10:00"
+    expect ask_after(9h + 16m, "her", "SAY acme done") == ["OK 4"]
     expect charges()
       == ["CHARGE acme 2027-01-08T09:05:00Z attended=0:11:00 billed=0:11:00 read=2-3 reply=4"]
   })
@@ -1210,11 +1201,11 @@ test "a clock goes back to the oldest line in hand, even past a skip and a sign-
 test "a clock doesn't go back into a job that was dropped or ran out" {
   with_morning(() => {
     drops = each(false, true)
-    begin_at(0m, "WORK acme {if drops { "1h" } else { "1m" }} on it", "OK 2")
+    expect ask_before(9h, "her", "WORK acme {if drops { "1h" } else { "1m" }} on it") == ["OK 2"]
     expect ask("acme", "SAY thanks") == ["OK 3"]
-    if drops { begin_at(31m, "DROP acme", "OK") }
-    end_at(35m, "READ acme\nSPENT acme 20m", "OK 0:04:00")
-    end_at(36m, "SAY acme done", "OK 4")
+    if drops { expect ask_before(9h + 31m, "her", "DROP acme") == ["OK"] }
+    expect ask_after(9h + 35m, "her", "READ acme\nSPENT acme 20m").last() == "OK 0:04:00"
+    expect ask_after(9h + 36m, "her", "SAY acme done") == ["OK 4"]
     expect charges()
       == ["CHARGE acme 2027-01-08T09:31:00Z attended=0:05:00 billed=0:05:00 read=1-3 reply=4"]
   })
@@ -1222,11 +1213,14 @@ test "a clock doesn't go back into a job that was dropped or ran out" {
 
 test "a clock goes back over a finished charge, but gets none of its seconds, even if it's waived" {
   with_morning(() => {
-    read_at(5m, ["bolt"])
-    reply_at(10m, ["bolt"])
-    if each(false, true) { end_at(11m, "WAIVE bolt 2", "OK 10:00:00") }
-    begin_at(19m, "READ acme\nSPENT acme 19m", "OK 0:19:00")
-    reply_at(20m, ["acme"])
+    expect ask_before(9h + 5m, "her", "READ bolt") == [bolt_line_1, "OK"]
+    expect ask_after(9h + 10m, "her", "SAY bolt any luck?") == ["OK 2"]
+    if each(false, true) {
+      expect ask_after(9h + 11m, "her", "WAIVE bolt 2") == ["OK 10:00:00"]
+    }
+
+    expect ask_before(9h + 19m, "her", "READ acme\nSPENT acme 19m").last() == "OK 0:19:00"
+    expect ask_after(9h + 20m, "her", "SAY acme any luck?") == ["OK 2"]
     expect charges() == [
       "CHARGE acme 2027-01-08T09:00:00Z attended=0:20:00 billed=0:15:00 read=1-1 reply=2",
       "CHARGE bolt 2027-01-08T09:05:00Z attended=0:05:00 billed=0:05:00 read=1-1 reply=2",
@@ -1236,11 +1230,11 @@ test "a clock goes back over a finished charge, but gets none of its seconds, ev
 
 test "minutes that she puts back are shared with a charge that's held up" {
   with_morning(() => {
-    read_at(0m, ["bolt"])
-    read_at(15m, ["acme"])
-    reply_at(16m, ["bolt"])
-    begin_at(18m, "SPENT acme 12m", "OK 0:12:00")
-    reply_at(20m, ["acme"])
+    expect ask_before(9h, "her", "READ bolt") == [bolt_line_1, "OK"]
+    expect ask_before(9h + 15m, "her", "READ acme") == [acme_line_1, "OK"]
+    expect ask_after(9h + 16m, "her", "SAY bolt any luck?") == ["OK 2"]
+    expect ask_before(9h + 18m, "her", "SPENT acme 12m") == ["OK 0:12:00"]
+    expect ask_after(9h + 20m, "her", "SAY acme any luck?") == ["OK 2"]
     expect charges() == [
       "CHARGE acme 2027-01-08T09:06:00Z attended=0:14:00 billed=0:09:00 read=1-1 reply=2",
       "CHARGE bolt 2027-01-08T09:00:00Z attended=0:16:00 billed=0:11:00 read=1-1 reply=2",
@@ -1250,7 +1244,7 @@ test "minutes that she puts back are shared with a charge that's held up" {
 
 test "a clock goes back the same if the clients write just then" {
   with_two_questions(() => {
-    ask_at(10m, "READ acme")
+    expect ask_before(8h + 10m, "her", "READ acme").last() == "OK"
     lines = [("acme", "SAY any news?"), ("bolt", "SAY hello"), ("her", "SPENT acme 5m")]
     seen = simulate(only: [], () => tasks.map(lines, ((who, line)) => ask(who, line)))
     expect seen.join([]) == ["OK 2", "OK 2", "OK 0:05:00"]
@@ -1259,8 +1253,9 @@ test "a clock goes back the same if the clients write just then" {
 
 test "a stretch that she moved back keeps its minutes if it's held up through a restart" {
   with_morning(() => {
-    begin_at(10m, "READ bolt\nSPENT bolt 5m\nREAD acme\nSPENT acme 10m", "OK 0:10:00")
-    reply_at(11m, ["acme"])
+    expect ask_before(9h + 10m, "her", "READ bolt\nSPENT bolt 5m\nREAD acme\nSPENT acme 10m").last()
+      == "OK 0:10:00"
+    expect ask_after(9h + 11m, "her", "SAY acme any luck?") == ["OK 2"]
     expect charges().is_empty()
     restart(each(Stop.all), meanwhile: () => wait(1m))
     _ = sign_her_in_again()
@@ -1271,13 +1266,13 @@ test "a stretch that she moved back keeps its minutes if it's held up through a 
 
 test "a clock goes back to a restart, and not into the outage" {
   with_morning(() => {
-    end_at(0m, "SAY acme which branch?", "OK 2")
-    wait_until(20m)
+    expect ask_after(9h, "her", "SAY acme which branch?") == ["OK 2"]
+    wait_until(9h + 20m)
     expect ask("acme", "SAY main") == ["OK 3"]
-    restart(each(Stop.all), meanwhile: () => wait_until(30m))
-    wait_until(35m)
+    restart(each(Stop.all), meanwhile: () => wait_until(9h + 30m))
+    wait_until(9h + 35m)
     _ = sign_her_in_again()
-    end_at(36m + 500ms, "READ acme\nSPENT acme 15m", "OK 0:06:00")
+    expect ask_after(9h + 36m + 500ms, "her", "READ acme\nSPENT acme 15m").last() == "OK 0:06:00"
   })
 }
 
@@ -1299,8 +1294,8 @@ test "she's told who is waiting, but not what they said, and again when she come
 
 test "a charge is announced to her and to its client, and to nobody else" {
   with_two_questions(() => {
-    ask_at(59s, "READ acme")
-    wait(61s)
+    expect ask_before(8h + 1m, "her", "READ acme").last() == "OK"
+    wait_until(8h + 2m + margin)
     expect send("her", "SAY acme done") == ["OK 2", "* BALANCE acme 0:59:00"]
     expect receive("acme") == ["* LINE acme 2 TIME freelancer done", "* BALANCE acme 0:59:00"]
     expect receive("bolt").is_empty()
@@ -1309,14 +1304,14 @@ test "a charge is announced to her and to its client, and to nobody else" {
 
 test "she's told once that a clock has run out, and no client is" {
   with_morning(() => {
-    read_at(0m, ["acme", "bolt"])
-    wait_until(5m)
+    expect ask_before(9h, "her", "READ acme\nREAD bolt") == [acme_line_1, "OK", bolt_line_1, "OK"]
+    wait_until(9h + 5m)
     expect send("her", "SKIP bolt") == ["OK"]
     expect_refused("her", "DROP acme", "no_job")
     expect acme_clock() == "running"
-    wait_until(30m - 2s)
+    wait_until(9h + 30m - 2s)
     expect receive("her").is_empty()
-    wait_until(30m + 9s)
+    wait_until(9h + 30m + 9s)
     expect receive("her") == ["* EXPIRED acme"]
 
     wait(1h)
@@ -1327,8 +1322,8 @@ test "she's told once that a clock has run out, and no client is" {
 
 test "she's told that a clock has run out even if her own command finds it first" {
   with_morning(() => {
-    read_at(1s, ["acme"])
-    wait_until(30m + 2s)
+    expect ask_before(9h + 1s, "her", "READ acme") == [acme_line_1, "OK"]
+    wait_until(9h + 30m + 2s)
     rows = send("her", each("SAY acme done", "READ acme", "SKIP acme", "CREDIT bolt 1h"))
     expect rows.last() == "* EXPIRED acme" and rows.count(row => row.starts_with("* ")) == 1
     wait(1m)
@@ -1338,11 +1333,11 @@ test "she's told that a clock has run out even if her own command finds it first
 
 test "a read's clock shows as stopped from the very second, even while saves fail" {
   with_morning(() => {
-    read_at(1s, ["acme"])
+    expect ask_before(9h + 1s, "her", "READ acme") == [acme_line_1, "OK"]
     if each(false, true) { set_disk_fault(:full, optional: true) }
-    wait_until(30m)
+    wait_until(9h + 30m)
     expect send("her", "CLIENTS")[0].ends_with(" in-hand=1 clock=running")
-    wait_until(30m + 2s)
+    wait_until(9h + 30m + 2s)
     rows = send("her", "CLIENTS")
     expect rows.any(row => row.ends_with(" in-hand=1 clock=stopped"))
 
@@ -1357,10 +1352,10 @@ test "a read's clock shows as stopped from the very second, even while saves fai
 test "the timesheet points to the lines behind each charge, and a client sees only their own" {
   with_two_questions(() => {
     _ = send("acme", "SAY it's urgent")
-    ask_at(59s, "READ acme")
-    ask_at(119s, "READ bolt")
-    ask_at(4m, "SAY acme which branch?")
-    ask_at(7m, "SAY bolt done")
+    expect ask_before(8h + 1m, "her", "READ acme").last() == "OK"
+    expect ask_before(8h + 2m, "her", "READ bolt").last() == "OK"
+    expect ask_after(8h + 4m, "her", "SAY acme which branch?") == ["OK 3"]
+    expect ask_after(8h + 7m, "her", "SAY bolt done") == ["OK 2"]
 
     acme = "CHARGE acme TIME attended=0:03:00 billed=0:02:00 read=1-2 reply=3"
     bolt = "CHARGE bolt TIME attended=0:05:00 billed=0:04:00 read=1-1 reply=2"
@@ -1387,8 +1382,8 @@ test "a stretch over midnight belongs to the day that it began" {
     today = time.date(started)
     tomorrow = time.date(started + 24h)
     move_clock(tomorrow.start_of_day() - 2m - started)
-    ask_at(59s, "READ acme")
-    ask_at(4m, "SAY acme done")
+    expect ask_before(8h + 1m, "her", "READ acme").last() == "OK"
+    expect ask_after(8h + 4m, "her", "SAY acme done") == ["OK 2"]
     expect ask("acme", "TIMESHEET {today} {today}").last() == "OK 0:03:00"
     expect ask("acme", "TIMESHEET {tomorrow} 9999-12-31") == ["OK 0:00:00"]
     expect ask("acme", "TIMESHEET 0000-01-01 {time.date(started - 24h)}") == ["OK 0:00:00"]
@@ -1427,16 +1422,16 @@ test "a long timesheet and a long history are sent whole" {
 
 // Runs a scenario from 0:20. She opened a job for acme at 23:00, and attended to bolt until 23:20.
 fn with_job_past_midnight(scenario: fn()) {
-  with_quiet_morning(() => {
+  with_morning(writers: [], () => {
     move_clock(13h + 50m)
     expect ask("bolt", "SAY hold on") == ["OK 1"]
-    begin_at(10m, "WORK acme 2h on it\nREAD bolt", "OK")
-    wait_until(20m)
+    expect ask_before(9h + 10m, "her", "WORK acme 2h on it\nREAD bolt").last() == "OK"
+    wait_until(9h + 20m)
     expect ask("her", "TIMESHEET {the_day}")
       == ["PENDING acme TIME work=1", "TOTAL acme 0:00:00", "TOTAL bolt 0:00:00", "OK 0:00:00"]
 
-    reply_at(30m, ["bolt"])
-    wait_until(90m)
+    expect ask_after(9h + 30m, "her", "SAY bolt any luck?") == ["OK 2"]
+    wait_until(10h + 30m)
     scenario()
   })
 }
@@ -1461,7 +1456,7 @@ test "an open job and the charge that it holds up are pending, on the day that t
 test "nothing is pending once she has closed or dropped the job" {
   with_job_past_midnight(() => {
     if each(false, true) {
-      end_at(90m, "DROP acme", "OK")
+      expect ask_after(10h + 30m, "her", "DROP acme") == ["OK"]
       expect ask_dated("her", "TIMESHEET {the_day}") == [
         "TOTAL acme 0:00:00",
         "CHARGE bolt 2027-01-08T23:00:00Z attended=0:20:00 billed=0:20:00 read=1-1 reply=2",
@@ -1469,7 +1464,7 @@ test "nothing is pending once she has closed or dropped the job" {
         "OK 0:20:00",
       ]
     } else {
-      end_at(90m, "SAY acme done", "OK 2")
+      expect ask_after(10h + 30m, "her", "SAY acme done") == ["OK 2"]
       expect ask_dated("her", "TIMESHEET {the_day}") == [
         "CHARGE acme 2027-01-08T23:00:00Z attended=1:20:00 billed=1:10:00 work=1 reply=2",
         "TOTAL acme 1:10:00",
@@ -1483,14 +1478,14 @@ test "nothing is pending once she has closed or dropped the job" {
 
 test "pending rows follow charges and waivers, in order of reply, with the open job last" {
   with_morning(() => {
-    read_at(0m, ["acme"])
-    reply_at(1m, ["acme"])
-    end_at(2m, "WAIVE acme 2\nWORK bolt 1h on it", "OK 2")
-    begin_at(3m, "WORK acme 1m on it", "OK 3")
-    end_at(5m, "SAY acme done", "OK 4")
-    write_at(6m, number: 5)
-    begin_at(7m, "READ acme", "OK")
-    end_at(9m, "WORK acme 1h on it", "OK 6")
+    expect ask_before(9h, "her", "READ acme") == [acme_line_1, "OK"]
+    expect ask_after(9h + 1m, "her", "SAY acme any luck?") == ["OK 2"]
+    expect ask_after(9h + 2m, "her", "WAIVE acme 2\nWORK bolt 1h on it").last() == "OK 2"
+    expect ask_before(9h + 3m, "her", "WORK acme 1m on it") == ["OK 3"]
+    expect ask_after(9h + 5m, "her", "SAY acme done") == ["OK 4"]
+    expect ask_before(9h + 6m, "acme", "SAY line 5") == ["OK 5"]
+    expect ask_before(9h + 7m, "her", "READ acme").last() == "OK"
+    expect ask_after(9h + 9m, "her", "WORK acme 1h on it") == ["OK 6"]
     expect ask("her", "TIMESHEET {the_day} acme") == [
       "CHARGE acme TIME attended=0:01:00 billed=0:01:00 read=1-1 reply=2",
       "WAIVED acme TIME returned=0:01:00 reply=2",
@@ -1590,8 +1585,8 @@ test "once a day has been over for --attention, its timesheet gains nothing that
 
 test "a charge that's released just as its client asks is shown once, as pending or as charged" {
   with_two_questions(() => {
-    ask_at(9s, "WORK acme 1h on it\nREAD bolt")
-    ask_at(20s, "SAY bolt done")
+    expect ask_before(8h + 10s, "her", "WORK acme 1h on it\nREAD bolt").last() == "OK"
+    expect ask_after(8h + 20s, "her", "SAY bolt done") == ["OK 2"]
     _ = receive("bolt")
     lines = [("her", "DROP acme\n"), ("bolt", "TIMESHEET {all_days}\n".repeat(3))]
     seen = simulate(only: [], () => tasks.map(lines, ((who, text)) => exchange(who, text)))
@@ -1606,9 +1601,9 @@ test "a charge that's released just as its client asks is shown once, as pending
 test "a client gets their timesheet after their clock has run out, even while saves fail" {
   set_time_limit(120s)
   with_morning(() => {
-    read_at(0m, ["acme"])
+    expect ask_before(9h, "her", "READ acme") == [acme_line_1, "OK"]
     set_disk_fault(each(:full, :error))
-    wait_until(31m)
+    wait_until(9h + 31m)
     expect send("acme", "TIMESHEET {the_day}") == ["OK 0:00:00"]
   })
 }
@@ -1628,13 +1623,13 @@ test "a client's help has their five commands, and nothing else" {
   })
 }
 
-// The client pays, asks, and is charged for a minute, which she then waives.
-fn do_business(name: Str, paid: Str, from: Duration) -> List<Text> {
-  _ = send("her", "CREDIT {name} {paid}")
+// The client pays for some hours, asks, and is charged for a minute, which she then waives.
+fn do_business(name: Str, paid: Int, from: Duration) -> List<Text> {
+  _ = send("her", "CREDIT {name} {paid}h")
   received = send(name, "SAY question")
-  ask_at(from - 1s, "READ {name}")
-  ask_at(from + 1m, "SAY {name} answer")
-  ask_at(from + 2m, "WAIVE {name} 2")
+  expect ask_before(from, "her", "READ {name}").last() == "OK"
+  expect ask_after(from + 1m, "her", "SAY {name} answer") == ["OK 2"]
+  expect ask_after(from + 2m, "her", "WAIVE {name} 2") == ["OK {paid}:00:00"]
   received + receive(name)
 }
 
@@ -1645,8 +1640,8 @@ fn visit_beside(others: [Str]) -> List<Text> {
     for name in others { _ = connect_client(name) }
     token = add_client("acme")
     for connection in ["acme", "spare"] { received += send(connection, "LOGIN {token}") }
-    for i, name in others { _ = do_business(name, paid: "7h", from: 1m + 3m * i) }
-    received += do_business("acme", paid: "1h", from: 7m)
+    for i, name in others { _ = do_business(name, paid: 7, from: 8h + 1m + 3m * i) }
+    received += do_business("acme", paid: 1, from: 8h + 7m)
 
     for request in [
       "HELP",
@@ -1678,7 +1673,7 @@ test "a client is sent the same whether or not there are other accounts" {
 test "whatever fails, a reply and its charge are saved together, and a confirmed one is kept" {
   set_time_limit(120s)
   with_two_questions(() => {
-    ask_at(9s, "READ acme")
+    expect ask_before(8h + 10s, "her", "READ acme").last() == "OK"
     wait(10s)
     reply = simulate(() => ask("her", "SAY acme done"))
 
@@ -1696,7 +1691,7 @@ test "whatever fails, a reply and its charge are saved together, and a confirmed
 test "whatever fails, a WORK line, its job and the charge that it ends are saved together" {
   set_time_limit(120s)
   with_two_questions(() => {
-    ask_at(9s, "WORK acme 5s on it")
+    expect ask_before(8h + 10s, "her", "WORK acme 5s on it") == ["OK 2"]
     wait(10s)
     reply = simulate(() => ask("her", "WORK acme 7s nearly there"))
 
@@ -1732,8 +1727,8 @@ test "whatever fails, a confirmed payment is kept, and none is made twice" {
 test "whatever fails, a confirmed waiver is kept, and asking again gives back no more" {
   set_time_limit(120s)
   with_two_questions(() => {
-    ask_at(9s, "READ acme")
-    ask_at(20s, "SAY acme done")
+    expect ask_before(8h + 10s, "her", "READ acme").last() == "OK"
+    expect ask_after(8h + 20s, "her", "SAY acme done") == ["OK 2"]
     reply = simulate(() => ask("her", "WAIVE acme 2"))
 
     _ = send("later", "LOGIN {her_token}")
