@@ -8,6 +8,8 @@ import server/scenarios {
 
 with scenarios
 
+const address = "127.0.0.1:8090"
+
 pub const her_token = "a-token-for-tests-only"
 pub const all_days = "0000-01-01 9999-12-31"
 pub const the_day = "2027-01-08 2027-01-08"
@@ -23,7 +25,7 @@ pub type Who = Int where 0 <= it < 3
 
 // Runs a scenario on a new server, where she has signed in on the connection "her".
 pub fn with_server(flags: [Str] = [], scenario: fn()) {
-  settings = ["--listen", "127.0.0.1:8090", "FREELANCER=maya:{her_token}"] + flags
+  settings = ["--listen", address, "FREELANCER=maya:{her_token}"] + flags
   scenarios.run(main, settings: settings, () => {
     set_date()
     expect send("her", "LOGIN {her_token}") == ["OK freelancer maya"]
@@ -166,8 +168,9 @@ pub fn sign_her_in_again() -> List<Text> {
 
 pub type Stop = kill | power_loss | sigterm
 
-// Stops the server, and starts it again on the same disk. Nobody is signed in afterward.
-pub fn restart(how: Stop, meanwhile: fn() = do_nothing) {
+// Stops the server, and starts it again on the same disk. Nobody is signed in afterward. Any flags
+// take the place of the earlier ones.
+pub fn restart(how: Stop, flags: List<Text> = [], meanwhile: fn() = do_nothing) {
   match how {
     :kill => kill()
     :power_loss => power_loss()
@@ -175,7 +178,7 @@ pub fn restart(how: Stop, meanwhile: fn() = do_nothing) {
   }
 
   meanwhile()
-  start([])
+  start(if flags.is_empty() { [] } else { ["--listen", address] + flags })
 }
 
 pub fn do_nothing() {}

@@ -1,8 +1,9 @@
 // What a `READ` and a reply cost.
 import server/scenarios { move_clock, wait }
 import ../main {
-  acme_line_1, all_days, ask, ask_after, ask_before, ask_dated, balances, connect_client, restart,
-  send, sign_her_in_again, with_morning, with_server, with_two_clients, with_two_questions,
+  acme_line_1, all_days, ask, ask_after, ask_before, ask_dated, balances, connect_client,
+  expect_refused, restart, send, sign_her_in_again, with_morning, with_server, with_two_clients,
+  with_two_questions,
 }
 
 with scenarios
@@ -107,6 +108,13 @@ test "an outage is free, and a stretch that was finished before it is still bill
       "CLIENT bolt prepaid=1:00:00 billed=0:01:00 left=0:59:00 unread=0 in-hand=0 clock=stopped",
       "OK",
     ]
+  })
+}
+
+test "a client can prepay a million hours, and no more" {
+  with_morning(() => {
+    expect ask("her", "CREDIT bolt 999990h") == ["OK 1000000:00:00"]
+    expect_refused("her", "CREDIT bolt 1s", "range")
   })
 }
 

@@ -251,6 +251,21 @@ test "a job survives an outage, which is free and costs her at most a minute" {
   })
 }
 
+test "a job keeps the --attention that it was opened under" {
+  with_morning(() => {
+    expect ask_before(9h, "her", "WORK acme 10m on it") == ["OK 2"]
+    wait_until(9h + 5m)
+    restart(:kill, flags: ["--attention", "1m"])
+    _ = sign_her_in_again()
+    wait_until(9h + 30m)
+    expect_refused("her", "SPENT bolt 1m", "bad_amount")
+    expect acme_clock() == "overdue"
+    expect ask("her", "SAY acme done") == ["OK 3"]
+    expect charges()
+      == ["CHARGE acme 2027-01-08T09:00:00Z attended=0:10:00 billed=0:10:00 work=2 reply=3"]
+  })
+}
+
 test "a refused request saves no line, and leaves the job as it was" {
   with_morning(() => {
     expect ask_before(9h, "her", "WORK acme 1h on it") == ["OK 2"]

@@ -1,8 +1,8 @@
 // Signing in, tokens, and the limits on connections.
 import server/scenarios { close, send_sigterm, set_disk_fault, wait, write_bytes }
 import ../main {
-  add_client, ask, connect_client, exchange, her_token, receive, restart, send, sign_her_in_again,
-  with_server, with_two_clients,
+  add_client, ask, connect_client, exchange, expect_refused, her_token, receive, restart, send,
+  sign_her_in_again, with_server, with_two_clients,
 }
 
 with scenarios
@@ -26,6 +26,13 @@ test "a client that she added survives a power failure" {
     restart(:power_loss)
     expect send("again", "LOGIN {her_token}\nADD acme")
       == ["OK freelancer maya", "ERR exists a client already has that name"]
+  })
+}
+
+test "a name may have 32 letters, and no more" {
+  with_server(() => {
+    _ = connect_client("a".repeat(32))
+    expect_refused("her", "ADD {"a".repeat(33)}", "bad_name")
   })
 }
 

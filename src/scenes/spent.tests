@@ -48,6 +48,35 @@ test "a clock that a read started over goes back, and saying so again adds nothi
   })
 }
 
+test "a clock goes back over one that ran out" {
+  with_morning(() => {
+    expect ask_before(9h, "her", "READ acme") == [acme_line_1, "OK"]
+    wait_until(9h + 31m)
+    expect receive("her") == ["* EXPIRED acme"]
+    expect ask_before(9h + 35m, "her", "READ acme\nSPENT acme 20m")
+      == [acme_line_1, "OK", "OK 0:20:00"]
+    expect ask_after(9h + 36m, "her", "SAY acme done") == ["OK 2"]
+    expect charges()
+      == ["CHARGE acme 2027-01-08T09:15:00Z attended=0:21:00 billed=0:21:00 read=1-1 reply=2"]
+  })
+}
+
+test "two lost clocks share their time if she puts both back before she replies" {
+  with_morning(() => {
+    both_lines: List<Text> = [acme_line_1, "OK", bolt_line_1, "OK"]
+    expect ask_before(9h, "her", "READ acme\nREAD bolt") == both_lines
+    wait_until(9h + 9m)
+    _ = sign_her_in_again()
+    expect ask_before(9h + 10m, "her", "READ acme\nREAD bolt\nSPENT acme 10m\nSPENT bolt 10m")
+      == both_lines + ["OK 0:10:00", "OK 0:10:00"]
+    expect ask_after(9h + 12m, "her", "SAY acme done\nSAY bolt done") == ["OK 2", "OK 2"]
+    expect charges() == [
+      "CHARGE acme 2027-01-08T09:00:00Z attended=0:12:00 billed=0:06:00 read=1-1 reply=2",
+      "CHARGE bolt 2027-01-08T09:00:00Z attended=0:12:00 billed=0:06:00 read=1-1 reply=2",
+    ]
+  })
+}
+
 test "minutes that she puts back are shared with a job" {
   with_morning(() => {
     expect ask_before(9h, "her", "WORK bolt 1h on it") == ["OK 2"]

@@ -1,9 +1,9 @@
 // Sending and reading lines.
 import tasks
-import server/scenarios { close, wait }
+import server/scenarios { close, wait, write_bytes }
 import ../main {
-  acme_line_1, add_client, ask, ask_after, ask_before, connect_client, exchange, receive, send,
-  sign_her_in_again, with_morning, with_server, with_two_clients,
+  acme_line_1, add_client, ask, ask_after, ask_before, connect_client, exchange, expect_refused,
+  receive, send, sign_her_in_again, with_morning, with_server, with_two_clients,
 }
 
 with scenarios
@@ -76,6 +76,16 @@ test "when everyone talks at once, each conversation keeps its own lines" {
 }
 
 // ## Long and broken lines
+
+test "a mark of text direction is refused, and a line may end in a carriage return" {
+  with_morning(() => {
+    expect_refused("acme", "SAY hi\u{200F}", "bad_text")
+    expect exchange("acme", "SAY hi\r\n") == ["OK 2"]
+
+    // Splitting the reply into rows would hide a carriage return.
+    expect write_bytes("acme", "HISTORY 2 2\n", 1s).bytes().ends_with(" client hi\nOK\n")
+  })
+}
 
 test "no part of a line that's too long is run" {
   with_server(() => {

@@ -3,8 +3,8 @@ import tasks
 import time
 import server/scenarios { checkpoint, close, move_clock, set_disk_fault, wait }
 import ../main {
-  acme_line_1, add_client, all_days, ask, ask_after, ask_before, ask_dated, balances, cast,
-  exchange, no_charge, receive, restart, send, sign_her_in_again, the_day, wait_until, Who,
+  acme_line_1, add_client, all_days, ask, ask_after, ask_before, ask_dated, balances, bolt_line_1,
+  cast, exchange, no_charge, receive, restart, send, sign_her_in_again, the_day, wait_until, Who,
   with_morning, with_server, with_two_clients, with_two_questions,
 }
 
@@ -156,6 +156,38 @@ test "pending rows follow charges and waivers, in order of reply, with the open 
       "TOTAL acme 0:00:00",
       "OK 0:00:00",
     ]
+  })
+}
+
+test "pending rows survive a restart" {
+  with_morning(() => {
+    expect ask_before(9h, "her", "WORK acme 2h on it\nREAD bolt") == ["OK 2", bolt_line_1, "OK"]
+    expect ask_after(9h + 20m, "her", "SAY bolt done") == ["OK 2"]
+    wait_until(9h + 25m)
+    restart(:kill)
+    _ = sign_her_in_again()
+    expect ask_dated("her", "TIMESHEET {the_day}") == [
+      "PENDING acme 2027-01-08T09:00:00Z work=2",
+      "TOTAL acme 0:00:00",
+      "PENDING bolt 2027-01-08T09:00:00Z attended=0:20:00 read=1-1 reply=2",
+      "TOTAL bolt 0:00:00",
+      "OK 0:00:00",
+    ]
+  })
+}
+
+test "a day that the date jumps past can still gain a charge that wasn't pending" {
+  with_morning(() => {
+    expect ask_before(9h, "her", "READ acme") == [acme_line_1, "OK"]
+    wait_until(9h + 5m)
+    move_clock(24h)
+    expect ask("acme", "TIMESHEET {the_day}") == ["OK 0:00:00"]
+    expect ask_after(9h + 10m, "her", "SAY acme done") == ["OK 2"]
+    expect ask_dated("acme", "TIMESHEET {the_day}") == [
+      "CHARGE acme 2027-01-08T09:00:00Z attended=0:10:00 billed=0:10:00 read=1-1 reply=2",
+      "OK 0:10:00",
+    ]
+    expect ask("acme", "TIMESHEET 2027-01-09 2027-01-09") == ["OK 0:00:00"]
   })
 }
 

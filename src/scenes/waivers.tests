@@ -1,8 +1,8 @@
 // Charges that she gives back.
 import server/scenarios { move_clock }
 import ../main {
-  acme_line_1, all_days, ask, ask_after, ask_before, ask_dated, balances, bolt_line_1, no_charge,
-  receive, restart, send, sign_her_in_again, wait_until, with_morning,
+  acme_line_1, all_days, ask, ask_after, ask_before, ask_dated, balances, bolt_line_1,
+  expect_refused, no_charge, receive, restart, send, sign_her_in_again, wait_until, with_morning,
 }
 
 with scenarios
@@ -70,6 +70,15 @@ test "only she can waive, and only a charge that's on that client's timesheet" {
     expect ask("acme", "WAIVE acme 2") == ["ERR unknown that isn't a command, try HELP"]
     expect ask("her", "HELP").any(row => row.starts_with("HELP WAIVE client number: "))
     expect ask("her", "WAIVE acme 2") == ["OK 10:00:00"]
+  })
+}
+
+test "WAIVE reads its name and number as other commands do" {
+  with_morning(() => {
+    expect ask_before(9h, "her", "READ acme") == [acme_line_1, "OK"]
+    expect ask_after(9h + 10m, "her", "SAY acme done") == ["OK 2"]
+    expect_refused("her", "WAIVE Acme 2", "bad_name")
+    expect ask("her", "WAIVE acme 02") == ["OK 10:00:00"]
   })
 }
 
