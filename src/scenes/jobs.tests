@@ -319,7 +319,11 @@ test "she isn't shown that a job is gone while that can't be saved" {
 
     // After a failed sync, the store runs no change at all, even one that would be refused.
     wait_until(10h + 31m)
-    if is_full { expect_refused("her", "DROP bolt", "no_job") }
+    if is_full {
+      expect_refused("her", "DROP bolt", "no_job")
+      expect_refused("her", "WAIVE acme 1", "no_charge")
+    }
+
     expect send("her", each("CLIENTS", "DROP acme")) == [storage_failed]
   })
 }
