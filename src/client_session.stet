@@ -146,7 +146,7 @@ fn ClientSession.respond(self, edit connection: listener.Connection, request: Cl
     }
     :timesheet(period) => {
       // Her reply may have come just in time, and still be on its way to the disk.
-      if @account().conversation.attention?.has_expired(@timing.now().uptime) == true {
+      if @account().conversation.clock?.has_expired(@timing.now().uptime) == true {
         wait_for_saves()
       }
 

@@ -1,4 +1,4 @@
-// Whose turn it is in one conversation, and the stretches of attention that follow from that.
+// Whose turn it is in one conversation, and the stretches of time that follow from that.
 //
 // A client's line is first unread, then in hand once she has read it, and then answered. A stretch
 // runs from her reading the latest of the lines in hand to her reply. While the last word is hers,
@@ -42,25 +42,36 @@ pub data Stretch { span: Span, evidence: Evidence }
 // What she announced, and in which line.
 pub data Job { line: LineNumber, limit: Limit }
 
-// A running clock. It only becomes a stretch if she replies before it expires.
-pub data Attention { since: Now, expires: Uptime, job: Job? = none }
+// A client's running clock, which a `READ` or a job started. It only becomes a stretch if she
+// replies before it expires.
+pub data ClientClock { since: Now, expires: Uptime, job: Job? = none }
+
+pub fn ClientClock.is_job(self) -> Bool { @job is not none }
+
+// Whether a `READ` started it.
+pub fn ClientClock.is_read(self) -> Bool {
+  // Other claims call this and `is_job`, so only this one would notice a mistake in them.
+  claim result == (@job is none)
+
+  not @is_job()
+}
 
 // Part of a second is never billed.
-pub fn Attention.first_second(self) -> Size { @since.uptime.micros().ceil_div(1_000_000) }
+pub fn ClientClock.first_second(self) -> Size { @since.uptime.micros().ceil_div(1_000_000) }
 
-pub fn Attention.lifetime(self) -> Duration { @expires - @since.uptime }
+pub fn ClientClock.lifetime(self) -> Duration { @expires - @since.uptime }
 
 // Whether this is a read's clock that has only been moved back, and to no earlier than `floor`.
-pub spec fn Attention.is_backdated_from(self, was: Attention, floor: Uptime) -> Bool {
-  @job is none
-    and was.job is none
+pub spec fn ClientClock.is_backdated_from(self, was: ClientClock, floor: Uptime) -> Bool {
+  @is_read()
+    and was.is_read()
     and floor <= @since.uptime < was.since.uptime
     and @expires - @since.uptime == was.expires - was.since.uptime
 }
 
-pub fn Attention.has_expired(self, now: Uptime) -> Bool { now > @expires }
+pub fn ClientClock.has_expired(self, now: Uptime) -> Bool { now > @expires }
 
-pub fn Attention.is_overdue(self, now: Uptime) -> Bool {
+pub fn ClientClock.is_overdue(self, now: Uptime) -> Bool {
   @job is some(job) and now > @since.uptime + 1s * job.limit
 }
 
@@ -69,23 +80,23 @@ pub type Conversation {
   pub readonly last_heard: LineNumber = 0,  // The latest line that the client wrote.
   pub readonly unread: List<LineNumber> = [],
   pub readonly in_hand: List<LineNumber> = [],
-  pub readonly attention: Attention? = none,
+  pub readonly clock: ClientClock? = none,
   // How many clocks have run out, so that she can be told of each.
   pub readonly expiries: Size = 0,
   // When she last stopped waiting for the client, or a job of theirs ended with no charge.
   pub readonly free_until: Uptime = 0s,
 }
   // Apart from a job, no clock runs unless she has read something that she has yet to answer.
-  claim @attention is none or @attention?.job is not none or not @in_hand.is_empty()
+  claim @clock is none or @clock?.job is not none or not @in_hand.is_empty()
 
   // Nor does one run unless the client had the last word.
   claim @last_heard <= @last_line
-    and (@attention is none or @attention?.job is not none or @last_heard == @last_line)
+    and (@clock is none or @clock?.job is not none or @last_heard == @last_line)
 
   // A job's line has been sent, so the next job has another.
-  claim if @attention?.job is some(job) { job.line <= @last_line }
+  claim if @clock?.job is some(job) { job.line <= @last_line }
 
-pub Conversation is store.Row
+pub Conversation is store.Row { clock as "attention" }
 
 pub fn Conversation.new() -> Conversation { Conversation {} }
 
@@ -93,7 +104,7 @@ fn Conversation.awaits_client(self) -> Bool { @last_heard < @last_line }
 
 fn Conversation.keep_free_until(edit self, end: Uptime) { @free_until = max(@free_until, end) }
 
-pub fn Conversation.job(self) -> Job? { @attention?.job }
+pub fn Conversation.job(self) -> Job? { @clock?.job }
 
 // How many of the client's lines she has yet to answer.
 pub fn Conversation.backlog(self) -> Int { @unread.size + @in_hand.size }
@@ -107,7 +118,7 @@ pub fn Conversation.hear(edit self, now: Uptime) -> LineNumber {
   }
 
   // A client can neither start their clock nor stop it.
-  claim @attention == old @attention
+  claim @clock == old @clock
 
   // Their first line after hers ends her wait.
   claim @free_until
@@ -129,44 +140,44 @@ pub fn Conversation.hear(edit self, now: Uptime) -> LineNumber {
 pub fn Conversation.read(edit self, now: Now, timeout: Uptime) {
   claim @unread.is_empty() and @in_hand == old @in_hand + old @unread
 
-  spec was_running = old @attention is some(was) and now.uptime <= was.expires
-  spec had_job = was_running and (old @attention)?.job is not none
+  spec was_running = old @clock is some(was) and now.uptime <= was.expires
+  spec had_job = was_running and (old self).job() is not none
 
   // Outside a job, the silence before a line that she reads is free, since she may have been
   // waiting.
   claim if not had_job and not (old @unread).is_empty() and @last_heard == @last_line {
-    @attention?.since == now
+    @clock?.since == now
   }
 
   // Looking again leaves a running clock as it was, and any read leaves a job. Any other clock is
   // new.
   claim if had_job or (was_running and (old @unread).is_empty()) {
-    @attention == old @attention
+    @clock == old @clock
   } else {
-    @attention is none or @attention == Attention { since: now, expires: now.uptime + timeout }
+    @clock is none or @clock == ClientClock { since: now, expires: now.uptime + timeout }
   }
 
-  @expire(now.uptime)
-  if @unread.is_empty() and @attention is not none { return }
+  @expire_if_due(now.uptime)
+  if @unread.is_empty() and @clock is not none { return }
 
   @in_hand.append(replace(edit @unread, []))
   if @in_hand.is_empty() or @awaits_client() or @job() is not none { return }
 
-  @attention = Attention { since: now, expires: now.uptime + timeout }
+  @clock = ClientClock { since: now, expires: now.uptime + timeout }
 }
 
 // Moves the start of a read's clock back to `amount` ago, though not to before `earliest` or into
 // time that's free. Returns how long it has now run.
 pub fn Conversation.backdate(edit self, amount: Duration, now: Now, earliest: Uptime) -> Duration {
-  claim succeeds == (old @attention is some(was) and was.job is none and now.uptime <= was.expires)
+  claim succeeds == (old @clock is some(was) and was.is_read() and now.uptime <= was.expires)
   claim if fails { self == old self }
-  claim self == Conversation { ..old self, attention: @attention }
+  claim self == Conversation { ..old self, clock: @clock }
 
   // It goes back as far as it may, and runs out that much sooner. One that has run as long stays.
   claim if succeeds {
     spec reach = min(amount, min(now.uptime - earliest, now.uptime - @free_until))
-    old @attention is some(was)
-      and @attention is some(it)
+    old @clock is some(was)
+      and @clock is some(it)
       and result == now.uptime - it.since.uptime
       and if now.uptime - was.since.uptime >= reach {
         it == was
@@ -177,14 +188,14 @@ pub fn Conversation.backdate(edit self, amount: Duration, now: Now, earliest: Up
       }
   }
 
-  clock = @attention else fail Refusal.no_clock
-  if clock.job is not none or clock.has_expired(now.uptime) { fail Refusal.no_clock }
+  clock = @clock else fail Refusal.no_clock
+  if clock.is_job() or clock.has_expired(now.uptime) { fail Refusal.no_clock }
 
   start = max(now.uptime - amount, max(earliest, @free_until))
   if start >= clock.since.uptime { return now.uptime - clock.since.uptime }
 
   elapsed = now.uptime - start
-  @attention = Attention {
+  @clock = ClientClock {
     since: Now { uptime: start, date: now.date - elapsed },
     expires: start + clock.lifetime(),
   }
@@ -195,17 +206,17 @@ pub fn Conversation.backdate(edit self, amount: Duration, now: Now, earliest: Up
 // She sends a line, which becomes `last_line`. Returns the stretch that it ends, if there's one.
 pub fn Conversation.reply(edit self, now: Uptime) -> Stretch? {
   claim @last_line == old @last_line + 1 and @unread == old @unread
-  claim @attention is none and @in_hand.is_empty()
+  claim @clock is none and @in_hand.is_empty()
 
   // A stretch lies between the start of its clock and her reply, and points to both.
   claim if result is some(stretch) {
-    old @attention is some(ended)
+    old @clock is some(ended)
       and ended.since.uptime.micros() <= stretch.span.start * 1_000_000
       and stretch.span.end * 1_000_000 <= now.micros()
       and now <= ended.expires
       and stretch.evidence.began_at == ended.since.date
       and stretch.evidence.reply == @last_line
-      and stretch.evidence.is_job == (ended.job is not none)
+      and stretch.evidence.is_job == ended.is_job()
       and if ended.job is some(job) {
         stretch.evidence.first == job.line
           and stretch.evidence.last == job.line
@@ -218,27 +229,27 @@ pub fn Conversation.reply(edit self, now: Uptime) -> Stretch? {
 
   // If she replies in time, she loses less than two seconds to rounding, or has a job's whole
   // limit.
-  claim if old @attention is some(ended) and now <= ended.expires {
+  claim if old @clock is some(ended) and now <= ended.expires {
     spec seconds = if result is some(stretch) { stretch.span.end - stretch.span.start } else { 0 }
     (seconds + 2) * 1_000_000 > now.micros() - ended.since.uptime.micros()
       or ended.job?.limit == seconds
   }
 
-  @expire(now)
+  @expire_if_due(now)
   stretch = @stretch_until(now, reply: @last_line + 1)
-  @attention = none
+  @clock = none
   @in_hand.clear()
   @last_line += 1
   stretch
 }
 
 fn Conversation.stretch_until(self, now: Uptime, reply: LineNumber) -> Stretch? {
-  attention = try @attention
-  start = attention.first_second()
+  clock = try @clock
+  start = clock.first_second()
   if start >= now.seconds() { return none }
 
-  began_at = attention.since.date
-  match attention.job {
+  began_at = clock.since.date
+  match clock.job {
     some(job) => Stretch {
       span: Span { start, end: min(now.seconds(), start + job.limit) },
       evidence: Evidence { first: job.line, last: job.line, began_at, reply, is_job: true },
@@ -252,7 +263,7 @@ fn Conversation.stretch_until(self, now: Uptime, reply: LineNumber) -> Stretch? 
 
 // The line that she has just sent announces a job. She has `timeout` past its limit to close it.
 pub fn Conversation.open_job(edit self, limit: Limit, now: Now, timeout: Uptime) {
-  @attention = Attention {
+  @clock = ClientClock {
     since: now,
     expires: now.uptime + 1s * limit + timeout,
     job: Job { line: @last_line, limit },
@@ -261,17 +272,17 @@ pub fn Conversation.open_job(edit self, limit: Limit, now: Now, timeout: Uptime)
 
 // Closes the job with no charge.
 pub fn Conversation.drop_job(edit self, now: Uptime) {
-  @expire(now)
+  @expire_if_due(now)
   if @job() is none { fail Refusal.no_job }
   @keep_free_until(now)
-  @attention = none
+  @clock = none
 }
 
 // The lines in hand need no more answer. A job doesn't depend on them, and goes on.
 pub fn Conversation.skip(edit self) {
   claim @unread == old @unread
 
-  if @job() is none { @attention = none }
+  if @job() is none { @clock = none }
   @in_hand.clear()
 }
 
@@ -282,24 +293,24 @@ pub fn Conversation.put_back(edit self) {
 }
 
 // The clock has run out, and makes no charge. The lines stay in hand, so she can read them again.
-pub fn Conversation.look_away(edit self) {
-  if @attention is some(clock) and clock.job is not none { @keep_free_until(clock.expires) }
-  @attention = none
+pub fn Conversation.expire(edit self) {
+  if @clock is some(clock) and clock.is_job() { @keep_free_until(clock.expires) }
+  @clock = none
   @expiries += 1
 }
 
 pub spec fn Conversation.has_only_lost_clock(self, earlier: Conversation) -> Bool {
-  self == Conversation { ..earlier, attention: none, expiries: @expiries, free_until: @free_until }
+  self == Conversation { ..earlier, clock: none, expiries: @expiries, free_until: @free_until }
     and @free_until
-      == if earlier.attention is some(clock) and clock.job is not none {
+      == if earlier.clock is some(clock) and clock.is_job() {
         max(earlier.free_until, clock.expires)
       } else {
         earlier.free_until
       }
 }
 
-pub fn Conversation.expire(edit self, now: Uptime) {
-  if @attention is some(attention) and attention.has_expired(now) { @look_away() }
+pub fn Conversation.expire_if_due(edit self, now: Uptime) {
+  if @clock is some(clock) and clock.has_expired(now) { @expire() }
 }
 
 // Everything that can happen in a conversation while the client says nothing and she opens no job.
@@ -309,8 +320,8 @@ pub type Move =
   | reply(Uptime)
   | skip
   | put_back
-  | look_away
-  | expire(Uptime)
+  | expire
+  | expire_if_due(Uptime)
   | drop_job(Uptime)
 
 fn Conversation.make_move(edit self, move: Move) -> Stretch? {
@@ -320,8 +331,8 @@ fn Conversation.make_move(edit self, move: Move) -> Stretch? {
     :backdate(amount, now, earliest) => _ = @backdate(amount, now, earliest) catch _ {}
     :skip => @skip()
     :put_back => @put_back()
-    :look_away => @look_away()
-    :expire(now) => @expire(now)
+    :expire => @expire()
+    :expire_if_due(now) => @expire_if_due(now)
     :drop_job(now) => @drop_job(now) catch _ {}
   }
 
@@ -383,7 +394,7 @@ pub fn stretch_after_wait(
   _ = conversation.hear(heard_at)
   for move in later {
     invariant conversation.free_until >= heard_at
-    invariant if conversation.attention is some(clock) {
+    invariant if conversation.clock is some(clock) {
       clock.since.uptime >= heard_at and clock.lifetime() <= timeout
     }
 

@@ -173,14 +173,14 @@ test "a wait ends at the client's first line after hers" {
 test "a job that isn't charged is free until it was dropped or ran out" {
   var dropped = job_opened_at(0s), expired = job_opened_at(0s)
   dropped.drop_job(20m)
-  expired.expire(2h)
+  expired.expire_if_due(2h)
   expect dropped.free_until == 20m and expired.free_until == 1h + timeout
 }
 
 test "finding late that a job ran out doesn't shorten the wait after it" {
   var conversation = job_opened_at(0s)
   _ = conversation.hear(90m)
-  conversation.expire(2h)
+  conversation.expire_if_due(2h)
   expect conversation.free_until == 90m
 }
 

@@ -260,7 +260,7 @@ fn lamps(state: State) -> Map<Name, Lamp> {
       balance: client.balance(),
       expiries: client.conversation.expiries,
       job: client.conversation.job(),
-      is_overdue: client.conversation.attention is some(clock) and clock.is_overdue(state.uptime),
+      is_overdue: client.conversation.clock is some(clock) and clock.is_overdue(state.uptime),
     }
   }
 

@@ -108,6 +108,6 @@ fn needs_settling(state: State, now: Uptime) -> Bool {
   state.running_clocks().any(clock => {
     clock.has_expired(now)
       or (clock.is_overdue(now) and not clock.is_overdue(state.uptime))
-      or (clock.job is not none and now - state.uptime >= job_save_interval)
+      or (clock.is_job() and now - state.uptime >= job_save_interval)
   })
 }

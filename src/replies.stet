@@ -40,11 +40,11 @@ fn clock_status(conversation: Conversation, now: Uptime) -> Text {
   spec is_reply_free = state.stretch_ended(conversation, now) is none
   claim if result == "stopped" { is_reply_free }
   claim if result == "running" and conversation.last_line < Size.largest() {
-    conversation.attention is some(it) and (not is_reply_free or now.seconds() <= it.first_second())
+    conversation.clock is some(it) and (not is_reply_free or now.seconds() <= it.first_second())
   }
 
-  clock = conversation.attention else return "stopped"
-  if clock.job is none {
+  clock = conversation.clock else return "stopped"
+  if clock.is_read() {
     return if clock.has_expired(now) { "stopped" } else { "running" }
   }
 

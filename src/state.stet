@@ -6,7 +6,7 @@ import time
 import server/saved_state
 import server/store
 import ./conversation {
-  Attention, Conversation, Job, LineNumber, max_backlog, Now, Stretch, Uptime,
+  ClientClock, Conversation, Job, LineNumber, max_backlog, Now, Stretch, Uptime,
 }
 import ./meter { Charge, Meter }
 import ./refusal { Dismissal, Refusal }
@@ -34,14 +34,12 @@ pub fn Client.balance(self) -> Int {
   @prepaid - @net_billed()
 }
 
-pub data ClientIndexes { token: store.Index<Digest>, attended_since: store.Index<Int> }
+pub data ClientIndexes { token: store.Index<Digest>, clock_start: store.Index<Int> }
 
 pub ClientIndexes is store.Indexes<Name, Client> {
   fn add_keys(edit self, _name: Name, client: Client) {
     @token.add_unique(client.token)
-    if client.conversation.attention is some(attention) {
-      @attended_since.add(attention.first_second())
-    }
+    if client.conversation.clock is some(clock) { @clock_start.add(clock.first_second()) }
   }
 }
 
@@ -125,7 +123,7 @@ fn State.put_back_lines(edit self) {
 
   claim every name: Name {
     spec clock = (old self).clock_of(name)
-    @clock_of(name) == if clock?.job is none { none } else { clock }
+    @clock_of(name) == if clock is some(it) and it.is_job() { clock } else { none }
   }
 
   claim every name: Name {
@@ -260,8 +258,8 @@ pub fn State.read(edit self, name: Name, now: Now, timeout: Uptime) -> List<Line
   claim if (old self).job_at(name, now.uptime) is some(job) {
     @clock_of(name) == job
   } else if @clock_of(name) is some(clock) and (old @clients).row(name) is some(client) {
-    clock == Attention { since: now, expires: now.uptime + timeout }
-      or (client.conversation.unread.is_empty() and client.conversation.attention == clock)
+    clock == ClientClock { since: now, expires: now.uptime + timeout }
+      or (client.conversation.unread.is_empty() and client.conversation.clock == clock)
   }
 
   @edit_client(name, client => {
@@ -281,7 +279,7 @@ pub fn State.backdate(
   claim @keeps_accounts(old self)
   claim if (old self).is_valid() { @is_valid() }
   claim succeeds
-    == ((old self).clock_of(name) is some(was) and was.job is none and now.uptime <= was.expires)
+    == ((old self).clock_of(name) is some(was) and was.is_read() and now.uptime <= was.expires)
   claim @leaves_others_alone(old self, name)
 
   // It makes no charge and no line.
@@ -399,7 +397,7 @@ pub fn State.skip(edit self, name: Name, now: Uptime) {
   claim @clock_of(name) == (old self).job_at(name, now) and @meter == old @meter
 
   @edit_client(name, client => {
-    client.conversation.expire(now)
+    client.conversation.expire_if_due(now)
     client.conversation.skip()
   })
 }
@@ -547,7 +545,7 @@ pub fn State.settle(edit self, now: Uptime, timeout: Uptime) {
       }
   }
 
-  @drop_expired_clocks(now)
+  @expire_clocks(now)
 
   // The steps here keep the proof's search short.
   prove every name: Name { @billed_to(name) == (old self).billed_to(name) }
@@ -575,7 +573,7 @@ fn State.certain_until(self, now: Uptime) -> Size {
   }
 
   var until = now.seconds()
-  for attention in @running_clocks() { until = min(until, attention.first_second()) }
+  for clock in @running_clocks() { until = min(until, clock.first_second()) }
   until
 }
 
@@ -658,7 +656,7 @@ pub fn State.pending(self, client: Name, period: Period) -> List<Pending> {
     .filter(charge => charge.client == client and period.has(charge.stretch.evidence.began_at))
     .map(charge => Pending.held_up(charge.stretch))
 
-  if @clients.get(client)?.conversation.attention is some(clock)
+  if @clients.get(client)?.conversation.clock is some(clock)
       and clock.job is some(job)
       and period.has(clock.since.date) {
     rows.push(:open_job(job.line, clock.since.date))
@@ -667,7 +665,7 @@ pub fn State.pending(self, client: Name, period: Period) -> List<Pending> {
   rows
 }
 
-pub fn State.running_clocks(self) -> List<Attention> {
+pub fn State.running_clocks(self) -> List<ClientClock> {
   claim every name: Name {
     if @clock_of(name) is some(clock) { result.has(clock) }
   }
@@ -676,18 +674,15 @@ pub fn State.running_clocks(self) -> List<Attention> {
     any name: Name { @clock_of(name) == clock }
   }
 
-  @clients
-    .all_by(it => it.attended_since)
-    .values()
-    .filter_map(client => client.conversation.attention)
+  @clients.all_by(it => it.clock_start).values().filter_map(client => client.conversation.clock)
 }
 
 pub fn State.has_expired_job(self, now: Uptime) -> Bool {
-  @running_clocks().any(clock => clock.job is not none and clock.has_expired(now))
+  @running_clocks().any(clock => clock.is_job() and clock.has_expired(now))
 }
 
 // Stops each clock that has run out, with no charge.
-fn State.drop_expired_clocks(edit self, now: Uptime) {
+fn State.expire_clocks(edit self, now: Uptime) {
   claim if (old self).is_valid() { @is_valid() }
   claim identical(self, State { ..old self, clients: @clients })
   claim every name: Name {
@@ -698,14 +693,14 @@ fn State.drop_expired_clocks(edit self, now: Uptime) {
     }
   }
 
-  attended = @clients.all_by(it => it.attended_since).to_list()
+  running = @clients.all_by(it => it.clock_start).to_list()
   prove every name: Name {
-    @clock_of(name) is none or any row in attended { row.0 == name }
+    @clock_of(name) is none or any row in running { row.0 == name }
   }
 
-  for done, (name, client) in attended {
+  for done, (name, client) in running {
     invariant every other: Name {
-      if (any i in 0..done { attended[i].0 == other })
+      if (any i in 0..done { running[i].0 == other })
           and (old self).clock_of(other) is some(clock)
           and clock.has_expired(now) {
         @has_only_lost_clock(old self, other)
@@ -714,13 +709,13 @@ fn State.drop_expired_clocks(edit self, now: Uptime) {
       }
     }
 
-    if client.conversation.attention is some(clock) and clock.has_expired(now) {
-      @clients.put(name, client.without_clock())
+    if client.conversation.clock is some(clock) and clock.has_expired(now) {
+      @clients.put(name, client.with_clock_expired())
     }
   }
 }
 
-fn Client.without_clock(take self) -> Client {
-  @conversation.look_away()
+fn Client.with_clock_expired(take self) -> Client {
+  @conversation.expire()
   self
 }

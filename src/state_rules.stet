@@ -139,8 +139,8 @@ spec fn State.do_clocks_follow_lines(self) -> Bool {
       @transcript.author(name, number) != :client or @transcript.came_by(name, number, @uptime)
     }
       and if @clients.row(name)?.conversation is some(it)
-          and it.attention is some(clock)
-          and clock.job is none
+          and it.clock is some(clock)
+          and clock.is_read()
           and it.in_hand.first() is some(oldest) {
             @transcript.came_by(name, oldest, clock.since.uptime)
           }

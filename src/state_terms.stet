@@ -5,14 +5,12 @@ part of state
 
 spec fn State.token_of(self, name: Name) -> Digest? { @clients.row(name)?.token }
 
-spec fn State.clock_of(self, name: Name) -> Attention? {
-  @clients.row(name)?.conversation.attention
-}
+spec fn State.clock_of(self, name: Name) -> ClientClock? { @clients.row(name)?.conversation.clock }
 
 // The client's clock, if it's a job that hasn't run out by then.
-spec fn State.job_at(self, name: Name, now: Uptime) -> Attention? {
+spec fn State.job_at(self, name: Name, now: Uptime) -> ClientClock? {
   clock = try @clock_of(name)
-  if clock.job is not none and now <= clock.expires { clock } else { none }
+  if clock.is_job() and now <= clock.expires { clock } else { none }
 }
 
 spec fn State.free_until(self, name: Name) -> Uptime {
@@ -105,8 +103,8 @@ spec fn State.keeps_time_free(self, earlier: State, now: Uptime) -> Bool {
         and (it.last_heard == was.last_heard
           or was.last_heard == was.last_line
           or it.free_until >= now)
-        and if was.attention is some(clock) and clock.job is not none {
-          it.attention == clock
+        and if was.clock is some(clock) and clock.is_job() {
+          it.clock == clock
             or it.last_line > was.last_line
             or it.free_until >= min(now, clock.expires)
         }
