@@ -9,7 +9,7 @@
 // whoever has the last word and whatever she reads.
 import server/store
 import ./refusal { Refusal }
-import ./values { Limit }
+import ./values { AttentionLimit, JobLimit }
 
 pub const max_backlog = 1_000
 
@@ -40,7 +40,7 @@ pub Evidence is store.Row { began_at as "read_at" }
 pub data Stretch { span: Span, evidence: Evidence }
 
 // What she announced, and in which line.
-pub data Job { line: LineNumber, limit: Limit }
+pub data Job { line: LineNumber, limit: JobLimit }
 
 // A client's running clock, which a `READ` or a job started. It only becomes a stretch if she
 // replies before it expires.
@@ -136,8 +136,8 @@ pub fn Conversation.hear(edit self, now: Uptime) -> LineNumber {
   @last_line
 }
 
-// She reads every unanswered line. A clock that this starts lasts for `timeout`.
-pub fn Conversation.read(edit self, now: Now, timeout: Uptime) {
+// She reads every unanswered line. A clock that this starts lasts for the attention limit.
+pub fn Conversation.read(edit self, now: Now, attention_limit: AttentionLimit) {
   claim @unread.is_empty() and @in_hand == old @in_hand + old @unread
 
   spec was_running = old @clock is some(was) and now.uptime <= was.expires
@@ -154,7 +154,7 @@ pub fn Conversation.read(edit self, now: Now, timeout: Uptime) {
   claim if had_job or (was_running and (old @unread).is_empty()) {
     @clock == old @clock
   } else {
-    @clock is none or @clock == ClientClock { since: now, expires: now.uptime + timeout }
+    @clock is none or @clock == ClientClock { since: now, expires: now.uptime + attention_limit }
   }
 
   @expire_if_due(now.uptime)
@@ -163,7 +163,7 @@ pub fn Conversation.read(edit self, now: Now, timeout: Uptime) {
   @in_hand.append(replace(edit @unread, []))
   if @in_hand.is_empty() or @awaits_client() or @job() is not none { return }
 
-  @clock = ClientClock { since: now, expires: now.uptime + timeout }
+  @clock = ClientClock { since: now, expires: now.uptime + attention_limit }
 }
 
 // Moves the start of a read's clock back to `amount` ago, though not to before `earliest` or into
@@ -261,11 +261,17 @@ fn Conversation.stretch_until(self, now: Uptime, reply: LineNumber) -> Stretch? 
   }
 }
 
-// The line that she has just sent announces a job. She has `timeout` past its limit to close it.
-pub fn Conversation.open_job(edit self, limit: Limit, now: Now, timeout: Uptime) {
+// The line that she has just sent announces a job. She has the attention limit past its own limit
+// to close it.
+pub fn Conversation.open_job(
+  edit self,
+  limit: JobLimit,
+  now: Now,
+  attention_limit: AttentionLimit,
+) {
   @clock = ClientClock {
     since: now,
-    expires: now.uptime + 1s * limit + timeout,
+    expires: now.uptime + 1s * limit + attention_limit,
     job: Job { line: @last_line, limit },
   }
 }
@@ -315,7 +321,7 @@ pub fn Conversation.expire_if_due(edit self, now: Uptime) {
 
 // Everything that can happen in a conversation while the client says nothing and she opens no job.
 pub type Move =
-  | read(Now, timeout: Uptime)
+  | read(Now, AttentionLimit)
   | backdate(Duration, Now, earliest: Uptime)
   | reply(Uptime)
   | skip
@@ -327,7 +333,7 @@ pub type Move =
 fn Conversation.make_move(edit self, move: Move) -> Stretch? {
   match move {
     :reply(now) => return @reply(now)
-    :read(now, timeout) => @read(now, timeout)
+    :read(now, attention_limit) => @read(now, attention_limit)
     :backdate(amount, now, earliest) => _ = @backdate(amount, now, earliest) catch _ {}
     :skip => @skip()
     :put_back => @put_back()
@@ -378,16 +384,16 @@ pub fn stretch_after_wait(
   take conversation: Conversation,
   replied_at: Uptime,
   heard_at: Uptime,
-  timeout: Uptime,
+  attention_limit: AttentionLimit,
   later: [Move],
 ) -> Stretch? {
   require every move in later {
-    if move is :read(now, its_timeout) { now.uptime >= heard_at and its_timeout == timeout }
+    if move is :read(now, its_limit) { now.uptime >= heard_at and its_limit == attention_limit }
   }
 
   claim if succeeds and result?.span is some(span) {
     span.start * 1_000_000 >= heard_at.micros()
-      and (span.end - span.start) * 1_000_000 <= timeout.micros()
+      and (span.end - span.start) * 1_000_000 <= attention_limit.micros()
   }
 
   _ = conversation.reply(replied_at)
@@ -395,7 +401,7 @@ pub fn stretch_after_wait(
   for move in later {
     invariant conversation.free_until >= heard_at
     invariant if conversation.clock is some(clock) {
-      clock.since.uptime >= heard_at and clock.lifetime() <= timeout
+      clock.since.uptime >= heard_at and clock.lifetime() <= attention_limit
     }
 
     if conversation.make_move(move) is some(stretch) { return stretch }

@@ -1,7 +1,7 @@
-const timeout = 10m
+const attention_limit = 10m
 
 fn Conversation.read_at(edit self, uptime: Uptime) {
-  @read(Now { uptime, date: Moment.epoch() + uptime }, timeout)
+  @read(Now { uptime, date: Moment.epoch() + uptime }, attention_limit)
 }
 
 // The client has asked a question, and she read it at this time.
@@ -67,10 +67,10 @@ test "a line that she hasn't read doesn't disturb the clock" {
   expect stretch.span == Span { start: 0, end: 320 } and stretch.evidence.last == 1
 }
 
-test "a reply counts up to the timeout, and no later" {
+test "a reply counts up to the attention limit, and no later" {
   var in_time = question_read_at(0s), late = question_read_at(0s)
-  expect in_time.reply(timeout)?.span == Span { start: 0, end: 600 }
-  expect late.reply(timeout + 1us) is none
+  expect in_time.reply(attention_limit)?.span == Span { start: 0, end: 600 }
+  expect late.reply(attention_limit + 1us) is none
 }
 
 test "reading again leaves a clock as it was, and doesn't bring back one that expired" {
@@ -103,7 +103,7 @@ test "a full backlog opens up when she answers" {
 fn job_opened_at(uptime: Uptime) -> Conversation {
   var conversation = Conversation()
   _ = conversation.reply(uptime)
-  conversation.open_job(3_600, Now { uptime, date: Moment.epoch() + uptime }, timeout)
+  conversation.open_job(3_600, Now { uptime, date: Moment.epoch() + uptime }, attention_limit)
   conversation
 }
 
@@ -134,10 +134,10 @@ test "a job has only whole seconds, and is cut off once they reach its limit" {
   expect conversation.reply(closed_at)?.span == end.map(it => Span { start: 1, end: it })
 }
 
-test "a job can be closed up to the timeout past its limit, and no later" {
+test "a job can be closed up to the attention limit past its limit, and no later" {
   var in_time = job_opened_at(0s), late = job_opened_at(0s)
-  expect in_time.reply(1h + timeout)?.span == Span { start: 0, end: 3_600 }
-  expect late.reply(1h + timeout + 1us) is none
+  expect in_time.reply(1h + attention_limit)?.span == Span { start: 0, end: 3_600 }
+  expect late.reply(1h + attention_limit + 1us) is none
   expect in_time.expiries == 0 and late.expiries == 1
 }
 
@@ -174,7 +174,7 @@ test "a job that isn't charged is free until it was dropped or ran out" {
   var dropped = job_opened_at(0s), expired = job_opened_at(0s)
   dropped.drop_job(20m)
   expired.expire_if_due(2h)
-  expect dropped.free_until == 20m and expired.free_until == 1h + timeout
+  expect dropped.free_until == 20m and expired.free_until == 1h + attention_limit
 }
 
 test "finding late that a job ran out doesn't shorten the wait after it" {
@@ -190,11 +190,11 @@ fn Conversation.backdate_at(edit self, uptime: Uptime, amount: Duration) -> Dura
   @backdate(amount, Now { uptime, date: Moment.epoch() + uptime }, earliest: 0s)
 }
 
-test "a clock that was moved back counts up to the timeout after its new start, and no later" {
+test "a clock that was moved back counts up to the attention limit after its new start, and no later" {
   var in_time = question_read_at(20m)
   for amount in [1m, 4m] { expect in_time.backdate_at(20m, amount) == amount }
   var late = copy in_time
-  expect in_time.backdate_at(26m, 9m) == timeout
+  expect in_time.backdate_at(26m, 9m) == attention_limit
   expect in_time.reply(26m)?.span == Span { start: 16 * 60, end: 26 * 60 }
   expect late.backdate_at(26m + 1us, 9m) fails :no_clock
   expect late.reply(26m + 1us) is none

@@ -18,7 +18,7 @@ type FreelancerSession { seat: Seat, timing: Timing }
 pub fn serve(edit connection: listener.Connection, her_name: Str, timing: Timing) {
   seat = database.change(rules.no_caller(), (state, tx) => {
     tx.allow_when_full()
-    state.take_seat(timing.now().uptime, timing.attention)
+    state.take_seat(timing.now().uptime, timing.attention_limit)
   })
 
   connection.send("OK freelancer {her_name}\n")
@@ -61,18 +61,18 @@ fn FreelancerSession.respond(
 
   // A clock, a payment, a charge or a token is only touched for the client she named, by the
   // command for that.
-  claim before State.read(_, client, _, timeout) {
-    request == :read(client) and timeout == @timing.attention
+  claim before State.read(_, client, _, attention_limit) {
+    request == :read(client) and attention_limit == @timing.attention_limit
   }
 
   claim before State.backdate(_, client, amount, _, earliest) {
     request == :spent(client, amount)
-      and amount < @timing.attention
+      and amount < @timing.attention_limit
       and earliest == @timing.uptime_at_start
   }
 
-  claim before State.work(_, client, limit, text, _, timeout) {
-    request == :work(client, limit, text) and timeout == @timing.attention
+  claim before State.work(_, client, limit, text, _, attention_limit) {
+    request == :work(client, limit, text) and attention_limit == @timing.attention_limit
   }
 
   claim before State.drop_job(_, client, _) { request == :drop(client) }
@@ -86,7 +86,7 @@ fn FreelancerSession.respond(
     :help => connection.send("{requests.freelancer_help}\nOK\n")
     :quit => fail Dismissal.quit
     :read(name) => {
-      in_hand = @change((state, now) => state.read(name, now, @timing.attention))
+      in_hand = @change((state, now) => state.read(name, now, @timing.attention_limit))
       if in_hand.first() is some(first) and in_hand.last() is some(last) {
         session.send_lines(
           edit connection,
@@ -101,7 +101,7 @@ fn FreelancerSession.respond(
       connection.send("OK\n")
     }
     :spent(name, amount) => {
-      if amount >= @timing.attention { fail Refusal.bad_time_spent }
+      if amount >= @timing.attention_limit { fail Refusal.bad_time_spent }
 
       // Uptime leaves an outage out, so to go back past a restart would bill other seconds for it.
       elapsed = @change((state, now) => state.backdate(name, amount, now, @timing.uptime_at_start))
@@ -112,7 +112,7 @@ fn FreelancerSession.respond(
       connection.send("OK {number}\n")
     }
     :work(name, limit, text) => {
-      number = @change((state, now) => state.work(name, limit, text, now, @timing.attention))
+      number = @change((state, now) => state.work(name, limit, text, now, @timing.attention_limit))
       connection.send("OK {number}\n")
     }
     :drop(name) => {
@@ -135,7 +135,7 @@ fn FreelancerSession.respond(
     :waive(name, reply) => {
       balance = @change((state, now) => {
         // A clock that has just run out holds up no charge.
-        state.settle(now.uptime, @timing.attention)
+        state.settle(now.uptime, @timing.attention_limit)
         state.waive(name, reply, now.date)
       })
 
@@ -227,7 +227,7 @@ fn FreelancerSession.change<T: Copy + Owned>(
     tx.allow_when_full()  // Clients who fill the disk mustn't lock her out.
     now = @timing.now()
     outcome = apply(edit state, now)
-    state.settle(now.uptime, @timing.attention)
+    state.settle(now.uptime, @timing.attention_limit)
     outcome
   })
 }

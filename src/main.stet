@@ -1,6 +1,6 @@
 // switchboard --listen HOST:PORT [--attention 30m]
 //
-// Relays chat between one freelancer and her clients, and bills her attention to them. FREELANCER
+// Relays chat between one freelancer and her clients, and bills her time to them. FREELANCER
 // holds her `name:token`, and DATA names the folder for the store.
 import cli
 import net
@@ -20,16 +20,16 @@ import ./session
 import ./state { database, State }
 import ./timing { Timing }
 import ./transcript { Transcript }
+import ./values { AttentionLimit }
 
 // How often the uptime is saved while a job is open. A crash may lose at most a minute of work, and
 // this leaves room for a late or a slow save.
 const job_save_interval = 30s
 
-type Timeout = Duration where it > 0s
-
 data Options is cli.Cli {
-  listen: net.Address,       // where the freelancer and her clients connect
-  attention: Timeout = 30m,  // how long after a read, or a job's limit, her reply still bills it
+  listen: net.Address,  // where the freelancer and her clients connect
+  // how long after a read, or a job's limit, her reply still bills it
+  attention: AttentionLimit = 30m,
 }
 
 // Nothing reads or saves a line, or starts a session, without going through the check of a token.
@@ -95,7 +95,7 @@ fn tend_clocks(timing: Timing) {
 
     database.change(rules.no_caller(), (state, tx) => {
       tx.allow_when_full()  // Clients who fill the disk mustn't cost her a job's time.
-      state.settle(timing.now().uptime, timing.attention)
+      state.settle(timing.now().uptime, timing.attention_limit)
     }) catch e {
       Log.line("couldn't settle the charges, and will try again: {e}")
     }

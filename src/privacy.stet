@@ -1,12 +1,12 @@
 // Proves that what a client gets from the store doesn't depend on another client's account, or
 // on another conversation's words. Nothing calls this code.
-import ./conversation { LineNumber, Now, Uptime }
+import ./conversation { LineNumber, Now }
 import ./meter { Charge }
 import ./refusal { Dismissal, Refusal }
 import ./state { Client, Pending, State, Waiver }
 import ./tokens { Digest }
 import ./transcript { Line, LineKey }
-import ./values { Limit, Message, Name, Period }
+import ./values { AttentionLimit, JobLimit, Message, Name, Period }
 
 // All that a client's connection asks of the store. Add a case for each new call.
 pub type Query =
@@ -71,13 +71,13 @@ pub fn other_clients_change_no_answer(
 }
 
 // Each command that saves a line.
-pub type Speech = client | freelancer | work(Limit, timeout: Uptime)
+pub type Speech = client | freelancer | work(JobLimit, AttentionLimit)
 
 fn say(edit state: State, speech: Speech, client: Name, words: Message, now: Now) {
   _ = match speech {
     :client => state.hear(client, words, now)
     :freelancer => state.reply(client, words, now)
-    :work(limit, timeout) => state.work(client, limit, words, now, timeout)
+    :work(limit, attention_limit) => state.work(client, limit, words, now, attention_limit)
   }
 }
 

@@ -1,7 +1,7 @@
 // Parses a line into a request. README.md describes the commands.
 import time
 import ./refusal { Refusal }
-import ./values { Credit, Limit, LineRange, Message, Name, Period }
+import ./values { Credit, JobLimit, LineRange, Message, Name, Period }
 
 pub const max_size = 8_192
 
@@ -13,7 +13,7 @@ pub type FreelancerRequest =
   | read(Name)
   | spent(Name, Duration)
   | say(Name, Message)
-  | work(Name, Limit, Message)
+  | work(Name, JobLimit, Message)
   | drop(Name)
   | skip(Name)
   | credit(Name, Credit)
@@ -133,9 +133,9 @@ fn parse_credit(word: Str) -> Credit {
   Credit.of(seconds) else fail Refusal.range
 }
 
-fn parse_limit(word: Str) -> Limit {
+fn parse_limit(word: Str) -> JobLimit {
   seconds = parse_seconds(word) else fail Refusal.bad_limit
-  Limit.of(seconds) else fail Refusal.bad_limit
+  JobLimit.of(seconds) else fail Refusal.bad_limit
 }
 
 fn parse_time_spent(word: Str) -> Duration {

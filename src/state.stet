@@ -12,7 +12,7 @@ import ./meter { Charge, Meter }
 import ./refusal { Dismissal, Refusal }
 import ./tokens { Digest }
 import ./transcript { Line, Transcript }
-import ./values { Credit, Limit, Message, Name, Period, Prepaid }
+import ./values { AttentionLimit, Credit, JobLimit, Message, Name, Period, Prepaid }
 
 const max_clients = 1_000
 pub const charges_per_page = 100
@@ -92,7 +92,7 @@ pub const database = saved_state.Database<State>.new()
 
 // She has been away for who knows how long, so any clock but a job is dropped. And the reply to any
 // `READ` may have been lost with her last connection.
-pub fn State.take_seat(edit self, now: Uptime, timeout: Uptime) -> Seat {
+pub fn State.take_seat(edit self, now: Uptime, attention_limit: AttentionLimit) -> Seat {
   claim @keeps_accounts(old self)
   claim if (old self).is_valid() { @is_valid() }
   claim every name: Name { @clock_of(name) == (old self).job_at(name, now) }
@@ -109,7 +109,7 @@ pub fn State.take_seat(edit self, now: Uptime, timeout: Uptime) -> Seat {
   }
 
   @put_back_lines()
-  @settle(now, timeout)
+  @settle(now, attention_limit)
   @seat = Seat(Int(@seat) + 1)
   @seat
 }
@@ -236,7 +236,12 @@ pub fn State.hear(edit self, name: Name, text: Message, now: Now) -> LineNumber 
 }
 
 // Returns the lines that she now has in hand.
-pub fn State.read(edit self, name: Name, now: Now, timeout: Uptime) -> List<LineNumber> {
+pub fn State.read(
+  edit self,
+  name: Name,
+  now: Now,
+  attention_limit: AttentionLimit,
+) -> List<LineNumber> {
   require now.uptime >= @uptime
 
   claim @keeps_accounts(old self)
@@ -250,20 +255,20 @@ pub fn State.read(edit self, name: Name, now: Now, timeout: Uptime) -> List<Line
 
   // **No clock outlasts the attention limit,** counted from its start, however often she reads.
   claim if @clock_of(name) is some(clock) and (old self).clock_of(name) != clock {
-    clock.expires <= clock.since.uptime + timeout
+    clock.expires <= clock.since.uptime + attention_limit
   }
 
-  // A job goes on. Any new clock lasts for just the timeout, and only a job takes in the wait for
-  // an unread line.
+  // A job goes on. Any new clock lasts for just the attention limit, and only a job takes in the
+  // wait for an unread line.
   claim if (old self).job_at(name, now.uptime) is some(job) {
     @clock_of(name) == job
   } else if @clock_of(name) is some(clock) and (old @clients).row(name) is some(client) {
-    clock == ClientClock { since: now, expires: now.uptime + timeout }
+    clock == ClientClock { since: now, expires: now.uptime + attention_limit }
       or (client.conversation.unread.is_empty() and client.conversation.clock == clock)
   }
 
   @edit_client(name, client => {
-    client.conversation.read(now, timeout)
+    client.conversation.read(now, attention_limit)
     client.conversation.in_hand
   })
 }
@@ -303,7 +308,7 @@ pub fn State.reply(
   name: Name,
   text: Message,
   now: Now,
-  limit: Limit? = none,
+  limit: JobLimit? = none,
 ) -> LineNumber {
   claim @keeps_accounts(old self)
   claim if (old self).is_valid() { @is_valid() }
@@ -337,14 +342,14 @@ pub fn stretch_ended(take conversation: Conversation, now: Uptime) -> Stretch? {
   conversation.reply(now)
 }
 
-// Replies, and opens a job. She has `timeout` past its limit to close it.
+// Replies, and opens a job. She has the attention limit past its own limit to close it.
 pub fn State.work(
   edit self,
   name: Name,
-  limit: Limit,
+  limit: JobLimit,
   text: Message,
   now: Now,
-  timeout: Uptime,
+  attention_limit: AttentionLimit,
 ) -> LineNumber {
   claim @keeps_accounts(old self)
   claim if (old self).is_valid() { @is_valid() }
@@ -358,7 +363,7 @@ pub fn State.work(
     @transcript.adds_just(old @transcript, (name, result), line)
       and @clock_of(name) is some(clock)
       and clock.since == now
-      and clock.expires == now.uptime + 1s * limit + timeout
+      and clock.expires == now.uptime + 1s * limit + attention_limit
       and clock.job == Job { line: result, limit }
       and clock.job != (old self).clock_of(name)?.job
   }
@@ -372,7 +377,7 @@ pub fn State.work(
   }
 
   number = @reply(name, text, now, limit)
-  @edit_client(name, client => client.conversation.open_job(limit, now, timeout))
+  @edit_client(name, client => client.conversation.open_job(limit, now, attention_limit))
   number
 }
 
@@ -478,8 +483,8 @@ fn State.charge_key(self, name: Name, reply: LineNumber?) -> ChargeKey? {
 }
 
 // Takes every charge that's now certain from its client's hours. This ends each of her changes.
-// The meter keeps the other seconds that a clock of length `timeout` could be moved back over.
-pub fn State.settle(edit self, now: Uptime, timeout: Uptime) {
+// The meter keeps the other seconds that `SPENT` could still move a clock back over.
+pub fn State.settle(edit self, now: Uptime, attention_limit: AttentionLimit) {
   require now >= @uptime and now.seconds() >= @meter.position
 
   claim @keeps_accounts(old self)
@@ -552,7 +557,7 @@ pub fn State.settle(edit self, now: Uptime, timeout: Uptime) {
 
   @uptime = now
   until = @certain_until(now)
-  complete = @meter.advance(until, keep_from: (now - timeout).seconds().clamp(0, until))
+  complete = @meter.advance(until, keep_from: (now - attention_limit).seconds().clamp(0, until))
   prove if (old self).is_valid() { @do_clocks_follow_lines() }
   prove if (old self).is_valid() {
     @is_valid() and every charge in complete { is_billable(charge, @transcript) }

@@ -1,4 +1,4 @@
-const timeout = 200s
+const attention_limit = 200s
 const names: List<Text> = ["acme", "bolt", "cove"]
 
 fn at(uptime: Uptime) -> Now { Now { uptime, date: Moment.epoch() + uptime } }
@@ -19,9 +19,9 @@ fn follows_rules(before: State, after: State) -> Bool {
 fn State.answer_question(edit self, name: Name, date: Moment, taking: Duration) -> LineNumber {
   now = Now { uptime: @uptime, date }
   _ = @hear(name, "question", now)
-  _ = @read(name, now, timeout)
+  _ = @read(name, now, attention_limit)
   reply = @reply(name, "answer", Now { ..now, uptime: now.uptime + taking })
-  @settle(now.uptime + taking, timeout)
+  @settle(now.uptime + taking, attention_limit)
   reply
 }
 
@@ -189,9 +189,9 @@ fn course_of(events: [Event]) -> Course {
       client_spoke_last = event.action is :write
     }
 
-    if started is some(ms) and event.ms - ms > timeout.ms() { started = none }
-    if job is some(it) and event.ms - it.ms - it.limit * 1_000 > timeout.ms() {
-      free_until.push(it.ms + it.limit * 1_000 + timeout.ms())
+    if started is some(ms) and event.ms - ms > attention_limit.ms() { started = none }
+    if job is some(it) and event.ms - it.ms - it.limit * 1_000 > attention_limit.ms() {
+      free_until.push(it.ms + it.limit * 1_000 + attention_limit.ms())
       job = none
     }
 
@@ -394,17 +394,17 @@ fn expect_billed_as_modeled(take day: List<Step>) {
     name = names[step.client]
     match step.action {
       :write => _ = state.hear(name, "question", now)
-      :read => _ = state.read(name, now, timeout)
+      :read => _ = state.read(name, now, attention_limit)
       :spent(seconds) => _ = state.backdate(name, 1s * seconds, now, 0s) catch :no_clock {}
       :reply => _ = state.reply(name, "answer", now)
       :skip => state.skip(name, now.uptime)
-      :sign_in => _ = state.take_seat(now.uptime, timeout)
-      :work(limit) => _ = state.work(name, limit, "on it", now, timeout)
+      :sign_in => _ = state.take_seat(now.uptime, attention_limit)
+      :work(limit) => _ = state.work(name, limit, "on it", now, attention_limit)
       :drop => state.drop_job(name, now.uptime) catch :no_job {}
       :pause => {}
     }
 
-    if step.action is not :write { state.settle(now.uptime, timeout) }
+    if step.action is not :write { state.settle(now.uptime, attention_limit) }
     expect follows_rules(before, state)
   }
 

@@ -1,7 +1,7 @@
 // Everything that has been said. Lines can only be read one conversation at a time.
 import server/store
 import ./conversation { LineNumber, Uptime }
-import ./values { Limit, Message, Name }
+import ./values { JobLimit, Message, Name }
 
 const page_size = 100
 
@@ -11,7 +11,7 @@ pub data Line {
   author: Author,
   at: Moment,
   text: Message,
-  limit: Limit? = none,  // It has one if it's a line of hers that opened a job.
+  limit: JobLimit? = none,  // It has one if it's a line of hers that opened a job.
   // When it arrived. Earlier releases didn't save this, but their lines came before the server's
   // latest start, which no clock goes back past.
   uptime: Uptime = 0s,

@@ -11,7 +11,11 @@ pub type Prepaid = Int where 0 <= it <= max_prepaid
 pub type Credit = Int where -max_prepaid <= it <= max_prepaid
 
 // The most seconds that a job may cost.
-pub type Limit = Int where 1 <= it <= max_limit
+pub type JobLimit = Int where 1 <= it <= max_limit
+
+// What `--attention` sets: how long after a `READ`, or after a job's limit, her reply still bills
+// it.
+pub type AttentionLimit = Duration where it > 0s
 
 // A client's name. It's one word, so it can't pass for more than one field of a reply.
 pub type Name = Text where is_name(it)
