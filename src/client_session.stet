@@ -24,7 +24,7 @@ pub fn serve(edit connection: listener.Connection, name: Name, token: Digest, ti
   claim before Transcript.page(_, client, _, _) { client == name }
   claim before State.charges(_, client, _, _) { client == name }
   claim before State.waiver_of(_, client, _) { client == name }
-  claim before State.pending(_, client, _) { client == name }
+  claim before State.pending_rows(_, client, _) { client == name }
 
   // **A client never sees another's name or hours.** Their connection reaches the store only by
   // these functions. Each claims to send nothing, and to return just what it asked about them.
@@ -127,7 +127,7 @@ fn ClientSession.respond(self, edit connection: listener.Connection, request: Cl
   // Each request checks the token again, before it reads or saves anything.
   claim before Transcript.page { @was_token_checked() }
   claim before State.charges { @was_token_checked() }
-  claim before State.pending { @was_token_checked() }
+  claim before State.pending_rows { @was_token_checked() }
   claim before Transcript.add(_, client, _, line) {
     @was_token_checked()
       and request == :say(line.text)
@@ -150,7 +150,7 @@ fn ClientSession.respond(self, edit connection: listener.Connection, request: Cl
         wait_for_saves()
       }
 
-      total = session.send_charges(edit connection, :client(@token), @name, period)
+      total = session.send_client_timesheet(edit connection, :client(@token), @name, period)
       connection.send("OK {replies.hours(total)}\n")
     }
     :say(text) => connection.send("OK {@say(text)}\n")

@@ -201,7 +201,7 @@ fn FreelancerSession.send_timesheet(
 
   var total = 0
   for name in names {
-    subtotal = session.send_charges(edit connection, :freelancer(@seat), name, period)
+    subtotal = session.send_client_timesheet(edit connection, :freelancer(@seat), name, period)
     connection.send("TOTAL {name} {replies.hours(subtotal)}\n")
     total += subtotal
   }

@@ -35,7 +35,7 @@ data Options is cli.Cli {
 // Nothing reads or saves a line, or starts a session, without going through the check of a token.
 claim never uses Transcript.page except [client_session.serve, freelancer_session.serve]
 claim never uses State.charges except [client_session.serve, freelancer_session.serve]
-claim never uses State.pending except [client_session.serve, freelancer_session.serve]
+claim never uses State.pending_rows except [client_session.serve, freelancer_session.serve]
 
 claim never uses Transcript.add except [
   client_session.serve,
@@ -62,7 +62,7 @@ claim never uses Conversation.open_job except [State.work]
 
 // Lines are only read to be sent, so no change can copy their words anywhere else.
 claim never uses Transcript.page except [session.send_lines]
-claim never uses State.charges except [session.send_charges]
+claim never uses State.charges except [session.send_client_timesheet]
 claim never uses State.waiver_of except [State.entries]
 
 fn main() {

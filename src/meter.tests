@@ -8,7 +8,7 @@ fn Meter.add_span(edit self, number: Int, start: Size, end: Size) {
 fn shares(spans: [(Int, Int)], step: Int = 1_000, reach: Int = 0) -> List<Int> {
   var meter = Meter(), charges = List<Charge>()
   for i, (start, end) in spans { meter.add_span(i, start, end) }
-  while not meter.pending.is_empty() {
+  while not meter.held_up.is_empty() {
     until = meter.position + step
     charges.append(meter.advance(until, keep_from: max(until - reach, 0)))
   }

@@ -3,7 +3,7 @@
 import ./conversation { LineNumber, Now }
 import ./meter { Charge }
 import ./refusal { Dismissal, Refusal }
-import ./state { Client, Pending, State, Waiver }
+import ./state { Client, PendingRow, State, Waiver }
 import ./tokens { Digest }
 import ./transcript { Line, LineKey }
 import ./values { AttentionLimit, JobLimit, Message, Name, Period }
@@ -22,7 +22,7 @@ type Answer =
   | lines(List<(LineKey, Line)>)
   | charges(List<Charge>)
   | waiver(Waiver?)
-  | pending(List<Pending>)
+  | pending(List<PendingRow>)
   | numbered(LineNumber)
   | refused(Refusal)
   | dismissed(Dismissal)
@@ -34,7 +34,7 @@ fn answer(edit state: State, viewer: Name, query: Query) -> Answer fails nothing
     :lines(first, last) => :lines(state.transcript.page(viewer, first, last))
     :charges(period, after) => :charges(state.charges(viewer, period, after))
     :waiver(charge) => :waiver(state.waiver_of(viewer, charge))
-    :pending(period) => :pending(state.pending(viewer, period))
+    :pending(period) => :pending(state.pending_rows(viewer, period))
     :say(text, now) => :numbered(state.hear(viewer, text, now) catch why { return :refused(why) })
   }
 }

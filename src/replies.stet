@@ -1,7 +1,7 @@
 // The rows that the server sends.
 import time
 import ./conversation { Conversation, Evidence, LineNumber, Stretch, Uptime }
-import ./state { Client, Entry, Pending }
+import ./state { Client, Entry, PendingRow }
 import ./transcript { Line }
 import ./values { Name }
 
@@ -63,8 +63,8 @@ pub fn timesheet_rows(entry: Entry) -> Text {
     + " reply={evidence.reply}\n"
 }
 
-pub fn pending_row(client: Name, pending: Pending) -> Text {
-  fields = match pending {
+pub fn pending_row(client: Name, row: PendingRow) -> Text {
+  fields = match row {
     :held_up(stretch) => "{time_fields(stretch)} {line_fields(stretch.evidence)}"
     :open_job(number, began_at) => "{timestamp(began_at)} work={number}"
   }

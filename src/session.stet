@@ -7,7 +7,7 @@ import ./meter { Charge }
 import ./refusal { Refusal }
 import ./replies
 import ./requests
-import ./state { charges_per_page, database, Entry, Pending, Seat, State }
+import ./state { database, Entry, PendingRow, Seat, State, timesheet_page_size }
 import ./tokens { Digest }
 import ./transcript { Author, Line, LineKey, Transcript }
 import ./values { Name, Period }
@@ -65,7 +65,7 @@ fn Reader.lines(self, client: Name, first: LineNumber, last: LineNumber) -> List
 }
 
 // What comes next on one client's timesheet.
-type Part = entries(List<Entry>) | pending(List<Pending>)
+type Part = entries(List<Entry>) | pending(List<PendingRow>)
 
 // What's pending comes from the very state that has no more charges. Otherwise a charge that was
 // released between the two reads would be in neither.
@@ -73,7 +73,7 @@ fn Reader.timesheet_part(self, client: Name, period: Period, after: Charge?) -> 
   claim if succeeds {
     match result {
       :entries(entries) => State.entries(client: client) returned entries
-      :pending(pending) => State.pending(client: client) returned pending
+      :pending(pending) => State.pending_rows(client: client) returned pending
     }
   }
 
@@ -81,7 +81,11 @@ fn Reader.timesheet_part(self, client: Name, period: Period, after: Charge?) -> 
 
   store.read_state(@state(client), state => {
     entries = state.entries(client, period, after)
-    if entries.is_empty() { Part.pending(state.pending(client, period)) } else { :entries(entries) }
+    if entries.is_empty() {
+      Part.pending(state.pending_rows(client, period))
+    } else {
+      :entries(entries)
+    }
   })
 }
 
@@ -125,14 +129,14 @@ pub fn send_lines(
 
 // Sends one client's charges and waivers, and then what's pending. Returns their total, in which
 // that doesn't count.
-pub fn send_charges(
+pub fn send_client_timesheet(
   edit connection: listener.Connection,
   reader: Reader,
   client: Name,
   period: Period,
 ) -> Int {
   claim before State.charges { is_freshly_allowed(client) }
-  claim before State.pending { is_freshly_allowed(client) }
+  claim before State.pending_rows { is_freshly_allowed(client) }
   claim before State.check_seat { reader is :freelancer(_) }
 
   var total = 0
@@ -145,22 +149,22 @@ pub fn send_charges(
         last_sent = page.last()?.charge
       }
       :pending(pending) => {
-        send_pending(edit connection, reader, client, pending)
+        send_pending_rows(edit connection, reader, client, pending)
         return total
       }
     }
   }
 }
 
-fn send_pending(
+fn send_pending_rows(
   edit connection: listener.Connection,
   reader: Reader,
   client: Name,
-  pending: [Pending],
+  pending: [PendingRow],
 ) {
   claim before replies.pending_row { is_freshly_allowed(client) }
 
-  for page in pending.chunks(charges_per_page) {
+  for page in pending.chunks(timesheet_page_size) {
     reader.check_access(client)
     connection.send(page.map(row => replies.pending_row(client, row)).join(""))
   }

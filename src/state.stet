@@ -15,7 +15,7 @@ import ./transcript { Line, Transcript }
 import ./values { AttentionLimit, Credit, JobLimit, Message, Name, Period, Prepaid }
 
 const max_clients = 1_000
-pub const charges_per_page = 100
+pub const timesheet_page_size = 100
 
 pub data Client {
   token: Digest,
@@ -70,8 +70,8 @@ pub data Entry { charge: Charge, waiver: Waiver? }
 
 pub fn Entry.net_billed(self) -> Int { @charge.seconds - (@waiver?.seconds else 0) }
 
-// Work that may yet be charged.
-pub type Pending = held_up(Stretch) | open_job(line: LineNumber, began_at: Moment)
+// A timesheet's row for work that may yet be charged.
+pub type PendingRow = held_up(Stretch) | open_job(line: LineNumber, began_at: Moment)
 
 pub type State {
   seat: Seat = Seat(0),
@@ -323,9 +323,9 @@ pub fn State.reply(
 
   // The meter gets the stretch that this client's conversation ended, as theirs, and nothing else.
   claim if (old @clients).row(name) is some(client) {
-    @meter.pending == match stretch_ended(client.conversation, now.uptime) {
-      some(stretch) => old @meter.pending + [Charge { client: name, stretch }]
-      none => old @meter.pending
+    @meter.held_up == match stretch_ended(client.conversation, now.uptime) {
+      some(stretch) => old @meter.held_up + [Charge { client: name, stretch }]
+      none => old @meter.held_up
     }
   }
 
@@ -370,9 +370,9 @@ pub fn State.work(
 
   // The meter gets just what a reply would have given it.
   claim if (old @clients).row(name) is some(client) {
-    @meter.pending == match stretch_ended(client.conversation, now.uptime) {
-      some(stretch) => old @meter.pending + [Charge { client: name, stretch }]
-      none => old @meter.pending
+    @meter.held_up == match stretch_ended(client.conversation, now.uptime) {
+      some(stretch) => old @meter.held_up + [Charge { client: name, stretch }]
+      none => old @meter.held_up
     }
   }
 
@@ -512,7 +512,7 @@ pub fn State.settle(edit self, now: Uptime, attention_limit: AttentionLimit) {
   // with.
   claim every key: ChargeKey {
     if @timesheet.row(key) is some(charge) and (old @timesheet).row(key) is none {
-      key.0 == charge.client and any earlier in old @meter.pending {
+      key.0 == charge.client and any earlier in old @meter.held_up {
         earlier.client == charge.client and earlier.stretch == charge.stretch
       }
     }
@@ -541,7 +541,7 @@ pub fn State.settle(edit self, now: Uptime, attention_limit: AttentionLimit) {
   }
 
   // **Every charge appears,** unless a clock that's still running began before its stretch ended.
-  claim every earlier in old @meter.pending {
+  claim every earlier in old @meter.held_up {
     spec end = earlier.stretch.span.end
     end > now.seconds()
       or @timesheet.row(key_of(earlier))?.stretch == earlier.stretch
@@ -617,7 +617,7 @@ pub fn State.charges(self, client: Name, period: Period, after: Charge?) -> List
     .under(client)
     .after(start)
     .through((client, period.last))
-    .limit(charges_per_page)
+    .limit(timesheet_page_size)
     .values()
 }
 
@@ -639,12 +639,12 @@ pub fn State.entries(self, client: Name, period: Period, after: Charge?) -> List
 
 // One client's held-up charges that began on these days, in order of reply, and then their open job
 // if that did.
-pub fn State.pending(self, client: Name, period: Period) -> List<Pending> {
+pub fn State.pending_rows(self, client: Name, period: Period) -> List<PendingRow> {
   // It has all of those, and nothing of anyone else's.
   claim every stretch: Stretch {
     result.has(:held_up(stretch))
       == (period.has(stretch.evidence.began_at)
-        and any charge in @meter.pending { charge.client == client and charge.stretch == stretch })
+        and any charge in @meter.held_up { charge.client == client and charge.stretch == stretch })
   }
 
   claim every line: LineNumber {
@@ -657,9 +657,9 @@ pub fn State.pending(self, client: Name, period: Period) -> List<Pending> {
     }
   }
 
-  var rows = @meter.pending
+  var rows = @meter.held_up
     .filter(charge => charge.client == client and period.has(charge.stretch.evidence.began_at))
-    .map(charge => Pending.held_up(charge.stretch))
+    .map(charge => PendingRow.held_up(charge.stretch))
 
   if @clients.get(client)?.conversation.clock is some(clock)
       and clock.job is some(job)

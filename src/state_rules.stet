@@ -93,7 +93,7 @@ spec fn State.is_valid(self) -> Bool {
     and @matches_transcript()
     and @are_jobs_announced()
     and @do_clocks_follow_lines()
-    and are_all_backed(@meter.pending, @timesheet, @transcript)
+    and are_all_backed(@meter.held_up, @timesheet, @transcript)
 }
 
 pub proof fn new_state_is_valid() { claim State {}.is_valid() }
@@ -147,9 +147,9 @@ spec fn State.do_clocks_follow_lines(self) -> Bool {
   }
 }
 
-spec fn are_all_backed(pending: [Charge], timesheet: Timesheet, lines: Transcript) -> Bool {
+spec fn are_all_backed(held_up: [Charge], timesheet: Timesheet, lines: Transcript) -> Bool {
   opaque
-  every charge in pending { is_backed(charge, lines) } and every key: ChargeKey {
+  every charge in held_up { is_backed(charge, lines) } and every key: ChargeKey {
     if timesheet.row(key) is some(charge) { key.0 == charge.client and is_billable(charge, lines) }
   }
 }

@@ -23,7 +23,7 @@ spec fn State.waived_for(self, name: Name) -> Int { @clients.row(name)?.waived e
 
 // What the client will have been billed if they pay for the whole of each stretch in the meter.
 spec fn State.most_owed(self, name: Name) -> Int {
-  @billed_to(name) + meter.at_stake(@meter.pending, name)
+  @billed_to(name) + meter.at_stake(@meter.held_up, name)
 }
 
 // ## What a change leaves alone
@@ -80,7 +80,7 @@ pub spec fn State.is_same_but_for_lines(self, other: State) -> Bool {
 // client.
 pub spec fn State.has_same_books(self, other: State, name: Name) -> Bool {
   identical(@timesheet, other.timesheet)
-    and @meter.pending == other.meter.pending
+    and @meter.held_up == other.meter.held_up
     and @clients.row(name) == other.clients.row(name)
     and every key: ChargeKey { key.0 != name or @waivers.row(key) == other.waivers.row(key) }
 }
