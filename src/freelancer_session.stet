@@ -2,7 +2,8 @@
 import server/listener
 import server/marks
 import server/rules
-import ./conversation { Job, LineNumber, Now }
+import ./conversation { Now }
+import ./her_notices
 import ./refusal { Dismissal, Refusal }
 import ./replies
 import ./requests { FreelancerRequest }
@@ -30,14 +31,15 @@ fn FreelancerSession.run(self, edit connection: listener.Connection) {
     last requests.parse_freelancer returned parsed and parsed == request
   }
 
-  var shown = Map<Name, Lamp>()
+  var shown = Map<Name, her_notices.Status>()
   var inbox = session.Inbox()
   loop {
-    lit = lamps(@state())
-    connection.send(notices(shown, lit))
-    shown = lit
+    latest = her_notices.statuses(@state())
+    connection.send(her_notices.between(shown, latest))
+    shown = latest
 
-    news = database.watch(state => not state.is_seated(@seat) or lamps(state) != shown)
+    news =
+      database.watch(state => not state.is_seated(@seat) or her_notices.statuses(state) != shown)
     line = inbox.next_line(edit connection, news) else continue
     @respond(edit connection, requests.parse_freelancer(line)) catch Refusal(refusal) {
       connection.send(refusal.reply())
@@ -235,56 +237,4 @@ fn FreelancerSession.change<T: Copy + Owned>(
 // Saves just what time has changed.
 fn FreelancerSession.settle(self) {
   @change((_, _) => {})
-}
-
-// What she's told about a client without asking. It has none of their words, since asking for those
-// is how the relay knows that she has read them.
-data Lamp {
-  backlog: Size = 0,
-  last_heard: LineNumber = 0,
-  billed: Int = 0,
-  balance: Int = 0,
-  expiries: Size = 0,
-  job: Job? = none,
-  is_overdue: Bool = false,
-}
-
-fn lamps(state: State) -> Map<Name, Lamp> {
-  var lit = Map<Name, Lamp>()
-  for row in state.clients.all() {
-    client = row.value()
-    lit[row.key()] = Lamp {
-      backlog: client.conversation.backlog(),
-      last_heard: client.conversation.last_heard,
-      billed: client.net_billed(),
-      balance: client.balance(),
-      expiries: client.conversation.expiries,
-      job: client.conversation.job(),
-      is_overdue: client.conversation.clock is some(clock) and clock.is_overdue(state.uptime),
-    }
-  }
-
-  lit
-}
-
-fn Lamp.has_run_over_since(self, earlier: Lamp) -> Bool {
-  if @is_overdue { return not earlier.is_overdue or earlier.job != @job }
-
-  // With a short attention limit, a job may run out before it's seen to be overdue.
-  @expiries > earlier.expiries and earlier.job is not none and not earlier.is_overdue
-}
-
-fn notices(shown: Map<Name, Lamp>, lit: Map<Name, Lamp>) -> Text {
-  var text = ""
-  for name, lamp in lit {
-    earlier = shown.get(name) else Lamp { billed: lamp.billed, expiries: lamp.expiries }
-    if lamp.has_run_over_since(earlier) { text.add(replies.overdue_notice(name)) }
-    for _ in earlier.expiries..lamp.expiries { text.add(replies.expired_notice(name)) }
-    if lamp.billed != earlier.billed { text.add(replies.balance_notice(name, lamp.balance)) }
-    if lamp.backlog > 0 and lamp.last_heard != earlier.last_heard {
-      text.add(replies.waiting_notice(name, lamp.backlog))
-    }
-  }
-
-  text
 }
