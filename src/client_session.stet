@@ -4,6 +4,7 @@ import server/rules
 import server/saved_state
 import server/store
 import ./conversation { LineNumber, Now }
+import ./lag
 import ./refusal { Dismissal, Refusal }
 import ./replies
 import ./requests { ClientRequest }
@@ -32,7 +33,7 @@ pub fn serve(edit connection: listener.Connection, name: Name, token: Digest, ti
     ClientSession.account,
     ClientSession.watch,
     ClientSession.say,
-    wait_for_saves,
+    lag.wait_for_late_reply,
     session.Reader.check_access,
     session.Reader.lines,
     session.Reader.timesheet_part,
@@ -112,13 +113,6 @@ fn ClientSession.say(self, text: Message) -> LineNumber {
   })
 }
 
-// A change with no edits ends once those before it have. A timesheet is shown even if they fail.
-fn wait_for_saves() {
-  claim never uses Net
-
-  database.change(rules.no_caller(), (_, _) => {}) catch _ {}
-}
-
 spec fn ClientSession.was_token_checked(self) -> Bool {
   State.check_token(name: @name, token: @token) returned _
 }
@@ -145,11 +139,7 @@ fn ClientSession.respond(self, edit connection: listener.Connection, request: Cl
       connection.send("OK\n")
     }
     :timesheet(period) => {
-      // Her reply may have come just in time, and still be on its way to the disk.
-      if @account().conversation.clock?.has_expired(@timing.now().uptime) == true {
-        wait_for_saves()
-      }
-
+      lag.wait_for_late_reply(@account().conversation, @timing.now().uptime)
       total = session.send_client_timesheet(edit connection, :client(@token), @name, period)
       connection.send("OK {replies.hours(total)}\n")
     }

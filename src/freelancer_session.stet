@@ -4,6 +4,7 @@ import server/marks
 import server/rules
 import ./conversation { Now }
 import ./her_notices
+import ./lag
 import ./refusal { Dismissal, Refusal }
 import ./replies
 import ./requests { FreelancerRequest }
@@ -118,12 +119,7 @@ fn FreelancerSession.respond(
       connection.send("OK {number}\n")
     }
     :drop(name) => {
-      @change((state, now) => state.drop_job(name, now.uptime)) catch Refusal.no_job {
-        // A refusal saves nothing, so a job that has just run out could come back in a restart.
-        if @state().client(name).conversation.job() is not none { @settle() }
-        fail Refusal.no_job
-      }
-
+      @drop_job(name)
       connection.send("OK\n")
     }
     :skip(name) => {
@@ -135,12 +131,8 @@ fn FreelancerSession.respond(
       connection.send("OK {replies.hours(balance)}\n")
     }
     :waive(name, reply) => {
-      balance = @change((state, now) => {
-        // A clock that has just run out holds up no charge.
-        state.settle(now.uptime, @timing.attention_limit)
-        state.waive(name, reply, now.date)
-      })
-
+      balance =
+        @change((state, now) => state.settle_and_waive(name, reply, now, @timing.attention_limit))
       connection.send("OK {replies.hours(balance)}\n")
     }
     :clients => @send_accounts(edit connection)
@@ -159,14 +151,16 @@ fn FreelancerSession.respond(
   }
 }
 
-// The end of a job is saved before it's shown, so that no restart can bring the job back.
-fn FreelancerSession.send_accounts(self, edit connection: listener.Connection) {
-  var now = @timing.now().uptime
-  while @state().has_expired_job(now) {
-    @settle()
-    now = @timing.now().uptime  // More may have run out during a slow save.
+fn FreelancerSession.drop_job(self, name: Name) {
+  @change((state, now) => state.drop_job(name, now.uptime)) catch Refusal.no_job {
+    // A refusal saves nothing, and this one may be because the job has just run out.
+    _ = lag.save_expired_jobs(@timing, @seat, only: name)
+    fail Refusal.no_job
   }
+}
 
+fn FreelancerSession.send_accounts(self, edit connection: listener.Connection) {
+  now = lag.save_expired_jobs(@timing, @seat)
   rows = @state().clients.all().map(row => replies.account(row.key(), row.value(), now))
   connection.send("{rows.join("")}OK\n")
 }
@@ -232,9 +226,4 @@ fn FreelancerSession.change<T: Copy + Owned>(
     state.settle(now.uptime, @timing.attention_limit)
     outcome
   })
-}
-
-// Saves just what time has changed.
-fn FreelancerSession.settle(self) {
-  @change((_, _) => {})
 }

@@ -8,23 +8,19 @@ import system
 import tasks
 import server/config
 import server/listener
-import server/rules
 import server/saved_state
 import server/saved_state_disk
 import ./client_session
-import ./conversation { Conversation, Uptime }
+import ./conversation { Conversation }
 import ./door
 import ./freelancer_session
+import ./lag
 import ./privacy
 import ./session
 import ./state { database, State }
 import ./timing { Timing }
 import ./transcript { Transcript }
 import ./values { AttentionLimit }
-
-// How often the uptime is saved while a job is open. A crash may lose at most a minute of work, and
-// this leaves room for a late or a slow save.
-const job_save_interval = 30s
 
 data Options is cli.Cli {
   listen: net.Address,  // where the freelancer and her clients connect
@@ -83,31 +79,7 @@ fn listen(options: Options, her_tokens: config.Tokens) {
     port => Console.line("listening on {options.listen.line_with_port(port)}"),
     connection => door.handle_connection(edit connection, her_tokens, timing),
     door.send_goodbye,
-    background: () => tend_clocks(timing),
+    background: () => lag.settle_in_background(timing),
   )
   if not has_listened { tasks.quit(1) }
-}
-
-// Settles whenever time alone calls for it.
-fn tend_clocks(timing: Timing) {
-  while tasks.sleep(5s) is :woke {
-    if not needs_settling(database.state(), timing.now().uptime) { continue }
-
-    database.change(rules.no_caller(), (state, tx) => {
-      tx.allow_when_full()  // Clients who fill the disk mustn't cost her a job's time.
-      state.settle(timing.now().uptime, timing.attention_limit)
-    }) catch e {
-      Log.line("couldn't settle the charges, and will try again: {e}")
-    }
-  }
-}
-
-// A clock that she left running holds up the charges that overlap it, until it expires. And a job
-// goes by the uptime that was last saved, both for its overdue notice and after a restart.
-fn needs_settling(state: State, now: Uptime) -> Bool {
-  state.running_clocks().any(clock => {
-    clock.has_expired(now)
-      or (clock.is_overdue(now) and not clock.is_overdue(state.uptime))
-      or (clock.is_job() and now - state.uptime >= job_save_interval)
-  })
 }

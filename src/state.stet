@@ -428,8 +428,20 @@ pub fn State.credit(edit self, name: Name, seconds: Credit) -> Int {
   })
 }
 
+// What `WAIVE` does. It settles first, since a clock that has just run out holds up no charge.
+pub fn State.settle_and_waive(
+  edit self,
+  name: Name,
+  reply: LineNumber?,
+  now: Now,
+  attention_limit: AttentionLimit,
+) -> Int {
+  @settle(now.uptime, attention_limit)
+  @waive(name, reply, now.date)
+}
+
 // Gives back the charge with this reply number, unless she already has. Returns the balance.
-pub fn State.waive(edit self, name: Name, reply: LineNumber?, at: Moment) -> Int {
+fn State.waive(edit self, name: Name, reply: LineNumber?, at: Moment) -> Int {
   claim identical(self, State { ..old self, clients: @clients, waivers: @waivers })
   claim if (old self).is_valid() { @is_valid() }
   claim @leaves_others_alone(old self, name)
@@ -680,10 +692,6 @@ pub fn State.running_clocks(self) -> List<ClientClock> {
   }
 
   @clients.all_by(it => it.clock_start).values().filter_map(client => client.conversation.clock)
-}
-
-pub fn State.has_expired_job(self, now: Uptime) -> Bool {
-  @running_clocks().any(clock => clock.is_job() and clock.has_expired(now))
 }
 
 // Stops each clock that has run out, with no charge.
