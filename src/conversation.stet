@@ -166,16 +166,36 @@ pub fn Conversation.read(edit self, now: Now, attention_limit: AttentionLimit) {
   @clock = ClientClock { since: now, expires: now.uptime + attention_limit }
 }
 
-// Moves the start of a read's clock back to `amount` ago, though not to before `earliest` or into
-// time that's free. Returns how long it has now run.
-pub fn Conversation.backdate(edit self, amount: Duration, now: Now, earliest: Uptime) -> Duration {
-  claim succeeds == (old @clock is some(was) and was.is_read() and now.uptime <= was.expires)
+// **How far back `SPENT` goes.** A clock goes back past none of these:
+// - The server's latest start. Uptime leaves an outage out, so other seconds would take its place.
+// - The arrival of the oldest line in hand, which is the first that the charge will point to.
+// - The end of her wait for the client, or of a job of theirs that was dropped or ran out.
+fn Conversation.earliest_start(self, server_started: Uptime, oldest_arrived: Uptime) -> Uptime {
+  max(max(server_started, oldest_arrived), @free_until)
+}
+
+// Moves the start of a read's clock back to `amount` ago, but no further than `earliest_start`.
+// Returns how long it has now run. `oldest_arrived` is none if she has no line in hand.
+pub fn Conversation.backdate(
+  edit self,
+  amount: Duration,
+  now: Now,
+  server_started: Uptime,
+  oldest_arrived: Uptime?,
+) -> Duration {
+  claim succeeds
+    == (oldest_arrived is not none
+      and old @clock is some(was)
+      and was.is_read()
+      and now.uptime <= was.expires)
   claim if fails { self == old self }
   claim self == Conversation { ..old self, clock: @clock }
 
   // It goes back as far as it may, and runs out that much sooner. One that has run as long stays.
-  claim if succeeds {
-    spec reach = min(amount, min(now.uptime - earliest, now.uptime - @free_until))
+  claim if succeeds and oldest_arrived is some(arrived) {
+    spec since_wait = now.uptime - @free_until
+    spec reach =
+      min(min(amount, since_wait), min(now.uptime - server_started, now.uptime - arrived))
     old @clock is some(was)
       and @clock is some(it)
       and result == now.uptime - it.since.uptime
@@ -188,10 +208,10 @@ pub fn Conversation.backdate(edit self, amount: Duration, now: Now, earliest: Up
       }
   }
 
-  clock = @clock else fail Refusal.no_clock
+  (some(clock), some(arrived)) = (@clock, oldest_arrived) else fail Refusal.no_clock
   if clock.is_job() or clock.has_expired(now.uptime) { fail Refusal.no_clock }
 
-  start = max(now.uptime - amount, max(earliest, @free_until))
+  start = max(now.uptime - amount, @earliest_start(server_started, arrived))
   if start >= clock.since.uptime { return now.uptime - clock.since.uptime }
 
   elapsed = now.uptime - start
@@ -322,7 +342,7 @@ pub fn Conversation.expire_if_due(edit self, now: Uptime) {
 // Everything that can happen in a conversation while the client says nothing and she opens no job.
 pub type Move =
   | read(Now, AttentionLimit)
-  | backdate(Duration, Now, earliest: Uptime)
+  | backdate(Duration, Now, server_started: Uptime, oldest_arrived: Uptime?)
   | reply(Uptime)
   | skip
   | put_back
@@ -334,7 +354,9 @@ fn Conversation.make_move(edit self, move: Move) -> Stretch? {
   match move {
     :reply(now) => return @reply(now)
     :read(now, attention_limit) => @read(now, attention_limit)
-    :backdate(amount, now, earliest) => _ = @backdate(amount, now, earliest) catch _ {}
+    :backdate(amount, now, started, arrived) => {
+      _ = @backdate(amount, now, started, arrived) catch _ {}
+    }
     :skip => @skip()
     :put_back => @put_back()
     :expire => @expire()
@@ -368,13 +390,14 @@ pub fn is_repeat_harmless(
   amount: Duration,
   now: Now,
   later: Now,
-  earliest: Uptime,
+  server_started: Uptime,
+  oldest_arrived: Uptime?,
 ) -> Bool {
   claim if now.uptime <= later.uptime { result }
 
-  _ = conversation.make_move(:backdate(amount, now, earliest))
+  _ = conversation.make_move(:backdate(amount, now, server_started, oldest_arrived))
   once = copy conversation
-  _ = conversation.make_move(:backdate(amount, later, earliest))
+  _ = conversation.make_move(:backdate(amount, later, server_started, oldest_arrived))
   conversation == once
 }
 

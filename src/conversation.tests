@@ -187,7 +187,12 @@ test "finding late that a job ran out doesn't shorten the wait after it" {
 // ## Moving a clock back
 
 fn Conversation.backdate_at(edit self, uptime: Uptime, amount: Duration) -> Duration {
-  @backdate(amount, Now { uptime, date: Moment.epoch() + uptime }, earliest: 0s)
+  @backdate(
+    amount,
+    Now { uptime, date: Moment.epoch() + uptime },
+    server_started: 0s,
+    oldest_arrived: 0s,
+  )
 }
 
 test "a clock that was moved back counts up to the attention limit after its new start, and no later" {

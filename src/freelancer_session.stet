@@ -68,10 +68,10 @@ fn FreelancerSession.respond(
     request == :read(client) and attention_limit == @timing.attention_limit
   }
 
-  claim before State.backdate(_, client, amount, _, earliest) {
+  claim before State.backdate(_, client, amount, _, server_started) {
     request == :spent(client, amount)
       and amount < @timing.attention_limit
-      and earliest == @timing.uptime_at_start
+      and server_started == @timing.server_started
   }
 
   claim before State.work(_, client, limit, text, _, attention_limit) {
@@ -105,9 +105,7 @@ fn FreelancerSession.respond(
     }
     :spent(name, amount) => {
       if amount >= @timing.attention_limit { fail Refusal.bad_time_spent }
-
-      // Uptime leaves an outage out, so to go back past a restart would bill other seconds for it.
-      elapsed = @change((state, now) => state.backdate(name, amount, now, @timing.uptime_at_start))
+      elapsed = @change((state, now) => state.backdate(name, amount, now, @timing.server_started))
       connection.send("OK {replies.hours(elapsed.seconds())}\n")
     }
     :say(name, text) => {

@@ -273,13 +273,14 @@ pub fn State.read(
   })
 }
 
-// Moves a read's clock back to `amount` ago, or as near as it may go. Returns how long it has run.
+// Moves a read's clock back to `amount` ago, and returns how long it has run. This only looks up
+// what `Conversation.earliest_start` needs, which decides how far it may go.
 pub fn State.backdate(
   edit self,
   name: Name,
   amount: Duration,
   now: Now,
-  earliest: Uptime,
+  server_started: Uptime,
 ) -> Duration {
   claim @keeps_accounts(old self)
   claim if (old self).is_valid() { @is_valid() }
@@ -295,11 +296,11 @@ pub fn State.backdate(
   claim @clock_of(name) == (old self).clock_of(name)
     or (@has_backdated(old self, name)
       and @clock_of(name) is some(clock)
-      and clock.since.uptime >= max(now.uptime - amount, earliest))
+      and clock.since.uptime >= max(now.uptime - amount, server_started))
 
-  oldest = @client(name).conversation.in_hand.first() else fail Refusal.no_clock
-  floor = max(earliest, @transcript.arrival(name, oldest))
-  @edit_client(name, client => client.conversation.backdate(amount, now, floor))
+  oldest = @client(name).conversation.in_hand.first()
+  arrived = oldest.map(number => @transcript.arrival(name, number))
+  @edit_client(name, client => client.conversation.backdate(amount, now, server_started, arrived))
 }
 
 // Saves her line, which shows `limit` if there's one, and ends the client's stretch or job.

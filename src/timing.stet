@@ -4,15 +4,15 @@ import ./values { AttentionLimit }
 
 pub type Timing {
   pub readonly attention_limit: AttentionLimit,
-  started: MonotonicTime,
-  pub readonly uptime_at_start: Uptime,
+  pub readonly server_started: Uptime,  // When the server last started.
+  monotonic_start: MonotonicTime,       // That same moment, by the machine's own count.
 }
 
 // Carries on from the last uptime that was saved, so time when the server was down doesn't count.
 pub fn Timing.start(saved: Uptime, attention_limit: AttentionLimit) -> Timing {
-  Timing { attention_limit, started: Clock.monotonic(), uptime_at_start: saved }
+  Timing { attention_limit, monotonic_start: Clock.monotonic(), server_started: saved }
 }
 
 pub fn Timing.now(self) -> Now {
-  Now { uptime: @uptime_at_start + (Clock.monotonic() - @started), date: Clock.now() }
+  Now { uptime: @server_started + (Clock.monotonic() - @monotonic_start), date: Clock.now() }
 }
