@@ -200,7 +200,7 @@ the reply to her `READ` may have been lost.
 
 ## What's proved
 
-src/state_rules.stet has the rules that every saved change keeps, including any change that's added
+src/state/rules.stet has the rules that every saved change keeps, including any change that's added
 later. All the proofs share three gaps:
 - They take the store's own code on trust.
 - They measure time by the server's count of how long it has run. That the count follows real time,
@@ -234,7 +234,7 @@ own clock or job. A line, a read, a skip or a drop leaves every other client's a
 run out. Reading a new line drops the time that was on a `READ`'s clock.
 - This stops when the client writes or she sends `WORK`. A wait can then be billed, as above.
 
-**A job costs no more than the limit that its line shows** (src/conversation.stet, src/state_rules.stet).
+**A job costs no more than the limit that its line shows** (src/conversation.stet, src/state/rules.stet).
 Its seconds lie between that line and her next one to that client. If she closes it in time, its
 stretch is all of that time up to the limit, and rounding costs her under two seconds. If she drops it
 or lets it run out, it costs nothing. While it's open, a client's line, `READ`, `SKIP`, `REKEY` and
@@ -254,7 +254,7 @@ no stretch.
 - Reading the flag, and its default of 30 minutes, are only tested.
 
 **`SPENT` moves a clock back by no more than she said,** and sending it again for the same clock adds no
-time (src/conversation.stet, src/state_rules.stet). The clock never goes back into the wait between
+time (src/conversation.stet, src/state/rules.stet). The clock never goes back into the wait between
 her line and the client's next one, into a job of theirs that was dropped or ran out, or past the
 server's latest start. No charge has a second from before the first line in its `read=` arrived.
 `SPENT` saves no line, and leaves unread lines unread.
