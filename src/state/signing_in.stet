@@ -10,14 +10,8 @@ pub fn State.take_seat(edit self, now: Uptime, attention_limit: AttentionLimit) 
   claim @keeps_time_free(old self, now)
   claim @is_seated(result) and Int(result) > Int(old @seat)
 
-  // **She misses no line.** Every line that was unanswered is now unread, and in the same order.
-  claim every name: Name {
-    if (old @clients).row(name)?.conversation is some(was) {
-      @clients.row(name)?.conversation is some(it)
-        and it.in_hand.is_empty()
-        and it.unread == was.in_hand + was.unread
-    }
-  }
+  // **She misses no line.**
+  claim @has_put_back_lines(old self)
 
   @put_back_lines()
   @settle(now, attention_limit)
@@ -37,13 +31,7 @@ fn State.put_back_lines(edit self) {
     @clock_of(name) == if clock is some(it) and it.is_job() { clock } else { none }
   }
 
-  claim every name: Name {
-    if (old @clients).row(name)?.conversation is some(was) {
-      @clients.row(name)?.conversation is some(it)
-        and it.in_hand.is_empty()
-        and it.unread == was.in_hand + was.unread
-    }
-  }
+  claim @has_put_back_lines(old self)
 
   names = @clients.all().keys()
   for done, name in names {

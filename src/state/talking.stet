@@ -108,14 +108,7 @@ pub fn State.reply(
 
   claim @leaves_others_alone(old self, name) and @clock_of(name) is none
   claim if succeeds { @has_replied(old self, name) }
-
-  // The meter gets the stretch that this client's conversation ended, as theirs, and nothing else.
-  claim if (old @clients).row(name) is some(client) {
-    @meter.held_up == match stretch_ended(client.conversation, now.uptime) {
-      some(stretch) => old @meter.held_up + [Charge { client: name, stretch }]
-      none => old @meter.held_up
-    }
-  }
+  claim @has_metered_reply(old self, name, now.uptime)
 
   ended = @edit_client(name, client => client.conversation.reply(now.uptime))
   if ended is some(stretch) { @meter.add(name, stretch) }
@@ -123,11 +116,6 @@ pub fn State.reply(
   line = Line { author: :freelancer, at: now.date, text, limit, uptime: now.uptime }
   @transcript.add(name, number, line)
   number
-}
-
-// A claim can't call `reply` itself, since that edits the conversation.
-pub fn stretch_ended(take conversation: Conversation, now: Uptime) -> Stretch? {
-  conversation.reply(now)
 }
 
 // Replies, and opens a job. She has the attention limit past its own limit to close it.
@@ -144,6 +132,7 @@ pub fn State.work(
   claim succeeds == ((old @clients).row(name) is not none)
   claim @leaves_others_alone(old self, name)
   claim if succeeds { @has_replied(old self, name) }
+  claim @has_metered_reply(old self, name, now.uptime)
 
   // The job begins with its line, and has the limit that the line shows.
   claim if succeeds {
@@ -154,14 +143,6 @@ pub fn State.work(
       and clock.expires == now.uptime + 1s * limit + attention_limit
       and clock.job == Job { line: result, limit }
       and clock.job != (old self).clock_of(name)?.job
-  }
-
-  // The meter gets just what a reply would have given it.
-  claim if (old @clients).row(name) is some(client) {
-    @meter.held_up == match stretch_ended(client.conversation, now.uptime) {
-      some(stretch) => old @meter.held_up + [Charge { client: name, stretch }]
-      none => old @meter.held_up
-    }
   }
 
   number = @reply(name, text, now, limit)

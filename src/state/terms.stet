@@ -55,6 +55,32 @@ spec fn State.has_replied(self, earlier: State, name: Name) -> Bool {
     and it.free_until >= was.free_until
 }
 
+// Whether the meter has gained the stretch that a reply to this client ended, as theirs, and
+// nothing else.
+spec fn State.has_metered_reply(self, earlier: State, name: Name, now: Uptime) -> Bool {
+  client = earlier.clients.row(name) else return true
+  @meter.held_up == match stretch_ended(client.conversation, now) {
+    some(stretch) => earlier.meter.held_up + [Charge { client: name, stretch }]
+    none => earlier.meter.held_up
+  }
+}
+
+// A claim can't call `reply` itself, since that edits the conversation.
+pub fn stretch_ended(take conversation: Conversation, now: Uptime) -> Stretch? {
+  conversation.reply(now)
+}
+
+// Whether every line that was unanswered is now unread, and in the same order.
+spec fn State.has_put_back_lines(self, earlier: State) -> Bool {
+  every name: Name {
+    if earlier.clients.row(name)?.conversation is some(was) {
+      @clients.row(name)?.conversation is some(it)
+        and it.in_hand.is_empty()
+        and it.unread == was.in_hand + was.unread
+    }
+  }
+}
+
 spec fn State.changes_only_bills(self, earlier: State) -> Bool {
   every name: Name {
     if earlier.clients.row(name) is some(was) {
