@@ -1,6 +1,6 @@
 // Proves that what a client gets from the store doesn't depend on another client's account, or
 // on another conversation's words. Nothing calls this code.
-import ./conversation { LineNumber, Now }
+import ./conversation { Evidence, LineNumber, Now }
 import ./meter { Charge }
 import ./refusal { Dismissal, Refusal }
 import ./state { Client, PendingRow, State, Waiver }
@@ -13,7 +13,7 @@ pub type Query =
   | account(Digest)
   | lines(first: LineNumber, last: LineNumber)
   | charges(Period, after: Charge?)
-  | waiver(Charge)
+  | waiver(Evidence)
   | pending(Period)
   | say(Message, Now)
 
@@ -33,7 +33,7 @@ fn answer(edit state: State, viewer: Name, query: Query) -> Answer fails nothing
       :account(state.check_token(viewer, token) catch why { return :dismissed(why) })
     :lines(first, last) => :lines(state.transcript.page(viewer, first, last))
     :charges(period, after) => :charges(state.charges(viewer, period, after))
-    :waiver(charge) => :waiver(state.waiver_of(viewer, charge))
+    :waiver(evidence) => :waiver(state.waiver_of(viewer, evidence))
     :pending(period) => :pending(state.pending_rows(viewer, period))
     :say(text, now) => :numbered(state.hear(viewer, text, now) catch why { return :refused(why) })
   }

@@ -8,7 +8,7 @@ import time
 import server/saved_state
 import server/store
 import ./conversation {
-  ClientClock, Conversation, Job, LineNumber, max_backlog, Now, Stretch, Uptime,
+  ClientClock, Conversation, Evidence, Job, LineNumber, max_backlog, Now, Stretch, Uptime,
 }
 import ./meter { Charge, Meter }
 import ./refusal { Dismissal, Refusal }
@@ -50,10 +50,11 @@ pub type Seat = distinct Int
 // A charge is filed under the day that its stretch began, and then the reply that ended it.
 pub type ChargeKey = (Name, time.Date, LineNumber)
 
-fn key_of(charge: Charge) -> ChargeKey {
-  evidence = charge.stretch.evidence
-  (charge.client, time.date(evidence.began_at), evidence.reply)
+fn key_for(client: Name, evidence: Evidence) -> ChargeKey {
+  (client, time.date(evidence.began_at), evidence.reply)
 }
+
+fn key_of(charge: Charge) -> ChargeKey { key_for(charge.client, charge.stretch.evidence) }
 
 data ChargeIndexes { reply: store.Index<(Name, LineNumber)> }
 

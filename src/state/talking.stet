@@ -90,19 +90,13 @@ pub fn State.backdate(
   @edit_client(name, client => client.conversation.backdate(amount, now, server_started, arrived))
 }
 
-// Saves her line, which shows `limit` if there's one, and ends the client's stretch or job.
-pub fn State.reply(
-  edit self,
-  name: Name,
-  text: Message,
-  now: Now,
-  limit: JobLimit? = none,
-) -> LineNumber {
+// Saves her line, and ends the client's stretch or job.
+pub fn State.reply(edit self, name: Name, text: Message, now: Now) -> LineNumber {
   claim @keeps_accounts(old self)
   claim if (old self).is_valid() { @is_valid() }
   claim succeeds == ((old @clients).row(name) is not none)
   claim if succeeds {
-    line = Line { author: :freelancer, at: now.date, text, limit, uptime: now.uptime }
+    line = Line { author: :freelancer, at: now.date, text, uptime: now.uptime }
     @transcript.adds_just(old @transcript, (name, result), line)
   }
 
@@ -110,12 +104,7 @@ pub fn State.reply(
   claim if succeeds { @has_replied(old self, name) }
   claim @has_metered_reply(old self, name, now.uptime)
 
-  ended = @edit_client(name, client => client.conversation.reply(now.uptime))
-  if ended is some(stretch) { @meter.add(name, stretch) }
-  number = @client(name).conversation.last_line
-  line = Line { author: :freelancer, at: now.date, text, limit, uptime: now.uptime }
-  @transcript.add(name, number, line)
-  number
+  @add_her_line(name, text, now, limit: none)
 }
 
 // Replies, and opens a job. She has the attention limit past its own limit to close it.
@@ -145,8 +134,24 @@ pub fn State.work(
       and clock.job != (old self).clock_of(name)?.job
   }
 
-  number = @reply(name, text, now, limit)
+  number = @add_her_line(name, text, now, limit)
   @edit_client(name, client => client.conversation.open_job(limit, now, attention_limit))
+  number
+}
+
+// What `reply` and `work` both do. The line shows a limit only if it's about to open a job.
+fn State.add_her_line(
+  edit self,
+  name: Name,
+  text: Message,
+  now: Now,
+  limit: JobLimit?,
+) -> LineNumber {
+  ended = @edit_client(name, client => client.conversation.reply(now.uptime))
+  if ended is some(stretch) { @meter.add(name, stretch) }
+  number = @client(name).conversation.last_line
+  line = Line { author: :freelancer, at: now.date, text, limit, uptime: now.uptime }
+  @transcript.add(name, number, line)
   number
 }
 

@@ -26,9 +26,10 @@ pub fn State.charges(self, client: Name, period: Period, after: Charge?) -> List
     .values()
 }
 
-pub fn State.waiver_of(self, client: Name, charge: Charge) -> Waiver? {
-  (_, day, reply) = key_of(charge)
-  @waivers.get((client, day, reply))
+// The waiver of this client's charge for these lines. It can't find another client's, whatever it's
+// given.
+pub fn State.waiver_of(self, client: Name, evidence: Evidence) -> Waiver? {
+  @waivers.get(key_for(client, evidence))
 }
 
 // The same page as `charges` gives, with their waivers.
@@ -39,7 +40,7 @@ pub fn State.entries(self, client: Name, period: Period, after: Charge?) -> List
   }
 
   @charges(client, period, after)
-    .map(charge => Entry { charge, waiver: @waiver_of(client, charge) })
+    .map(charge => Entry { charge, waiver: @waiver_of(client, charge.stretch.evidence) })
 }
 
 // One client's held-up charges that began on these days, in order of reply, and then their open job
