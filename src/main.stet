@@ -28,7 +28,8 @@ data Options is cli.Cli {
   attention: AttentionLimit = 30m,
 }
 
-// Nothing reads or saves a line, or starts a session, without going through the check of a token.
+// Nothing reads a line or a timesheet, saves a line, or starts a session, without going through the
+// check of a token.
 claim never uses Transcript.page except [client_session.serve, freelancer_session.serve]
 claim never uses State.charges except [client_session.serve, freelancer_session.serve]
 claim never uses State.pending_rows except [client_session.serve, freelancer_session.serve]
@@ -58,6 +59,8 @@ claim never uses Conversation.open_job except [State.work]
 
 // Lines are only read to be sent, so no change can copy their words anywhere else.
 claim never uses Transcript.page except [session.send_lines]
+
+// Charges and waivers are only read for a timesheet, a page at a time.
 claim never uses State.charges except [session.send_client_timesheet]
 claim never uses State.waiver_of except [State.entries]
 
