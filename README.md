@@ -109,7 +109,8 @@ The first start prints three warnings. None of them means that something has gon
 Unless she sends `SPENT` or opens a job (below), the server goes by when she reads and replies.
 
 - She's told who is waiting, but sees their words only when she asks with `READ`. That starts the
-  client's clock, and her next `SAY` to them stops it. The whole seconds between are a *stretch*.
+  client's clock, and her next `SAY` to them stops it. The whole seconds between are a *stretch*,
+  which becomes a charge without her having to confirm it.
 - The lines that she has read, but not answered or skipped, are *in hand*. If she never answers them,
   they cost nothing.
 - No clock runs while the last word in a conversation is hers. So work after "I'll look into it" is

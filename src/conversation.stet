@@ -275,8 +275,8 @@ fn Conversation.stretch_until(self, now: Uptime, reply: LineNumber) -> Stretch? 
   }
 }
 
-// The line that she has just sent announces a job. She has the attention limit past its own limit
-// to close it.
+// The line that she has just sent announces a job, which expires `attention_limit` after its own
+// limit has passed.
 pub fn Conversation.open_job(
   edit self,
   limit: JobLimit,

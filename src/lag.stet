@@ -1,7 +1,7 @@
 // The saved state lags behind the present, since a clock runs out without anyone changing anything.
 //
-// Her changes don't mind, because each first expires the clocks that it depends on, and ends with
-// `State.settle`. The three functions here cover the rest:
+// Her changes aren't misled by that. Each allows for any expired clock that it depends on, and ends
+// with `State.settle`. The three public functions here cover the rest:
 // - `settle_in_background` keeps the lag to a few seconds, so long as saves work. Notices and
 //   timesheets go by what's saved, and rely on that.
 // - `save_expired_jobs` is for an answer that shows the end of a job, but makes no change itself.

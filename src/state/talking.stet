@@ -107,7 +107,7 @@ pub fn State.reply(edit self, name: Name, text: Message, now: Now) -> LineNumber
   @add_her_line(name, text, now, limit: none)
 }
 
-// Replies, and opens a job. She has the attention limit past its own limit to close it.
+// Replies, and opens a job, which expires `attention_limit` after its own limit has passed.
 pub fn State.work(
   edit self,
   name: Name,
